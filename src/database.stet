@@ -1,0 +1,24 @@
+// The tables.
+import server/db
+
+pub type Migrations {}
+
+// At startup the server runs any of these that it hasn't run before. To change a table, add a step
+// at the end, and never edit one that has run.
+pub Migrations is db.Schema {
+  steps = [
+    // Another app has another id, so neither starts on the other's database.
+    db.app_id("cdad77b64618adb1"),
+    db.step(
+      "create_account",
+      """
+        create table account (
+          id bigserial primary key,
+          name text not null unique,
+          role text not null check (role in ('volunteer', 'biologist')),
+          token_hash bytea unique);
+        insert into account (name, role) values ('admin', 'biologist')
+        """,
+    ),
+  ]
+}
