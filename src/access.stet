@@ -5,7 +5,7 @@ import json { Json }
 import keys
 import sql { Row }
 import server/auth
-import server/http { Staff }
+import server/http { SignedIn, Staff }
 import server/tables
 
 // ## Callers
@@ -51,3 +51,10 @@ Accounts is tables.OfMember {
 pub fn accounts(biologist: Biologist) -> sql.Writable<Accounts, sql.Everyone> {
   Accounts.whole().for_staff(biologist)
 }
+
+pub type Beaches {}
+Beaches is tables.Shared { name = "beach" }
+
+pub fn beaches(_: SignedIn<Text>) -> sql.Rows<Beaches> { Beaches.rows().read_only() }
+
+pub fn beaches_to_edit(_: Biologist) -> sql.Writable<Beaches, sql.Everyone> { Beaches.rows() }

@@ -20,5 +20,16 @@ pub Migrations is db.Schema {
         insert into account (name, role) values ('admin', 'biologist')
         """,
     ),
+    db.step(
+      "create_beach",
+      """
+        create table beach (
+          id bigserial primary key,
+          name text not null unique,
+          coast text not null check (coast in ('caribbean', 'pacific')),
+          latitude numeric(8, 6) not null check (latitude between -90 and 90),
+          longitude numeric(9, 6) not null check (longitude between -180 and 180))
+        """,
+    ),
   ]
 }

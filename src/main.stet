@@ -11,12 +11,14 @@ import server/http
 import ./access { Role }
 import ./accounts
 import ./database
+import ./beaches
 
 fn add_routes(edit router: http.Router<Text>) {
   // No write needs a key, since sending one twice never adds a second row.
   router.ignore_idempotency_keys()
 
   accounts.add_routes(edit router)
+  beaches.add_routes(edit router)
   router.health("/healthz", () => true)
 }
 

@@ -49,3 +49,30 @@ test "a new token ends the last one" {
     expect admin().post("/accounts/99/token", "").status() == 404
   })
 }
+
+// ## Beaches
+
+const tortuguero: Str =
+  `{"name":"Tortuguero","coast":"caribbean","latitude":10.54,"longitude":-83.5}`
+
+const gandoca: Str = `{"name":"Gandoca","coast":"caribbean","latitude":9.59,"longitude":-82.6}`
+
+test "biologists keep the list of beaches, and volunteers read it" {
+  with_server(() => {
+    ana = add_account("ana", :volunteer)
+    expect ana.post("/beaches", tortuguero).status() == 403
+    expect admin().post("/beaches", tortuguero).int_at("id") == 1
+    expect admin().post("/beaches", gandoca).status() == 201
+    expect admin().post("/beaches", tortuguero).status() == 409
+    expect admin().post("/beaches", gandoca.replace("9.59", "90.1")).status() == 400
+
+    moved = tortuguero.replace("10.54", "10.6")
+    expect ana.put("/beaches/1", moved).status() == 403
+    expect admin().put("/beaches/1", moved).status() == 200
+    expect admin().put("/beaches/1", gandoca).status() == 409
+    expect admin().put("/beaches/99", moved).status() == 404
+
+    expect ana.get("/beaches").json_at("items.0.latitude") == "10.600000"
+    expect anonymous().get("/beaches").status() == 401
+  })
+}
