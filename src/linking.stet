@@ -2,14 +2,14 @@
 import graph
 import ./sighting { Sighting, Tag }
 
-spec fn share_a_tag(a: Sighting, b: Sighting) -> Bool {
+pub spec fn share_a_tag(a: Sighting, b: Sighting) -> Bool {
   any mine in a.tags {
     any theirs in b.tags { mine.tag == theirs.tag }
   }
 }
 
 // Whether giving each sighting its label keeps together any two that share a tag.
-spec fn follows_tags(sightings: [Sighting], labels: [Int]) -> Bool {
+pub spec fn follows_tags(sightings: [Sighting], labels: [Int]) -> Bool {
   labels.size == sightings.size and every i in 0..sightings.size {
     every j in 0..sightings.size {
       if share_a_tag(sightings[i], sightings[j]) { labels[i] == labels[j] }

@@ -32,3 +32,6 @@ pub data Sighting {
 }
 
 pub fn Sighting.has_tag(self, tag: Str) -> Bool { @tags.any(reading => reading.tag == tag) }
+
+// The date as a count of days, for arithmetic.
+pub fn Sighting.night(self) -> Int { @nested_on.day_number() }
