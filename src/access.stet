@@ -39,6 +39,10 @@ pub fn sign_in(request: http.SignInRequest, admin_token: keys.Key) -> auth.SignI
   })
 }
 
+pub fn account_id(caller: SignedIn<Text>) -> Int {
+  caller.id.to_int() else panic("sign_in gives an account's number")
+}
+
 // ## Tables
 
 pub type Accounts {}
@@ -58,3 +62,17 @@ Beaches is tables.Shared { name = "beach" }
 pub fn beaches(_: SignedIn<Text>) -> sql.Rows<Beaches> { Beaches.rows().read_only() }
 
 pub fn beaches_to_edit(_: Biologist) -> sql.Writable<Beaches, sql.Everyone> { Beaches.rows() }
+
+pub type Sightings {}
+
+// What a patrol reported is never rewritten.
+Sightings is tables.Shared {
+  name = "sighting"
+  fixed = ["beach_id", "nested_on", "shell_cm", "tags", "flippers", "reported_by"]
+}
+
+pub fn sightings(_: SignedIn<Text>) -> sql.Rows<Sightings> { Sightings.rows().read_only() }
+
+pub fn own_reports(caller: SignedIn<Text>) -> sql.Writable<Sightings, sql.Everyone> {
+  Sightings.rows().restrict_to("reported_by = {account_id(caller)}")
+}

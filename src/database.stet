@@ -31,5 +31,21 @@ pub Migrations is db.Schema {
           longitude numeric(9, 6) not null check (longitude between -180 and 180))
         """,
     ),
+    db.step(
+      "create_sighting",
+      """
+        create table sighting (
+          id bigserial primary key,
+          beach_id bigint not null references beach,
+          nested_on date not null,
+          shell_cm numeric(4, 1) check (shell_cm > 0 and shell_cm <= 300),
+          tags text[] not null check (cardinality(tags) >= 1),
+          flippers text[] not null check (cardinality(flippers) = cardinality(tags)),
+          reported_by bigint not null references account);
+        create unique index reported_once
+          on sighting (beach_id, nested_on, tags, flippers, coalesce(shell_cm, 0));
+        create index sighting_by_tag on sighting using gin (tags) with (fastupdate = off)
+        """,
+    ),
   ]
 }

@@ -12,6 +12,7 @@ import ./access { Role }
 import ./accounts
 import ./database
 import ./beaches
+import ./sightings
 
 fn add_routes(edit router: http.Router<Text>) {
   // No write needs a key, since sending one twice never adds a second row.
@@ -19,6 +20,7 @@ fn add_routes(edit router: http.Router<Text>) {
 
   accounts.add_routes(edit router)
   beaches.add_routes(edit router)
+  sightings.add_routes(edit router)
   router.health("/healthz", () => true)
 }
 

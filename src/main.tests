@@ -1,8 +1,9 @@
 // These tests run the real server beside an empty database, on a simulated network and clock.
 import json
 import keys { FakeKeys }
+import tasks
 import server/db { Schema }
-import server/scenarios { TestClient, anonymous, as_user }
+import server/scenarios { Reply, TestClient, anonymous, as_user, becomes_true }
 import server/test_db
 
 with scenarios
@@ -74,5 +75,108 @@ test "biologists keep the list of beaches, and volunteers read it" {
 
     expect ana.get("/beaches").json_at("items.0.latitude") == "10.600000"
     expect anonymous().get("/beaches").status() == 401
+  })
+}
+
+// ## Sightings
+
+// Beach 1 is Tortuguero, and beach 2 is Gandoca, which is 144 km away. The scene gets a volunteer.
+fn with_beaches(scene: fn(TestClient)) {
+  with_server(() => {
+    for beach in [tortuguero, gandoca] { expect admin().post("/beaches", beach).status() == 201 }
+    scene(add_account("ana", :volunteer))
+  })
+}
+
+// `tags` has a space between codes, and they're all on one flipper.
+fn report_body(
+  tags: Str,
+  on: Str = "2000-07-01",
+  beach_id: Int = 1,
+  shell_cm: Str = "null",
+) -> Text {
+  readings = tags.words().map(tag => "\{\"tag\":\"{tag}\",\"flipper\":\"front_left\"}").join(",")
+  "\{\"beach_id\":{beach_id},\"nested_on\":\"{on}\",\"shell_cm\":{shell_cm},\"tags\":[{readings}]}"
+}
+
+fn send_report(
+  client: TestClient,
+  tags: Str,
+  on: Str = "2000-07-01",
+  beach_id: Int = 1,
+  shell_cm: Str = "null",
+) -> Reply {
+  client.post("/sightings", report_body(tags, on, beach_id, shell_cm))
+}
+
+test "a sighting is recorded with its tags respelled, and can be found again" {
+  with_beaches(ana => {
+    added = ana.post(
+      "/sightings",
+      """
+        \{"beach_id": 2, "nested_on": "1998-07-14", "shell_cm": 101.5, "tags": [
+          \{"tag": "z-9", "flipper": "rear_right"}, \{"tag": "a 1", "flipper": "front_left"}]}
+        """,
+    )
+    expect added.status() == 201
+    expect added.json_at("tags")
+      == `[{"tag":"A1","flipper":"front_left"},{"tag":"Z9","flipper":"rear_right"}]`
+    expect added.json_at("shell_cm") == "101.5" and added.text_at("nested_on") == "1998-07-14"
+    expect added.int_at("beach_id") == 2 and added.int_at("reported_by") == 2
+    expect ana.get("/sightings/1").body == added.body
+    expect ana.get("/sightings/2").status() == 404
+
+    _ = send_report(ana, "B1")
+    expect ana.get("/sightings").int_at("items.size") == 2
+    expect ana.get("/sightings?tag=z-9").json_at("items") == "[{added.body}]"
+    expect ana.get("/sightings?beach_id=2").json_at("items") == "[{added.body}]"
+    expect ana.get("/sightings?tag=%3F").status() == 400
+  })
+}
+
+// The clock starts on 2027-03-01.
+test "a report that can't be right is refused, and says which field is wrong" {
+  with_beaches(ana => {
+    for (field, body) in [
+      ("tags", report_body("")),
+      ("tags", report_body("A1 a-1")),
+      ("tag", report_body("A?1")),
+      ("nested_on", report_body("A1", "2027-03-02")),
+      ("nested_on", report_body("A1", "0199-07-01")),
+      ("nested_on", report_body("A1", "2001-02-29")),
+      ("beach_id", report_body("A1", beach_id: 3)),
+      ("shell_cm", report_body("A1", shell_cm: "0")),
+      ("shell_cm", report_body("A1", shell_cm: "1015")),
+    ] {
+      refused = ana.post("/sightings", body)
+      expect refused.status() == 400 and refused.contains(field)
+    }
+
+    expect ana.get("/sightings").int_at("items.size") == 0
+  })
+}
+
+test "the same report is one sighting, even if several people send it at once" {
+  with_beaches(ana => {
+    patrol = [ana, add_account("beto", :volunteer), admin()]
+    replies = tasks.map_index(3, i => send_report(patrol[i], ["A1 A2", "a2 a1", "A-1 A-2"][i]))
+    expect replies.map(reply => reply.status()).sorted() == [200, 200, 201]
+    expect replies.all(reply => reply.body == replies[0].body)
+
+    measured = send_report(ana, "A1 A2", shell_cm: "100")
+    expect measured.status() == 201
+    expect send_report(ana, "A1 A2", shell_cm: "100.0").body == measured.body
+    expect ana.get("/sightings").int_at("items.size") == 2
+  })
+}
+
+test "a retry records one sighting, whatever went wrong with the first try" {
+  with_beaches(ana => {
+    first = simulate(() => send_report(ana, "A1"))
+    expect becomes_true(5m, () => ana.get("/sightings").end is :status(200))
+    again = send_report(ana, "A1")
+    expect again.status() is 200 | 201
+    if first.end is :status(201) { expect again.status() == 200 and again.body == first.body }
+    expect ana.get("/sightings").int_at("items.size") == 1
   })
 }

@@ -1,0 +1,86 @@
+// The routes that record sightings and look them up.
+import error
+import json
+import time
+import server/db { Page, Tx }
+import server/http { SignedIn }
+import server/owned
+import server/row
+import server/verbs { Verbs }
+import ./access
+import ./report { Refusal, Report }
+import ./sighting { parse_tag }
+import ./sighting_rows { SightingRow, SightingView }
+
+pub fn add_routes(edit router: http.Router<Text>) {
+  router.change("POST /sightings", add_sighting)
+  router.read("GET /sightings", list_sightings)
+  router.read("GET /sightings/:id", show_sighting)
+}
+
+fn add_sighting(caller: SignedIn<Text>, edit tx: Tx, new: Report) -> http.Response {
+  recorded = record(edit tx, caller, new)
+  http.json(if recorded.is_new { 201 } else { 200 }, json.encode(recorded.row.view()))
+}
+
+data Recorded { row: SightingRow, is_new: Bool }
+
+// A report that says just what an earlier one did is that sighting. A second copy of a misreading
+// would hide it, since removing either copy would leave the animals joined.
+fn record(edit tx: Tx, caller: SignedIn<Text>, new: Report) -> Recorded {
+  if new.refusal(time.date(Clock.now())) is some(refusal) { fail explain(refusal) }
+  if tx.one<Int>("select id from {access.beaches(caller)} where id = {new.beach_id}") is none {
+    fail error.with_field(error.bad_request("isn't a known beach"), "beach_id")
+  }
+
+  readings = new.readings()
+  tags = readings.map(reading => copy reading.tag)
+  flippers = readings.map(reading => reading.flipper)
+  added = tx.execute_one<SightingRow>("""
+    insert into {access.own_reports(caller)}
+      (beach_id, nested_on, shell_cm, tags, flippers, reported_by)
+    values ({new.beach_id}, {new.nested_on}, {new.shell_cm}, {tags}::text[], {flippers}::text[],
+      {access.account_id(caller)})
+    on conflict do nothing returning *
+    """)
+  if added is some(found) { return Recorded { row: found, is_new: true } }
+
+  earlier = tx.one<SightingRow>("""
+    select * from {access.sightings(caller)}
+    where beach_id = {new.beach_id} and nested_on = {new.nested_on}
+      and tags = {tags}::text[] and flippers = {flippers}::text[]
+      and shell_cm is not distinct from {new.shell_cm}
+    """)
+  Recorded { row: row.required(earlier), is_new: false }
+}
+
+fn explain(refusal: Refusal) -> error.Error {
+  match refusal {
+    :in_the_future => error.with_field(error.bad_request("is in the future"), "nested_on")
+    :too_long_ago =>
+      error.with_field(error.bad_request("is before {report.earliest_year}"), "nested_on")
+    :repeated_tag => error.with_field(error.bad_request("has the same tag twice"), "tags")
+  }
+}
+
+data Filter is http.Query { beach_id: Int? = none, tag: Text? = none }
+
+fn list_sightings(
+  caller: SignedIn<Text>,
+  filter: Filter,
+  paging: owned.Wanted<100>,
+) -> Page<SightingView> {
+  var rows = access.sightings(caller)
+  if filter.beach_id is some(beach_id) { rows = rows.where("beach_id = {beach_id}") }
+  if filter.tag is some(written) {
+    tag = error.check_field("tag", parse_tag(written), "isn't a tag")
+    rows = rows.where("tags @> array[{tag}::text]")
+  }
+
+  page = db.page<SightingRow>(rows, "id", paging.page())
+  Page { items: page.items.map(found => found.view()), next: page.next }
+}
+
+fn show_sighting(caller: SignedIn<Text>, id: Int) -> SightingView {
+  error.found(db.find<SightingRow>(access.sightings(caller), id)).view()
+}
