@@ -13,6 +13,7 @@ import ./accounts
 import ./database
 import ./beaches
 import ./sightings
+import ./turtles
 
 fn add_routes(edit router: http.Router<Text>) {
   // No write needs a key, since sending one twice never adds a second row.
@@ -21,6 +22,7 @@ fn add_routes(edit router: http.Router<Text>) {
   accounts.add_routes(edit router)
   beaches.add_routes(edit router)
   sightings.add_routes(edit router)
+  turtles.add_routes(edit router)
   router.health("/healthz", () => true)
 }
 

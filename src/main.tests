@@ -180,3 +180,26 @@ test "a retry records one sighting, whatever went wrong with the first try" {
     expect ana.get("/sightings").int_at("items.size") == 1
   })
 }
+
+// ## Turtles
+
+fn sighting_ids(turtle: Reply) -> List<Int> {
+  List.filled_by(turtle.int_at("sightings.size"), at => turtle.int_at("sightings.{at}.id"))
+}
+
+test "a late report joins two turtles, and any of their tags then finds the whole history" {
+  with_beaches(ana => {
+    _ = send_report(ana, "C1 C2", "2020-07-01")
+    _ = send_report(ana, "M1 M2", "1985-07-01")
+    _ = send_report(ana, "Z1", "1985-07-01")
+    expect ana.get("/turtles/C2").text_at("name") == "C1"
+
+    _ = send_report(ana, "M2 C1", "2002-07-01")
+    turtle = ana.get("/turtles/c-2")
+    expect turtle.text_at("name") == "M1" and sighting_ids(turtle) == [2, 4, 1]
+    expect turtle.json_at("tags") == `["C1","C2","M1","M2"]`
+    expect ana.get("/turtles/M1").body == turtle.body
+    expect sighting_ids(ana.get("/turtles/Z1")) == [3]
+    expect ana.get("/turtles/Q1").status() == 404 and ana.get("/turtles/%3F").status() == 404
+  })
+}

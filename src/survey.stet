@@ -1,0 +1,60 @@
+// Reads sightings for the rules to work on. No turtle is ever stored. Each is worked out from the
+// sightings whenever it's asked for, so there's no stale link to undo.
+import sql { Row }
+import time { Date }
+import server/db
+import server/http { SignedIn }
+import ./access
+import ./history { History }
+import ./sighting { Flipper, ShellLength, Sighting, Tag }
+import ./sighting_rows { pair_up }
+import ./site { Site }
+
+data SitedRow is Row {
+  id: Int,
+  beach_id: Int,
+  site: Site,
+  nested_on: Date,
+  shell_cm: ShellLength?,
+  tags: List<Tag>,
+  flippers: List<Flipper>,
+}
+
+fn SitedRow.sighting(self) -> Sighting {
+  Sighting {
+    id: @id,
+    beach_id: @beach_id,
+    site: @site,
+    nested_on: @nested_on,
+    shell_cm: @shell_cm,
+    tags: pair_up(@tags, @flippers),
+  }
+}
+
+const sited_columns: Sql = """
+  sighting.id, beach_id, coast, latitude, longitude, nested_on, shell_cm, tags, flippers
+  """
+
+// The history of the turtle that has worn this tag. The database follows the tags too, so that one
+// turtle doesn't cost a read of the whole survey.
+pub fn turtle_with(caller: SignedIn<Text>, tag: Tag) -> History? {
+  accepted = access.sightings(caller)
+  rows = db.all<SitedRow>("""
+    with recursive worn (tag) as (
+      select {tag}::text
+      union
+      select unnest(sighting.tags) from worn join {accepted} on sighting.tags @> array[worn.tag])
+    select {sited_columns}
+    from worn
+      join {accepted} on sighting.tags @> array[worn.tag] and sighting.tags[1] = worn.tag
+      join {access.beaches(caller)} on beach.id = beach_id
+    order by sighting.id
+    """)
+
+  var turtles = history.assemble(rows.map(found => found.sighting()))
+  if turtles.size > 1 {
+    panic("the sightings that one tag leads to are of one turtle")
+  }
+
+  turtles.pop()
+}
