@@ -73,6 +73,15 @@ Sightings is tables.Shared {
 
 pub fn sightings(_: SignedIn<Text>) -> sql.Rows<Sightings> { Sightings.rows().read_only() }
 
+// Turtles are made of these alone.
+pub fn accepted_sightings(caller: SignedIn<Text>) -> sql.Rows<Sightings> {
+  sightings(caller).where("set_aside_at is null")
+}
+
+pub fn sightings_to_review(_: Biologist) -> sql.Writable<Sightings, sql.Everyone> {
+  Sightings.rows()
+}
+
 pub fn own_reports(caller: SignedIn<Text>) -> sql.Writable<Sightings, sql.Everyone> {
   Sightings.rows().restrict_to("reported_by = {account_id(caller)}")
 }

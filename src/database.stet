@@ -47,5 +47,15 @@ pub Migrations is db.Schema {
         create index sighting_by_tag on sighting using gin (tags) with (fastupdate = off)
         """,
     ),
+    db.step(
+      "add_set_aside",
+      """
+        alter table sighting
+          add set_aside_by bigint references account,
+          add set_aside_at timestamptz,
+          add set_aside_reason text,
+          add check (num_nulls(set_aside_by, set_aside_at, set_aside_reason) in (0, 3))
+        """,
+    ),
   ]
 }

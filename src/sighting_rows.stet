@@ -12,6 +12,15 @@ pub data SightingRow is Row {
   tags: List<Tag>,
   flippers: List<Flipper>,
   reported_by: Int,
+  set_aside_by: Int?,
+  set_aside_at: Moment?,
+  set_aside_reason: Text?,
+}
+
+pub data SetAside is Json { by: Int, at: Moment, reason: Text }
+
+fn SightingRow.set_aside(self) -> SetAside? {
+  SetAside { by: try @set_aside_by, at: try @set_aside_at, reason: try @set_aside_reason }
 }
 
 pub data SightingView {
@@ -21,6 +30,7 @@ pub data SightingView {
   shell_cm: ShellLength?,
   tags: List<Reading>,
   reported_by: Int,
+  set_aside: SetAside?,
 }
 
 pub SightingView is Json { writes_null = true }
@@ -33,6 +43,7 @@ pub fn SightingRow.view(self) -> SightingView {
     shell_cm: @shell_cm,
     tags: pair_up(@tags, @flippers),
     reported_by: @reported_by,
+    set_aside: @set_aside(),
   }
 }
 

@@ -1,13 +1,13 @@
-// The routes that record sightings and look them up.
+// The routes that record sightings, look them up and set them aside.
 import error
-import json
+import json { Json }
 import time
 import server/db { Page, Tx }
 import server/http { SignedIn }
 import server/owned
 import server/row
 import server/verbs { Verbs }
-import ./access
+import ./access { Biologist }
 import ./report { Refusal, Report }
 import ./sighting { parse_tag }
 import ./sighting_rows { SightingRow, SightingView }
@@ -16,6 +16,8 @@ pub fn add_routes(edit router: http.Router<Text>) {
   router.change("POST /sightings", add_sighting)
   router.read("GET /sightings", list_sightings)
   router.read("GET /sightings/:id", show_sighting)
+  router.change("PUT /sightings/:id/set-aside", set_aside)
+  router.change("DELETE /sightings/:id/set-aside", restore)
 }
 
 fn add_sighting(caller: SignedIn<Text>, edit tx: Tx, new: Report) -> http.Response {
@@ -63,7 +65,7 @@ fn explain(refusal: Refusal) -> error.Error {
   }
 }
 
-data Filter is http.Query { beach_id: Int? = none, tag: Text? = none }
+data Filter is http.Query { beach_id: Int? = none, tag: Text? = none, is_set_aside: Bool? = none }
 
 fn list_sightings(
   caller: SignedIn<Text>,
@@ -72,6 +74,10 @@ fn list_sightings(
 ) -> Page<SightingView> {
   var rows = access.sightings(caller)
   if filter.beach_id is some(beach_id) { rows = rows.where("beach_id = {beach_id}") }
+  if filter.is_set_aside is some(wanted) {
+    rows = rows.where("(set_aside_at is not null) = {wanted}")
+  }
+
   if filter.tag is some(written) {
     tag = error.check_field("tag", parse_tag(written), "isn't a tag")
     rows = rows.where("tags @> array[{tag}::text]")
@@ -83,4 +89,26 @@ fn list_sightings(
 
 fn show_sighting(caller: SignedIn<Text>, id: Int) -> SightingView {
   error.found(db.find<SightingRow>(access.sightings(caller), id)).view()
+}
+
+type Reason = Text where not it.is_blank() and it.char_count() <= 1000
+data Decision is Json { reason: Reason }
+
+fn set_aside(biologist: Biologist, edit tx: Tx, id: Int, decision: Decision) -> SightingView {
+  changed = tx.execute_one<SightingRow>("""
+    update {access.sightings_to_review(biologist)}
+    set set_aside_by = {access.account_id(http.caller_of_staff(biologist))}, set_aside_at = now(),
+      set_aside_reason = {decision.reason}
+    where id = {id} returning *
+    """)
+  error.found(changed).view()
+}
+
+fn restore(biologist: Biologist, edit tx: Tx, id: Int) -> SightingView {
+  changed = tx.execute_one<SightingRow>("""
+    update {access.sightings_to_review(biologist)}
+    set set_aside_by = null, set_aside_at = null, set_aside_reason = null
+    where id = {id} returning *
+    """)
+  error.found(changed).view()
 }

@@ -38,7 +38,7 @@ const sited_columns: Sql = """
 // The history of the turtle that has worn this tag. The database follows the tags too, so that one
 // turtle doesn't cost a read of the whole survey.
 pub fn turtle_with(caller: SignedIn<Text>, tag: Tag) -> History? {
-  accepted = access.sightings(caller)
+  accepted = access.accepted_sightings(caller)
   rows = db.all<SitedRow>("""
     with recursive worn (tag) as (
       select {tag}::text
