@@ -1,0 +1,71 @@
+// What two sightings of one animal can't both say. The limits are generous, since a history that's
+// flagged by mistake is lost to the return statistics.
+import json { Json }
+import ./sighting { Centimeters, ShellLength, Sighting }
+import ./site { Site }
+
+// A beach is recorded as one point, and a female may try two that are close in one night.
+const same_night_km = 30
+const km_per_day = 100
+
+// Two people's tapes differ, and a shell can be chipped. Adults hardly grow.
+const measuring_error: Centimeters = 5
+const growth_per_year: Centimeters = 2
+
+pub type Reason = both_coasts | distant_beaches | shell_length | moved_tag
+pub Reason is Json
+
+// The rules as README.md gives them, with lengths in millimeters.
+pub spec fn could_follow(earlier: Sighting, later: Sighting) -> Bool {
+  days = later.night() - earlier.night()
+  earlier.site.coast == later.site.coast
+    and (earlier.site == later.site
+      or site.distance_km(earlier.site, later.site) <= 30 + 100 * days)
+    and (if earlier.shell_cm is some(was) and later.shell_cm is some(now) {
+      was.units - now.units <= 50 and 365 * (now.units - was.units) <= 365 * 50 + 20 * days
+    } else {
+      true
+    })
+    and every mine in earlier.tags {
+      every theirs in later.tags { mine.tag != theirs.tag or mine.flipper == theirs.flipper }
+    }
+}
+
+// Why these can't be the same turtle. It's empty if they can.
+pub fn reasons(earlier: Sighting, later: Sighting) -> List<Reason> {
+  require earlier.night() <= later.night()
+
+  Reason.all.filter(reason => reason.applies(earlier, later))
+}
+
+pub fn are_in_conflict(earlier: Sighting, later: Sighting) -> Bool {
+  require earlier.night() <= later.night()
+  claim result == not could_follow(earlier, later)
+
+  Reason.all.any(reason => reason.applies(earlier, later))
+}
+
+fn Reason.applies(self, earlier: Sighting, later: Sighting) -> Bool {
+  days = later.night() - earlier.night()
+  match self {
+    // The coasts are close on a map, but the way by sea is round South America.
+    :both_coasts => earlier.site.coast != later.site.coast
+    :distant_beaches => is_too_far(earlier.site, later.site, days)
+    :shell_length => earlier.shell_cm is some(was)
+      and later.shell_cm is some(now)
+      and (shrank(was, now) or grew_too_fast(was, now, days))
+    :moved_tag => earlier.tags.any(mine => {
+      later.tags.any(theirs => mine.tag == theirs.tag and mine.flipper != theirs.flipper)
+    })
+  }
+}
+
+fn is_too_far(from: Site, to: Site, days: Int) -> Bool {
+  from != to and site.distance_km(from, to) > same_night_km + km_per_day * days
+}
+
+fn shrank(was: ShellLength, now: ShellLength) -> Bool { was - now > measuring_error }
+
+fn grew_too_fast(was: ShellLength, now: ShellLength, days: Int) -> Bool {
+  (now - was - measuring_error) * 365 > growth_per_year * days
+}
