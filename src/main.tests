@@ -267,3 +267,34 @@ test "reports that race each other and a setting aside end in the same turtles" 
     expect ana.get("/turtles/B3").json_at("tags") == `["B1","B2","B3"]`
   })
 }
+
+// ## Conflicts
+
+// Two females nest 144 km apart on one night. Two years later, sighting 4 misreads A2 as B2.
+fn report_misreading(client: TestClient) {
+  _ = send_report(client, "A1 A2", "2000-07-01")
+  _ = send_report(client, "B1 B2", "2000-07-01", beach_id: 2)
+  _ = send_report(client, "B1 B2", "2003-07-01", beach_id: 2)
+  expect send_report(client, "A1 B2", "2002-07-01").int_at("id") == 4
+}
+
+fn is_flagged(tag: Str) -> Bool {
+  admin().get("/turtles/{tag}").json_at("is_flagged") == "true"
+}
+
+test "a history on distant beaches at once is flagged until the misreading is set aside" {
+  with_beaches(ana => {
+    report_misreading(ana)
+    expect is_flagged("A1")
+    _ = set_aside(admin(), 4)
+    expect not is_flagged("A1") and not is_flagged("B1")
+  })
+}
+
+test "correcting a beach's position corrects the flags" {
+  with_beaches(ana => {
+    report_misreading(ana)
+    expect admin().put("/beaches/2", tortuguero.replace("Tortuguero", "Next door")).status() == 200
+    expect not is_flagged("A1")
+  })
+}

@@ -1,6 +1,7 @@
 // Sightings for the tests of the rules, and plain models to compare those with.
 import random
 import time { Date }
+import ./history { History }
 import ./sighting { Flipper, Reading, ShellLength, Sighting }
 import ./site { Site }
 
@@ -65,4 +66,38 @@ pub fn model_turtle(survey: [Sighting], start: Sighting) -> List<Int> {
     if joined.size == found.size { return found.map(one => one.id).sorted() }
     found = joined
   }
+}
+
+pub fn only_turtle(sightings: [Sighting]) -> History {
+  [turtle] = history.assemble(sightings) else panic("those aren't one turtle")
+  turtle
+}
+
+// Kilometers between the beaches, in the order that Beach lists them.
+const model_km = [[0, 46, 144, 248], [46, 0, 99, 268], [144, 99, 0, 342], [248, 268, 342, 0]]
+
+fn model_is_impossible(a: Sighting, b: Sighting) -> Bool {
+  days = time.days_between(a.nested_on, b.nested_on)
+  if days < 0 { return model_is_impossible(b, a) }
+  if a.site.coast != b.site.coast { return true }
+  if model_km[a.beach_id][b.beach_id] > 30 + 100 * days { return true }
+  if a.shell_cm is some(was) and b.shell_cm is some(now) {
+    growth = F64(now) - F64(was)
+    if growth < -5.0 or growth > 5.0 + 2.0 * F64(days) / 365.0 { return true }
+  }
+
+  a.tags.any(mine => b.has_tag(mine.tag) and not b.tags.has(mine))
+}
+
+// The ids of each two sightings that are joined but can't be one animal, with the lower first.
+pub fn model_conflicts(survey: [Sighting]) -> List<(Int, Int)> {
+  var pairs = List<(Int, Int)>()
+  for a in survey {
+    joined = model_turtle(survey, a)
+    for b in survey {
+      if a.id < b.id and joined.has(b.id) and model_is_impossible(a, b) { pairs.push((a.id, b.id)) }
+    }
+  }
+
+  pairs.sorted()
 }

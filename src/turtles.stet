@@ -4,6 +4,7 @@ import json { Json }
 import time { Date }
 import server/http { SignedIn }
 import server/verbs { Verbs }
+import ./conflicts
 import ./history { History }
 import ./sighting { Reading, ShellLength, Sighting, Tag, parse_tag }
 import ./survey
@@ -30,7 +31,7 @@ fn Nesting.of(seen: Sighting) -> Nesting {
   }
 }
 
-data TurtleView is Json { name: Tag, tags: List<Tag>, sightings: List<Nesting> }
+data TurtleView is Json { name: Tag, is_flagged: Bool, tags: List<Tag>, sightings: List<Nesting> }
 
 fn find_turtle(caller: SignedIn<Text>, written_tag: Str) -> History {
   error.found(survey.turtle_with(caller, error.found(parse_tag(written_tag))))
@@ -40,6 +41,7 @@ fn show_turtle(caller: SignedIn<Text>, tag: Str) -> TurtleView {
   turtle = find_turtle(caller, tag)
   TurtleView {
     name: turtle.name(),
+    is_flagged: conflicts.is_flagged(turtle),
     tags: turtle.tags(),
     sightings: turtle.sightings.map(seen => Nesting.of(seen)),
   }

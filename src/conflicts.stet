@@ -1,0 +1,59 @@
+// Checks a history for pairs of sightings that can't be the same animal.
+import ./history { History }
+import ./impossible { could_follow }
+import ./site
+
+// Two positions in a history's sightings.
+pub data Conflict { earlier: Size, later: Size }
+
+pub spec fn is_possible(turtle: History) -> Bool {
+  every later in 0..turtle.sightings.size {
+    every earlier in 0..later {
+      could_follow(turtle.sightings[earlier], turtle.sightings[later])
+    }
+  }
+}
+
+pub fn is_flagged(turtle: History) -> Bool {
+  claim result == not is_possible(turtle)
+
+  // However the rules change, one animal is never on distant beaches at once.
+  claim result or every later, b in turtle.sightings {
+    every a in turtle.sightings[..later] {
+      if a.nested_on == b.nested_on and a.site != b.site { site.distance_km(a.site, b.site) <= 30 }
+    }
+  }
+
+  not find(turtle, 1).is_empty()
+}
+
+// The history's first conflicts, by their later sighting. There has to be a limit, since a code
+// that's used for many animals makes a history with millions.
+pub fn find(turtle: History, most: Int) -> List<Conflict> {
+  require most >= 1
+  claim result.size <= most
+  claim every found in result {
+    found.earlier < found.later < turtle.sightings.size
+      and not could_follow(turtle.sightings[found.earlier], turtle.sightings[found.later])
+  }
+
+  claim result.size == most or every later in 0..turtle.sightings.size {
+    every earlier in 0..later {
+      could_follow(turtle.sightings[earlier], turtle.sightings[later])
+        or result.has(Conflict { earlier, later })
+    }
+  }
+
+  sightings = turtle.sightings
+  var found = List<Conflict>()
+  for later in 0..sightings.size {
+    for earlier in 0..later {
+      if impossible.are_in_conflict(sightings[earlier], sightings[later]) {
+        found.push(Conflict { earlier, later })
+        if found.size == most { return found }
+      }
+    }
+  }
+
+  found
+}
