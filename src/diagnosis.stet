@@ -1,0 +1,93 @@
+// Finds the single sightings whose removal would resolve a history's conflicts.
+import graph { Graph }
+import ./conflicts { Conflict }
+import ./history { History }
+import ./sighting { Tag }
+
+// Sightings are given as positions in the history. Removing any one of `resolved_by` takes away one
+// of the conflict's two sightings, or leaves them in different turtles.
+pub data Finding { conflict: Conflict, resolved_by: List<Size> }
+
+pub data Suspect {
+  at: Size,
+  resolves: Int = 0,             // How many of the findings its removal resolves.
+  is_link: Bool = false,         // It's all that joins two other sightings that are in conflict.
+  clears_history: Bool = false,  // Without it, none of the turtles that are left is flagged.
+}
+
+pub data Diagnosis { findings: List<Finding>, has_more: Bool, suspects: List<Suspect> }
+
+// Looks at the first `most` conflicts, and puts the likeliest suspect first.
+pub fn diagnose(turtle: History, most: Int) -> Diagnosis {
+  require most >= 1
+
+  found = conflicts.find(turtle, most + 1)
+  has_more = found.size > most
+  findings = trace_conflicts(turtle, found.first_items(most))
+
+  var suspects = tally(findings)
+  for edit suspect in suspects {
+    suspect.clears_history =
+      suspect.resolves == findings.size and (not has_more or is_clear_without(turtle, suspect.at))
+  }
+
+  suspects.sort_by(it => (not it.clears_history, -it.resolves, not it.is_link, it.at))
+  Diagnosis { findings, has_more, suspects }
+}
+
+// The sightings that lie on every chain of tags between a conflict's two ends, and the ends
+// themselves, are the dominators of one end in a search from the other.
+fn trace_conflicts(turtle: History, found: [Conflict]) -> List<Finding> {
+  links = link_graph(turtle)
+  var findings = List<Finding>()
+  for same_later in found.chunks_by(conflict => conflict.later) {
+    dominators = links.dominators(same_later[0].later)
+    for conflict in same_later {
+      var resolved_by: List<Size> = [conflict.earlier], node = conflict.earlier
+      while node != conflict.later {
+        node = dominators.immediate_dominator(node) else panic("a history is all joined up")
+        if node < turtle.sightings.size { resolved_by.push(node) }
+      }
+
+      findings.push(Finding { conflict, resolved_by })
+    }
+  }
+
+  findings
+}
+
+// Has a node for each sighting, then one for each tag, and edges both ways between a sighting and
+// its tags.
+fn link_graph(turtle: History) -> Graph {
+  var tag_nodes = Map<Tag, Int>(), edges = List<(Int, Int)>()
+  for at, seen in turtle.sightings {
+    for reading in seen.tags {
+      unused = turtle.sightings.size + tag_nodes.size
+      node = tag_nodes.get_or_insert(reading.tag, unused)
+      edges.push((at, node))
+      edges.push((node, at))
+    }
+  }
+
+  Graph.from_edges(turtle.sightings.size + tag_nodes.size, edges)
+    else panic("a history has fewer than 2^29 readings")
+}
+
+fn tally(findings: [Finding]) -> List<Suspect> {
+  var suspects = Map<Size, Suspect>()
+  for finding in findings {
+    for at in finding.resolved_by {
+      edit suspect = suspects.get_or_insert(at, Suspect { at })
+      suspect.resolves += 1
+      if at != finding.conflict.earlier and at != finding.conflict.later { suspect.is_link = true }
+    }
+  }
+
+  suspects.values()
+}
+
+fn is_clear_without(turtle: History, at: Size) -> Bool {
+  var rest = copy turtle.sightings
+  _ = rest.remove(at)
+  not history.assemble(rest).any(left => conflicts.is_flagged(left))
+}
