@@ -298,3 +298,44 @@ test "correcting a beach's position corrects the flags" {
     expect not is_flagged("A1")
   })
 }
+
+test "a biologist is shown each conflict, and the misreading first among the suspects" {
+  with_beaches(ana => {
+    report_misreading(ana)
+    found = admin().get("/turtles/B1/conflicts")
+    expect found.text_at("turtle") == "A1" and found.json_at("has_more_conflicts") == "false"
+    expect found.json_at("conflicts")
+      == `[{"sightings":[1,2],"reasons":["distant_beaches"],"resolved_by":[1,4,2]}]`
+    expect [0, 1, 2].map(at => found.int_at("suspects.{at}.sighting.id")) == [4, 1, 2]
+    expect found.json_at("suspects.0.is_link") == "true"
+    expect found.json_at("suspects.0.clears_history") == "true"
+    expect found.int_at("suspects.0.resolves") == 1
+
+    _ = set_aside(admin(), 4)
+    expect admin().get("/turtles/B1/conflicts").body
+      == `{"turtle":"B1","suspects":[],"conflicts":[],"has_more_conflicts":false}`
+    expect admin().get("/turtles/Q1/conflicts").status() == 404
+  })
+}
+
+fn names(page: Reply) -> List<Text> {
+  List.filled_by(page.int_at("items.size"), at => page.text_at("items.{at}.name"))
+}
+
+test "turtles are listed by name, and a biologist can ask for the flagged ones" {
+  with_beaches(ana => {
+    report_misreading(ana)
+    for tags in ["D1", "C1"] { _ = send_report(ana, tags) }
+    flagged = admin().get("/turtles?is_flagged=true")
+    expect names(flagged) == ["A1"] and flagged.int_at("items.0.sighting_count") == 4
+    expect flagged.text_at("items.0.first_seen") == "2000-07-01"
+    expect flagged.text_at("items.0.last_seen") == "2003-07-01"
+    expect names(admin().get("/turtles?is_flagged=false")) == ["C1", "D1"]
+
+    _ = set_aside(admin(), 4)
+    first = admin().get("/turtles?limit=2")
+    second = admin().get("/turtles?limit=2&after={first.text_at("next")}")
+    expect names(first) == ["A1", "B1"] and names(second) == ["C1", "D1"]
+    expect not second.body.contains("next")
+  })
+}

@@ -4,7 +4,7 @@ import sql { Row }
 import time { Date }
 import server/db
 import server/http { SignedIn }
-import ./access
+import ./access { Biologist }
 import ./history { History }
 import ./sighting { Flipper, ShellLength, Sighting, Tag }
 import ./sighting_rows { pair_up }
@@ -57,4 +57,19 @@ pub fn turtle_with(caller: SignedIn<Text>, tag: Tag) -> History? {
   }
 
   turtles.pop()
+}
+
+// Every accepted sighting, as they were at one moment.
+pub fn all_accepted(biologist: Biologist) -> List<Sighting> {
+  caller = http.caller_of_staff(biologist)
+  var sightings = List<Sighting>()
+  db.each_batch<SitedRow>(
+    """
+      select {sited_columns}
+      from {access.accepted_sightings(caller)} join {access.beaches(caller)} on beach.id = beach_id
+      """,
+    rows => for found in rows { sightings.push(found.sighting()) },
+  )
+
+  sightings
 }
