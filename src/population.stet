@@ -1,0 +1,137 @@
+// Counts nesting females, and the years between their visits.
+import json { Json }
+import time { Date }
+import ./conflicts { is_possible }
+import ./history { History }
+import ./sighting { Sighting }
+
+// With no beach, every sighting counts.
+fn is_on(seen: Sighting, beach_id: Int?) -> Bool { beach_id is none or seen.beach_id == beach_id }
+
+// ## Nesting females
+
+// A flagged history counts as one of the `females`, though it may be several.
+pub data SeasonCount is Json { season: Int, females: Int = 0, flagged: Int = 0 }
+
+// A season is a year long, and is named for the year in which it begins.
+fn season_of(night: Date, first_month: time.Month) -> Int {
+  if night.month >= first_month { night.year } else { night.year - 1 }
+}
+
+// Has each season in which a female was seen, from the earliest.
+pub fn count_females(
+  turtles: [History],
+  beach_id: Int?,
+  first_month: time.Month,
+) -> List<SeasonCount> {
+  var counts = Map<Int, SeasonCount>()
+  for turtle in turtles {
+    is_flagged = conflicts.is_flagged(turtle)
+    var seasons = Set<Int>()
+    for seen in turtle.sightings {
+      if is_on(seen, beach_id) { seasons.add(season_of(seen.nested_on, first_month)) }
+    }
+
+    for season in seasons {
+      edit count = counts.get_or_insert(season, SeasonCount { season })
+      count.females += 1
+      if is_flagged { count.flagged += 1 }
+    }
+  }
+
+  counts.values().sorted_by(count => count.season)
+}
+
+// ## Returns
+
+// Whether the turtle came back at this sighting, after a gap that's within half a year of `years`.
+// A year is 365.25 days. A return belongs to the beach that she came back to.
+spec fn is_return(turtle: History, at: Int, years: Int, beach_id: Int?) -> Bool {
+  1 <= at < turtle.sightings.size
+    and years >= 1
+    and (beach_id is none or turtle.sightings[at].beach_id == beach_id)
+    and -731
+      < 4 * (turtle.sightings[at].night() - turtle.sightings[at - 1].night()) - 1461 * years
+      < 731
+}
+
+spec fn count_returns(turtle: History, years: Int, beach_id: Int?) -> Int {
+  range_list(1, turtle.sightings.size).count(at => is_return(turtle, at, years, beach_id))
+}
+
+// The years that each return took.
+pub fn return_intervals(turtles: [History], beach_id: Int?) -> List<Int> {
+  // A flagged history adds nothing, and every other adds each of its returns once.
+  claim every years: Int {
+    result.count_of(years) == turtles.sum(turtle => {
+      if is_possible(turtle) { count_returns(turtle, years, beach_id) } else { 0 }
+    })
+  }
+
+  var intervals = List<Int>()
+  for at, turtle in turtles {
+    invariant every years: Int {
+      intervals.count_of(years) == turtles[..at].sum(done => {
+        if is_possible(done) { count_returns(done, years, beach_id) } else { 0 }
+      })
+    }
+
+    if not conflicts.is_flagged(turtle) { intervals.append(intervals_of(turtle, beach_id)) }
+  }
+
+  intervals
+}
+
+// This goes by the gap and not by the calendar, so that a season which spans New Year isn't a
+// return.
+fn intervals_of(turtle: History, beach_id: Int?) -> List<Int> {
+  claim every years: Int {
+    result.count_of(years) == count_returns(turtle, years, beach_id)
+  }
+
+  var intervals = List<Int>()
+  for at in 1..turtle.sightings.size {
+    invariant every years: Int {
+      intervals.count_of(years)
+        == range_list(1, at).count(done => is_return(turtle, done, years, beach_id))
+    }
+
+    gap = nearest_years(turtle.sightings[at].night() - turtle.sightings[at - 1].night())
+    if gap >= 1 and is_on(turtle.sightings[at], beach_id) { intervals.push(gap) }
+  }
+
+  intervals
+}
+
+// There are 1461 days in four years.
+fn nearest_years(days: Size) -> Int { (4 * days + 1461 / 2) / 1461 }
+
+pub type MeanYears = Decimal(2)
+pub data IntervalCount is Json { years: Int, returns: Int }
+
+pub data ReturnSummary {
+  returns: Int,
+  mean_years: MeanYears?,
+  intervals: List<IntervalCount>,
+  flagged_left_out: Int,
+}
+
+pub ReturnSummary is Json { writes_null = true }
+
+pub fn summarize_returns(turtles: [History], beach_id: Int?) -> ReturnSummary {
+  intervals = return_intervals(turtles, beach_id).sorted()
+  ReturnSummary {
+    returns: intervals.size,
+    mean_years: if intervals.is_empty() {
+      none
+    } else {
+      MeanYears(intervals.sum()).div(intervals.size, :half_even)
+    },
+    intervals: intervals
+      .chunks_by(years => years)
+      .map(same => IntervalCount { years: same[0], returns: same.size }),
+    flagged_left_out: turtles.count(turtle => {
+      turtle.sightings.any(seen => is_on(seen, beach_id)) and conflicts.is_flagged(turtle)
+    }),
+  }
+}

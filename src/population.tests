@@ -1,0 +1,78 @@
+import ./samples { Beach, model_conflicts, model_turtle, random_survey, seen, shuffled }
+
+fn nesting_on(nights: [Str]) -> List<History> {
+  history.assemble(List.filled_by(nights.size, at => seen(at, "A1", nights[at])))
+}
+
+expect count_females([], none, 1) == []
+
+expect summarize_returns([], none)
+  == ReturnSummary { returns: 0, mean_years: none, intervals: [], flagged_left_out: 0 }
+
+// These are 182, 183, 547 and 548 days apart.
+expect return_intervals(nesting_on(["2001-01-01", "2001-07-02"]), none) == []
+expect return_intervals(nesting_on(["2001-01-01", "2001-07-03"]), none) == [1]
+expect return_intervals(nesting_on(["2001-01-01", "2002-07-02"]), none) == [1]
+expect return_intervals(nesting_on(["2001-01-01", "2002-07-03"]), none) == [2]
+
+test "a season that spans New Year is one visit, and one season if it begins in July" {
+  turtles = nesting_on(["2000-12-20", "2001-01-05", "2003-11-30"])
+  expect return_intervals(turtles, none) == [3]
+  expect count_females(turtles, none, 7).map(count => count.season) == [2000, 2003]
+  expect count_females(turtles, none, 1).map(count => count.season) == [2000, 2001, 2003]
+}
+
+test "returns are summed up without the flagged history" {
+  turtles = history.assemble([
+    seen(0, "A1", "2000-07-01"),
+    seen(1, "A1", "2002-09-01"),
+    seen(2, "A1", "2005-06-01", :gandoca),
+    seen(3, "B1", "2000-07-01"),
+    seen(4, "B1", "2002-07-01"),
+    seen(5, "C1", "2000-07-01"),
+    seen(6, "C1", "2009-07-01", :ostional),
+  ])
+
+  expect summarize_returns(turtles, none) == ReturnSummary {
+    returns: 3,
+    mean_years: 2.33,
+    intervals: [IntervalCount { years: 2, returns: 2 }, IntervalCount { years: 3, returns: 1 }],
+    flagged_left_out: 1,
+  }
+
+  at_gandoca = summarize_returns(turtles, Int(Beach.gandoca))
+  expect at_gandoca.returns == 1 and at_gandoca.mean_years == 3 and at_gandoca.flagged_left_out == 0
+}
+
+// A random survey's nights are all in July, so its gaps are whole calendar years.
+test "in any order of reports, the statistics match a plain count" (seed: Int, order: Int) {
+  survey = random_survey(seed)
+  beach_id: Int? = each(none, 0, 2)
+  turtles = history.assemble(shuffled(survey, order))
+  females = Set.of(survey.map(one => model_turtle(survey, one))).keys()
+  flagged = females.filter(ids => model_conflicts(survey).any(pair => ids.has(pair.0)))
+
+  var counts = List<SeasonCount>()
+  for season in 2000..2004 {
+    here = survey.filter(
+      one => one.nested_on.year == season and one.beach_id == (beach_id else one.beach_id)
+    )
+    count = SeasonCount {
+      season,
+      females: females.count(ids => here.any(one => ids.has(one.id))),
+      flagged: flagged.count(ids => here.any(one => ids.has(one.id))),
+    }
+
+    if count.females > 0 { counts.push(count) }
+  }
+
+  expect count_females(turtles, beach_id, 1) == counts
+
+  var gaps = List<Int>()
+  for ids in females.filter(ids => not flagged.has(ids)) {
+    years = Set.of(ids.map(id => survey[id].nested_on.year)).keys().sorted()
+    for at in 1..years.size { gaps.push(years[at] - years[at - 1]) }
+  }
+
+  expect return_intervals(turtles, none).sorted() == gaps.sorted()
+}
