@@ -14,6 +14,7 @@ import ./database
 import ./beaches
 import ./sightings
 import ./turtles
+import ./statistics
 
 fn add_routes(edit router: http.Router<Text>) {
   // No write needs a key, since sending one twice never adds a second row.
@@ -23,6 +24,7 @@ fn add_routes(edit router: http.Router<Text>) {
   beaches.add_routes(edit router)
   sightings.add_routes(edit router)
   turtles.add_routes(edit router)
+  statistics.add_routes(edit router)
   router.health("/healthz", () => true)
 }
 

@@ -339,3 +339,37 @@ test "turtles are listed by name, and a biologist can ask for the flagged ones" 
     expect not second.body.contains("next")
   })
 }
+
+// ## Statistics
+
+test "a flagged history has no returns until its misreading is set aside" {
+  with_beaches(ana => {
+    report_misreading(ana)
+    expect admin().get("/statistics/returns").body
+      == `{"returns":0,"mean_years":null,"intervals":[],"flagged_left_out":1}`
+    expect admin().get("/statistics/females").json_at("seasons.0")
+      == `{"season":2000,"females":1,"flagged":1}`
+
+    _ = set_aside(admin(), 4)
+    expect admin().get("/statistics/returns").body
+      == `{"returns":1,"mean_years":3.00,"intervals":[{"years":3,"returns":1}],"flagged_left_out":0}`
+    expect admin().get("/statistics/females").json_at("seasons")
+      == `[{"season":2000,"females":2,"flagged":0},{"season":2003,"females":1,"flagged":0}]`
+  })
+}
+
+test "statistics can be for one beach, and a season can begin in any month" {
+  with_beaches(ana => {
+    _ = send_report(ana, "A1", "2000-12-20")
+    _ = send_report(ana, "A1", "2001-01-05")
+    _ = send_report(ana, "A1", "2003-01-05", beach_id: 2)
+    expect admin().get("/statistics/females?beach_id=1&first_month=7").json_at("seasons")
+      == `[{"season":2000,"females":1,"flagged":0}]`
+    expect admin().get("/statistics/returns?beach_id=1").int_at("returns") == 0
+    expect admin().get("/statistics/returns?beach_id=2").int_at("returns") == 1
+
+    for query in ["females?first_month=13", "females?beach_id=3", "returns?beach_id=3"] {
+      expect admin().get("/statistics/{query}").status() == 400
+    }
+  })
+}

@@ -1,0 +1,52 @@
+// The routes for counts of nesting females and their return intervals.
+import error
+import json { Json }
+import time
+import server/db
+import server/http
+import server/verbs { Verbs }
+import ./access { Biologist }
+import ./history
+import ./population { ReturnSummary, SeasonCount }
+import ./survey
+
+pub fn add_routes(edit router: http.Router<Text>) {
+  router.read("GET /statistics/females", count_females)
+  router.read("GET /statistics/returns", summarize_returns)
+}
+
+data FemalesQuery is http.Query { beach_id: Int? = none, first_month: time.Month = 1 }
+data Seasons is Json { seasons: List<SeasonCount> }
+
+fn count_females(biologist: Biologist, request: http.Request, query: FemalesQuery) -> Seasons {
+  check_beach(biologist, query.beach_id)
+  sightings = survey.all_accepted(biologist)
+  request.compute(() => Seasons {
+    seasons: population.count_females(
+      history.assemble(sightings),
+      query.beach_id,
+      query.first_month,
+    ),
+  })
+}
+
+data ReturnsQuery is http.Query { beach_id: Int? = none }
+
+// Even for one beach this needs every sighting, since links and conflicts can be on any other.
+fn summarize_returns(
+  biologist: Biologist,
+  request: http.Request,
+  query: ReturnsQuery,
+) -> ReturnSummary {
+  check_beach(biologist, query.beach_id)
+  sightings = survey.all_accepted(biologist)
+  request.compute(() => population.summarize_returns(history.assemble(sightings), query.beach_id))
+}
+
+// Otherwise a wrong id would look like a beach where nothing nests.
+fn check_beach(biologist: Biologist, beach_id: Int?) {
+  id = beach_id else return
+  found =
+    db.one<Int>("select id from {access.beaches(http.caller_of_staff(biologist))} where id = {id}")
+  _ = error.check_field("beach_id", found, "isn't a known beach")
+}
