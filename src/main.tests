@@ -181,6 +181,27 @@ test "a retry records one sighting, whatever went wrong with the first try" {
   })
 }
 
+fn send_batch(client: TestClient, reports: [Text]) -> Reply {
+  client.post("/sightings/batch", "\{\"sightings\":[{reports.join(",")}]}")
+}
+
+test "a biologist loads a batch, which is recorded whole or not at all" {
+  with_beaches(ana => {
+    _ = send_report(ana, "B1")
+    reports: List<Text> = [report_body("A1"), report_body("B1"), report_body("a1")]
+    expect send_batch(ana, reports).status() == 403
+
+    refused = send_batch(admin(), reports + [report_body("C1", beach_id: 3)])
+    expect refused.status() == 400 and refused.contains("sightings[3].beach_id")
+    expect ana.get("/sightings").int_at("items.size") == 1
+
+    loaded = send_batch(admin(), reports)
+    id = ana.get("/turtles/A1").int_at("sightings.0.id")
+    expect loaded.json_at("ids") == "[{id},1,{id}]" and loaded.int_at("added") == 1
+    expect send_batch(admin(), reports).int_at("added") == 0
+  })
+}
+
 // ## Turtles
 
 fn sighting_ids(turtle: Reply) -> List<Int> {

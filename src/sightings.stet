@@ -14,6 +14,10 @@ import ./sighting_rows { SightingRow, SightingView }
 
 pub fn add_routes(edit router: http.Router<Text>) {
   router.change("POST /sightings", add_sighting)
+  router.with(http.Options { max_body: 2 << 20 }, group => {
+    group.change("POST /sightings/batch", add_batch)
+  })
+
   router.read("GET /sightings", list_sightings)
   router.read("GET /sightings/:id", show_sighting)
   router.change("PUT /sightings/:id/set-aside", set_aside)
@@ -25,14 +29,32 @@ fn add_sighting(caller: SignedIn<Text>, edit tx: Tx, new: Report) -> http.Respon
   http.json(if recorded.is_new { 201 } else { 200 }, json.encode(recorded.row.view()))
 }
 
+type Reports = List<Report> where it.size <= 1000
+data Batch is Json { sightings: Reports }
+data BatchResult is Json { ids: List<Int> = [], added: Int = 0 }
+
+// For loading old logbooks. If one report is refused, none is recorded.
+fn add_batch(biologist: Biologist, edit tx: Tx, batch: Batch) -> BatchResult {
+  caller = http.caller_of_staff(biologist)
+  var outcome = BatchResult {}
+  for at, new in batch.sightings {
+    recorded = record(edit tx, caller, new, path: "sightings[{at}].")
+    outcome.ids.push(recorded.row.id)
+    if recorded.is_new { outcome.added += 1 }
+  }
+
+  outcome
+}
+
 data Recorded { row: SightingRow, is_new: Bool }
 
 // A report that says just what an earlier one did is that sighting. A second copy of a misreading
-// would hide it, since removing either copy would leave the animals joined.
-fn record(edit tx: Tx, caller: SignedIn<Text>, new: Report) -> Recorded {
-  if new.refusal(time.date(Clock.now())) is some(refusal) { fail explain(refusal) }
+// would hide it, since removing either copy would leave the animals joined. `path` says where the
+// report is in the request, for errors.
+fn record(edit tx: Tx, caller: SignedIn<Text>, new: Report, path: Str = "") -> Recorded {
+  if new.refusal(time.date(Clock.now())) is some(refusal) { fail explain(refusal, path) }
   if tx.one<Int>("select id from {access.beaches(caller)} where id = {new.beach_id}") is none {
-    fail error.with_field(error.bad_request("isn't a known beach"), "beach_id")
+    fail error.with_field(error.bad_request("isn't a known beach"), "{path}beach_id")
   }
 
   readings = new.readings()
@@ -56,12 +78,12 @@ fn record(edit tx: Tx, caller: SignedIn<Text>, new: Report) -> Recorded {
   Recorded { row: row.required(earlier), is_new: false }
 }
 
-fn explain(refusal: Refusal) -> error.Error {
+fn explain(refusal: Refusal, path: Str) -> error.Error {
   match refusal {
-    :in_the_future => error.with_field(error.bad_request("is in the future"), "nested_on")
+    :in_the_future => error.with_field(error.bad_request("is in the future"), "{path}nested_on")
     :too_long_ago =>
-      error.with_field(error.bad_request("is before {report.earliest_year}"), "nested_on")
-    :repeated_tag => error.with_field(error.bad_request("has the same tag twice"), "tags")
+      error.with_field(error.bad_request("is before {report.earliest_year}"), "{path}nested_on")
+    :repeated_tag => error.with_field(error.bad_request("has the same tag twice"), "{path}tags")
   }
 }
 
