@@ -3,8 +3,10 @@ import json
 import keys { FakeKeys }
 import tasks
 import server/db { Schema }
-import server/scenarios { Reply, TestClient, anonymous, as_user, becomes_true }
+import server/scenarios { Reply, TestClient, anonymous, as_user, becomes_true, kill, start }
 import server/test_db
+import ./samples
+import ./sighting { Sighting }
 
 with scenarios
 
@@ -393,4 +395,97 @@ test "statistics can be for one beach, and a season can begin in any month" {
       expect admin().get("/statistics/{query}").status() == 400
     }
   })
+}
+
+// ## The whole server
+
+test "nothing is shown without signing in, and a volunteer can't use a biologist's routes" {
+  with_beaches(ana => {
+    report_misreading(ana)
+    for path in ["/beaches", "/sightings", "/sightings/1", "/turtles/A1"] {
+      expect anonymous().get(path).status() == 401 and ana.get(path).status() == 200
+    }
+
+    for path in [
+      "/turtles", "/turtles/A1/conflicts", "/statistics/females", "/statistics/returns",
+    ] {
+      expect anonymous().get(path).status() == 401 and ana.get(path).status() == 403
+    }
+
+    expect send_report(anonymous(), "A1").status() == 401
+    expect with_token("stranger", "a guess").get("/sightings").status() == 401
+  })
+}
+
+type SmallNumber = Int where 0 <= it <= 5
+
+type Action =
+  | report(SmallNumber, SmallNumber, Bool)
+  | set_aside(SmallNumber)
+  | restore(SmallNumber)
+  | crash
+
+type Actions = List<Action> where it.size <= 14
+
+// Every report is for one night, so a turtle is flagged exactly if it's on both beaches.
+test "the server agrees with a plain list of sightings" (actions: Actions) {
+  set_time_limit(5m)
+  with_beaches(ana => {
+    var reported = List<Sighting>(), aside = Set<Int>()
+    for action in [Action.report(0, 1, false), :report(2, 3, true)] + actions {
+      match action {
+        :report(a, b, is_far) => {
+          tags = if a == b { "T{a}" } else { "T{min(a, b)} T{max(a, b)}" }
+          reply = send_report(ana, tags, beach_id: if is_far { 2 } else { 1 })
+          new = samples.seen(
+            reply.int_at("id"),
+            tags,
+            beach: if is_far { :gandoca } else { :tortuguero },
+          )
+          expect reply.status() == if reported.has(new) { 200 } else { 201 }
+          reported.push_unique(new)
+        }
+        :set_aside(pick) => {
+          id = reported[pick % reported.size].id
+          expect set_aside(admin(), id).status() == 200
+          aside.add(id)
+        }
+        :restore(pick) => {
+          id = reported[pick % reported.size].id
+          expect restore(admin(), id).status() == 200
+          _ = aside.swap_remove(id)
+        }
+        :crash => {
+          kill()
+          start([])
+        }
+      }
+    }
+
+    expect_turtles(reported.filter(one => not aside.has(one.id)))
+  })
+}
+
+// One turtle is found by SQL, and the list by the code, so this checks both.
+fn expect_turtles(accepted: [Sighting]) {
+  var counts = Map<Text, Int>()
+  for number in 0..=5 {
+    tag = "T{number}"
+    turtle = admin().get("/turtles/{tag}")
+    wearer = accepted.first_where(one => one.has_tag(tag)) else {
+      expect turtle.status() == 404
+      continue
+    }
+
+    ids = samples.model_turtle(accepted, wearer)
+    expect sighting_ids(turtle).sorted() == ids
+    expect is_flagged(tag) == samples.model_conflicts(accepted).any(pair => ids.has(pair.0))
+    counts[turtle.text_at("name")] = ids.size
+  }
+
+  listed = admin().get("/turtles")
+  expect names(listed) == counts.keys().sorted()
+  for at, name in names(listed) {
+    expect listed.int_at("items.{at}.sighting_count") == counts[name]
+  }
 }
