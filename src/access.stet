@@ -85,3 +85,9 @@ pub fn sightings_to_review(_: Biologist) -> sql.Writable<Sightings, sql.Everyone
 pub fn own_reports(caller: SignedIn<Text>) -> sql.Writable<Sightings, sql.Everyone> {
   Sightings.rows().restrict_to("reported_by = {account_id(caller)}")
 }
+
+// Says which sightings have each tag. A trigger fills it in.
+pub type TagIndex {}
+TagIndex is tables.Shared { name = "tag_index" }
+
+pub fn tag_index(_: SignedIn<Text>) -> sql.Rows<TagIndex> { TagIndex.rows().read_only() }

@@ -43,8 +43,7 @@ pub Migrations is db.Schema {
           flippers text[] not null check (cardinality(flippers) = cardinality(tags)),
           reported_by bigint not null references account);
         create unique index reported_once
-          on sighting (beach_id, nested_on, tags, flippers, coalesce(shell_cm, 0));
-        create index sighting_by_tag on sighting using gin (tags) with (fastupdate = off)
+          on sighting (beach_id, nested_on, tags, flippers, coalesce(shell_cm, 0))
         """,
     ),
     db.step(
@@ -55,6 +54,25 @@ pub Migrations is db.Schema {
           add set_aside_at timestamptz,
           add set_aside_reason text,
           add check (num_nulls(set_aside_by, set_aside_at, set_aside_reason) in (0, 3))
+        """,
+    ),
+
+    // With a GIN index on `tags` instead, Postgres guesses that each tag is in a fixed share of all
+    // the sightings, and so plans a turtle's lookup badly once there are many.
+    db.step(
+      "create_tag_index",
+      """
+        create table tag_index (
+          tag text not null,
+          sighting_id bigint not null references sighting,
+          primary key (tag, sighting_id));
+        create function index_tags() returns trigger language plpgsql as $$
+          begin
+            insert into tag_index select unnest(new.tags), new.id;
+            return null;
+          end $$;
+        create trigger index_tags after insert on sighting
+          for each row execute function index_tags()
         """,
     ),
   ]

@@ -102,7 +102,8 @@ fn list_sightings(
 
   if filter.tag is some(written) {
     tag = error.check_field("tag", parse_tag(written), "isn't a tag")
-    rows = rows.where("tags @> array[{tag}::text]")
+    rows =
+      rows.where("id in (select sighting_id from {access.tag_index(caller)} where tag = {tag})")
   }
 
   page = db.page<SightingRow>(rows, "id", paging.page())

@@ -38,16 +38,24 @@ const sited_columns: Sql = """
 // The history of the turtle that has worn this tag. The database follows the tags too, so that one
 // turtle doesn't cost a read of the whole survey.
 pub fn turtle_with(caller: SignedIn<Text>, tag: Tag) -> History? {
-  accepted = access.accepted_sightings(caller)
+  (accepted, tag_index) = (access.accepted_sightings(caller), access.tag_index(caller))
+
+  // Each `offset 0` keeps a lookup from being turned into a join, which could scan a table at every
+  // step of the chain.
   rows = db.all<SitedRow>("""
     with recursive worn (tag) as (
       select {tag}::text
       union
-      select unnest(sighting.tags) from worn join {accepted} on sighting.tags @> array[worn.tag])
+      select unnest(seen.tags)
+      from worn,
+        lateral (select sighting_id from {tag_index} where tag = worn.tag offset 0) indexed,
+        lateral (select tags from {accepted} where id = indexed.sighting_id offset 0) seen)
     select {sited_columns}
-    from worn
-      join {accepted} on sighting.tags @> array[worn.tag] and sighting.tags[1] = worn.tag
+    from worn,
+      lateral (select sighting_id from {tag_index} where tag = worn.tag offset 0) indexed,
+      lateral (select * from {accepted} where id = indexed.sighting_id offset 0) sighting
       join {access.beaches(caller)} on beach.id = beach_id
+    where tags[1] = worn.tag
     order by sighting.id
     """)
 
