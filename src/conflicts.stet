@@ -1,6 +1,7 @@
 // Checks a history for pairs of sightings that can't be the same animal.
 import ./history { History }
 import ./impossible { could_follow }
+import ./precedents { Precedents }
 import ./site
 
 // Two positions in a history's sightings.
@@ -45,14 +46,20 @@ pub fn find(turtle: History, most: Int) -> List<Conflict> {
   }
 
   sightings = turtle.sightings
-  var found = List<Conflict>()
+  var found = List<Conflict>(), before = Precedents()
   for later in 0..sightings.size {
-    for earlier in 0..later {
-      if impossible.are_in_conflict(sightings[earlier], sightings[later]) {
-        found.push(Conflict { earlier, later })
-        if found.size == most { return found }
+    invariant before.stand_for(sightings, later)
+
+    if before.rule_out(turtle, later) {
+      for earlier in 0..later {
+        if impossible.are_in_conflict(sightings[earlier], sightings[later]) {
+          found.push(Conflict { earlier, later })
+          if found.size == most { return found }
+        }
       }
     }
+
+    before.add(turtle, later)
   }
 
   found

@@ -69,3 +69,9 @@ fn shrank(was: ShellLength, now: ShellLength) -> Bool { was - now > measuring_er
 fn grew_too_fast(was: ShellLength, now: ShellLength, days: Int) -> Bool {
   (now - was - measuring_error) * 365 > growth_per_year * days
 }
+
+// A number that stays the same while a shell grows as fast as it can. So the sighting for which
+// it's lowest is the one that limits later lengths the most.
+pub fn size_for_date(length: ShellLength, night: Int) -> Int {
+  (length * 365 - growth_per_year * night).units
+}

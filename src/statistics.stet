@@ -11,8 +11,10 @@ import ./population { ReturnSummary, SeasonCount }
 import ./survey
 
 pub fn add_routes(edit router: http.Router<Text>) {
-  router.read("GET /statistics/females", count_females)
-  router.read("GET /statistics/returns", summarize_returns)
+  router.with(survey.whole_survey_limits, group => {
+    group.read("GET /statistics/females", count_females)
+    group.read("GET /statistics/returns", summarize_returns)
+  })
 }
 
 data FemalesQuery is http.Query { beach_id: Int? = none, first_month: time.Month = 1 }

@@ -67,6 +67,9 @@ pub fn turtle_with(caller: SignedIn<Text>, tag: Tag) -> History? {
   turtles.pop()
 }
 
+// For a route that calls `all_accepted`. It needs about 500 bytes and 2 µs for each sighting.
+pub const whole_survey_limits = http.Options { memory: 2 << 30, slow: :finish }
+
 // Every accepted sighting, as they were at one moment.
 pub fn all_accepted(biologist: Biologist) -> List<Sighting> {
   caller = http.caller_of_staff(biologist)

@@ -14,8 +14,8 @@ import ./sighting { Reading, ShellLength, Sighting, Tag, parse_tag }
 import ./survey
 
 pub fn add_routes(edit router: http.Router<Text>) {
-  router.read("GET /turtles", list_turtles)
   router.read("GET /turtles/:tag", show_turtle)
+  router.with(survey.whole_survey_limits, group => group.read("GET /turtles", list_turtles))
   router.read("GET /turtles/:tag/conflicts", show_conflicts)
 }
 
@@ -45,8 +45,12 @@ fn find_turtle(caller: SignedIn<Text>, written_tag: Str) -> History {
   error.found(survey.turtle_with(caller, error.found(parse_tag(written_tag))))
 }
 
-fn show_turtle(caller: SignedIn<Text>, tag: Str) -> TurtleView {
+fn show_turtle(caller: SignedIn<Text>, request: http.Request, tag: Str) -> TurtleView {
   turtle = find_turtle(caller, tag)
+  request.compute(() => TurtleView.of(turtle))
+}
+
+fn TurtleView.of(turtle: History) -> TurtleView {
   TurtleView {
     name: turtle.name(),
     is_flagged: conflicts.is_flagged(turtle),

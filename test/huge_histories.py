@@ -1,0 +1,45 @@
+#!/usr/bin/env python3
+"""Histories far larger than an animal's, as bad data makes, mustn't stop anyone's work.
+
+Set SIZE for the number of sightings in each.
+"""
+import datetime
+import os
+
+from service import load, report, running, timed_get
+
+SIZE = int(os.environ.get("SIZE", 10000))
+
+
+def night(number):
+    return datetime.date(1960, 1, 1) + datetime.timedelta(days=number * 20000 // SIZE)
+
+
+def on_left(*tags):
+    return {tag: "front_left" for tag in tags}
+
+
+with running():
+    # A logbook has NONE for every missing tag, which joins all of its turtles.
+    load([report(1, night(n), 90 + n % 30, on_left("NONE", f"P{n}")) for n in range(SIZE)])
+    assert len(timed_get("/turtles/NONE")["sightings"]) == SIZE
+    found = timed_get("/turtles/NONE/conflicts")
+    assert len(found["conflicts"]) == 500 and found["has_more_conflicts"]
+    assert not any(suspect["clears_history"] for suspect in found["suspects"])
+
+    # Each sighting shares one tag with the next, and only the two ends are in conflict.
+    lengths = {0: 120, SIZE - 1: 90}
+    load([report(1, night(n), lengths.get(n), on_left(f"C{n}", f"C{n + 1}")) for n in range(SIZE)])
+    found = timed_get("/turtles/C7/conflicts")
+    assert len(found["conflicts"]) == 1 and len(found["suspects"]) == SIZE
+    assert all(suspect["clears_history"] for suspect in found["suspects"])
+
+    # Nothing is impossible here, so there's no first conflict to stop at. These are the largest
+    # reports allowed.
+    tags = [f"{number:020}" for number in range(15)]
+    load([report(1, night(n), 100, on_left(f"W{n:019}", *tags)) for n in range(SIZE)])
+    assert not timed_get(f"/turtles/{tags[0]}")["is_flagged"]
+
+    assert timed_get("/statistics/returns")["flagged_left_out"] == 2
+    assert timed_get("/statistics/females")["seasons"][0]["females"] == 3
+    assert len(timed_get("/turtles")["items"]) == 3
