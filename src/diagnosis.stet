@@ -5,7 +5,8 @@ import ./history { History }
 import ./sighting { Tag }
 
 // Sightings are given as positions in the history. Removing any one of `resolved_by` takes away one
-// of the conflict's two sightings, or leaves them in different turtles.
+// of the conflict's two sightings, or leaves them in different turtles. They're in the order that
+// the tags lead, from the earlier sighting to the later.
 pub data Finding { conflict: Conflict, resolved_by: List<Size> }
 
 pub data Suspect {
@@ -26,10 +27,15 @@ pub fn diagnose(turtle: History, most: Int) -> Diagnosis {
   findings = trace_conflicts(turtle, found.first_items(most))
 
   var suspects = tally(findings)
-  for edit suspect in suspects {
-    suspect.clears_history =
-      suspect.resolves == findings.size and (not has_more or is_clear_without(turtle, suspect.at))
-  }
+  resolving_all = suspects.filter(it => it.resolves == findings.size).map(it => it.at)
+  clearing = Set.of(
+    if has_more {
+      keep_clearing(turtle, findings[0].conflict, resolving_all)
+    } else {
+      resolving_all
+    }
+  )
+  for edit suspect in suspects { suspect.clears_history = clearing.has(suspect.at) }
 
   suspects.sort_by(it => (not it.clears_history, -it.resolves, not it.is_link, it.at))
   Diagnosis { findings, has_more, suspects }
@@ -73,6 +79,7 @@ fn link_graph(turtle: History) -> Graph {
     else panic("a history has fewer than 2^29 readings")
 }
 
+// The suspects are in the order in which the findings first name them.
 fn tally(findings: [Finding]) -> List<Suspect> {
   var suspects = Map<Size, Suspect>()
   for finding in findings {
@@ -86,8 +93,26 @@ fn tally(findings: [Finding]) -> List<Suspect> {
   suspects.values()
 }
 
-fn is_clear_without(turtle: History, at: Size) -> Bool {
+// Those of `chain` whose removal leaves no flag at all. Each of them resolves `conflict`, and
+// they're in order from its earlier end. As the cut moves along the chain, the turtle at that end
+// only grows and the other only shrinks, so two binary searches save trying each cut.
+fn keep_clearing(turtle: History, conflict: Conflict, chain: [Size]) -> List<Size> {
+  (earlier, later) = (turtle.sightings[conflict.earlier], turtle.sightings[conflict.later])
+  start =
+    chain.partition_point(at => flagged_without(turtle, at).any(left => left.sightings.has(later)))
+  end = chain.partition_point(
+    at => not flagged_without(turtle, at).any(left => left.sightings.has(earlier))
+  )
+  if start >= end { return [] }
+
+  // A cut can leave a third turtle. If the next cut or the last one passed too, that turtle was
+  // checked as part of one of theirs.
+  if end - start == 1 and not flagged_without(turtle, chain[start]).is_empty() { return [] }
+  copy chain[start..end]
+}
+
+fn flagged_without(turtle: History, at: Size) -> List<History> {
   var rest = copy turtle.sightings
   _ = rest.remove(at)
-  not history.assemble(rest).any(left => conflicts.is_flagged(left))
+  history.assemble(rest).filter(left => conflicts.is_flagged(left))
 }

@@ -31,6 +31,18 @@ test "a sighting that only resolves the conflicts that are shown doesn't clear t
   expect found.suspects.map(it => (it.at, it.clears_history)) == [(2, true), (0, false), (1, false)]
 }
 
+test "a sighting that joins three turtles doesn't clear the history if the third is flagged" {
+  turtle = only_turtle([
+    seen(0, "A1", "2000-07-01", shell_cm: 120),
+    seen(1, "B1", "2001-07-01", shell_cm: 90),
+    seen(2, "A1 B1 C1", "2002-07-01"),
+    seen(3, "C1", "2003-07-01"),
+    seen(4, "C1", "2003-07-01", :gandoca),
+  ])
+
+  expect diagnose(turtle, 1).suspects.all(suspect => not suspect.clears_history)
+}
+
 test "the suspects are those that removing each sighting in turn finds" (seed: Int) {
   most = each(1, 3, 1000)
   for turtle in history.assemble(random_survey(seed)) {

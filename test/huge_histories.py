@@ -34,12 +34,19 @@ with running():
     assert len(found["conflicts"]) == 1 and len(found["suspects"]) == SIZE
     assert all(suspect["clears_history"] for suspect in found["suspects"])
 
+    # The same with thirty at each end, which makes more conflicts than are shown.
+    lengths = {**{n: 120 for n in range(30)}, **{SIZE - 1 - n: 90 for n in range(30)}}
+    load([report(1, night(n), lengths.get(n), on_left(f"D{n}", f"D{n + 1}")) for n in range(SIZE)])
+    found = timed_get("/turtles/D7/conflicts")
+    assert found["has_more_conflicts"]
+    assert sum(suspect["clears_history"] for suspect in found["suspects"]) == SIZE - 58
+
     # Nothing is impossible here, so there's no first conflict to stop at. These are the largest
     # reports allowed.
     tags = [f"{number:020}" for number in range(15)]
     load([report(1, night(n), 100, on_left(f"W{n:019}", *tags)) for n in range(SIZE)])
     assert not timed_get(f"/turtles/{tags[0]}")["is_flagged"]
 
-    assert timed_get("/statistics/returns")["flagged_left_out"] == 2
-    assert timed_get("/statistics/females")["seasons"][0]["females"] == 3
-    assert len(timed_get("/turtles")["items"]) == 3
+    assert timed_get("/statistics/returns")["flagged_left_out"] == 3
+    assert timed_get("/statistics/females")["seasons"][0]["females"] == 4
+    assert len(timed_get("/turtles")["items"]) == 4
