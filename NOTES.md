@@ -23,3 +23,28 @@
    itself is never lost, and can be restored.
 6. A sighting is offered as the way to resolve a conflict exactly when removing it alone would.
 7. Only a biologist can set a sighting aside, and nobody sees where turtles nest without signing in.
+
+## Other rules
+- A tag's code has 1 to 20 letters and digits. Case, spaces and hyphens are ignored, and leading
+  zeros aren't. A code is taken to be issued once, across all projects and decades.
+- A report has 1 to 16 different tags, and a date from 1900 to today in UTC. Its shell length is
+  optional, and is in centimeters to one decimal place, up to 300.
+- Every sighting counts as a nesting, and its date is the one on which the patrol's night began.
+- A report is never refused for contradicting another.
+- A report with the same beach, date, tags, flippers and length as an earlier one is that sighting,
+  whoever sends it. It gets 200 and not 201, and stays set aside if it was. So any report can be sent
+  again safely, and `idempotency-key` headers are ignored.
+- A sighting can't be edited or deleted. It shows who last set it aside, when and why, until it's
+  restored.
+- A turtle's name is the alphabetically first tag of its first night. It can change when sightings
+  are added or set aside, but any tag on an accepted sighting finds the turtle.
+- A beach is one point, in degrees to six decimal places, and distances are rounded down to whole
+  kilometers. Correcting a beach changes the flags of all its sightings, old and new.
+- A history shows its first 500 conflicts, by the date of the later sighting, and `has_more_conflicts`
+  says if there are more. Suspects come from those shown, but `clears_history` covers them all.
+- A season is a calendar year unless `first_month` says otherwise, and is named for the year in which
+  it begins. A female counts once in each season in which she was seen.
+- A return is a gap of 183 days or more between one sighting and the next, rounded to whole years. It
+  belongs to the beach that she came back to. A visit that no patrol saw makes a gap look longer.
+- Everyone who's signed in sees every sighting, and there's no quota on reports, since a biologist
+  invites each volunteer. Any biologist can replace any account's token, but not `ADMIN_TOKEN`.

@@ -1,4 +1,96 @@
 # One Turtle, Many Tags
 
-An HTTP service on Postgres that follows overlapping flipper tags to recognize each sea turtle.
-SPEC.md is the brief, and NOTES.md has the rules.
+An HTTP service on Postgres that recognizes sea turtles by their overlapping flipper tags.
+Volunteers report the tags that they saw together on a nesting female. The service follows shared
+tags into life histories, flags those that no one animal could have lived, and shows biologists
+which single sighting to set aside. It also counts nesting females and their return intervals.
+
+Only sightings are stored. Turtles, flags and statistics are worked out from them on each request.
+SPEC.md is the brief, and NOTES.md has the open questions and the smaller rules.
+
+## Running it
+Build it with `stet release`, which writes the program to out/. It needs Postgres 14 or later, and
+creates its own tables.
+
+    export ADMIN_TOKEN=$(openssl rand -hex 16)   # signs in as the first biologist
+    DATABASE_URL=postgres://localhost/turtles out/main
+
+It listens on 127.0.0.1:8080, unless `HOST` or `PORT` is set. `HOSTS` lists the names that it
+answers to. Here two females nest 144 km apart on one night, and a later misreading joins them:
+
+    api() { path=$1; shift; curl -s "127.0.0.1:8080$path" -H "Authorization: Bearer $ADMIN_TOKEN" "$@"; echo; }
+
+    api /beaches --json '{"name": "Tortuguero", "coast": "caribbean", "latitude": 10.54, "longitude": -83.5}'
+    api /beaches --json '{"name": "Gandoca", "coast": "caribbean", "latitude": 9.59, "longitude": -82.6}'
+    api /sightings --json '{"beach_id": 1, "nested_on": "2000-07-01", "shell_cm": 101.5,
+      "tags": [{"tag": "A1", "flipper": "front_left"}, {"tag": "A2", "flipper": "front_right"}]}'
+    api /sightings --json '{"beach_id": 2, "nested_on": "2000-07-01",
+      "tags": [{"tag": "B1", "flipper": "front_left"}, {"tag": "B2", "flipper": "front_right"}]}'
+    api /sightings --json '{"beach_id": 1, "nested_on": "2003-07-10",
+      "tags": [{"tag": "A1", "flipper": "front_left"}, {"tag": "B2", "flipper": "front_right"}]}'
+
+    api /turtles/B1/conflicts    # sighting 3 is the first suspect
+    api /sightings/3/set-aside -X PUT --json '{"reason": "A2 was misread as B2"}'
+    api /statistics/females      # two females in 2000
+
+To correct a sighting, set it aside and report it again as it should have been.
+
+## Routes
+Each but `GET /healthz` needs a bearer token. A list has `items`, and a `next` to pass as `after` if
+there are more. It also takes a `limit`.
+
+| Route | Who | What it does |
+|-|-|-|
+| `POST /accounts` | biologist | Adds a `name` with the `role` `volunteer` or `biologist` |
+| `POST /accounts/:id/token` | biologist | Gives the account a new token, and ends its last |
+| `GET /beaches` | both | Lists the beaches |
+| `POST /beaches`, `PUT /beaches/:id` | biologist | Adds or corrects one. Its `coast` is `caribbean` or `pacific` |
+| `POST /sightings` | both | Records one. A `flipper` is `front_left`, `front_right`, `rear_left` or `rear_right` |
+| `POST /sightings/batch` | biologist | Records up to 1,000 `sightings`, all or none |
+| `GET /sightings`, `GET /sightings/:id` | both | Shows reports, by `beach_id`, `tag` or `is_set_aside` |
+| `PUT`, `DELETE /sightings/:id/set-aside` | biologist | Sets one aside with a `reason`, or restores it |
+| `GET /turtles/:tag` | both | The life history of the turtle that has worn this tag |
+| `GET /turtles` | biologist | Lists the turtles. `?is_flagged=true` gives those to look into |
+| `GET /turtles/:tag/conflicts` | biologist | Its conflicts, and the sightings whose removal would resolve them |
+| `GET /statistics/females` | biologist | Females in each season. It takes `beach_id`, and the season's `first_month` |
+| `GET /statistics/returns` | biologist | How many returns took each number of years, and the mean. It takes `beach_id` |
+
+## Conflicts and suspects
+A conflict is any two sightings in one history that can't be the same animal.
+
+| Reason | When |
+|-|-|
+| `distant_beaches` | The beaches are more than 30 km apart, plus 100 km for each day between the sightings |
+| `both_coasts` | One is on the Caribbean and one on the Pacific, however long apart |
+| `shell_length` | The shell shrank by more than 5 cm, or grew by more than 5 cm plus 2 cm a year |
+| `moved_tag` | One tag is on two different flippers |
+
+A conflict's `resolved_by` has its own two sightings, and each other without which they'd be
+different turtles. `suspects` ranks all of those. First come any that `clears_history`, so that no
+flag is left without it, then those that `resolves` the most conflicts, and then any that `is_link`
+between two others. An honest retagging that was seen only once can rank as high as a misreading, so
+check the logbook before setting one aside.
+
+## What's proved, and what's tested
+**Proved,** of the sightings that the code is given:
+- Each sighting is in exactly one history. Two are in the same one exactly when a chain of shared
+  tags joins them, which doesn't depend on their order.
+- A history is flagged exactly when two of its sightings break a rule in the table above. Every
+  conflict that's found is real, and none is missed before the limit on how many are shown.
+  Working out the distance between two beaches is only tested.
+- A flagged history adds no return interval, and any other adds each of its own exactly once.
+  Totaling those for the reply is only tested.
+
+**Only tested:**
+- That the database gives those functions the right sightings, so that setting one aside undoes its
+  links. The server is compared with a plain model, and tried with races, crashes and lost replies.
+- The suspects, against removing each sighting in turn, and the counts of females.
+- Turtles' names, the checks on a report, and who may use each route.
+- test/decades.py checks the built program against a made-up population with planted misreadings.
+
+**Enforced by the database:** the same report is stored once, and each sighting has a tag and a beach.
+
+## Size
+With 500,000 sightings, one turtle takes a few milliseconds. The statistics, and each page of
+`GET /turtles`, read the whole survey, which takes about a second and 300 MB. A history of 50,000
+sightings, as a placeholder tag can make, is diagnosed in about a second.
