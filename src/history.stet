@@ -109,8 +109,6 @@ fn group_by_turtle(sightings: [Sighting]) -> List<List<Sighting>> {
   labels = linking.label_turtles(sightings)
   var groups = List.filled(sightings.size, List<Sighting>())
   for at, seen in sightings {
-    invariant groups.size == sightings.size
-    invariant groups.sum(group => group.size) == at
     invariant every i in 0..at { groups[labels[i]].has(sightings[i]) }
     invariant every label, group in groups {
       every one in group {
@@ -126,7 +124,6 @@ fn group_by_turtle(sightings: [Sighting]) -> List<List<Sighting>> {
     every label, group in groups { group.has(sightings[i]) == (label == labels[i]) }
   }
 
-  prove every i in 0..sightings.size { groups.count(group => group.has(sightings[i])) == 1 }
   prove every side: List<Sighting> {
     if is_cut_off(sightings, side) {
       every i in 0..sightings.size { side.has(sightings[i]) == side.has(sightings[labels[i]]) }

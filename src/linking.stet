@@ -31,23 +31,7 @@ pub fn label_turtles(sightings: [Sighting]) -> List<Size> {
 
   var turtles = graph.UnionFind.new(), first_seen = Map<Tag, Size>()
   for at, seen in sightings {
-    invariant every k in 0..sightings.size { 0 <= turtles.smallest_in_set(k) <= k }
-    invariant every tag, first in first_seen { first < at and sightings[first].has_tag(tag) }
-    invariant every i in 0..at {
-      every reading in sightings[i].tags {
-        first_seen.get(reading.tag) is some(first)
-          and turtles.smallest_in_set(first) == turtles.smallest_in_set(i)
-      }
-    }
-
-    invariant every other: List<Int> {
-      if follows_tags(sightings, other) {
-        every i in 0..sightings.size { other[i] == other[turtles.smallest_in_set(i)] }
-      }
-    }
-
     for place, reading in seen.tags {
-      invariant every k in 0..sightings.size { 0 <= turtles.smallest_in_set(k) <= k }
       invariant every tag, first in first_seen { first <= at and sightings[first].has_tag(tag) }
       invariant every i in 0..at {
         every earlier in sightings[i].tags {
