@@ -77,7 +77,8 @@ check the logbook before setting one aside.
   tags joins them, which doesn't depend on their order.
 - A history is flagged exactly when two of its sightings break a rule in the table above. Every
   conflict that's found is real, and none is missed before the limit on how many are shown.
-  Working out the distance between two beaches is only tested.
+  Working out the distance and the days between two sightings is only tested, and so is naming a
+  conflict's reasons.
 - A flagged history adds no return interval, and any other adds each of its own exactly once.
   Totaling those for the reply is only tested.
 
@@ -93,4 +94,6 @@ check the logbook before setting one aside.
 ## Size
 With 500,000 sightings, one turtle takes a few milliseconds. The statistics, and each page of
 `GET /turtles`, read the whole survey, which takes about a second and 300 MB. A history of 50,000
-sightings, as a placeholder tag can make, is diagnosed in about a second.
+sightings, as a placeholder tag can make, is diagnosed in about a second. So is a chain of 10,000
+retaggings with hundreds of conflicts between its two ends. For such a chain of 50,000, the
+diagnosis would list 25 million ids, and is refused with 507.
