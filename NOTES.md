@@ -7,6 +7,8 @@
 - **Does a flagged history count as a nesting female?** The spec only keeps it out of return
   statistics. It counts as one female, although it may be two, and each count says how many of its
   females are flagged.
+- **Which beach did she return to, if she was on two that night?** Both, since a report has no time
+  of day. It's still one return in the whole survey, so the beaches' returns can add up to more.
 - **Whose turtle is a sighting that was set aside?** Nobody's. "Accepted" is read as "recorded, and
   not set aside".
 - **What about a turtle with no tags?** Nothing could ever link that sighting to another, so it's
@@ -45,6 +47,7 @@
 - A season is a calendar year unless `first_month` says otherwise, and is named for the year in which
   it begins. A female counts once in each season in which she was seen.
 - A return is a gap of 183 days or more between one sighting and the next, rounded to whole years. It
-  belongs to the beach that she came back to. A visit that no patrol saw makes a gap look longer.
+  belongs to each beach that she was on that night. A visit that no patrol saw makes a gap look
+  longer.
 - Everyone who's signed in sees every sighting, and there's no quota on reports, since a biologist
   invites each volunteer. Any biologist can replace any account's token, but not `ADMIN_TOKEN`.

@@ -59,6 +59,7 @@ const tortuguero: Str =
   `{"name":"Tortuguero","coast":"caribbean","latitude":10.54,"longitude":-83.5}`
 
 const gandoca: Str = `{"name":"Gandoca","coast":"caribbean","latitude":9.59,"longitude":-82.6}`
+const jalova: Str = `{"name":"Jalova","coast":"caribbean","latitude":10.35,"longitude":-83.39}`
 
 test "biologists keep the list of beaches, and volunteers read it" {
   with_server(() => {
@@ -378,6 +379,21 @@ test "a flagged history has no returns until its misreading is set aside" {
       == `{"returns":1,"mean_years":3.00,"intervals":[{"years":3,"returns":1}],"flagged_left_out":0}`
     expect admin().get("/statistics/females").json_at("seasons")
       == `[{"season":2000,"females":2,"flagged":0},{"season":2003,"females":1,"flagged":0}]`
+  })
+}
+
+// Postgres reads a row that has been updated after the others.
+test "setting a sighting aside and restoring it doesn't move a return to another beach" {
+  with_beaches(ana => {
+    expect admin().post("/beaches", jalova).int_at("id") == 3
+    _ = send_report(ana, "A1", "2000-07-01")
+    for beach_id in [1, 3] { _ = send_report(ana, "A1", "2003-07-01", beach_id) }
+    queries = ["returns", "returns?beach_id=1", "returns?beach_id=3"]
+    before = queries.map(query => admin().get("/statistics/{query}").int_at("returns"))
+
+    expect set_aside(admin(), 2).status() == 200 and restore(admin(), 2).status() == 200
+    expect queries.map(query => admin().get("/statistics/{query}").int_at("returns")) == before
+    expect before == [1, 1, 1]
   })
 }
 

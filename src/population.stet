@@ -44,12 +44,19 @@ pub fn count_females(
 
 // ## Returns
 
+spec fn was_on(turtle: History, night: Int, beach_id: Int?) -> Bool {
+  any seen in turtle.sightings {
+    seen.night() == night and (beach_id is none or seen.beach_id == beach_id)
+  }
+}
+
 // Whether the turtle came back at this sighting, after a gap that's within half a year of `years`.
-// A year is 365.25 days. A return belongs to the beach that she came back to.
+// A year is 365.25 days. A return belongs to each beach that she was on that night, since nothing
+// says which she came to first.
 spec fn is_return(turtle: History, at: Int, years: Int, beach_id: Int?) -> Bool {
   1 <= at < turtle.sightings.size
     and years >= 1
-    and (beach_id is none or turtle.sightings[at].beach_id == beach_id)
+    and was_on(turtle, turtle.sightings[at].night(), beach_id)
     and -731
       < 4 * (turtle.sightings[at].night() - turtle.sightings[at - 1].night()) - 1461 * years
       < 731
@@ -97,10 +104,26 @@ fn intervals_of(turtle: History, beach_id: Int?) -> List<Int> {
     }
 
     gap = nearest_years(turtle.sightings[at].night() - turtle.sightings[at - 1].night())
-    if gap >= 1 and is_on(turtle.sightings[at], beach_id) { intervals.push(gap) }
+    if gap >= 1 and is_on_that_night(turtle, at, beach_id) { intervals.push(gap) }
   }
 
   intervals
+}
+
+// `first` is the position of the night's first sighting. The order of the rest is that of the
+// database's rows, so it mustn't matter.
+fn is_on_that_night(turtle: History, first: Size, beach_id: Int?) -> Bool {
+  proved require 1 <= first < turtle.sightings.size
+    and turtle.sightings[first - 1].night() < turtle.sightings[first].night()
+  claim result == was_on(turtle, turtle.sightings[first].night(), beach_id)
+
+  sightings = turtle.sightings
+  for at in first..sightings.size {
+    if sightings[at].night() > sightings[first].night() { break }
+    if is_on(sightings[at], beach_id) { return true }
+  }
+
+  false
 }
 
 // There are 1461 days in four years.

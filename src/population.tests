@@ -44,10 +44,24 @@ test "returns are summed up without the flagged history" {
   expect at_gandoca.returns == 1 and at_gandoca.mean_years == 3 and at_gandoca.flagged_left_out == 0
 }
 
+test "a female who comes back to two beaches in one night has returned to each, but only once" {
+  survey = [
+    seen(0, "A1", "2000-07-01"),
+    seen(1, "A1", "2003-07-01"),
+    seen(2, "A1", "2003-07-01", :jalova),
+    seen(3, "A1 A2", "2003-07-01", :jalova),
+    seen(4, "A1", "2003-07-02", :pacuare),
+  ]
+
+  turtles = history.assemble(shuffled(survey, each(0..8)))
+  expect return_intervals(turtles, each(none, Int(Beach.tortuguero), Int(Beach.jalova))) == [3]
+  expect return_intervals(turtles, Int(Beach.pacuare)) == []
+}
+
 // A random survey's nights are all in July, so its gaps are whole calendar years.
 test "in any order of reports, the statistics match a plain count" (seed: Int, order: Int) {
   survey = random_survey(seed)
-  beach_id: Int? = each(none, 0, 2)
+  beach_id: Int? = each(none, 0, 2, 4)
   turtles = history.assemble(shuffled(survey, order))
   females = Set.of(survey.map(one => model_turtle(survey, one))).keys()
   flagged = females.filter(ids => model_conflicts(survey).any(pair => ids.has(pair.0)))
@@ -71,8 +85,14 @@ test "in any order of reports, the statistics match a plain count" (seed: Int, o
   var gaps = List<Int>()
   for ids in females.filter(ids => not flagged.has(ids)) {
     years = Set.of(ids.map(id => survey[id].nested_on.year)).keys().sorted()
-    for at in 1..years.size { gaps.push(years[at] - years[at - 1]) }
+    for at in 1..years.size {
+      visit = ids.map(id => copy survey[id]).filter(one => one.nested_on.year == years[at])
+      arrivals = visit.filter(one => visit.all(other => other.nested_on >= one.nested_on))
+      if arrivals.any(one => one.beach_id == (beach_id else one.beach_id)) {
+        gaps.push(years[at] - years[at - 1])
+      }
+    }
   }
 
-  expect return_intervals(turtles, none).sorted() == gaps.sorted()
+  expect return_intervals(turtles, beach_id).sorted() == gaps.sorted()
 }

@@ -5,14 +5,16 @@ import ./history { History }
 import ./sighting { Flipper, Reading, ShellLength, Sighting }
 import ./site { Site }
 
-pub type Beach = tortuguero | pacuare | gandoca | ostional
+pub type Beach = tortuguero | pacuare | gandoca | ostional | jalova
 
-// Pacuare is 46 km from Tortuguero, and Gandoca is 144 km from it.
+// Pacuare is 46 km from Tortuguero, and Gandoca is 144 km from it. Jalova lies between
+// Tortuguero and Pacuare, and is within a night's swim of each.
 pub table site_of(beach: Beach) -> Site {
   :tortuguero => Site { coast: :caribbean, latitude: 10.54, longitude: -83.5 }
   :pacuare    => Site { coast: :caribbean, latitude: 10.2, longitude: -83.26 }
   :gandoca    => Site { coast: :caribbean, latitude: 9.59, longitude: -82.6 }
   :ostional   => Site { coast: :pacific, latitude: 9.99, longitude: -85.7 }
+  :jalova     => Site { coast: :caribbean, latitude: 10.35, longitude: -83.39 }
 }
 
 // `tags` has a space between codes, and they're all on one flipper.
@@ -34,6 +36,8 @@ pub fn seen(
   }
 }
 
+const neighbors = [Beach.tortuguero, :jalova]
+
 // A small survey with so few tags and nights that links, ties and conflicts are all common.
 pub fn random_survey(seed: Int) -> List<Sighting> {
   var rng = random.new(seed)
@@ -44,7 +48,7 @@ pub fn random_survey(seed: Int) -> List<Sighting> {
       id,
       tags.join(" "),
       "{2000 + rng.below(4)}-07-0{1 + rng.below(3)}",
-      if rng.below(5) == 0 { Beach.all[rng.below(4)] } else { :tortuguero },
+      if rng.below(5) == 0 { Beach.all[rng.below(5)] } else { neighbors[rng.below(2)] },
       if rng.below(3) == 0 { ShellLength(95 + rng.below(12)) } else { none },
       if rng.below(20) == 0 { :front_right } else { :front_left },
     )
@@ -74,7 +78,13 @@ pub fn only_turtle(sightings: [Sighting]) -> History {
 }
 
 // Kilometers between the beaches, in the order that Beach lists them.
-const model_km = [[0, 46, 144, 248], [46, 0, 99, 268], [144, 99, 0, 342], [248, 268, 342, 0]]
+const model_km = [
+  [0, 46, 144, 248, 24],
+  [46, 0, 99, 268, 21],
+  [144, 99, 0, 342, 120],
+  [248, 268, 342, 0, 255],
+  [24, 21, 120, 255, 0],
+]
 
 fn model_is_impossible(a: Sighting, b: Sighting) -> Bool {
   days = time.days_between(a.nested_on, b.nested_on)
