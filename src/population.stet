@@ -18,28 +18,96 @@ fn season_of(night: Date, first_month: time.Month) -> Int {
   if night.month >= first_month { night.year } else { night.year - 1 }
 }
 
+// Whether she was seen in the twelve months that begin with `first_month` of the year `season`.
+spec fn nested_in(turtle: History, season: Int, beach_id: Int?, first_month: Int) -> Bool {
+  any seen in turtle.sightings {
+    (beach_id is none or seen.beach_id == beach_id)
+      and 0 <= 12 * (seen.nested_on.year - season) + seen.nested_on.month - first_month < 12
+  }
+}
+
+// Each female counts once in each season in which she was seen, and no other season is listed.
+pub spec fn is_census(
+  counts: [SeasonCount],
+  turtles: [History],
+  beach_id: Int?,
+  first_month: Int,
+) -> Bool {
+  (every count in counts {
+    count.females >= 1
+      and count.females == turtles.count(it => nested_in(it, count.season, beach_id, first_month))
+      and count.flagged == turtles.count(
+        it => nested_in(it, count.season, beach_id, first_month) and not is_possible(it)
+      )
+  })
+    and (every turtle in turtles {
+      every season: Int {
+        if nested_in(turtle, season, beach_id, first_month) {
+          any count in counts { count.season == season }
+        }
+      }
+    })
+    and counts.strictly_sorted((a, b) => a.season < b.season)
+}
+
 // Has each season in which a female was seen, from the earliest.
 pub fn count_females(
   turtles: [History],
   beach_id: Int?,
   first_month: time.Month,
 ) -> List<SeasonCount> {
+  claim is_census(result, turtles, beach_id, first_month)
+
   var counts = Map<Int, SeasonCount>()
-  for turtle in turtles {
-    is_flagged = conflicts.is_flagged(turtle)
-    var seasons = Set<Int>()
-    for seen in turtle.sightings {
-      if is_on(seen, beach_id) { seasons.add(season_of(seen.nested_on, first_month)) }
+  for at, turtle in turtles {
+    invariant every season, count in counts { count.season == season and count.females >= 1 }
+    invariant every season: Int {
+      (counts.get(season)?.females else 0)
+        == turtles[..at].count(it => nested_in(it, season, beach_id, first_month))
     }
 
-    for season in seasons {
-      edit count = counts.get_or_insert(season, SeasonCount { season })
-      count.females += 1
-      if is_flagged { count.flagged += 1 }
+    invariant every season: Int {
+      (counts.get(season)?.flagged else 0) == turtles[..at].count(
+        it => nested_in(it, season, beach_id, first_month) and not is_possible(it)
+      )
     }
+
+    add_female(edit counts, seasons_of(turtle, beach_id, first_month), conflicts.is_flagged(turtle))
   }
 
   counts.values().sorted_by(count => count.season)
+}
+
+fn seasons_of(turtle: History, beach_id: Int?, first_month: time.Month) -> Set<Int> {
+  claim every season: Int {
+    result.has(season) == nested_in(turtle, season, beach_id, first_month)
+  }
+
+  var seasons = Set<Int>()
+  for seen in turtle.sightings {
+    if is_on(seen, beach_id) { seasons.add(season_of(seen.nested_on, first_month)) }
+  }
+
+  seasons
+}
+
+fn add_female(edit counts: Map<Int, SeasonCount>, seasons: Set<Int>, is_flagged: Bool) {
+  claim every season: Int {
+    if seasons.has(season) {
+      counts.get(season) is some(now)
+        and now.season == ((old counts).get(season)?.season else season)
+        and now.females == ((old counts).get(season)?.females else 0) + 1
+        and now.flagged == ((old counts).get(season)?.flagged else 0) + Int(is_flagged)
+    } else {
+      counts.get(season) == (old counts).get(season)
+    }
+  }
+
+  for season in seasons {
+    edit count = counts.get_or_insert(season, SeasonCount { season })
+    count.females += 1
+    if is_flagged { count.flagged += 1 }
+  }
 }
 
 // ## Returns

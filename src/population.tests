@@ -22,6 +22,12 @@ test "a season that spans New Year is one visit, and one season if it begins in 
   expect count_females(turtles, none, 1).map(count => count.season) == [2000, 2001, 2003]
 }
 
+test "a season runs from the first night of its month to the last night of the month before" {
+  turtles = nesting_on(["2001-06-30", "2001-07-01", "2002-06-30"])
+  expect count_females(turtles, none, 7)
+    == [SeasonCount { season: 2000, females: 1 }, SeasonCount { season: 2001, females: 1 }]
+}
+
 test "returns are summed up without the flagged history" {
   turtles = history.assemble([
     seen(0, "A1", "2000-07-01"),

@@ -21,6 +21,18 @@ data FemalesQuery is http.Query { beach_id: Int? = none, first_month: time.Month
 data Seasons is Json { seasons: List<SeasonCount> }
 
 fn count_females(biologist: Biologist, request: http.Request, query: FemalesQuery) -> Seasons {
+  // The reply is the count of all that was read, for the beach and the month that were asked for.
+  claim if succeeds {
+    any population.count_females(_, _, _) returned seasons { result.seasons == seasons }
+  }
+
+  claim before population.count_females(turtles, beach_id, first_month) {
+    last survey.all_accepted returned accepted
+      and turtles == history.assemble(accepted)
+      and beach_id == query.beach_id
+      and first_month == query.first_month
+  }
+
   check_beach(biologist, query.beach_id)
   sightings = survey.all_accepted(biologist)
   request.compute(() => Seasons {
