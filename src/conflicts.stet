@@ -21,7 +21,7 @@ pub fn is_flagged(turtle: History) -> Bool {
   // However the rules change, one animal is never on distant beaches at once.
   claim result or every later, b in turtle.sightings {
     every a in turtle.sightings[..later] {
-      if a.nested_on == b.nested_on and a.site != b.site { site.distance_km(a.site, b.site) <= 30 }
+      if a.nested_on == b.nested_on and a.site != b.site { site.km_apart(a.site, b.site) <= 30 }
     }
   }
 

@@ -19,8 +19,7 @@ pub Reason is Json
 pub spec fn could_follow(earlier: Sighting, later: Sighting) -> Bool {
   days = later.night() - earlier.night()
   earlier.site.coast == later.site.coast
-    and (earlier.site == later.site
-      or site.distance_km(earlier.site, later.site) <= 30 + 100 * days)
+    and (earlier.site == later.site or site.km_apart(earlier.site, later.site) <= 30 + 100 * days)
     and (if earlier.shell_cm is some(was) and later.shell_cm is some(now) {
       was.units - now.units <= 50 and 365 * (now.units - was.units) <= 365 * 50 + 20 * days
     } else {

@@ -134,21 +134,26 @@ spec fn count_returns(turtle: History, years: Int, beach_id: Int?) -> Int {
   range_list(1, turtle.sightings.size).count(at => is_return(turtle, at, years, beach_id))
 }
 
+// A flagged history adds nothing, and every other adds each of its returns once.
+spec fn returns_added(turtle: History, years: Int, beach_id: Int?) -> Int {
+  opaque
+  if is_possible(turtle) { count_returns(turtle, years, beach_id) } else { 0 }
+}
+
+pub spec fn total_returns(turtles: [History], years: Int, beach_id: Int?) -> Int {
+  turtles.sum(turtle => returns_added(turtle, years, beach_id))
+}
+
 // The years that each return took.
 pub fn return_intervals(turtles: [History], beach_id: Int?) -> List<Int> {
-  // A flagged history adds nothing, and every other adds each of its returns once.
   claim every years: Int {
-    result.count_of(years) == turtles.sum(turtle => {
-      if is_possible(turtle) { count_returns(turtle, years, beach_id) } else { 0 }
-    })
+    result.count_of(years) == total_returns(turtles, years, beach_id)
   }
 
   var intervals = List<Int>()
   for at, turtle in turtles {
     invariant every years: Int {
-      intervals.count_of(years) == turtles[..at].sum(done => {
-        if is_possible(done) { count_returns(done, years, beach_id) } else { 0 }
-      })
+      intervals.count_of(years) == total_returns(turtles[..at], years, beach_id)
     }
 
     if not conflicts.is_flagged(turtle) { intervals.append(intervals_of(turtle, beach_id)) }
@@ -210,6 +215,29 @@ pub data ReturnSummary {
 pub ReturnSummary is Json { writes_null = true }
 
 pub fn summarize_returns(turtles: [History], beach_id: Int?) -> ReturnSummary {
+  // Each number of years that a return took is listed once, with all the returns that took it.
+  claim result.intervals.strictly_sorted((a, b) => a.years < b.years)
+  claim every row in result.intervals {
+    row.returns >= 1 and row.returns == total_returns(turtles, row.years, beach_id)
+  }
+
+  claim every years: Int {
+    total_returns(turtles, years, beach_id) == 0
+      or any row in result.intervals { row.years == years }
+  }
+
+  // The total and the mean are those of that list, and the mean is right to the nearest hundredth.
+  claim result.returns == result.intervals.sum(row => row.returns)
+  claim (result.mean_years is none) == (result.returns == 0)
+  claim if result.mean_years is some(mean) {
+    -result.returns
+      <= 2
+        * (mean.units * result.returns - 100 * result.intervals.sum(row => row.years * row.returns))
+      <= result.returns
+  }
+
+  claim result.flagged_left_out == turtles.count(turtle => is_left_out(turtle, beach_id))
+
   intervals = return_intervals(turtles, beach_id).sorted()
   ReturnSummary {
     returns: intervals.size,
@@ -218,11 +246,68 @@ pub fn summarize_returns(turtles: [History], beach_id: Int?) -> ReturnSummary {
     } else {
       MeanYears(intervals.sum()).div(intervals.size, :half_even)
     },
-    intervals: intervals
-      .chunks_by(years => years)
-      .map(same => IntervalCount { years: same[0], returns: same.size }),
-    flagged_left_out: turtles.count(turtle => {
-      turtle.sightings.any(seen => is_on(seen, beach_id)) and conflicts.is_flagged(turtle)
-    }),
+    intervals: count_each(intervals),
+    flagged_left_out: count_left_out(turtles, beach_id),
   }
+}
+
+spec fn is_left_out(turtle: History, beach_id: Int?) -> Bool {
+  not is_possible(turtle)
+    and any seen in turtle.sightings { beach_id is none or seen.beach_id == beach_id }
+}
+
+fn count_left_out(turtles: [History], beach_id: Int?) -> Int {
+  claim result == turtles.count(turtle => is_left_out(turtle, beach_id))
+
+  var left_out = 0
+  for at, turtle in turtles {
+    invariant left_out == turtles[..at].count(done => is_left_out(done, beach_id))
+
+    if turtle.sightings.any(seen => is_on(seen, beach_id)) and conflicts.is_flagged(turtle) {
+      left_out += 1
+    }
+  }
+
+  left_out
+}
+
+fn count_each(intervals: [Int]) -> List<IntervalCount> {
+  proved require intervals.is_sorted()
+  claim result.strictly_sorted((a, b) => a.years < b.years)
+  claim every row in result {
+    row.returns >= 1 and row.returns == intervals.count_of(row.years)
+  }
+
+  claim every years in intervals {
+    any row in result { row.years == years }
+  }
+
+  claim result.sum(row => row.returns) == intervals.size
+  claim result.sum(row => row.years * row.returns) == intervals.sum()
+
+  var rows = List<IntervalCount>()
+  for at, years in intervals {
+    invariant rows.strictly_sorted((a, b) => a.years < b.years)
+    invariant every row in rows {
+      row.returns >= 1 and row.returns == intervals[..at].count_of(row.years)
+    }
+
+    invariant every row in rows { at > 0 and row.years <= intervals[at - 1] }
+
+    invariant every done in intervals[..at] {
+      any row in rows { row.years == done }
+    }
+
+    invariant rows.sum(row => row.returns) == at
+    invariant rows.sum(row => row.years * row.returns) == intervals[..at].sum()
+
+    if rows.last()?.years == years {
+      rows[rows.size - 1].returns += 1
+    } else {
+      prove not intervals[..at].has(years)
+      rows.push(IntervalCount { years, returns: 1 })
+    }
+  }
+
+  rows
 }

@@ -102,3 +102,12 @@ test "in any order of reports, the statistics match a plain count" (seed: Int, o
 
   expect return_intervals(turtles, beach_id).sorted() == gaps.sorted()
 }
+
+test "a mean that's half way between two hundredths goes to the even one" {
+  nights =
+    ["2000", "2001", "2002", "2003", "2004", "2005", "2006", "2007"].map(year => "{year}-07-01")
+  for (last, mean) in [("2009-07-01", MeanYears(1.12)), ("2011-07-01", MeanYears(1.38))] {
+    turtles = nesting_on(nights.map(night => night[..]) + [last])
+    expect summarize_returns(turtles, none).mean_years == mean
+  }
+}

@@ -52,6 +52,17 @@ fn summarize_returns(
   request: http.Request,
   query: ReturnsQuery,
 ) -> ReturnSummary {
+  // The reply is the summary of all that was read, for the beach that was asked for.
+  claim if succeeds {
+    any population.summarize_returns(_, _) returned summary { result == summary }
+  }
+
+  claim before population.summarize_returns(turtles, beach_id) {
+    last survey.all_accepted returned accepted
+      and turtles == history.assemble(accepted)
+      and beach_id == query.beach_id
+  }
+
   check_beach(biologist, query.beach_id)
   sightings = survey.all_accepted(biologist)
   request.compute(() => population.summarize_returns(history.assemble(sightings), query.beach_id))
