@@ -1,6 +1,7 @@
 // Finds the single sightings whose removal would resolve a history's conflicts.
 import graph { Graph }
 import ./conflicts { Conflict }
+import ./cuts { Cuts, is_undirected }
 import ./history { History }
 import ./sighting { Tag }
 
@@ -41,22 +42,21 @@ pub fn diagnose(turtle: History, most: Int) -> Diagnosis {
   Diagnosis { findings, has_more, suspects }
 }
 
-// The sightings that lie on every chain of tags between a conflict's two ends, and the ends
-// themselves, are the dominators of one end in a search from the other.
+// Conflicts that have the same later sighting are next to each other, and share a search.
 fn trace_conflicts(turtle: History, found: [Conflict]) -> List<Finding> {
-  links = link_graph(turtle)
-  var findings = List<Finding>()
-  for same_later in found.chunks_by(conflict => conflict.later) {
-    dominators = links.dominators(same_later[0].later)
-    for conflict in same_later {
-      var resolved_by: List<Size> = [conflict.earlier], node = conflict.earlier
-      while node != conflict.later {
-        node = dominators.immediate_dominator(node) else panic("a history is all joined up")
-        if node < turtle.sightings.size { resolved_by.push(node) }
-      }
+  proved require every conflict in found {
+    conflict.earlier < conflict.later < turtle.sightings.size
+  }
 
-      findings.push(Finding { conflict, resolved_by })
-    }
+  first = found.first() else return []
+  links = link_graph(turtle)
+  var findings = List<Finding>(), to_later = Cuts(links, first.later)
+  for conflict in found {
+    invariant identical(to_later.links, proof_only(links))
+
+    if to_later.root != conflict.later { to_later = Cuts(links, conflict.later) }
+    resolved_by = to_later.from(conflict.earlier).filter(node => node < turtle.sightings.size)
+    findings.push(Finding { conflict, resolved_by })
   }
 
   findings
@@ -65,9 +65,13 @@ fn trace_conflicts(turtle: History, found: [Conflict]) -> List<Finding> {
 // Has a node for each sighting, then one for each tag, and edges both ways between a sighting and
 // its tags.
 fn link_graph(turtle: History) -> Graph {
+  claim is_undirected(result) and result.node_count >= turtle.sightings.size
+
   var tag_nodes = Map<Tag, Int>(), edges = List<(Int, Int)>()
   for at, seen in turtle.sightings {
     for reading in seen.tags {
+      invariant every (from, to) in edges { edges.has((to, from)) }
+
       unused = turtle.sightings.size + tag_nodes.size
       node = tag_nodes.get_or_insert(reading.tag, unused)
       edges.push((at, node))
