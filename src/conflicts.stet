@@ -15,6 +15,26 @@ pub spec fn is_possible(turtle: History) -> Bool {
   }
 }
 
+// The same, without regard to where the sightings are in the history.
+pub proof fn possible_in_any_order(turtle: History) {
+  claim is_possible(turtle) == every a in turtle.sightings {
+    every b in turtle.sightings {
+      if a.night() <= b.night() { could_follow(a, b) }
+    }
+  }
+
+  spec sightings = turtle.sightings
+  prove every i in 0..sightings.size {
+    every j in 0..sightings.size {
+      if is_possible(turtle) and sightings[i].night() <= sightings[j].night() {
+        could_follow(sightings[i], sightings[j])
+      }
+    }
+  } by {
+    impossible.one_night_has_no_order(sightings[i], sightings[j])
+  }
+}
+
 pub fn is_flagged(turtle: History) -> Bool {
   claim result == not is_possible(turtle)
 

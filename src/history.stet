@@ -5,6 +5,7 @@ import ./sighting { Sighting, Tag }
 pub type History { pub readonly sightings: List<Sighting> }
   claim @sightings.size >= 1
   claim is_in_date_order(@sightings)
+  claim is_one_turtle(@sightings)
 
 pub spec fn is_in_date_order(sightings: [Sighting]) -> Bool {
   every later in 0..sightings.size {
@@ -14,9 +15,11 @@ pub spec fn is_in_date_order(sightings: [Sighting]) -> Bool {
 
 fn History.of(take sightings: List<Sighting>) -> History {
   require sightings.size >= 1
+  proved require is_one_turtle(sightings)
   claim is_permutation(result.sightings, old sightings)
 
   sightings.sort_by_int(seen => seen.night())
+  proof same_members_are_one_turtle(old sightings, sightings)
   History { sightings }
 }
 
@@ -38,12 +41,39 @@ fn tags_of(sightings: [Sighting]) -> List<Tag> {
 }
 
 // Whether no shared tag leads from one of the sightings in `side` to one that's outside it.
-spec fn is_cut_off(sightings: [Sighting], side: [Sighting]) -> Bool {
+pub spec fn is_cut_off(sightings: [Sighting], side: [Sighting]) -> Bool {
   every a in sightings {
     every b in sightings {
       if share_a_tag(a, b) { side.has(a) == side.has(b) }
     }
   }
+}
+
+// Whether a chain of shared tags leads from `a` to `b`, so that no side has just one of them.
+pub spec fn are_joined(sightings: [Sighting], a: Sighting, b: Sighting) -> Bool {
+  sightings.has(a) and sightings.has(b) and every side: List<Sighting> {
+    if is_cut_off(sightings, side) { side.has(a) == side.has(b) }
+  }
+}
+
+pub spec fn is_one_turtle(sightings: [Sighting]) -> Bool {
+  opaque
+  every a in sightings {
+    every b in sightings { are_joined(sightings, a, b) }
+  }
+}
+
+// Whether each sighting is in one of the turtles, with just those that it's joined to.
+pub spec fn are_turtles_of(turtles: [History], sightings: [Sighting]) -> Bool {
+  (every seen in sightings { turtles.count(turtle => turtle.sightings.has(seen)) == 1 })
+    and (every turtle in turtles {
+      every seen in turtle.sightings { sightings.has(seen) }
+    })
+    and every turtle in turtles {
+      every a in turtle.sightings {
+        every b in sightings { turtle.sightings.has(b) == are_joined(sightings, a, b) }
+      }
+    }
 }
 
 // Sorts the sightings into one history for each turtle.
@@ -68,6 +98,8 @@ pub fn assemble(sightings: [Sighting]) -> List<History> {
     }
   }
 
+  claim are_turtles_of(result, sightings)
+
   groups = group_by_turtle(sightings)
   var turtles = List<History>()
   for at, group in groups {
@@ -81,6 +113,7 @@ pub fn assemble(sightings: [Sighting]) -> List<History> {
       any done in groups { is_permutation(turtle.sightings, done) }
     }
 
+    proof group_is_one_turtle(sightings, group)
     if not group.is_empty() { turtles.push(History.of(group)) }
   }
 
@@ -135,4 +168,35 @@ fn group_by_turtle(sightings: [Sighting]) -> List<List<Sighting>> {
   }
 
   groups
+}
+
+proof fn same_members_are_one_turtle(before: [Sighting], after: [Sighting]) {
+  require is_one_turtle(before), is_permutation(before, after)
+  claim is_one_turtle(after)
+
+  prove every side: List<Sighting> {
+    if is_cut_off(after, side) { is_cut_off(before, side) }
+  }
+}
+
+// The chains that join a group don't leave it.
+proof fn group_is_one_turtle(sightings: [Sighting], group: [Sighting]) {
+  require is_cut_off(sightings, group)
+  require every a in group {
+    every b in group { are_joined(sightings, a, b) }
+  }
+
+  claim is_one_turtle(group)
+
+  prove every side: List<Sighting> {
+    if is_cut_off(group, side) {
+      every a in group {
+        every b in group { side.has(a) == side.has(b) }
+      }
+    }
+  } by {
+    spec within = side.filter(seen => group.has(seen))
+    prove every seen in sightings { within.has(seen) == (side.has(seen) and group.has(seen)) }
+    prove is_cut_off(sightings, within)
+  }
 }

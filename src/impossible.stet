@@ -30,6 +30,14 @@ pub spec fn could_follow(earlier: Sighting, later: Sighting) -> Bool {
     }
 }
 
+// So the order of one night's sightings doesn't matter.
+pub proof fn one_night_has_no_order(a: Sighting, b: Sighting) {
+  claim could_follow(a, a)
+  claim if a.night() == b.night() { could_follow(a, b) == could_follow(b, a) }
+
+  site.distance_is_symmetric(a.site, b.site)
+}
+
 // Why these can't be the same turtle. It's empty if they can.
 pub fn reasons(earlier: Sighting, later: Sighting) -> List<Reason> {
   require earlier.night() <= later.night()

@@ -17,7 +17,13 @@ pub Flipper is Json
 pub Flipper is Row
 
 pub data Reading is Json { tag: Tag, flipper: Flipper }
-pub type Readings = List<Reading> where it.size >= 1
+
+// With one tag on two flippers, a sighting would be in conflict with itself.
+pub type Readings = List<Reading>
+  where it.size >= 1,
+    every j in 0..it.size {
+      every i in 0..j { it[i].tag != it[j].tag }
+    }
 
 pub type Centimeters = Decimal(1)
 pub type ShellLength = Centimeters where 0 < it <= 300
