@@ -19,7 +19,7 @@ fn season_of(night: Date, first_month: time.Month) -> Int {
 }
 
 // Whether she was seen in the twelve months that begin with `first_month` of the year `season`.
-spec fn nested_in(turtle: History, season: Int, beach_id: Int?, first_month: Int) -> Bool {
+pub spec fn nested_in(turtle: History, season: Int, beach_id: Int?, first_month: Int) -> Bool {
   any seen in turtle.sightings {
     (beach_id is none or seen.beach_id == beach_id)
       and 0 <= 12 * (seen.nested_on.year - season) + seen.nested_on.month - first_month < 12
@@ -112,7 +112,7 @@ fn add_female(edit counts: Map<Int, SeasonCount>, seasons: Set<Int>, is_flagged:
 
 // ## Returns
 
-spec fn was_on(turtle: History, night: Int, beach_id: Int?) -> Bool {
+pub spec fn was_on(turtle: History, night: Int, beach_id: Int?) -> Bool {
   any seen in turtle.sightings {
     seen.night() == night and (beach_id is none or seen.beach_id == beach_id)
   }
@@ -121,7 +121,7 @@ spec fn was_on(turtle: History, night: Int, beach_id: Int?) -> Bool {
 // Whether the turtle came back at this sighting, after a gap that's within half a year of `years`.
 // A year is 365.25 days. A return belongs to each beach that she was on that night, since nothing
 // says which she came to first.
-spec fn is_return(turtle: History, at: Int, years: Int, beach_id: Int?) -> Bool {
+pub spec fn is_return(turtle: History, at: Int, years: Int, beach_id: Int?) -> Bool {
   1 <= at < turtle.sightings.size
     and years >= 1
     and was_on(turtle, turtle.sightings[at].night(), beach_id)
@@ -130,12 +130,12 @@ spec fn is_return(turtle: History, at: Int, years: Int, beach_id: Int?) -> Bool 
       < 731
 }
 
-spec fn count_returns(turtle: History, years: Int, beach_id: Int?) -> Int {
+pub spec fn count_returns(turtle: History, years: Int, beach_id: Int?) -> Int {
   range_list(1, turtle.sightings.size).count(at => is_return(turtle, at, years, beach_id))
 }
 
 // A flagged history adds nothing, and every other adds each of its returns once.
-spec fn returns_added(turtle: History, years: Int, beach_id: Int?) -> Int {
+pub spec fn returns_added(turtle: History, years: Int, beach_id: Int?) -> Int {
   opaque
   if is_possible(turtle) { count_returns(turtle, years, beach_id) } else { 0 }
 }
@@ -251,7 +251,7 @@ pub fn summarize_returns(turtles: [History], beach_id: Int?) -> ReturnSummary {
   }
 }
 
-spec fn is_left_out(turtle: History, beach_id: Int?) -> Bool {
+pub spec fn is_left_out(turtle: History, beach_id: Int?) -> Bool {
   not is_possible(turtle)
     and any seen in turtle.sightings { beach_id is none or seen.beach_id == beach_id }
 }
