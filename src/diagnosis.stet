@@ -1,14 +1,17 @@
 // Finds the single sightings whose removal would resolve a history's conflicts.
-import graph { Graph }
 import ./conflicts { Conflict }
-import ./cuts { Cuts, is_undirected }
+import ./cuts { Cuts }
 import ./history { History }
-import ./sighting { Tag }
+import ./links { is_chain }
 
 // Sightings are given as positions in the history. Removing any one of `resolved_by` takes away one
 // of the conflict's two sightings, or leaves them in different turtles. They're in the order that
 // the tags lead, from the earlier sighting to the later.
 pub data Finding { conflict: Conflict, resolved_by: List<Size> }
+
+pub spec fn is_traced(turtle: History, finding: Finding) -> Bool {
+  is_chain(turtle, finding.resolved_by, finding.conflict.earlier, finding.conflict.later)
+}
 
 pub data Suspect {
   at: Size,
@@ -22,6 +25,7 @@ pub data Diagnosis { findings: List<Finding>, has_more: Bool, suspects: List<Sus
 // Looks at the first `most` conflicts, and puts the likeliest suspect first.
 pub fn diagnose(turtle: History, most: Int) -> Diagnosis {
   require most >= 1
+  claim every finding in result.findings { is_traced(turtle, finding) }
 
   found = conflicts.find(turtle, most + 1)
   has_more = found.size > most
@@ -48,39 +52,24 @@ fn trace_conflicts(turtle: History, found: [Conflict]) -> List<Finding> {
     conflict.earlier < conflict.later < turtle.sightings.size
   }
 
-  first = found.first() else return []
-  links = link_graph(turtle)
-  var findings = List<Finding>(), to_later = Cuts(links, first.later)
-  for conflict in found {
-    invariant identical(to_later.links, proof_only(links))
+  claim result.size == found.size
+  claim every i, finding in result { finding.conflict == found[i] and is_traced(turtle, finding) }
 
-    if to_later.root != conflict.later { to_later = Cuts(links, conflict.later) }
-    resolved_by = to_later.from(conflict.earlier).filter(node => node < turtle.sightings.size)
+  first = found.first() else return []
+  graph = links.link_graph(turtle.sightings)
+  var findings = List<Finding>(), to_later = Cuts(graph, first.later)
+  for at, conflict in found {
+    invariant identical(to_later.links, proof_only(graph)) and findings.size == at
+    invariant every i, finding in findings {
+      finding.conflict == found[i] and is_traced(turtle, finding)
+    }
+
+    if to_later.root != conflict.later { to_later = Cuts(graph, conflict.later) }
+    resolved_by = links.chain_between(turtle, graph, to_later, conflict.earlier)
     findings.push(Finding { conflict, resolved_by })
   }
 
   findings
-}
-
-// Has a node for each sighting, then one for each tag, and edges both ways between a sighting and
-// its tags.
-fn link_graph(turtle: History) -> Graph {
-  claim is_undirected(result) and result.node_count >= turtle.sightings.size
-
-  var tag_nodes = Map<Tag, Int>(), edges = List<(Int, Int)>()
-  for at, seen in turtle.sightings {
-    for reading in seen.tags {
-      invariant every (from, to) in edges { edges.has((to, from)) }
-
-      unused = turtle.sightings.size + tag_nodes.size
-      node = tag_nodes.get_or_insert(reading.tag, unused)
-      edges.push((at, node))
-      edges.push((node, at))
-    }
-  }
-
-  Graph.from_edges(turtle.sightings.size + tag_nodes.size, edges)
-    else panic("a history has fewer than 2^29 readings")
 }
 
 // The suspects are in the order in which the findings first name them.

@@ -1,4 +1,5 @@
 import ./samples { model_conflicts, only_turtle, random_survey, seen }
+import ./sighting
 
 // Sighting 2 misreads A2 as B2, and joins a small female to a large one.
 fn two_females() -> List<sighting.Sighting> {
