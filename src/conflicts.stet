@@ -7,6 +7,15 @@ import ./site
 // Two positions in a history's sightings.
 pub data Conflict { earlier: Size, later: Size }
 
+pub spec fn is_conflict(turtle: History, earlier: Int, later: Int) -> Bool {
+  0 <= earlier < later < turtle.sightings.size
+    and not could_follow(turtle.sightings[earlier], turtle.sightings[later])
+}
+
+pub spec fn comes_before(a: Conflict, b: Conflict) -> Bool {
+  a.later < b.later or (a.later == b.later and a.earlier < b.earlier)
+}
+
 pub spec fn is_possible(turtle: History) -> Bool {
   every later in 0..turtle.sightings.size {
     every earlier in 0..later {
@@ -58,10 +67,13 @@ pub fn find(turtle: History, most: Int) -> List<Conflict> {
       and not could_follow(turtle.sightings[found.earlier], turtle.sightings[found.later])
   }
 
-  claim result.size == most or every later in 0..turtle.sightings.size {
+  // They're in order, with none twice, and any that's left out comes after the last.
+  claim result.strictly_sorted((a, b) => comes_before(a, b))
+  claim every later in 0..turtle.sightings.size {
     every earlier in 0..later {
       could_follow(turtle.sightings[earlier], turtle.sightings[later])
         or result.has(Conflict { earlier, later })
+        or (result.size == most and comes_before(result[most - 1], Conflict { earlier, later }))
     }
   }
 
@@ -69,9 +81,25 @@ pub fn find(turtle: History, most: Int) -> List<Conflict> {
   var found = List<Conflict>(), before = Precedents()
   for later in 0..sightings.size {
     invariant before.stand_for(sightings, later)
+    invariant found.size < most and found.strictly_sorted((a, b) => comes_before(a, b))
+    invariant every one in found {
+      one.earlier < one.later < later
+        and not could_follow(sightings[one.earlier], sightings[one.later])
+    }
+
+    invariant has_all_before(turtle, found, later, 0)
 
     if before.rule_out(turtle, later) {
       for earlier in 0..later {
+        invariant found.size < most and found.strictly_sorted((a, b) => comes_before(a, b))
+        invariant every one in found {
+          one.earlier < one.later
+            and comes_before(one, Conflict { earlier, later })
+            and not could_follow(sightings[one.earlier], sightings[one.later])
+        }
+
+        invariant has_all_before(turtle, found, later, earlier)
+
         if impossible.are_in_conflict(sightings[earlier], sightings[later]) {
           found.push(Conflict { earlier, later })
           if found.size == most { return found }
@@ -83,4 +111,15 @@ pub fn find(turtle: History, most: Int) -> List<Conflict> {
   }
 
   found
+}
+
+spec fn has_all_before(turtle: History, found: [Conflict], later: Int, earlier: Int) -> Bool {
+  every j in 0..turtle.sightings.size {
+    every i in 0..j {
+      if j < later or (j == later and i < earlier) {
+        could_follow(turtle.sightings[i], turtle.sightings[j])
+          or found.has(Conflict { earlier: i, later: j })
+      }
+    }
+  }
 }

@@ -1,5 +1,7 @@
 // Finds the single sightings whose removal would resolve a history's conflicts.
-import ./conflicts { Conflict }
+part proofs/diagnosis
+
+import ./conflicts { Conflict, comes_before, is_conflict }
 import ./cuts { Cuts }
 import ./history { History }
 import ./links { is_chain }
@@ -22,28 +24,87 @@ pub data Suspect {
 
 pub data Diagnosis { findings: List<Finding>, has_more: Bool, suspects: List<Suspect> }
 
+// Whether the findings are real conflicts, with none twice, and `has_more` says if any is left out.
+pub spec fn lists_conflicts(turtle: History, findings: [Finding], has_more: Bool) -> Bool {
+  (every it in findings { is_conflict(turtle, it.conflict.earlier, it.conflict.later) })
+    and findings.strictly_sorted((a, b) => comes_before(a.conflict, b.conflict))
+    and has_more == any later in 0..turtle.sightings.size {
+      any earlier in 0..later {
+        is_conflict(turtle, earlier, later)
+          and every it in findings { it.conflict != Conflict { earlier, later } }
+      }
+    }
+}
+
+// Whether the suspects are the sightings that the findings name, each once and rightly counted.
+pub spec fn is_tally(suspects: [Suspect], findings: [Finding]) -> Bool {
+  (every suspect in suspects { suspect.resolves >= 1 and is_counted(suspect, findings) })
+    and (every finding in findings {
+      every at in finding.resolved_by {
+        any suspect in suspects { suspect.at == at }
+      }
+    })
+    and every j in 0..suspects.size {
+      every i in 0..j { suspects[i].at != suspects[j].at }
+    }
+}
+
+pub spec fn is_counted(suspect: Suspect, findings: [Finding]) -> Bool {
+  suspect.resolves == findings.count(finding => finding.resolved_by.has(suspect.at))
+    and suspect.is_link == any finding in findings { is_between(suspect.at, finding) }
+}
+
+spec fn is_between(at: Size, finding: Finding) -> Bool {
+  finding.resolved_by.has(at) and at != finding.conflict.earlier and at != finding.conflict.later
+}
+
+pub spec fn is_ranked(suspects: [Suspect]) -> Bool {
+  every j in 0..suspects.size {
+    every i in 0..j { not is_likelier(suspects[j], suspects[i]) }
+  }
+}
+
+spec fn is_likelier(a: Suspect, b: Suspect) -> Bool {
+  if a.clears_history != b.clears_history { return a.clears_history }
+  if a.resolves != b.resolves { return a.resolves > b.resolves }
+  a.is_link and not b.is_link
+}
+
 // Looks at the first `most` conflicts, and puts the likeliest suspect first.
 pub fn diagnose(turtle: History, most: Int) -> Diagnosis {
   require most >= 1
+  claim lists_conflicts(turtle, result.findings, result.has_more)
+  claim result.findings.size <= most and (not result.has_more or result.findings.size == most)
   claim every finding in result.findings { is_traced(turtle, finding) }
+  claim is_tally(result.suspects, result.findings) and is_ranked(result.suspects)
 
   found = conflicts.find(turtle, most + 1)
   has_more = found.size > most
   findings = trace_conflicts(turtle, found.first_items(most))
+  prove lists_conflicts(turtle, findings, has_more) by {
+    first_are_listed(turtle, found, most, findings)
+  }
 
-  var suspects = tally(findings)
+  suspects = tally(findings)
   resolving_all = suspects.filter(it => it.resolves == findings.size).map(it => it.at)
-  clearing = Set.of(
-    if has_more {
-      keep_clearing(turtle, findings[0].conflict, resolving_all)
-    } else {
-      resolving_all
-    }
-  )
-  for edit suspect in suspects { suspect.clears_history = clearing.has(suspect.at) }
+  clearing = if has_more {
+    keep_clearing(turtle, findings[0].conflict, resolving_all)
+  } else {
+    resolving_all
+  }
 
+  Diagnosis { findings, has_more, suspects: rank(suspects, Set.of(clearing), findings) }
+}
+
+fn rank(take suspects: List<Suspect>, clearing: Set<Size>, findings: [Finding]) -> List<Suspect> {
+  proved require is_tally(suspects, findings)
+  claim is_tally(result, findings) and is_ranked(result)
+  claim every suspect in result { suspect.clears_history == clearing.has(suspect.at) }
+
+  for edit suspect in suspects { suspect.clears_history = clearing.has(suspect.at) }
+  prove is_tally(suspects, findings)
   suspects.sort_by(it => (not it.clears_history, -it.resolves, not it.is_link, it.at))
-  Diagnosis { findings, has_more, suspects }
+  suspects
 }
 
 // Conflicts that have the same later sighting are next to each other, and share a search.
@@ -74,16 +135,37 @@ fn trace_conflicts(turtle: History, found: [Conflict]) -> List<Finding> {
 
 // The suspects are in the order in which the findings first name them.
 fn tally(findings: [Finding]) -> List<Suspect> {
+  proved require every finding in findings { has_no_repeats(finding.resolved_by) }
+  claim is_tally(result, findings)
+
   var suspects = Map<Size, Suspect>()
-  for finding in findings {
-    for at in finding.resolved_by {
-      edit suspect = suspects.get_or_insert(at, Suspect { at })
-      suspect.resolves += 1
-      if at != finding.conflict.earlier and at != finding.conflict.later { suspect.is_link = true }
+  for done, finding in findings {
+    invariant every at, suspect in suspects { suspect.at == at and suspect.resolves >= 1 }
+    invariant every at: Size {
+      is_counted(suspects.get(at) else Suspect { at }, findings[..done])
     }
+
+    add_finding(edit suspects, finding)
   }
 
   suspects.values()
+}
+
+fn add_finding(edit suspects: Map<Size, Suspect>, finding: Finding) {
+  proved require has_no_repeats(finding.resolved_by)
+  claim every at: Size {
+    is_updated(old suspects, suspects, at, finding, finding.resolved_by)
+  }
+
+  for done, at in finding.resolved_by {
+    invariant every other: Size {
+      is_updated(old suspects, suspects, other, finding, finding.resolved_by[..done])
+    }
+
+    edit suspect = suspects.get_or_insert(at, Suspect { at })
+    suspect.resolves += 1
+    if at != finding.conflict.earlier and at != finding.conflict.later { suspect.is_link = true }
+  }
 }
 
 // Those of `chain` whose removal leaves no flag at all. Each of them resolves `conflict`, and

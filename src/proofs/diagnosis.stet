@@ -1,0 +1,42 @@
+part of diagnosis
+
+proof fn first_are_listed(turtle: History, found: [Conflict], most: Int, findings: [Finding]) {
+  require most >= 1,
+    findings.size == min(most, found.size),
+    every i, finding in findings { finding.conflict == found[i] }
+  require found.strictly_sorted((a, b) => comes_before(a, b)),
+    every it in found { is_conflict(turtle, it.earlier, it.later) }
+  require found.size > most or every later in 0..turtle.sightings.size {
+    every earlier in 0..later {
+      if is_conflict(turtle, earlier, later) { found.has(Conflict { earlier, later }) }
+    }
+  }
+
+  claim lists_conflicts(turtle, findings, found.size > most)
+
+  if found.size > most {
+    prove is_conflict(turtle, found[most].earlier, found[most].later)
+    prove every it in findings { it.conflict != found[most] }
+  }
+}
+
+spec fn has_no_repeats(positions: [Size]) -> Bool {
+  every j in 0..positions.size {
+    every i in 0..j { positions[i] != positions[j] }
+  }
+}
+
+spec fn is_updated(
+  before: Map<Size, Suspect>,
+  after: Map<Size, Suspect>,
+  at: Size,
+  finding: Finding,
+  named: [Size],
+) -> Bool {
+  if not named.has(at) { return after.get(at) == before.get(at) }
+  was = before.get(at) else Suspect { at }
+  after.get(at) is some(now)
+    and now.at == was.at
+    and now.resolves == was.resolves + 1
+    and now.is_link == (was.is_link or is_between(at, finding))
+}
