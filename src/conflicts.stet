@@ -1,5 +1,6 @@
 // Checks a history for pairs of sightings that can't be the same animal.
-import ./history { History }
+import ./history { History, are_joined, are_turtles_of }
+import ./sighting { Sighting }
 import ./impossible { could_follow }
 import ./precedents { Precedents }
 import ./site
@@ -41,6 +42,34 @@ pub proof fn possible_in_any_order(turtle: History) {
     }
   } by {
     impossible.one_night_has_no_order(sightings[i], sightings[j])
+  }
+}
+
+// Whether no two of these sightings that a chain of tags joins are in conflict.
+pub spec fn is_clear(sightings: [Sighting]) -> Bool {
+  every a in sightings {
+    every b in sightings {
+      if are_joined(sightings, a, b) and a.night() <= b.night() { could_follow(a, b) }
+    }
+  }
+}
+
+pub proof fn clear_is_unflagged(sightings: [Sighting], turtles: [History]) {
+  require are_turtles_of(turtles, sightings)
+  claim is_clear(sightings) == every turtle in turtles { is_possible(turtle) }
+
+  prove every turtle in turtles {
+    is_possible(turtle) == every a in turtle.sightings {
+      every b in turtle.sightings {
+        if a.night() <= b.night() { could_follow(a, b) }
+      }
+    }
+  } by {
+    possible_in_any_order(turtle)
+  }
+
+  prove every a in sightings {
+    any turtle in turtles { turtle.sightings.has(a) }
   }
 }
 

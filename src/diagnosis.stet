@@ -1,6 +1,7 @@
 // Finds the single sightings whose removal would resolve a history's conflicts.
 part proofs/diagnosis
 
+import ./clearing { clears }
 import ./conflicts { Conflict, comes_before, is_conflict }
 import ./cuts { Cuts }
 import ./history { History }
@@ -58,6 +59,16 @@ spec fn is_between(at: Size, finding: Finding) -> Bool {
   finding.resolved_by.has(at) and at != finding.conflict.earlier and at != finding.conflict.later
 }
 
+// Whether the suspects that are said to clear a flagged history are just the sightings that would.
+pub spec fn names_clearing(turtle: History, suspects: [Suspect]) -> Bool {
+  (every suspect in suspects { suspect.clears_history == clears(turtle, suspect.at) })
+    and (conflicts.is_possible(turtle) or every at in 0..turtle.sightings.size {
+      if clears(turtle, at) {
+        any suspect in suspects { suspect.at == at }
+      }
+    })
+}
+
 pub spec fn is_ranked(suspects: [Suspect]) -> Bool {
   every j in 0..suspects.size {
     every i in 0..j { not is_likelier(suspects[j], suspects[i]) }
@@ -77,6 +88,7 @@ pub fn diagnose(turtle: History, most: Int) -> Diagnosis {
   claim result.findings.size <= most and (not result.has_more or result.findings.size == most)
   claim every finding in result.findings { is_traced(turtle, finding) }
   claim is_tally(result.suspects, result.findings) and is_ranked(result.suspects)
+  claim names_clearing(turtle, result.suspects)
 
   found = conflicts.find(turtle, most + 1)
   has_more = found.size > most
@@ -86,22 +98,56 @@ pub fn diagnose(turtle: History, most: Int) -> Diagnosis {
   }
 
   suspects = tally(findings)
-  resolving_all = suspects.filter(it => it.resolves == findings.size).map(it => it.at)
-  clearing = if has_more {
-    keep_clearing(turtle, findings[0].conflict, resolving_all)
-  } else {
-    resolving_all
-  }
-
-  Diagnosis { findings, has_more, suspects: rank(suspects, Set.of(clearing), findings) }
+  clearing_all = Set.of(find_clearing(turtle, findings, has_more, suspects))
+  Diagnosis { findings, has_more, suspects: rank(suspects, clearing_all, findings) }
 }
 
-fn rank(take suspects: List<Suspect>, clearing: Set<Size>, findings: [Finding]) -> List<Suspect> {
+// Only a sighting that resolves all the findings can clear the history.
+fn find_clearing(
+  turtle: History,
+  findings: [Finding],
+  has_more: Bool,
+  suspects: [Suspect],
+) -> List<Size> {
+  proved require lists_conflicts(turtle, findings, has_more) and is_tally(suspects, findings)
+  proved require every finding in findings { is_traced(turtle, finding) }
+  claim every at: Size { result.has(at) == (findings.size > 0 and clears(turtle, at)) }
+  claim every at in result { findings[0].resolved_by.has(at) }
+
+  first = findings.first() else return []
+  resolving_all = Set.of(suspects.filter(it => it.resolves == findings.size).map(it => it.at))
+  prove every at: Size {
+    resolving_all.has(at) == every finding in findings { finding.resolved_by.has(at) }
+  } by {
+    count_range(findings, finding => not finding.resolved_by.has(at))
+    prove (findings.count(finding => finding.resolved_by.has(at)) == findings.size)
+      == every finding in findings { finding.resolved_by.has(at) }
+  }
+
+  chain = first.resolved_by.filter(at => resolving_all.has(at))
+  prove every at: Size {
+    chain.has(at) == every finding in findings { finding.resolved_by.has(at) }
+  }
+
+  prove every at: Size {
+    if clears(turtle, at) { chain.has(at) } else { has_more or not chain.has(at) }
+  } by {
+    resolving_all_clears(turtle, findings, has_more, at)
+  }
+
+  if has_more { clearing.keep_clearing(turtle, first.conflict, chain) } else { chain }
+}
+
+fn rank(
+  take suspects: List<Suspect>,
+  clearing_all: Set<Size>,
+  findings: [Finding],
+) -> List<Suspect> {
   proved require is_tally(suspects, findings)
   claim is_tally(result, findings) and is_ranked(result)
-  claim every suspect in result { suspect.clears_history == clearing.has(suspect.at) }
+  claim every suspect in result { suspect.clears_history == clearing_all.has(suspect.at) }
 
-  for edit suspect in suspects { suspect.clears_history = clearing.has(suspect.at) }
+  for edit suspect in suspects { suspect.clears_history = clearing_all.has(suspect.at) }
   prove is_tally(suspects, findings)
   suspects.sort_by(it => (not it.clears_history, -it.resolves, not it.is_link, it.at))
   suspects
@@ -166,28 +212,4 @@ fn add_finding(edit suspects: Map<Size, Suspect>, finding: Finding) {
     suspect.resolves += 1
     if at != finding.conflict.earlier and at != finding.conflict.later { suspect.is_link = true }
   }
-}
-
-// Those of `chain` whose removal leaves no flag at all. Each of them resolves `conflict`, and
-// they're in order from its earlier end. As the cut moves along the chain, the turtle at that end
-// only grows and the other only shrinks, so two binary searches save trying each cut.
-fn keep_clearing(turtle: History, conflict: Conflict, chain: [Size]) -> List<Size> {
-  (earlier, later) = (turtle.sightings[conflict.earlier], turtle.sightings[conflict.later])
-  start =
-    chain.partition_point(at => flagged_without(turtle, at).any(left => left.sightings.has(later)))
-  end = chain.partition_point(
-    at => not flagged_without(turtle, at).any(left => left.sightings.has(earlier))
-  )
-  if start >= end { return [] }
-
-  // A cut can leave a third turtle. If the next cut or the last one passed too, that turtle was
-  // checked as part of one of theirs.
-  if end - start == 1 and not flagged_without(turtle, chain[start]).is_empty() { return [] }
-  copy chain[start..end]
-}
-
-fn flagged_without(turtle: History, at: Size) -> List<History> {
-  var rest = copy turtle.sightings
-  _ = rest.remove(at)
-  history.assemble(rest).filter(left => conflicts.is_flagged(left))
 }

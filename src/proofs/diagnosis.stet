@@ -40,3 +40,18 @@ spec fn is_updated(
     and now.resolves == was.resolves + 1
     and now.is_link == (was.is_link or is_between(at, finding))
 }
+
+proof fn resolving_all_clears(turtle: History, findings: [Finding], has_more: Bool, at: Size) {
+  require lists_conflicts(turtle, findings, has_more),
+    findings.size > 0,
+    every finding in findings { is_traced(turtle, finding) }
+  claim if clears(turtle, at) {
+    every finding in findings { finding.resolved_by.has(at) }
+  }
+
+  claim if not has_more and every finding in findings { finding.resolved_by.has(at) } {
+    clears(turtle, at)
+  }
+
+  if at < turtle.sightings.size { clearing.clears_if_none_survives(turtle, at) }
+}

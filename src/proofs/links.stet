@@ -78,7 +78,7 @@ pub proof fn joined_are_marked_alike(turtle: History, removed: Int, marks: [Bool
   prove is_cut_off(sightings.without(removed), side)
 }
 
-spec fn is_marked(turtle: History, removed: Int, marks: [Bool], seen: Sighting) -> Bool {
+pub spec fn is_marked(turtle: History, removed: Int, marks: [Bool], seen: Sighting) -> Bool {
   opaque
   any i in 0..min(marks.size, turtle.sightings.size) {
     i != removed and marks[i] and turtle.sightings[i] == seen
