@@ -41,6 +41,7 @@ pub proof fn one_night_has_no_order(a: Sighting, b: Sighting) {
 // Why these can't be the same turtle. It's empty if they can.
 pub fn reasons(earlier: Sighting, later: Sighting) -> List<Reason> {
   require earlier.night() <= later.night()
+  claim result.is_empty() == could_follow(earlier, later)
 
   Reason.all.filter(reason => reason.applies(earlier, later))
 }

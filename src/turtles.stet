@@ -6,10 +6,12 @@ import server/db { Page }
 import server/http { SignedIn }
 import server/verbs { Verbs }
 import ./access { Biologist }
-import ./conflicts
+import ./clearing { clears }
+import ./conflicts { is_conflict, is_possible }
 import ./diagnosis
 import ./history { History }
 import ./impossible { Reason }
+import ./links { stay_joined }
 import ./sighting { Reading, ShellLength, Sighting, Tag, parse_tag }
 import ./survey
 
@@ -51,6 +53,8 @@ fn show_turtle(caller: SignedIn<Text>, request: http.Request, tag: Str) -> Turtl
 }
 
 fn TurtleView.of(turtle: History) -> TurtleView {
+  claim result.is_flagged == not is_possible(turtle)
+
   TurtleView {
     name: turtle.name(),
     is_flagged: conflicts.is_flagged(turtle),
@@ -77,26 +81,73 @@ fn show_conflicts(biologist: Biologist, request: http.Request, tag: Str) -> Diag
 }
 
 fn DiagnosisView.of(turtle: History) -> DiagnosisView {
+  claim result.conflicts.is_empty() == is_possible(turtle)
+
+  // Each conflict is real, and is resolved by just the sightings whose removal parts its two.
+  claim every shown in result.conflicts {
+    any later in 0..turtle.sightings.size {
+      any earlier in 0..later {
+        is_conflict(turtle, earlier, later) and shows_conflict(shown, turtle, earlier, later)
+      }
+    }
+  }
+
+  // A suspect is said to clear the history if it would, and none that would is left out.
+  claim every shown in result.suspects {
+    any at in 0..turtle.sightings.size { shows_suspect(shown, turtle, at) }
+  }
+
+  claim is_possible(turtle) or every at in 0..turtle.sightings.size {
+    if clears(turtle, at) {
+      any shown in result.suspects { shows_suspect(shown, turtle, at) }
+    }
+  }
+
   found = diagnosis.diagnose(turtle, most_conflicts_shown)
-  sightings = turtle.sightings
   DiagnosisView {
     turtle: turtle.name(),
     suspects: found.suspects.map(suspect => SuspectView {
-      sighting: Nesting.of(sightings[suspect.at]),
+      sighting: Nesting.of(turtle.sightings[suspect.at]),
       resolves: suspect.resolves,
       is_link: suspect.is_link,
       clears_history: suspect.clears_history,
     }),
-    conflicts: found.findings.map(finding => {
-      (earlier, later) = (sightings[finding.conflict.earlier], sightings[finding.conflict.later])
-      ConflictView {
-        sightings: [earlier.id, later.id],
-        reasons: impossible.reasons(earlier, later),
-        resolved_by: finding.resolved_by.map(at => sightings[at].id),
-      }
-    }),
+    conflicts: found.findings.map(finding => ConflictView.of(turtle, finding)),
     has_more_conflicts: found.has_more,
   }
+}
+
+fn ConflictView.of(turtle: History, finding: diagnosis.Finding) -> ConflictView {
+  claim if diagnosis.is_traced(turtle, finding) {
+    shows_conflict(result, turtle, finding.conflict.earlier, finding.conflict.later)
+  }
+
+  sightings = turtle.sightings
+  (earlier, later) = (sightings[finding.conflict.earlier], sightings[finding.conflict.later])
+  ConflictView {
+    sightings: [earlier.id, later.id],
+    reasons: impossible.reasons(earlier, later),
+    resolved_by: finding.resolved_by.map(at => sightings[at].id),
+  }
+}
+
+spec fn shows_conflict(shown: ConflictView, turtle: History, earlier: Int, later: Int) -> Bool {
+  sightings = turtle.sightings
+  0 <= earlier < sightings.size
+    and 0 <= later < sightings.size
+    and shown.sightings[0] == sightings[earlier].id
+    and shown.sightings[1] == sightings[later].id
+    and every id: Int {
+      shown.resolved_by.has(id) == any at in 0..sightings.size {
+        sightings[at].id == id and not stay_joined(turtle, at, earlier, later)
+      }
+    }
+}
+
+spec fn shows_suspect(shown: SuspectView, turtle: History, at: Int) -> Bool {
+  0 <= at < turtle.sightings.size
+    and shown.sighting.id == turtle.sightings[at].id
+    and shown.clears_history == clears(turtle, at)
 }
 
 type PageSize = Int where 1 <= it <= 10_000
@@ -111,6 +162,8 @@ data Summary is Json {
 }
 
 fn Summary.of(turtle: History) -> Summary {
+  claim result.is_flagged == not is_possible(turtle)
+
   Summary {
     name: turtle.name(),
     is_flagged: conflicts.is_flagged(turtle),
