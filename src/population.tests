@@ -1,4 +1,4 @@
-import ./samples { Beach, model_conflicts, model_turtle, random_survey, seen, shuffled }
+import ./samples { Beach, model_returns, model_seasons, random_survey, seen, shuffled }
 
 fn nesting_on(nights: [Str]) -> List<History> {
   history.assemble(List.filled_by(nights.size, at => seen(at, "A1", nights[at])))
@@ -64,43 +64,13 @@ test "a female who comes back to two beaches in one night has returned to each, 
   expect return_intervals(turtles, Int(Beach.pacuare)) == []
 }
 
-// A random survey's nights are all in July, so its gaps are whole calendar years.
 test "in any order of reports, the statistics match a plain count" (seed: Int, order: Int) {
   survey = random_survey(seed)
   beach_id: Int? = each(none, 0, 2, 4)
   turtles = history.assemble(shuffled(survey, order))
-  females = Set.of(survey.map(one => model_turtle(survey, one))).keys()
-  flagged = females.filter(ids => model_conflicts(survey).any(pair => ids.has(pair.0)))
-
-  var counts = List<SeasonCount>()
-  for season in 2000..2004 {
-    here = survey.filter(
-      one => one.nested_on.year == season and one.beach_id == (beach_id else one.beach_id)
-    )
-    count = SeasonCount {
-      season,
-      females: females.count(ids => here.any(one => ids.has(one.id))),
-      flagged: flagged.count(ids => here.any(one => ids.has(one.id))),
-    }
-
-    if count.females > 0 { counts.push(count) }
-  }
-
-  expect count_females(turtles, beach_id, 1) == counts
-
-  var gaps = List<Int>()
-  for ids in females.filter(ids => not flagged.has(ids)) {
-    years = Set.of(ids.map(id => survey[id].nested_on.year)).keys().sorted()
-    for at in 1..years.size {
-      visit = ids.map(id => copy survey[id]).filter(one => one.nested_on.year == years[at])
-      arrivals = visit.filter(one => visit.all(other => other.nested_on >= one.nested_on))
-      if arrivals.any(one => one.beach_id == (beach_id else one.beach_id)) {
-        gaps.push(years[at] - years[at - 1])
-      }
-    }
-  }
-
-  expect return_intervals(turtles, beach_id).sorted() == gaps.sorted()
+  expect count_females(turtles, beach_id, 1) == model_seasons(survey, beach_id, 1)
+  expect count_females(turtles, beach_id, 7) == model_seasons(survey, beach_id, 7)
+  expect summarize_returns(turtles, beach_id) == model_returns(survey, beach_id)
 }
 
 test "a mean that's half way between two hundredths goes to the even one" {

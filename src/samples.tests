@@ -2,6 +2,7 @@
 import random
 import time { Date }
 import ./history { History }
+import ./population { IntervalCount, MeanYears, ReturnSummary, SeasonCount }
 import ./sighting { Flipper, Reading, ShellLength, Sighting }
 import ./site { Site }
 
@@ -38,20 +39,26 @@ pub fn seen(
 
 const neighbors = [Beach.tortuguero, :jalova]
 
-// A small survey with so few tags and nights that links, ties and conflicts are all common.
+// A small survey with so few tags and nights that links, ties and conflicts are all common. Its
+// Januaries are just under or just over half a year from its Julys.
 pub fn random_survey(seed: Int) -> List<Sighting> {
   var rng = random.new(seed)
   tag_count = 2 + rng.below(14)
   List.filled_by(rng.below(13), id => {
-    tags = Set.of(List.filled_by(1 + rng.below(3), _ => "T{rng.below(tag_count)}")).keys()
-    seen(
+    numbers = Set.of(List.filled_by(1 + rng.below(3), _ => rng.below(tag_count))).keys()
+    tags = numbers.map(number => Reading {
+      tag: "T{number}",
+      flipper: Flipper.all[if rng.below(30) == 0 { rng.below(4) } else { number % 4 }],
+    })
+
+    one = seen(
       id,
-      tags.join(" "),
-      "{2000 + rng.below(4)}-07-0{1 + rng.below(3)}",
+      "T0",
+      "{2000 + rng.below(4)}-{if rng.below(5) == 0 { "01" } else { "07" }}-0{1 + rng.below(3)}",
       if rng.below(5) == 0 { Beach.all[rng.below(5)] } else { neighbors[rng.below(2)] },
       if rng.below(3) == 0 { ShellLength(95 + rng.below(12)) } else { none },
-      if rng.below(20) == 0 { :front_right } else { :front_left },
     )
+    Sighting { ..one, tags }
   })
 }
 
@@ -86,17 +93,27 @@ const model_km = [
   [24, 21, 120, 255, 0],
 ]
 
-fn model_is_impossible(a: Sighting, b: Sighting) -> Bool {
+fn model_distance(a: Site, b: Site) -> Int {
+  (from, to) =
+    (Beach.all.find_where(it => site_of(it) == a), Beach.all.find_where(it => site_of(it) == b))
+  model_km[from else panic("that's no beach")][to else panic("that's no beach")]
+}
+
+// Why the two can't be one animal, as README.md names the reasons, in alphabetical order.
+pub fn model_reasons(a: Sighting, b: Sighting) -> List<Text> {
   days = time.days_between(a.nested_on, b.nested_on)
-  if days < 0 { return model_is_impossible(b, a) }
-  if a.site.coast != b.site.coast { return true }
-  if model_km[a.beach_id][b.beach_id] > 30 + 100 * days { return true }
+  if days < 0 { return model_reasons(b, a) }
+
+  var reasons = List<Text>()
+  if a.site.coast != b.site.coast { reasons.push("both_coasts") }
+  if model_distance(a.site, b.site) > 30 + 100 * days { reasons.push("distant_beaches") }
+  if a.tags.any(mine => b.has_tag(mine.tag) and not b.tags.has(mine)) { reasons.push("moved_tag") }
   if a.shell_cm is some(was) and b.shell_cm is some(now) {
     growth = F64(now) - F64(was)
-    if growth < -5.0 or growth > 5.0 + 2.0 * F64(days) / 365.0 { return true }
+    if growth < -5.0 or growth > 5.0 + 2.0 * F64(days) / 365.0 { reasons.push("shell_length") }
   }
 
-  a.tags.any(mine => b.has_tag(mine.tag) and not b.tags.has(mine))
+  reasons
 }
 
 // The ids of each two sightings that are joined but can't be one animal, with the lower first.
@@ -105,9 +122,73 @@ pub fn model_conflicts(survey: [Sighting]) -> List<(Int, Int)> {
   for a in survey {
     joined = model_turtle(survey, a)
     for b in survey {
-      if a.id < b.id and joined.has(b.id) and model_is_impossible(a, b) { pairs.push((a.id, b.id)) }
+      if a.id < b.id and joined.has(b.id) and not model_reasons(a, b).is_empty() {
+        pairs.push((a.id, b.id))
+      }
     }
   }
 
   pairs.sorted()
+}
+
+pub data ModelFemale { sightings: List<Sighting>, is_flagged: Bool }
+
+pub fn model_females(survey: [Sighting]) -> List<ModelFemale> {
+  Set.of(survey.map(one => model_turtle(survey, one))).keys().map(ids => {
+    sightings = survey.filter(one => ids.has(one.id))
+    ModelFemale { sightings, is_flagged: not model_conflicts(sightings).is_empty() }
+  })
+}
+
+pub fn ModelFemale.on_beach(self, beach_id: Int?) -> List<Sighting> {
+  @sightings.filter(one => one.beach_id == (beach_id else one.beach_id))
+}
+
+// This has just the seasons that a random survey can have.
+pub fn model_seasons(survey: [Sighting], beach_id: Int?, first_month: Int) -> List<SeasonCount> {
+  var counts = List<SeasonCount>()
+  for season in 1999..2004 {
+    (from, to) = ("{season}-{first_month.zero_pad(2)}", "{season + 1}-{first_month.zero_pad(2)}")
+    here = model_females(survey)
+      .filter(her => her.on_beach(beach_id).any(one => from < "{one.nested_on}" < to))
+    if not here.is_empty() {
+      counts.push(SeasonCount {
+        season,
+        females: here.size,
+        flagged: here.count(her => her.is_flagged),
+      })
+    }
+  }
+
+  counts
+}
+
+pub fn model_returns(survey: [Sighting], beach_id: Int?) -> ReturnSummary {
+  females = model_females(survey)
+  var gaps = List<Int>()
+  for her in females.filter(one => not one.is_flagged) {
+    for night in Set.of(her.on_beach(beach_id).map(one => one.nested_on)) {
+      waits = her.sightings.map(one => time.days_between(one.nested_on, night))
+      days = waits.filter(wait => wait > 0).min() else continue
+      if days >= 183 {
+        gaps.push((F64(days) / 365.25).round().to_int() else panic("it's small"))
+      }
+    }
+  }
+
+  ReturnSummary {
+    returns: gaps.size,
+    mean_years: if gaps.is_empty() {
+      none
+    } else {
+      MeanYears(gaps.sum()).div(gaps.size, :half_even)
+    },
+    intervals: Set.of(gaps)
+      .keys()
+      .sorted()
+      .map(years => IntervalCount { years, returns: gaps.count(gap => gap == years) }),
+    flagged_left_out: females.count(
+      her => her.is_flagged and not her.on_beach(beach_id).is_empty()
+    ),
+  }
 }
