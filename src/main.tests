@@ -1,12 +1,13 @@
 // These tests run the real server beside an empty database, on a simulated network and clock.
-import json
+import json { Json }
 import keys { FakeKeys }
 import tasks
 import server/db { Schema }
 import server/scenarios { Reply, TestClient, anonymous, as_user, becomes_true, kill, start }
 import server/test_db
-import ./samples
+import ./samples { Beach }
 import ./sighting { Sighting }
+import ./site { Site }
 
 with scenarios
 
@@ -503,5 +504,191 @@ fn expect_turtles(accepted: [Sighting]) {
   expect names(listed) == counts.keys().sorted()
   for at, name in names(listed) {
     expect listed.int_at("items.{at}.sighting_count") == counts[name]
+  }
+}
+
+// ## A whole survey against the plain models
+
+// Positions in `reports` are picked by a number, which wraps round.
+type Pick = Int where 0 <= it <= 11
+
+type Step =
+  | report_more
+  | resend(Pick)
+  | set_aside(Pick)
+  | restore(Pick)
+  | move(Beach, Beach)
+  | crash
+
+type Steps = List<Step> where it.size <= 6
+
+// What the server has been told. A beach's id is its position in `sites`, plus 1.
+data Logbook { sites: List<Site>, reports: List<Sighting> = [], aside: Set<Int> = Set() }
+
+test "after each change, turtles, conflicts and statistics are those of the plain models" (
+  seed: Int,
+  steps: Steps,
+) {
+  set_time_limit(5m)
+  with_server(() => {
+    var book = Logbook { sites: Beach.all.map(beach => samples.site_of(beach)) }
+    for beach in Beach.all {
+      expect admin().post("/beaches", beach_body(beach, beach)).status() == 201
+    }
+
+    // Each run sets something aside, however few its steps are.
+    book.report(samples.seen(0, "T0"))
+    for one in samples.random_survey(seed) { book.report(one) }
+    for at, step in [Step.set_aside(seed.floor_mod(12))] + steps {
+      book.take_step(step, seed +% at +% 1)
+      accepted = book.accepted()
+      expect_histories(accepted)
+      expect_statistics(accepted)
+    }
+  })
+}
+
+fn Logbook.take_step(edit self, step: Step, seed: Int) {
+  match step {
+    :report_more => for one in samples.random_survey(seed).first_items(3) { @report(one) }
+    :resend(pick) => {
+      one = @pick(pick)
+      expect admin().post("/sightings", sighting_body(one)).int_at("id") == one.id
+    }
+    :set_aside(pick) => {
+      expect set_aside(admin(), @pick(pick).id).status() == 200
+      @aside.add(@pick(pick).id)
+    }
+    :restore(pick) => {
+      id = @aside.keys().get(pick % max(@aside.size, 1)) else @pick(pick).id
+      expect restore(admin(), id).status() == 200
+      _ = @aside.swap_remove(id)
+    }
+    :move(beach, to) => {
+      expect admin().put("/beaches/{Int(beach) + 1}", beach_body(beach, to)).status() == 200
+      @sites[Int(beach)] = samples.site_of(to)
+    }
+    :crash => {
+      kill()
+      start([])
+    }
+  }
+}
+
+fn Logbook.pick(self, pick: Pick) -> Sighting { @reports[pick % @reports.size] }
+
+fn Logbook.report(edit self, sample: Sighting) {
+  sent = Sighting { ..sample, beach_id: sample.beach_id + 1 }
+  reply = admin().post("/sightings", sighting_body(sent))
+  kept = Sighting { ..sent, id: reply.int_at("id"), tags: sent.tags.sorted_by(it => it.tag[..]) }
+  expect reply.status() == if @reports.has(kept) { 200 } else { 201 }
+  @reports.push_unique(kept)
+}
+
+fn Logbook.accepted(self) -> List<Sighting> {
+  @reports
+    .filter(one => not @aside.has(one.id))
+    .map(one => Sighting { ..one, site: @sites[one.beach_id - 1] })
+}
+
+fn beach_body(named: Beach, at: Beach) -> Text {
+  site = samples.site_of(at)
+  json.object()
+    .put("name", named.name)
+    .put("coast", site.coast)
+    .put("latitude", site.latitude)
+    .put("longitude", site.longitude)
+    .finish()
+}
+
+fn sighting_body(one: Sighting) -> Text {
+  json.object()
+    .put("beach_id", one.beach_id)
+    .put("nested_on", one.nested_on)
+    .put("shell_cm", one.shell_cm)
+    .put("tags", one.tags)
+    .finish()
+}
+
+fn expect_histories(accepted: [Sighting]) {
+  females = samples.model_females(accepted)
+  listed = admin().get("/turtles")
+  expect names(listed).size == females.size
+  for her in females {
+    by_date = her.sightings.sorted_by(one => (one.nested_on, one.id))
+    (first, last) = (by_date[0], by_date[by_date.size - 1])
+    name = tags_in(by_date.filter(one => one.nested_on == first.nested_on))[0]
+    at = names(listed).find(name) else panic("she isn't listed")
+    expect listed.json_at("items.{at}")
+      == json.object()
+        .put("name", name)
+        .put("is_flagged", her.is_flagged)
+        .put("sighting_count", by_date.size)
+        .put("first_seen", first.nested_on)
+        .put("last_seen", last.nested_on)
+        .finish()
+
+    // Asking by her newest tag makes the database follow the chain back.
+    turtle = admin().get("/turtles/{last.tags[0].tag}")
+    expect turtle.text_at("name") == name and turtle.json_at("is_flagged") == "{her.is_flagged}"
+    expect turtle.json_at("tags") == json.encode(tags_in(by_date))
+    expect sighting_ids(turtle) == by_date.map(one => one.id)
+    expect_diagnosis(admin().get("/turtles/{name}/conflicts"), by_date)
+  }
+}
+
+fn tags_in(sightings: [Sighting]) -> List<Text> {
+  Set.of(sightings.flat_map(one => one.tags.map(reading => "{reading.tag}"))).keys().sorted()
+}
+
+data ShownConflict is Json { sightings: List<Int>, reasons: List<Text>, resolved_by: List<Int> }
+data ShownId is Json { id: Int }
+data ShownSuspect is Json { sighting: ShownId, resolves: Int, is_link: Bool, clears_history: Bool }
+
+// This removes each sighting in turn, to see which conflicts go.
+fn expect_diagnosis(reply: Reply, by_date: [Sighting]) {
+  ids = by_date.map(one => one.id)
+  left = Map.of(ids, id => (id, samples.model_conflicts(by_date.filter(one => one.id != id))))
+  var conflicts = List<ShownConflict>()
+  for at, later in by_date {
+    for earlier in by_date[..at] {
+      reasons = samples.model_reasons(earlier, later)
+      pair = (min(earlier.id, later.id), max(earlier.id, later.id))
+      resolved_by = ids.filter(id => not left[id].has(pair)).sorted()
+      if not reasons.is_empty() {
+        conflicts.push(ShownConflict { sightings: [earlier.id, later.id], reasons, resolved_by })
+      }
+    }
+  }
+
+  shown = json.decode<List<ShownConflict>>(reply.json_at("conflicts"))
+  expect shown.map(it => ShownConflict {
+    ..it,
+    reasons: it.reasons.sorted(),
+    resolved_by: it.resolved_by.sorted(),
+  }) == conflicts
+
+  expect reply.json_at("has_more_conflicts") == "false"
+
+  suspects = ids.map(id => ShownSuspect {
+    sighting: ShownId { id },
+    resolves: conflicts.count(it => it.resolved_by.has(id)),
+    is_link: conflicts.any(it => it.resolved_by.has(id) and not it.sightings.has(id)),
+    clears_history: left[id].is_empty(),
+  })
+
+  expect json.decode<List<ShownSuspect>>(reply.json_at("suspects"))
+    == suspects
+      .filter(it => it.resolves > 0)
+      .sorted_by(it => (not it.clears_history, -it.resolves, not it.is_link))
+}
+
+fn expect_statistics(accepted: [Sighting]) {
+  for beach_id in [none, some(Int(Beach.tortuguero) + 1), some(Int(Beach.jalova) + 1)] {
+    query = if beach_id is some(id) { "beach_id={id}" } else { "" }
+    expect admin().get("/statistics/returns?{query}").body
+      == json.encode(samples.model_returns(accepted, beach_id))
+    expect admin().get("/statistics/females?first_month=7&{query}").json_at("seasons")
+      == json.encode(samples.model_seasons(accepted, beach_id, 7))
   }
 }

@@ -18,9 +18,13 @@ data SitedRow is Row {
   shell_cm: ShellLength?,
   tags: List<Tag>,
   flippers: List<Flipper>,
+  set_aside_at: Moment?,
 }
 
 fn SitedRow.sighting(self) -> Sighting {
+  // No proof can see into a statement, so this checks that it left out what's set aside.
+  require @set_aside_at is none
+
   Sighting {
     id: @id,
     beach_id: @beach_id,
@@ -32,7 +36,8 @@ fn SitedRow.sighting(self) -> Sighting {
 }
 
 const sited_columns: Sql = """
-  sighting.id, beach_id, coast, latitude, longitude, nested_on, shell_cm, tags, flippers
+  sighting.id, beach_id, coast, latitude, longitude, nested_on, shell_cm, tags, flippers,
+  set_aside_at
   """
 
 // The history of the turtle that has worn this tag. The database follows the tags too, so that one
@@ -60,8 +65,9 @@ pub fn turtle_with(caller: SignedIn<Text>, tag: Tag) -> History? {
     """)
 
   var turtles = history.assemble(rows.map(found => found.sighting()))
-  if turtles.size > 1 {
-    panic("the sightings that one tag leads to are of one turtle")
+  if turtles.size > 1
+      or turtles.any(turtle => not turtle.sightings.any(seen => seen.has_tag(tag))) {
+    panic("the sightings that one tag leads to are of the one turtle that has worn it")
   }
 
   turtles.pop()
