@@ -1,5 +1,6 @@
 // The tables.
 import server/db
+import server/db_rules
 
 pub type Migrations {}
 
@@ -75,5 +76,29 @@ pub Migrations is db.Schema {
           for each row execute function index_tags()
         """,
     ),
+
+    // Setting a sighting aside is all that can happen to it, whichever program asks.
+    db_rules.on_delete("sighting_is_kept", "sighting", "false"),
+    db_rules.on_update(
+      "report_is_final",
+      "sighting",
+      """
+        (new.id, new.beach_id, new.nested_on, new.shell_cm, new.tags, new.flippers, new.reported_by)
+          is not distinct from
+          (old.id, old.beach_id, old.nested_on, old.shell_cm, old.tags, old.flippers, old.reported_by)
+        """,
+    ),
+    db_rules.on_update(
+      "biologist_sets_aside",
+      "sighting",
+      """
+        new.set_aside_by is null
+          or exists (select 1 from account where id = new.set_aside_by and role = 'biologist')
+        """,
+    ),
+
+    // Without its row here, one turtle's history would lose a link that the statistics still had.
+    db_rules.on_delete("indexed_tag_is_kept", "tag_index", "false"),
+    db_rules.on_update("indexed_tag_is_final", "tag_index", "false"),
   ]
 }

@@ -1,6 +1,7 @@
 // These tests run the real server beside an empty database, on a simulated network and clock.
 import json { Json }
 import keys { FakeKeys }
+import sql
 import tasks
 import server/db { Schema }
 import server/scenarios { Reply, TestClient, anonymous, as_user, becomes_true, kill, start }
@@ -276,6 +277,42 @@ test "only a biologist sets a sighting aside or restores it, and has to say why"
     _ = set_aside(admin(), 1)
     expect restore(ana, 1).status() == 403 and ana.get("/turtles/A1").status() == 404
     expect set_aside(admin(), 2).status() == 404 and restore(admin(), 2).status() == 404
+  })
+}
+
+// Why the database refused the statement, if it did.
+fn refusal_of(statement: Sql) -> Text? {
+  with db.Pool = db.new_pool(), db.Db = test_db.of_scene() {
+    db.transaction(tx => tx.execute(db.unchecked(statement))) catch e { return "{e}" }
+  }
+
+  none
+}
+
+const set_aside_by: Sql =
+  "update sighting set set_aside_at = now(), set_aside_reason = 'misread', set_aside_by ="
+
+test "the database won't lose or rewrite a report, or let a volunteer set one aside" {
+  with_beaches(ana => {
+    _ = send_report(ana, "A1")
+    before = ana.get("/turtles/A1").body
+    statements: List<(Str, Sql)> = [
+      ("is_kept", "with gone as (delete from tag_index) delete from sighting"),
+      ("indexed_tag_is_kept", "delete from tag_index"),
+      ("indexed_tag_is_final", "update tag_index set tag = 'B1'"),
+      ("report_is_final", "update sighting set beach_id = 2"),
+      ("report_is_final", "update sighting set nested_on = '2001-07-01'"),
+      ("report_is_final", "update sighting set shell_cm = 100"),
+      ("report_is_final", "update sighting set tags = array['B1']"),
+      ("report_is_final", "update sighting set flippers = array['rear_left']"),
+      ("report_is_final", "update sighting set reported_by = 1"),
+      ("biologist_sets_aside", "{set_aside_by} 2"),
+    ]
+    for (rule, statement) in statements { expect (refusal_of(statement) else "").contains(rule) }
+
+    expect ana.get("/turtles/A1").body == before
+    expect refusal_of("{set_aside_by} 1") is none
+    expect ana.get("/turtles/A1").status() == 404
   })
 }
 
