@@ -17,6 +17,13 @@ import ./turtles
 import ./statistics
 
 fn add_routes(edit router: http.Router<Text>) {
+  // A route is for biologists unless it's listed here, and only the health check is open to all.
+  claim before http.Router.adds(_, route, _) {
+    route.entry is :staff
+      or (route.entry is :credential and is_for_volunteers(route.text))
+      or route.text == "GET /healthz"
+  }
+
   // No write needs a key, since sending one twice never adds a second row.
   router.ignore_idempotency_keys()
 
@@ -26,6 +33,11 @@ fn add_routes(edit router: http.Router<Text>) {
   turtles.add_routes(edit router)
   statistics.add_routes(edit router)
   router.health("/healthz", () => true)
+}
+
+spec fn is_for_volunteers(route: Str) -> Bool {
+  route is "GET /beaches" | "POST /sightings" | "GET /sightings" | "GET /sightings/:id"
+    | "GET /turtles/:tag"
 }
 
 // HOSTS lists the names that the server answers to, and DATABASE_URL names the database.

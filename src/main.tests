@@ -3,9 +3,12 @@ import json { Json }
 import keys { FakeKeys }
 import sql
 import tasks
+import server/access_test { Customer }
 import server/db { Schema }
+import server/request_search
 import server/scenarios { Reply, TestClient, anonymous, as_user, becomes_true, kill, start }
 import server/test_db
+import server/two_worlds
 import ./samples { Beach }
 import ./sighting { Sighting }
 import ./site { Site }
@@ -468,6 +471,53 @@ test "nothing is shown without signing in, and a volunteer can't use a biologist
 
     expect send_report(anonymous(), "A1").status() == 401
     expect with_token("stranger", "a guess").get("/sightings").status() == 401
+  })
+}
+
+// Everyone shares one survey, so this is only about roles. It covers routes that are added later.
+test "no route lets a volunteer do a biologist's work" {
+  set_time_limit(5m)
+  access_test.run(with_server, set_up_patrol, [:shared("/*")], read_rows: test_db.rows)
+}
+
+test "no request gets a 500" (seed: request_search.Seed) {
+  set_time_limit(5m)
+  request_search.run(with_server, seed, set_up_patrol, requests: 200)
+}
+
+fn set_up_patrol(name: Str) -> Customer {
+  biologist = add_account("{name} the biologist", :biologist)
+  volunteer = add_account("{name} the volunteer", :volunteer)
+  beach_id = biologist.post("/beaches", tortuguero.replace("Tortuguero", name)).int_at("id")
+  ids = ["90", "120", "91"].map(
+    shell_cm => send_report(volunteer, name, "2000-07-01", beach_id, shell_cm).int_at("id")
+  )
+  expect set_aside(biologist, ids[2]).status() == 200
+  expect send_batch(biologist, [report_body(name, "2003-07-01", beach_id)]).status() == 200
+  Customer {
+    people: [biologist, volunteer],
+    refused: [
+      (volunteer, "POST PUT DELETE /* except /sightings"),
+      (volunteer, "/statistics/*"),
+      (volunteer, "/turtles/* except /turtles/:tag"),
+    ],
+    never_changes: [
+      ([volunteer], "select account::text from account"),
+      ([volunteer], "select beach::text from beach"),
+      (
+        [volunteer],
+        "select sighting::text from sighting where (id <= {ids[2]} or set_aside_at is not null)",
+      ),
+    ],
+  }
+}
+
+test "someone who isn't signed in can't tell where a turtle nested, or that it did" {
+  two_worlds.run(with_server, worlds => {
+    outsiders = [anonymous(), with_token("stranger", "a guess")]
+    _ = worlds.secretly(owner: admin(), outsiders, () => admin().post("/beaches", tortuguero))
+    _ = worlds.secretly(owner: admin(), outsiders, () => send_report(admin(), "A1"))
+    worlds.also_get(["/turtles/A1", "/turtles/A1/conflicts", "/sightings?tag=A1"])
   })
 }
 
