@@ -1,5 +1,6 @@
-// Proofs that the replies depend on which reports are accepted, and on nothing else. Their order
-// and their ids make no difference, so nor does setting one aside and restoring it.
+// Proofs that the turtles, their flags and the statistics depend only on which reports are
+// accepted. Their order and their ids make no difference, so nor does setting one aside and
+// restoring it.
 part proofs/any_order
 
 import time

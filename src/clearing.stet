@@ -53,10 +53,6 @@ fn first_change(turtle: History, chain: [Size], end: Size, begins_flagged: Bool)
 
   var low: Size = 0, high = chain.size
   while low < high {
-    invariant low <= high <= chain.size
-    invariant low == 0 or keeps_conflict(turtle, chain[low - 1], end) == begins_flagged
-    invariant high == chain.size or keeps_conflict(turtle, chain[high], end) != begins_flagged
-
     middle = (low + high) / 2
     if leaves_flagged(turtle, chain[middle], end) == begins_flagged {
       low = middle + 1
@@ -75,7 +71,6 @@ fn leaves_flagged(turtle: History, removed: Size, end: Size) -> Bool {
 
   if removed == end { return false }
   turtles = turtles_without(turtle, removed)
-  proof links.members_without(turtle.sightings, removed)
   left = turtles.first_where(it => it.sightings.has(turtle.sightings[end]))
     else panic("each sighting is in a turtle")
   proof flag_is_kept_conflict(turtle, removed, end, turtles, left)

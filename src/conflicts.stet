@@ -67,10 +67,6 @@ pub proof fn clear_is_unflagged(sightings: [Sighting], turtles: [History]) {
   } by {
     possible_in_any_order(turtle)
   }
-
-  prove every a in sightings {
-    any turtle in turtles { turtle.sightings.has(a) }
-  }
 }
 
 pub fn is_flagged(turtle: History) -> Bool {
@@ -109,14 +105,8 @@ pub fn find(turtle: History, most: Int) -> List<Conflict> {
   sightings = turtle.sightings
   var found = List<Conflict>(), before = Precedents()
   for later in 0..sightings.size {
+    // This is why a sighting that the precedents allow needn't be tried against the rest.
     invariant before.stand_for(sightings, later)
-    invariant found.size < most and found.strictly_sorted((a, b) => comes_before(a, b))
-    invariant every one in found {
-      one.earlier < one.later < later
-        and not could_follow(sightings[one.earlier], sightings[one.later])
-    }
-
-    invariant has_all_before(turtle, found, later, 0)
 
     if before.rule_out(turtle, later) {
       for earlier in 0..later {

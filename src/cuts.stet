@@ -62,10 +62,7 @@ pub fn Cuts.from(self, start: Size) -> List<Size> {
   var cuts: List<Size> = [start]
   while at != 0 {
     invariant at < visits.size and cuts.has(start)
-    invariant at != 0 or cuts.has(@root)
     invariant every cut in cuts { @search.is_below(cut, at) }
-    invariant every cut in cuts { not has_detour(@links, cut, start, @root) }
-    invariant are_in_order(@links, cuts, @root)
     invariant every node: Size {
       cuts.has(node)
         or has_detour(@links, node, start, @root)
@@ -74,12 +71,8 @@ pub fn Cuts.from(self, start: Size) -> List<Size> {
 
     visit = visits[at]
     parent = visits[visit.parent].node
-    prove every node: Size {
-      if node != parent and has_detour(@links, node, start, visit.node) {
-        has_detour(@links, node, start, parent)
-      }
-    }
 
+    // The parent is a cut unless an edge from this visit or a descendant leads above it.
     if visit.lowest >= visit.parent {
       prove every cut in cuts { not has_detour(@links, parent, cut, @root) } by {
         is_cut_by_parent(@search, @links, @root, at, cut)

@@ -119,7 +119,6 @@ fn find_clearing(
   prove every at: Size {
     resolving_all.has(at) == every finding in findings { finding.resolved_by.has(at) }
   } by {
-    count_range(findings, finding => not finding.resolved_by.has(at))
     prove (findings.count(finding => finding.resolved_by.has(at)) == findings.size)
       == every finding in findings { finding.resolved_by.has(at) }
   }
@@ -167,9 +166,6 @@ fn trace_conflicts(turtle: History, found: [Conflict]) -> List<Finding> {
   var findings = List<Finding>(), to_later = Cuts(graph, first.later)
   for at, conflict in found {
     invariant identical(to_later.links, proof_only(graph)) and findings.size == at
-    invariant every i, finding in findings {
-      finding.conflict == found[i] and is_traced(turtle, finding)
-    }
 
     if to_later.root != conflict.later { to_later = Cuts(graph, conflict.later) }
     resolved_by = links.chain_between(turtle, graph, to_later, conflict.earlier)

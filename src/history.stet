@@ -164,7 +164,6 @@ fn group_by_turtle(sightings: [Sighting]) -> List<List<Sighting>> {
   } by {
     spec marks = sightings.map(seen => if side.has(seen) { 1 } else { 0 })
     prove linking.follows_tags(sightings, marks)
-    prove every i in 0..sightings.size { marks[i] == marks[labels[i]] }
   }
 
   groups

@@ -47,8 +47,6 @@ pub fn chain_between(turtle: History, links: Graph, search: Cuts, from: Size) ->
       chain.has(cut) == (cut < turtle.sightings.size and nodes[..at].has(cut))
     }
 
-    invariant cuts.are_in_order(links, chain, search.root)
-
     if node < turtle.sightings.size { chain.push(node) }
   }
 

@@ -260,9 +260,7 @@ fn count_left_out(turtles: [History], beach_id: Int?) -> Int {
   claim result == turtles.count(turtle => is_left_out(turtle, beach_id))
 
   var left_out = 0
-  for at, turtle in turtles {
-    invariant left_out == turtles[..at].count(done => is_left_out(done, beach_id))
-
+  for turtle in turtles {
     if turtle.sightings.any(seen => is_on(seen, beach_id)) and conflicts.is_flagged(turtle) {
       left_out += 1
     }

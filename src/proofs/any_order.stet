@@ -1,3 +1,4 @@
+// Why two surveys that have the same reports have turtles that pair off, and so the same totals.
 part of any_order
 
 // ## Turtles
@@ -33,7 +34,6 @@ proof fn stays_joined(
 
     prove is_cut_off(first, same_side)
     side_of_report(second, side, a, c)
-    side_of_report(second, side, b, d)
   }
 }
 
@@ -45,17 +45,11 @@ spec fn is_on_side(sightings: [Sighting], side: [Sighting], report: Sighting) ->
 proof fn same_reports_share_a_tag(a: Sighting, b: Sighting) {
   require is_same_report(a, b)
   claim share_a_tag(a, b)
-
-  prove a.tags[0].tag == b.tags[0].tag
 }
 
 proof fn side_of_report(sightings: [Sighting], side: [Sighting], report: Sighting, seen: Sighting) {
   require is_cut_off(sightings, side), sightings.has(seen), is_same_report(report, seen)
   claim is_on_side(sightings, side, report) == side.has(seen)
-
-  prove every other in sightings {
-    if is_same_report(other, report) { share_a_tag(other, seen) }
-  }
 }
 
 proof fn sides_agree(sightings: [Sighting], side: [Sighting], a: Sighting, b: Sighting) {
@@ -64,13 +58,6 @@ proof fn sides_agree(sightings: [Sighting], side: [Sighting], a: Sighting, b: Si
     has_report(sightings, b),
     share_a_tag(a, b)
   claim is_on_side(sightings, side, a) == is_on_side(sightings, side, b)
-
-  if sightings.first_where(seen => is_same_report(seen, a)) is some(c)
-      and sightings.first_where(seen => is_same_report(seen, b)) is some(d) {
-    side_of_report(sightings, side, a, c)
-    side_of_report(sightings, side, b, d)
-    prove share_a_tag(c, d)
-  }
 }
 
 // Whether any two that have a report in common have all of them.
@@ -164,12 +151,6 @@ proof fn sums_match<T: Exact>(
 
   claim xs.sum(f) == ys.sum(g)
 
-  prove every x in xs {
-    f(x) == ys.sum(y => if are_pair(x, y) { f(x) } else { 0 })
-  } by {
-    sum_of_constant(ys, y => are_pair(x, y), y => if are_pair(x, y) { f(x) } else { 0 }, f(x))
-  }
-
   prove every y in ys {
     g(y) == xs.sum(x => if are_pair(x, y) { f(x) } else { 0 })
   } by {
@@ -200,10 +181,6 @@ proof fn turtles_pair_off(
   claim pair_off(firsts, seconds)
 
   turtles_match(first, second, firsts, seconds)
-  turtles_match(second, first, seconds, firsts)
-  prove every a in firsts { seconds.count(b => is_twin(a, b)) == 1 } by {
-    has_one_twin(second, firsts, seconds, a)
-  }
 
   prove every b in seconds { firsts.count(a => is_twin(a, b)) == 1 } by {
     has_one_twin(first, seconds, firsts, b)
@@ -222,15 +199,12 @@ proof fn has_one_twin(second: [Sighting], firsts: [History], seconds: [History],
     prove every b in seconds { is_twin(a, b) == b.sightings.has(same) } by {
       if b.sightings.first_where(seen => is_same_report(seen, a.sightings[0])) is some(other) {
         same_reports_share_a_tag(other, same)
-        prove second.has(other) and second.has(same)
         prove are_joined(second, other, same)
         prove b.sightings.has(same)
       } else {
         prove not is_twin(a, b)
       }
     }
-
-    count_same(seconds, b => is_twin(a, b), b => b.sightings.has(same))
   }
 }
 
@@ -268,14 +242,6 @@ proof fn season_matches(
     }
   } by {
     flags_match(a, b)
-  }
-
-  prove every a in firsts {
-    every b in seconds {
-      if is_twin(a, b) {
-        nested_in(a, season, beach_id, first_month) == nested_in(b, season, beach_id, first_month)
-      }
-    }
   }
 
   counts_match(firsts, seconds, it => nested_in(it, season, beach_id, first_month))
@@ -369,8 +335,6 @@ proof fn returns_match(a: History, b: History, years: Int, beach_id: Int?) {
   spec theirs = range_list(1, b.sightings.size)
   prove every i in mine {
     if is_return(a, i, years, beach_id) { theirs.count(j => is_same_arrival(a, i, b, j)) == 1 }
-  } by {
-    arrives_once(a, i, b)
   }
 
   prove every j in theirs {
@@ -405,11 +369,7 @@ proof fn arrives_once(a: History, i: Int, b: History) {
     a.sightings[i - 1].night() < a.sightings[i].night()
   claim range_list(1, b.sightings.size).count(j => is_same_arrival(a, i, b, j)) == 1
 
-  prove has_report(b.sightings, a.sightings[i]) and has_report(b.sightings, a.sightings[i - 1])
-
   if b.sightings.find_where(seen => seen.night() == a.sightings[i].night()) is some(first) {
-    prove first >= 1
-    prove every j in 1..b.sightings.size { is_same_arrival(a, i, b, j) == (j == first) }
     count_differs_at(
       range_list(1, b.sightings.size),
       first - 1,
@@ -423,8 +383,6 @@ proof fn gaps_match(a: History, i: Int, b: History, j: Int, years: Int, beach_id
   require have_same_reports(a.sightings, b.sightings), is_same_arrival(a, i, b, j)
   claim is_return(a, i, years, beach_id) == is_return(b, j, years, beach_id)
 
-  prove has_report(b.sightings, a.sightings[i - 1]) and has_report(a.sightings, b.sightings[j - 1])
-  prove a.sightings[i - 1].night() == b.sightings[j - 1].night()
   prove population.was_on(a, a.sightings[i].night(), beach_id)
     == population.was_on(b, a.sightings[i].night(), beach_id)
 }

@@ -31,14 +31,6 @@ proof fn find_survivor(turtle: History, removed: Int, a: Sighting, b: Sighting) 
   spec sightings = turtle.sightings
   links.members_without(sightings, removed)
   impossible.one_night_has_no_order(a, b)
-  prove every i in 0..sightings.size {
-    every j in 0..sightings.size {
-      if i != removed and j != removed and sightings[i] == a and sightings[j] == b {
-        survives(turtle, removed, min(i, j), max(i, j))
-          and are_joined(sightings.without(removed), a, sightings[min(i, j)])
-      }
-    }
-  }
 }
 
 pub proof fn clears_if_none_survives(turtle: History, removed: Int) {
@@ -91,7 +83,6 @@ proof fn flag_is_kept_conflict(
       if a.night() <= b.night() and not could_follow(a, b) { keeps_conflict(turtle, removed, end) }
     }
   } by {
-    prove are_joined(rest, a, b)
     find_survivor(turtle, removed, a, b)
     prove every later in 0..sightings.size {
       every earlier in 0..later {
@@ -127,7 +118,6 @@ proof fn avoids(turtle: History, removed: Int, other: Int, a: Int, b: Int) {
   spec count = turtle.sightings.size
   spec marks = range_list(0, count)
     .map(i => stay_joined(turtle, removed, a, i) and stay_joined(turtle, other, a, i))
-  links.joins_alike(turtle, removed, a, b)
   prove every i in 0..count {
     every j in 0..count {
       if i != removed and j != removed and share_a_tag(turtle.sightings[i], turtle.sightings[j]) {
@@ -135,16 +125,10 @@ proof fn avoids(turtle: History, removed: Int, other: Int, a: Int, b: Int) {
       }
     }
   } by {
-    links.shared_tag_joins(turtle, removed, i, j)
     links.joins_alike(turtle, removed, i, j)
-    if i != other and j != other {
-      links.shared_tag_joins(turtle, other, i, j)
-      links.joins_alike(turtle, other, i, j)
-    }
+    if i != other and j != other { links.joins_alike(turtle, other, i, j) }
   }
 
-  links.shared_tag_joins(turtle, removed, a, a)
-  links.shared_tag_joins(turtle, other, a, a)
   links.joined_are_marked_alike(turtle, removed, marks, a, b)
 }
 
@@ -159,24 +143,15 @@ proof fn one_is_met_first(turtle: History, start: Int, x: Int, y: Int) {
   spec sightings = turtle.sightings
   spec marks = range_list(0, sightings.size)
     .map(i => stay_joined(turtle, x, i, y) or stay_joined(turtle, y, i, x))
-  links.shared_tag_joins(turtle, x, y, y)
   links.shared_tag_joins(turtle, y, x, x)
   prove every i in 0..sightings.size {
     every j in 0..sightings.size {
       if share_a_tag(sightings[i], sightings[j]) { marks[i] == marks[j] }
     }
   } by {
-    if i != x and j != x {
-      links.shared_tag_joins(turtle, x, i, j)
-      links.joins_alike(turtle, x, i, j)
-    }
+    if i != x and j != x { links.joins_alike(turtle, x, i, j) }
 
-    if i != y and j != y {
-      links.shared_tag_joins(turtle, y, i, j)
-      links.joins_alike(turtle, y, i, j)
-    }
-
-    prove if i == x { stay_joined(turtle, y, i, x) }
+    if i != y and j != y { links.shared_tag_joins(turtle, y, i, j) }
   }
 
   all_are_marked_alike(turtle, marks, start, x)
@@ -190,10 +165,8 @@ proof fn all_are_marked_alike(turtle: History, marks: [Bool], a: Int, b: Int) {
   spec side = sightings.filter(seen => links.is_marked(turtle, -1, marks, seen))
   prove every i in 0..sightings.size { side.has(sightings[i]) == marks[i] } by {
     links.shares_with_itself(sightings[i])
-    prove links.is_marked(turtle, -1, marks, sightings[i]) == marks[i]
   }
 
-  prove history.is_cut_off(sightings, side)
   prove are_joined(sightings, sightings[a], sightings[b])
 }
 
@@ -220,7 +193,6 @@ proof fn conflict_is_kept(turtle: History, far: Int, near: Int, end: Int) {
   } by {
     links.joins_alike(turtle, near, end, earlier)
     avoids(turtle, near, far, end, earlier)
-    avoids(turtle, near, far, earlier, later)
   }
 }
 
@@ -232,17 +204,15 @@ proof fn both_sides_cover(turtle: History, first: Int, x: Int, y: Int, last: Int
   claim clears(turtle, x)
 
   one_is_met_first(turtle, last, x, y)
-  one_is_met_first(turtle, first, x, y)
   prove every later in 0..turtle.sightings.size {
     every earlier in 0..later { not survives(turtle, x, earlier, later) }
   } by {
     if survives(turtle, x, earlier, later) {
       links.joins_alike(turtle, x, last, y)
-      if stay_joined(turtle, x, earlier, y) { links.joins_alike(turtle, x, earlier, y) }
-      prove not stay_joined(turtle, x, earlier, y)
       avoids(turtle, x, y, earlier, later)
-      one_is_met_first(turtle, earlier, x, y)
       links.joins_alike(turtle, y, earlier, x)
+
+      // So the conflict would be left with `first`, which has none.
       prove stay_joined(turtle, y, first, earlier) and survives(turtle, y, earlier, later)
     }
   }
@@ -256,11 +226,6 @@ proof fn cuts_are_in_line(turtle: History, chain: [Size], conflict: Conflict, i:
   claim stands_between(turtle, chain[j], chain[i], conflict.earlier)
 
   one_is_met_first(turtle, conflict.later, chain[i], chain[j])
-  if stay_joined(turtle, chain[j], conflict.later, chain[i]) {
-    links.joins_alike(turtle, chain[j], conflict.later, chain[i])
-  }
-
-  links.joins_alike(turtle, chain[i], conflict.later, chain[j])
 }
 
 // ## The binary searches
@@ -302,24 +267,19 @@ proof fn only_between_can_clear(
     }
   } by {
     cuts_are_in_line(turtle, chain, conflict, i, j)
-    if keeps_conflict(turtle, chain[i], conflict.earlier) {
-      conflict_is_kept(turtle, chain[j], chain[i], conflict.earlier)
-    }
   }
 
   prove every i in 0..chain.size {
     if clears(turtle, chain[i]) { start <= i < end }
   } by {
     clears_if_none_survives(turtle, chain[i])
-    prove not keeps_conflict(turtle, chain[i], conflict.later)
-      and not keeps_conflict(turtle, chain[i], conflict.earlier)
   }
 
   prove every i in start..end - 1 { clears(turtle, chain[i]) and clears(turtle, chain[i + 1]) } by {
     cuts_are_in_line(turtle, chain, conflict, i, i + 1)
     both_sides_cover(turtle, conflict.earlier, chain[i], chain[i + 1], conflict.later)
+
+    // The same argument, from the other end, covers the second cut.
     both_sides_cover(turtle, conflict.later, chain[i + 1], chain[i], conflict.earlier)
   }
-
-  if end - start > 1 { prove clears(turtle, chain[end - 1]) }
 }

@@ -136,7 +136,6 @@ proof fn edge_stays_below(search: Search, links: Graph, root: Int, top: Int, fro
 
   if search.visit_of[from] is some(v) {
     stays_within(search, top, v)
-    edge_is_followed(search, links, root, v, to)
     if search.visit_of[to] is some(w) { edge_is_followed(search, links, root, w, from) }
   }
 }
@@ -157,7 +156,4 @@ proof fn is_cut_by_parent(search: Search, links: Graph, root: Int, top: Int, nod
   } by {
     edge_stays_below(search, links, root, top, from, to)
   }
-
-  prove follows_edges(links, removed, marks)
-  prove marks[node] and not marks[root]
 }

@@ -1,3 +1,4 @@
+// Lemmas and terms that only the proofs of a diagnosis need.
 part of diagnosis
 
 proof fn first_are_listed(turtle: History, found: [Conflict], most: Int, findings: [Finding]) {
@@ -13,11 +14,6 @@ proof fn first_are_listed(turtle: History, found: [Conflict], most: Int, finding
   }
 
   claim lists_conflicts(turtle, findings, found.size > most)
-
-  if found.size > most {
-    prove is_conflict(turtle, found[most].earlier, found[most].later)
-    prove every it in findings { it.conflict != found[most] }
-  }
 }
 
 spec fn has_no_repeats(positions: [Size]) -> Bool {

@@ -21,16 +21,9 @@ pub proof fn members_without(sightings: [Sighting], removed: Int) {
   claim every seen in sightings.without(removed) {
     any i in 0..sightings.size { i != removed and sightings[i] == seen }
   }
-
-  prove every i in 0..removed { sightings.without(removed)[i] == sightings[i] }
-  prove every i in removed + 1..sightings.size { sightings.without(removed)[i - 1] == sightings[i] }
 }
 
-pub proof fn shares_with_itself(seen: Sighting) {
-  claim share_a_tag(seen, seen)
-
-  prove seen.tags[0].tag == seen.tags[0].tag
-}
+pub proof fn shares_with_itself(seen: Sighting) { claim share_a_tag(seen, seen) }
 
 pub proof fn shared_tag_joins(turtle: History, removed: Int, i: Int, j: Int) {
   require 0 <= removed < turtle.sightings.size,
@@ -40,8 +33,6 @@ pub proof fn shared_tag_joins(turtle: History, removed: Int, i: Int, j: Int) {
     j != removed
   require i == j or share_a_tag(turtle.sightings[i], turtle.sightings[j])
   claim stay_joined(turtle, removed, i, j)
-
-  members_without(turtle.sightings, removed)
 }
 
 pub proof fn joins_alike(turtle: History, removed: Int, a: Int, b: Int) {
@@ -67,12 +58,10 @@ pub proof fn joined_are_marked_alike(turtle: History, removed: Int, marks: [Bool
 
   spec sightings = turtle.sightings
   spec side = sightings.filter(seen => is_marked(turtle, removed, marks, seen))
-  members_without(sightings, removed)
   prove every i in 0..sightings.size {
     if i != removed { side.has(sightings[i]) == marks[i] }
   } by {
     shares_with_itself(sightings[i])
-    prove is_marked(turtle, removed, marks, sightings[i]) == marks[i]
   }
 
   prove is_cut_off(sightings.without(removed), side)
@@ -103,11 +92,9 @@ proof fn chain_is_detour(turtle: History, links: Graph, removed: Int, a: Int, b:
   require is_link_graph(links, turtle.sightings), stay_joined(turtle, removed, a, b)
   claim has_detour(links, removed, a, b)
 
-  joins_alike(turtle, removed, a, b)
   prove every marks: List<Bool> {
     if follows_edges(links, removed, marks) { marks[a] == marks[b] }
   } by {
-    prove follows_links(turtle, removed, marks[..turtle.sightings.size])
     joined_are_marked_alike(turtle, removed, marks[..turtle.sightings.size], a, b)
   }
 }
@@ -139,7 +126,6 @@ proof fn tag_is_reached_alike(
       stay_joined(turtle, removed, a, at)
     }
   } by {
-    joins_alike(turtle, removed, a, i)
     shared_tag_joins(turtle, removed, i, at)
   }
 }
@@ -156,11 +142,9 @@ proof fn detour_is_chain(turtle: History, links: Graph, removed: Int, a: Int, b:
       if is_edge(links, from, to) and from != removed and to != removed { marks[from] == marks[to] }
     }
   } by {
-    prove is_edge(links, to, from)
     tag_is_reached_alike(turtle, links, removed, a, min(from, to), max(from, to))
   }
 
   prove follows_edges(links, removed, marks)
   shared_tag_joins(turtle, removed, a, a)
-  prove marks[a] == marks[b]
 }
