@@ -17,13 +17,14 @@
 ## Rules that must always hold
 1. Every accepted sighting belongs to exactly one turtle.
 2. Two sightings are of the same turtle exactly when a chain of shared tags joins them, so the order
-   in which the reports arrived makes no difference.
+   in which the reports arrived makes no difference to turtles, flags or statistics.
 3. A history that puts one animal on distant beaches at once is flagged, and a history in which
    nothing is impossible isn't.
 4. A flagged history adds nothing to the return statistics.
 5. Setting a sighting aside undoes every connection that depended on it, and no other. The report
-   itself is never lost, and can be restored.
-6. A sighting is offered as the way to resolve a conflict exactly when removing it alone would.
+   itself is never lost, and restoring it brings back the same turtles, flags and statistics.
+6. A sighting is offered as the way to resolve a conflict, or to clear a flagged history, exactly
+   when removing it alone would.
 7. Only a biologist can set a sighting aside, and nobody sees where turtles nest without signing in.
 
 ## Other rules
@@ -44,6 +45,8 @@
   kilometers. Correcting a beach changes the flags of all its sightings, old and new.
 - A history shows its first 500 conflicts, by the date of the later sighting, and `has_more_conflicts`
   says if there are more. Suspects come from those shown, but `clears_history` covers them all.
+- A history lists one night's sightings by id. So the order of the reports can decide which
+  conflicts are among the first 500, and the order of suspects that rank alike.
 - A season is a calendar year unless `first_month` says otherwise, and is named for the year in which
   it begins. A female counts once in each season in which she was seen.
 - A return is a gap of 183 days or more between one sighting and the next, rounded to whole years. It

@@ -72,24 +72,46 @@ between two others. An honest retagging that was seen only once can rank as high
 check the logbook before setting one aside.
 
 ## What's proved, and what's tested
-**Proved,** of the sightings that the code is given:
+**Proved,** of the sightings that the code is given, and for requests that get an answer:
 - Each sighting is in exactly one history. Two are in the same one exactly when a chain of shared
-  tags joins them, which doesn't depend on their order.
-- A history is flagged exactly when two of its sightings break a rule in the table above. Every
-  conflict that's found is real, and none is missed before the limit on how many are shown.
-  Working out the distance and the days between two sightings is only tested, and so is naming a
-  conflict's reasons.
-- A flagged history adds no return interval, and any other adds each of its own exactly once.
-  Totaling those for the reply is only tested.
+  tags joins them.
+- A history is flagged exactly when two of its sightings break a rule in the table above. The
+  conflicts that are shown are real, none is shown twice, and none is left out before the limit.
+  Working out the distance and the days between two sightings is only tested, and so is which
+  reasons a conflict is given.
+- A conflict's `resolved_by` has a sighting exactly when removing it alone would resolve that
+  conflict. In a flagged history, a sighting is a suspect that `clears_history` exactly when no
+  turtle would be flagged without it, even if there are more conflicts than are shown. Both hold of
+  the ids in the reply.
+- The suspects are counted and ranked as described above. Copying their order, `resolves`, `is_link`
+  and `has_more_conflicts` into the reply is only tested.
+- Each female counts once in each season in which she was seen, and as `flagged` too if she is.
+- A flagged history adds no return, and any other adds each of its own exactly once. The total, the
+  list of intervals and `flagged_left_out` are exact, and the mean is right to the nearest hundredth.
+  Both statistics routes reply with these figures, for all that they read and what was asked for.
+- The same reports give the same turtles, flags and statistics, whatever their order and their ids.
+  That turtles' names don't change either is only tested.
+- Every route but `GET /healthz` asks for a token, and for a biologist's unless the table above says
+  "both". Finding a token's owner and role is only tested.
+
+The proofs stop at the SQL on one side, and at the writing of JSON on the other.
+
+**Checked on every read:** that the database gave no sighting that's set aside, and that those it
+gave for a tag are one turtle, which has worn that tag.
+
+**Enforced by the database:** the same report is stored once, and each sighting has a beach and a
+tag, with none twice. A sighting or its row in the index of tags can't be deleted, what was reported
+can't be changed, and only a biologist can be recorded as setting it aside.
 
 **Only tested:**
-- That the database gives those functions the right sightings, so that setting one aside undoes its
-  links. The server is compared with a plain model, and tried with races, crashes and lost replies.
-- The suspects, against removing each sighting in turn, and the counts of females.
-- Turtles' names, the checks on a report, and who may use each route.
+- That the database gives every accepted sighting, just as it was reported, and that setting one
+  aside or restoring it changes that one alone. After each such step, the server's turtles,
+  conflicts, suspects and statistics are compared with plain models. It's also tried with races,
+  crashes and lost replies.
+- That a volunteer can't change what a biologist decides by any route, and that no reply to someone
+  who isn't signed in depends on a beach or a sighting.
+- Turtles' names, the paging of lists and the checks on a report, and that no request gets a 500.
 - test/decades.py checks the built program against a made-up population with planted misreadings.
-
-**Enforced by the database:** the same report is stored once, and each sighting has a tag and a beach.
 
 ## Size
 With 500,000 sightings, one turtle takes a few milliseconds. The statistics, and each page of
