@@ -6,7 +6,7 @@ import tasks
 import server/access_test { Customer }
 import server/db { Schema }
 import server/request_search
-import server/scenarios { Reply, TestClient, anonymous, as_user, becomes_true, kill, start }
+import server/scenarios { Reply, TestClient, anonymous, as_user, becomes_true, kill, start, wait }
 import server/test_db
 import server/two_worlds
 import ./samples { Beach }
@@ -55,6 +55,25 @@ test "a new token ends the last one" {
     expect admin().post("/accounts/2/token", "").status() == 201
     expect ana.post("/accounts/2/token", "").status() == 401
     expect admin().post("/accounts/99/token", "").status() == 404
+  })
+}
+
+// Sends the request's headers, then has the admin end account 2's token, and then sends its body.
+fn send_while_shut_out(client: TestClient, method: Str, path: Str, body: Str) -> Reply {
+  replies = tasks.map_index(2, i => {
+    if i == 0 { return client.with_slow_body(2s).call(method, path, body) }
+    wait(1s)
+    admin().post("/accounts/2/token", "")
+  })
+
+  expect replies[1].status() == 201
+  replies[0]
+}
+
+test "a biologist who's shut out can't get a new token by a request that they'd already begun" {
+  with_server(() => {
+    bea = add_account("bea", :biologist)
+    expect send_while_shut_out(bea, "POST", "/accounts/2/token", "\{}").status() == 401
   })
 }
 
