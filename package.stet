@@ -8,3 +8,6 @@ limits src/main.stet
   // One file says which rows a statement can reach. Plain SQL can reach any (stet doc POSTGRES).
   only src/access may use server/tables
   nobody may use db.unchecked
+
+  // These callers are only checked when a request's headers arrive. src/access has the ones to take.
+  nobody may use http.SignedIn.admit, http.Staff.admit

@@ -58,12 +58,12 @@ test "a new token ends the last one" {
   })
 }
 
-// Sends the request's headers, then has the admin end account 2's token, and then sends its body.
-fn send_while_shut_out(client: TestClient, method: Str, path: Str, body: Str) -> Reply {
+// Sends the request's headers, then has the admin end the account's token, and then sends its body.
+fn send_while_shut_out(client: TestClient, id: Int, method: Str, path: Str, body: Str) -> Reply {
   replies = tasks.map_index(2, i => {
     if i == 0 { return client.with_slow_body(2s).call(method, path, body) }
     wait(1s)
-    admin().post("/accounts/2/token", "")
+    admin().post("/accounts/{id}/token", "")
   })
 
   expect replies[1].status() == 201
@@ -73,7 +73,7 @@ fn send_while_shut_out(client: TestClient, method: Str, path: Str, body: Str) ->
 test "a biologist who's shut out can't get a new token by a request that they'd already begun" {
   with_server(() => {
     bea = add_account("bea", :biologist)
-    expect send_while_shut_out(bea, "POST", "/accounts/2/token", "\{}").status() == 401
+    expect send_while_shut_out(bea, 2, "POST", "/accounts/2/token", "\{}").status() == 401
   })
 }
 
@@ -490,6 +490,50 @@ test "nothing is shown without signing in, and a volunteer can't use a biologist
 
     expect send_report(anonymous(), "A1").status() == 401
     expect with_token("stranger", "a guess").get("/sightings").status() == 401
+  })
+}
+
+fn stored_rows() -> List<List<Text?>> {
+  test_db.rows("""
+    select (id, name, role)::text from account
+    union all select beach::text from beach
+    union all select sighting::text from sighting
+    order by 1
+    """)
+}
+
+test "once a token has ended, no request that was begun with it reads or changes anything" {
+  with_beaches(ana => {
+    for tags in ["A1", "B1"] { _ = send_report(ana, tags) }
+    _ = set_aside(admin(), 2)
+    bea_id = admin().post("/accounts", `{"name":"bea","role":"biologist"}`).int_at("id")
+    before = stored_rows()
+    requests: List<(Str, Str, Text)> = [
+      ("POST", "/accounts", `{"name":"carlos","role":"biologist"}`),
+      ("POST", "/accounts/1/token", `{}`),
+      ("GET", "/beaches", `{}`),
+      ("POST", "/beaches", jalova),
+      ("PUT", "/beaches/1", jalova),
+      ("POST", "/sightings", report_body("C1")),
+      ("POST", "/sightings/batch", "\{\"sightings\":[{report_body("C1")}]}"),
+      ("GET", "/sightings", `{}`),
+      ("GET", "/sightings/1", `{}`),
+      ("PUT", "/sightings/1/set-aside", `{"reason":"misread"}`),
+      ("DELETE", "/sightings/2/set-aside", `{}`),
+      ("GET", "/turtles", `{}`),
+      ("GET", "/turtles/A1", `{}`),
+      ("GET", "/turtles/A1/conflicts", `{}`),
+      ("GET", "/statistics/females", `{}`),
+      ("GET", "/statistics/returns", `{}`),
+    ]
+
+    let_in = requests.filter(((method, path, body)) => {
+      bea = with_token("bea", admin().post("/accounts/{bea_id}/token", "").text_at("token"))
+      send_while_shut_out(bea, bea_id, method, path, body).status() != 401
+    })
+
+    expect let_in.map(((method, path, _)) => "{method} {path}") == []
+    expect stored_rows() == before
   })
 }
 
