@@ -26,6 +26,7 @@
 6. A sighting is offered as the way to resolve a conflict, or to clear a flagged history, exactly
    when removing it alone would.
 7. Only a biologist can set a sighting aside, and nobody sees where turtles nest without signing in.
+8. Once a token has been replaced, no work is begun with it, even for a request that was on its way.
 
 ## Other rules
 - A tag's code has 1 to 20 letters and digits. Case, spaces and hyphens are ignored, and leading

@@ -110,6 +110,8 @@ can't be changed, and only a biologist can be recorded as setting it aside.
   crashes and lost replies.
 - That a volunteer can't change what a biologist decides by any route, and that no reply to someone
   who isn't signed in depends on a beach or a sighting.
+- That a request is refused if its token is replaced while it's arriving. `stet check` refuses a
+  route that takes one of the library's callers, which skip that second look.
 - Turtles' names, the paging of lists and the checks on a report, and that no request gets a 500.
 - test/decades.py checks the built program against a made-up population with planted misreadings.
 

@@ -1,47 +1,90 @@
 // Who is calling, and which rows they may reach. A statement takes each table from one of these
 // functions, and has to show the right kind of caller to get it.
 
+import error
 import json { Json }
 import keys
 import sql { Row }
 import server/auth
+import server/db { Tx }
 import server/http { SignedIn, Staff }
 import server/tables
+import server/verbs
 
 // ## Callers
-// A handler takes a SignedIn if any volunteer may call it, and a Biologist otherwise.
+// A handler takes a Member if any volunteer may call it, and a Biologist otherwise.
 
 // In order of rank, since the library knows a role by its number.
 pub type Role = volunteer | biologist
 pub Role is Json
 pub Role is Row
 
-pub type Biologist = Staff<Text>
+// What a request was signed in with. The admin's token is a setting, and every other is stored, as
+// its hash.
+pub type Login { account_id: Int, token_hash: [u8; 32]? }
 
 // The first migration adds this account, which is a biologist's.
-const admin_id: Str = "1"
+const admin_id = 1
 
 data TokenOwner is Row { id: Int, role: Role }
 
-// The admin's token is a setting. Every other is stored, as its hash.
-pub fn sign_in(request: http.SignInRequest, admin_token: keys.Key) -> auth.SignIn<Text> {
+pub fn sign_in(request: http.SignInRequest, admin_token: keys.Key) -> auth.SignIn<Login> {
   proof = auth.verify_key("ADMIN_TOKEN", request.bearer(), admin_token) catch e {
     return auth.key_unavailable(e)
   }
 
   if proof is not none {
-    return auth.by_proof_lookup(proof, _ => :found(copy admin_id, Int(Role.biologist)))
+    return auth.by_proof_lookup_with_id(
+      proof,
+      _ => :found(Login { account_id: admin_id, token_hash: none }, Int(Role.biologist)),
+      login => "{login.account_id}",
+    )
   }
 
-  auth.by_hash(request.bearer(), hash => {
-    owner = Accounts.whole().find_by_token<TokenOwner>("token_hash", hash) else return :unknown
-    :found("{owner.id}", Int(owner.role))
-  })
+  auth.by_hash_with_id(
+    request.bearer(),
+    hash => {
+      owner = Accounts.whole().find_by_token<TokenOwner>("token_hash", hash) else return :unknown
+      :found(Login { account_id: owner.id, token_hash: hash }, Int(owner.role))
+    },
+    login => "{login.account_id}",
+  )
 }
 
-pub fn account_id(caller: SignedIn<Text>) -> Int {
-  caller.id.to_int() else panic("sign_in gives an account's number")
+// A request is signed in when its headers arrive, and its sender chooses when its body does. So the
+// token is looked up again as the handler begins, in the transaction of any change that it makes.
+fn check_token(edit tx: Tx, caller: SignedIn<Login>) {
+  hash = caller.id.token_hash else return
+  own = Accounts.readable(caller.owner())
+  if tx.one<Int>("select id from {own} where token_hash = {hash}") is none {
+    fail error.new(401, code: "token_ended")
+  }
 }
+
+// A volunteer or a biologist.
+pub check Member { pub readonly account_id: Int }
+
+pub Member is verbs.Caller<Login> {
+  checks = ["token"]
+
+  fn admit(take by: SignedIn<Login>, _: (), edit tx: Tx) -> Member {
+    check_token(edit tx, by)
+    Member { account_id: by.id.account_id }
+  }
+}
+
+pub check Biologist { staff: Staff<Login> }
+
+pub Biologist is verbs.Caller<Login> {
+  checks = ["token"]
+
+  fn admit(take by: Staff<Login>, _: (), edit tx: Tx) -> Biologist {
+    check_token(edit tx, http.caller_of_staff(by))
+    Biologist { staff: by }
+  }
+}
+
+pub fn Biologist.member(self) -> Member { Member { account_id: @staff.id.account_id } }
 
 // ## Tables
 
@@ -53,13 +96,13 @@ Accounts is tables.OfMember {
 }
 
 pub fn accounts(biologist: Biologist) -> sql.Writable<Accounts, sql.Everyone> {
-  Accounts.whole().for_staff(biologist)
+  Accounts.whole().for_staff(biologist.staff)
 }
 
 pub type Beaches {}
 Beaches is tables.Shared { name = "beach" }
 
-pub fn beaches(_: SignedIn<Text>) -> sql.Rows<Beaches> { Beaches.rows().read_only() }
+pub fn beaches(_: Member) -> sql.Rows<Beaches> { Beaches.rows().read_only() }
 
 pub fn beaches_to_edit(_: Biologist) -> sql.Writable<Beaches, sql.Everyone> { Beaches.rows() }
 
@@ -71,10 +114,10 @@ Sightings is tables.Shared {
   fixed = ["beach_id", "nested_on", "shell_cm", "tags", "flippers", "reported_by"]
 }
 
-pub fn sightings(_: SignedIn<Text>) -> sql.Rows<Sightings> { Sightings.rows().read_only() }
+pub fn sightings(_: Member) -> sql.Rows<Sightings> { Sightings.rows().read_only() }
 
 // Turtles are made of these alone.
-pub fn accepted_sightings(caller: SignedIn<Text>) -> sql.Rows<Sightings> {
+pub fn accepted_sightings(caller: Member) -> sql.Rows<Sightings> {
   sightings(caller).where("set_aside_at is null")
 }
 
@@ -82,12 +125,12 @@ pub fn sightings_to_review(_: Biologist) -> sql.Writable<Sightings, sql.Everyone
   Sightings.rows()
 }
 
-pub fn own_reports(caller: SignedIn<Text>) -> sql.Writable<Sightings, sql.Everyone> {
-  Sightings.rows().restrict_to("reported_by = {account_id(caller)}")
+pub fn own_reports(caller: Member) -> sql.Writable<Sightings, sql.Everyone> {
+  Sightings.rows().restrict_to("reported_by = {caller.account_id}")
 }
 
 // Says which sightings have each tag. A trigger fills it in.
 pub type TagIndex {}
 TagIndex is tables.Shared { name = "tag_index" }
 
-pub fn tag_index(_: SignedIn<Text>) -> sql.Rows<TagIndex> { TagIndex.rows().read_only() }
+pub fn tag_index(_: Member) -> sql.Rows<TagIndex> { TagIndex.rows().read_only() }

@@ -6,9 +6,9 @@ import server/auth
 import server/db { Tx }
 import server/http { Created }
 import server/verbs { Verbs }
-import ./access { Biologist, Role }
+import ./access { Biologist, Login, Role }
 
-pub fn add_routes(edit router: http.Router<Text>) {
+pub fn add_routes(edit router: http.Router<Login>) {
   router.change("POST /accounts", add_account)
   router.change("POST /accounts/:id/token", replace_token)
 }

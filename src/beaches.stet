@@ -3,13 +3,13 @@ import error
 import json { Json }
 import sql { Row }
 import server/db { Page, Tx }
-import server/http { Created, SignedIn }
+import server/http { Created }
 import server/owned
 import server/verbs { Verbs }
-import ./access { Biologist }
+import ./access { Biologist, Login, Member }
 import ./site { Coast, Latitude, Longitude }
 
-pub fn add_routes(edit router: http.Router<Text>) {
+pub fn add_routes(edit router: http.Router<Login>) {
   router.read("GET /beaches", list_beaches)
   router.change("POST /beaches", add_beach)
   router.change("PUT /beaches/:id", correct_beach)
@@ -27,7 +27,7 @@ data Beach is Json, Row {
   longitude: Longitude,
 }
 
-fn list_beaches(caller: SignedIn<Text>, paging: owned.Wanted<100>) -> Page<Beach> {
+fn list_beaches(caller: Member, paging: owned.Wanted<100>) -> Page<Beach> {
   db.page<Beach>(access.beaches(caller), "id", paging.page())
 }
 

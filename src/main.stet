@@ -8,7 +8,7 @@ import system
 import server/config
 import server/db { Db, Tx }
 import server/http
-import ./access { Role }
+import ./access { Login, Role }
 import ./accounts
 import ./database
 import ./beaches
@@ -16,7 +16,7 @@ import ./sightings
 import ./turtles
 import ./statistics
 
-fn add_routes(edit router: http.Router<Text>) {
+fn add_routes(edit router: http.Router<Login>) {
   // A route is for biologists unless it's listed here, and only the health check is open to all.
   claim before http.Router.adds(_, route, _) {
     route.entry is :staff

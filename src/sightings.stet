@@ -3,16 +3,16 @@ import error
 import json { Json }
 import time
 import server/db { Page, Tx }
-import server/http { SignedIn }
+import server/http
 import server/owned
 import server/row
 import server/verbs { Verbs }
-import ./access { Biologist }
+import ./access { Biologist, Login, Member }
 import ./report { Refusal, Report }
 import ./sighting { parse_tag }
 import ./sighting_rows { SightingRow, SightingView }
 
-pub fn add_routes(edit router: http.Router<Text>) {
+pub fn add_routes(edit router: http.Router<Login>) {
   router.change("POST /sightings", add_sighting)
   router.with(http.Options { max_body: 2 << 20 }, group => {
     group.change("POST /sightings/batch", add_batch)
@@ -24,7 +24,7 @@ pub fn add_routes(edit router: http.Router<Text>) {
   router.change("DELETE /sightings/:id/set-aside", restore)
 }
 
-fn add_sighting(caller: SignedIn<Text>, edit tx: Tx, new: Report) -> http.Response {
+fn add_sighting(caller: Member, edit tx: Tx, new: Report) -> http.Response {
   recorded = record(edit tx, caller, new)
   http.json(if recorded.is_new { 201 } else { 200 }, json.encode(recorded.row.view()))
 }
@@ -35,7 +35,7 @@ data BatchResult is Json { ids: List<Int> = [], added: Int = 0 }
 
 // For loading old logbooks. If one report is refused, none is recorded.
 fn add_batch(biologist: Biologist, edit tx: Tx, batch: Batch) -> BatchResult {
-  caller = http.caller_of_staff(biologist)
+  caller = biologist.member()
   var outcome = BatchResult {}
   for at, new in batch.sightings {
     recorded = record(edit tx, caller, new, path: "sightings[{at}].")
@@ -51,7 +51,7 @@ data Recorded { row: SightingRow, is_new: Bool }
 // A report that says just what an earlier one did is that sighting. A second copy of a misreading
 // would hide it, since removing either copy would leave the animals joined. `path` says where the
 // report is in the request, for errors.
-fn record(edit tx: Tx, caller: SignedIn<Text>, new: Report, path: Str = "") -> Recorded {
+fn record(edit tx: Tx, caller: Member, new: Report, path: Str = "") -> Recorded {
   if new.refusal(time.date(Clock.now())) is some(refusal) { fail explain(refusal, path) }
   if tx.one<Int>("select id from {access.beaches(caller)} where id = {new.beach_id}") is none {
     fail error.with_field(error.bad_request("isn't a known beach"), "{path}beach_id")
@@ -64,7 +64,7 @@ fn record(edit tx: Tx, caller: SignedIn<Text>, new: Report, path: Str = "") -> R
     insert into {access.own_reports(caller)}
       (beach_id, nested_on, shell_cm, tags, flippers, reported_by)
     values ({new.beach_id}, {new.nested_on}, {new.shell_cm}, {tags}::text[], {flippers}::text[],
-      {access.account_id(caller)})
+      {caller.account_id})
     on conflict do nothing returning *
     """)
   if added is some(found) { return Recorded { row: found, is_new: true } }
@@ -89,11 +89,7 @@ fn explain(refusal: Refusal, path: Str) -> error.Error {
 
 data Filter is http.Query { beach_id: Int? = none, tag: Text? = none, is_set_aside: Bool? = none }
 
-fn list_sightings(
-  caller: SignedIn<Text>,
-  filter: Filter,
-  paging: owned.Wanted<100>,
-) -> Page<SightingView> {
+fn list_sightings(caller: Member, filter: Filter, paging: owned.Wanted<100>) -> Page<SightingView> {
   var rows = access.sightings(caller)
   if filter.beach_id is some(beach_id) { rows = rows.where("beach_id = {beach_id}") }
   if filter.is_set_aside is some(wanted) {
@@ -110,7 +106,7 @@ fn list_sightings(
   Page { items: page.items.map(found => found.view()), next: page.next }
 }
 
-fn show_sighting(caller: SignedIn<Text>, id: Int) -> SightingView {
+fn show_sighting(caller: Member, id: Int) -> SightingView {
   error.found(db.find<SightingRow>(access.sightings(caller), id)).view()
 }
 
@@ -120,7 +116,7 @@ data Decision is Json { reason: Reason }
 fn set_aside(biologist: Biologist, edit tx: Tx, id: Int, decision: Decision) -> SightingView {
   changed = tx.execute_one<SightingRow>("""
     update {access.sightings_to_review(biologist)}
-    set set_aside_by = {access.account_id(http.caller_of_staff(biologist))}, set_aside_at = now(),
+    set set_aside_by = {biologist.member().account_id}, set_aside_at = now(),
       set_aside_reason = {decision.reason}
     where id = {id} returning *
     """)

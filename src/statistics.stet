@@ -5,12 +5,12 @@ import time
 import server/db
 import server/http
 import server/verbs { Verbs }
-import ./access { Biologist }
+import ./access { Biologist, Login }
 import ./history
 import ./population { ReturnSummary, SeasonCount }
 import ./survey
 
-pub fn add_routes(edit router: http.Router<Text>) {
+pub fn add_routes(edit router: http.Router<Login>) {
   router.with(survey.whole_survey_limits, group => {
     group.read("GET /statistics/females", count_females)
     group.read("GET /statistics/returns", summarize_returns)
@@ -71,7 +71,6 @@ fn summarize_returns(
 // Otherwise a wrong id would look like a beach where nothing nests.
 fn check_beach(biologist: Biologist, beach_id: Int?) {
   id = beach_id else return
-  found =
-    db.one<Int>("select id from {access.beaches(http.caller_of_staff(biologist))} where id = {id}")
+  found = db.one<Int>("select id from {access.beaches(biologist.member())} where id = {id}")
   _ = error.check_field("beach_id", found, "isn't a known beach")
 }

@@ -3,8 +3,8 @@
 import sql { Row }
 import time { Date }
 import server/db
-import server/http { SignedIn }
-import ./access { Biologist }
+import server/http
+import ./access { Biologist, Member }
 import ./history { History }
 import ./sighting { Flipper, ShellLength, Sighting, Tag }
 import ./sighting_rows { pair_up }
@@ -42,7 +42,7 @@ const sited_columns: Sql = """
 
 // The history of the turtle that has worn this tag. The database follows the tags too, so that one
 // turtle doesn't cost a read of the whole survey.
-pub fn turtle_with(caller: SignedIn<Text>, tag: Tag) -> History? {
+pub fn turtle_with(caller: Member, tag: Tag) -> History? {
   (accepted, tag_index) = (access.accepted_sightings(caller), access.tag_index(caller))
 
   // Each `offset 0` keeps a lookup from being turned into a join, which could scan a table at every
@@ -78,7 +78,7 @@ pub const whole_survey_limits = http.Options { memory: 2 << 30, slow: :finish }
 
 // Every accepted sighting, as they were at one moment.
 pub fn all_accepted(biologist: Biologist) -> List<Sighting> {
-  caller = http.caller_of_staff(biologist)
+  caller = biologist.member()
   var sightings = List<Sighting>()
   db.each_batch<SitedRow>(
     """

@@ -3,9 +3,9 @@ import error
 import json { Json }
 import time { Date }
 import server/db { Page }
-import server/http { SignedIn }
+import server/http
 import server/verbs { Verbs }
-import ./access { Biologist }
+import ./access { Biologist, Login, Member }
 import ./clearing { clears }
 import ./conflicts { is_conflict, is_possible }
 import ./diagnosis
@@ -15,7 +15,7 @@ import ./links { stay_joined }
 import ./sighting { Reading, ShellLength, Sighting, Tag, parse_tag }
 import ./survey
 
-pub fn add_routes(edit router: http.Router<Text>) {
+pub fn add_routes(edit router: http.Router<Login>) {
   router.read("GET /turtles/:tag", show_turtle)
   router.with(survey.whole_survey_limits, group => group.read("GET /turtles", list_turtles))
   router.read("GET /turtles/:tag/conflicts", show_conflicts)
@@ -43,11 +43,11 @@ fn Nesting.of(seen: Sighting) -> Nesting {
 
 data TurtleView is Json { name: Tag, is_flagged: Bool, tags: List<Tag>, sightings: List<Nesting> }
 
-fn find_turtle(caller: SignedIn<Text>, written_tag: Str) -> History {
+fn find_turtle(caller: Member, written_tag: Str) -> History {
   error.found(survey.turtle_with(caller, error.found(parse_tag(written_tag))))
 }
 
-fn show_turtle(caller: SignedIn<Text>, request: http.Request, tag: Str) -> TurtleView {
+fn show_turtle(caller: Member, request: http.Request, tag: Str) -> TurtleView {
   turtle = find_turtle(caller, tag)
   request.compute(() => TurtleView.of(turtle))
 }
@@ -76,7 +76,7 @@ data DiagnosisView is Json {
 const most_conflicts_shown = 500
 
 fn show_conflicts(biologist: Biologist, request: http.Request, tag: Str) -> DiagnosisView {
-  turtle = find_turtle(http.caller_of_staff(biologist), tag)
+  turtle = find_turtle(biologist.member(), tag)
   request.compute(() => DiagnosisView.of(turtle))
 }
 
