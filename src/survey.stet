@@ -40,9 +40,13 @@ const sited_columns: Sql = """
   set_aside_at
   """
 
-// The history of the turtle that has worn this tag. The database follows the tags too, so that one
-// turtle doesn't cost a read of the whole survey.
-pub fn turtle_with(caller: Member, tag: Tag) -> History? {
+// For a route that calls `joined_to`. It may compute for as long as a request lasts, so it has to
+// do that inside `request.compute`.
+pub const one_turtle_limits = http.Options { cpu: 30s }
+
+// The sightings of the turtle that has worn this tag. The database follows the tags too, so that
+// one turtle doesn't cost a read of the whole survey.
+pub fn joined_to(caller: Member, tag: Tag) -> List<Sighting> {
   (accepted, tag_index) = (access.accepted_sightings(caller), access.tag_index(caller))
 
   // Each `offset 0` keeps a lookup from being turned into a join, which could scan a table at every
@@ -64,7 +68,12 @@ pub fn turtle_with(caller: Member, tag: Tag) -> History? {
     order by sighting.id
     """)
 
-  var turtles = history.assemble(rows.map(found => found.sighting()))
+  rows.map(found => found.sighting())
+}
+
+// Makes a history of what `joined_to` gave for this tag.
+pub fn turtle_with(sightings: [Sighting], tag: Tag) -> History? {
+  var turtles = history.assemble(sightings)
   if turtles.size > 1
       or turtles.any(turtle => not turtle.sightings.any(seen => seen.has_tag(tag))) {
     panic("the sightings that one tag leads to are of the one turtle that has worn it")
@@ -73,8 +82,8 @@ pub fn turtle_with(caller: Member, tag: Tag) -> History? {
   turtles.pop()
 }
 
-// For a route that calls `all_accepted`. It needs about 500 bytes and 2 µs for each sighting.
-pub const whole_survey_limits = http.Options { memory: 2 << 30, slow: :finish }
+// The same for `all_accepted`, which needs about 500 bytes and 2 µs for each sighting.
+pub const whole_survey_limits = http.Options { cpu: 30s, memory: 2 << 30 }
 
 // Every accepted sighting, as they were at one moment.
 pub fn all_accepted(biologist: Biologist) -> List<Sighting> {

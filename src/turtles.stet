@@ -16,9 +16,11 @@ import ./sighting { Reading, ShellLength, Sighting, Tag, parse_tag }
 import ./survey
 
 pub fn add_routes(edit router: http.Router<Login>) {
-  router.read("GET /turtles/:tag", show_turtle)
   router.with(survey.whole_survey_limits, group => group.read("GET /turtles", list_turtles))
-  router.read("GET /turtles/:tag/conflicts", show_conflicts)
+  router.with(survey.one_turtle_limits, group => {
+    group.read("GET /turtles/:tag", show_turtle)
+    group.read("GET /turtles/:tag/conflicts", show_conflicts)
+  })
 }
 
 data Nesting {
@@ -43,13 +45,10 @@ fn Nesting.of(seen: Sighting) -> Nesting {
 
 data TurtleView is Json { name: Tag, is_flagged: Bool, tags: List<Tag>, sightings: List<Nesting> }
 
-fn find_turtle(caller: Member, written_tag: Str) -> History {
-  error.found(survey.turtle_with(caller, error.found(parse_tag(written_tag))))
-}
-
 fn show_turtle(caller: Member, request: http.Request, tag: Str) -> TurtleView {
-  turtle = find_turtle(caller, tag)
-  request.compute(() => TurtleView.of(turtle))
+  worn = error.found(parse_tag(tag))
+  sightings = survey.joined_to(caller, worn)
+  request.compute(() => TurtleView.of(error.found(survey.turtle_with(sightings, worn))))
 }
 
 fn TurtleView.of(turtle: History) -> TurtleView {
@@ -76,8 +75,9 @@ data DiagnosisView is Json {
 const most_conflicts_shown = 500
 
 fn show_conflicts(biologist: Biologist, request: http.Request, tag: Str) -> DiagnosisView {
-  turtle = find_turtle(biologist.member(), tag)
-  request.compute(() => DiagnosisView.of(turtle))
+  worn = error.found(parse_tag(tag))
+  sightings = survey.joined_to(biologist.member(), worn)
+  request.compute(() => DiagnosisView.of(error.found(survey.turtle_with(sightings, worn))))
 }
 
 fn DiagnosisView.of(turtle: History) -> DiagnosisView {
