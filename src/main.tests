@@ -537,6 +537,41 @@ test "once a token has ended, no request that was begun with it reads or changes
   })
 }
 
+// Whether a biologist can set a sighting aside while more of these reads are under way than the
+// server has connections. No statement takes any of a test's time, so a lock stands in for one
+// that's slow.
+fn leaves_room_for_changes(client: TestClient, path: Str) -> Bool {
+  answered = tasks.map_index(22, i => {
+    if i == 0 {
+      lock_beaches(1s)
+      return true
+    }
+
+    wait(if i == 1 { 200ms } else { 100ms })
+    reply = if i == 1 { set_aside(admin().with_timeout(500ms), 2) } else { client.get(path) }
+    reply.end is :status(200)
+  })
+
+  expect answered[2..].all(it => it)
+  answered[1]
+}
+
+fn lock_beaches(time: Duration) {
+  with db.Pool = db.new_pool(), db.Db = test_db.of_scene() {
+    db.transaction_no_retry(tx => {
+      _ = tx.execute_and_count(db.unchecked("lock table beach"))
+      wait(time)
+    })
+  }
+}
+
+test "a volunteer's slow lookups of a turtle don't hold up everyone's changes" {
+  with_beaches(ana => {
+    for tags in ["A1", "B1"] { _ = send_report(ana, tags) }
+    expect leaves_room_for_changes(ana, "/turtles/A1")
+  })
+}
+
 // Everyone shares one survey, so this is only about roles. It covers routes that are added later.
 test "no route lets a volunteer do a biologist's work" {
   set_time_limit(5m)
