@@ -11,3 +11,6 @@ limits src/main.stet
 
   // These callers are only checked when a request's headers arrive. src/access has the ones to take.
   nobody may use http.SignedIn.admit, http.Staff.admit
+
+  // A read of any number of rows uses db.each_batch, which leaves most connections for other work.
+  nobody may use db.all, db.Tx.all

@@ -565,10 +565,15 @@ fn lock_beaches(time: Duration) {
   }
 }
 
-test "a volunteer's slow lookups of a turtle don't hold up everyone's changes" {
+test "no read that grows with the data holds up everyone's changes" {
   with_beaches(ana => {
     for tags in ["A1", "B1"] { _ = send_report(ana, tags) }
     expect leaves_room_for_changes(ana, "/turtles/A1")
+    for path in [
+      "/turtles", "/turtles/A1/conflicts", "/statistics/females", "/statistics/returns",
+    ] {
+      expect leaves_room_for_changes(admin(), path)
+    }
   })
 }
 
