@@ -51,7 +51,7 @@ pub fn joined_to(caller: Member, tag: Tag) -> List<Sighting> {
 
   // Each `offset 0` keeps a lookup from being turned into a join, which could scan a table at every
   // step of the chain.
-  rows = db.all<SitedRow>("""
+  read_sightings("""
     with recursive worn (tag) as (
       select {tag}::text
       union
@@ -67,8 +67,6 @@ pub fn joined_to(caller: Member, tag: Tag) -> List<Sighting> {
     where tags[1] = worn.tag
     order by sighting.id
     """)
-
-  rows.map(found => found.sighting())
 }
 
 // Makes a history of what `joined_to` gave for this tag.
@@ -88,14 +86,15 @@ pub const whole_survey_limits = http.Options { cpu: 30s, memory: 2 << 30 }
 // Every accepted sighting, as they were at one moment.
 pub fn all_accepted(biologist: Biologist) -> List<Sighting> {
   caller = biologist.member()
-  var sightings = List<Sighting>()
-  db.each_batch<SitedRow>(
-    """
-      select {sited_columns}
-      from {access.accepted_sightings(caller)} join {access.beaches(caller)} on beach.id = beach_id
-      """,
-    rows => for found in rows { sightings.push(found.sighting()) },
-  )
+  read_sightings("""
+    select {sited_columns}
+    from {access.accepted_sightings(caller)} join {access.beaches(caller)} on beach.id = beach_id
+    """)
+}
 
+// These reads share a quarter of the connections, so that reports are taken however slow they are.
+fn read_sightings(query: sql.Statement<SitedRow>) -> List<Sighting> {
+  var sightings = List<Sighting>()
+  db.each_batch<SitedRow>(query, rows => for found in rows { sightings.push(found.sighting()) })
   sightings
 }
