@@ -6,7 +6,9 @@ import tasks
 import server/access_test { Customer }
 import server/db { Schema }
 import server/request_search
-import server/scenarios { Reply, TestClient, anonymous, as_user, becomes_true, kill, start, wait }
+import server/scenarios {
+  Reply, TestClient, anonymous, as_user, becomes_true, checkpoint, kill, start, wait,
+}
 import server/test_db
 import server/two_worlds
 import ./samples { Beach }
@@ -226,6 +228,20 @@ test "a biologist loads a batch, which is recorded whole or not at all" {
     id = ana.get("/turtles/A1").int_at("sightings.0.id")
     expect loaded.json_at("ids") == "[{id},1,{id}]" and loaded.int_at("added") == 1
     expect send_batch(admin(), reports).int_at("added") == 0
+  })
+}
+
+test "two batches with the same reports in opposite orders don't deadlock" {
+  with_beaches(ana => {
+    reports = List.filled_by(6, at => report_body("A{at}"))
+    since = checkpoint()
+    replies = tasks.map_index(
+      2,
+      i => send_batch(admin(), if i == 0 { reports } else { reports.reversed() }),
+    )
+    expect not since.was_logged("deadlock")
+    expect replies.sum(reply => reply.int_at("added")) == 6
+    expect ana.get("/sightings").int_at("items.size") == 6
   })
 }
 
