@@ -1,6 +1,7 @@
 // These tests run the real server beside an empty database, on a simulated network and clock.
 import json { Json }
 import keys { FakeKeys }
+import random
 import sql
 import tasks
 import server/access_test { Customer }
@@ -242,6 +243,25 @@ test "two batches with the same reports in opposite orders don't deadlock" {
     expect not since.was_logged("deadlock")
     expect replies.sum(reply => reply.int_at("added")) == 6
     expect ana.get("/sightings").int_at("items.size") == 6
+  })
+}
+
+test "reports sent at once, in any batches and any order, are each recorded once" (seed: Int) {
+  set_time_limit(5m)
+  var rng = random.new(seed)
+  logbooks = List.filled_by(4, _ => List.filled_by(1 + rng.below(6), _ => "A{rng.below(6)}"))
+  with_beaches(ana => {
+    since = checkpoint()
+    ids = tasks.map_index(logbooks.size, i => {
+      if logbooks[i] is [tag] { return [send_report(ana, tag).int_at("id")] }
+      reply = send_batch(admin(), logbooks[i].map(tag => report_body(tag)))
+      json.decode<List<Int>>(reply.json_at("ids"))
+    })
+
+    expect not since.was_logged("deadlock")
+    for at, tags in logbooks {
+      expect ids[at] == tags.flat_map(tag => sighting_ids(ana.get("/turtles/{tag}")))
+    }
   })
 }
 
