@@ -33,8 +33,13 @@ type Reports = List<Report> where it.size <= 1000
 data Batch is Json { sightings: Reports }
 data BatchResult is Json { ids: List<Int> = [], added: Int = 0 }
 
+const batch_lock = 1
+
 // For loading old logbooks. If one report is refused, none is recorded.
 fn add_batch(biologist: Biologist, edit tx: Tx, batch: Batch) -> BatchResult {
+  // Batches take turns, since two that had the same reports in different orders would deadlock.
+  tx.execute("select pg_advisory_xact_lock({batch_lock})")
+
   caller = biologist.member()
   var outcome = BatchResult {}
   for at, new in batch.sightings {
