@@ -438,6 +438,32 @@ test "a biologist is shown each conflict, and the misreading first among the sus
   })
 }
 
+fn pages_of_conflicts(tag: Str, query: Str = "") -> List<Reply> {
+  var pages: List<Reply> = [admin().get("/turtles/{tag}/conflicts?{query}")]
+  while json.parse(pages[pages.size - 1].body).at("next").opt_text() is some(next) {
+    pages.push(admin().get("/turtles/{tag}/conflicts?{query}&after={next}"))
+  }
+
+  pages
+}
+
+// Two females with 25 nestings each make 625 conflicts. Two misreadings join them, so no single
+// sighting parts them. Years later, sighting 54 is all that joins a third.
+test "a misreading is offered even if 500 other conflicts come before its own" {
+  with_beaches(ana => {
+    small = List.filled_by(25, at => report_body("A1", "{1970 + at}-07-01", shell_cm: "90"))
+    large = List.filled_by(25, at => report_body("B1", "{1970 + at}-07-01", shell_cm: "200"))
+    expect send_batch(admin(), small + large).status() == 200
+    for on in ["2000-07-01", "2001-07-01"] { _ = send_report(ana, "A1 B1", on) }
+    _ = send_report(ana, "C1", "2010-07-01", shell_cm: "70")
+    expect send_report(ana, "A1 C1", "2012-07-01").int_at("id") == 54
+
+    suspects = pages_of_conflicts("C1")
+      .flat_map(page => json.decode<List<ShownSuspect>>(page.json_at("suspects")))
+    expect suspects.filter(it => it.is_link).map(it => it.sighting.id) == [54]
+  })
+}
+
 fn names(page: Reply) -> List<Text> {
   List.filled_by(page.int_at("items.size"), at => page.text_at("items.{at}.name"))
 }
