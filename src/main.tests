@@ -13,7 +13,7 @@ import server/scenarios {
 import server/test_db
 import server/two_worlds
 import ./samples { Beach }
-import ./sighting { Sighting }
+import ./sighting { ShellLength, Sighting }
 import ./site { Site }
 
 with scenarios
@@ -461,6 +461,39 @@ test "a misreading is offered even if 500 other conflicts come before its own" {
     suspects = pages_of_conflicts("C1")
       .flat_map(page => json.decode<List<ShownSuspect>>(page.json_at("suspects")))
     expect suspects.filter(it => it.is_link).map(it => it.sighting.id) == [54]
+  })
+}
+
+test "however many conflicts a history has, its pages show each of them once" (seed: Int) {
+  set_time_limit(5m)
+  var rng = random.new(seed)
+  crowd = List.filled_by(
+    30 + rng.below(25),
+    at => samples.seen(
+      at + 1,
+      "NONE P{at}",
+      "2000-07-0{1 + rng.below(5)}",
+      shell_cm: ShellLength(60 + rng.below(80)),
+    ),
+  )
+
+  by_date = crowd.sorted_by(one => one.nested_on)
+  var expected = List<List<Int>>()
+  for at, later in by_date {
+    for earlier in by_date[..at] {
+      if not samples.model_reasons(earlier, later).is_empty() {
+        expected.push([earlier.id, later.id])
+      }
+    }
+  }
+
+  with_beaches(_ => {
+    reports = crowd.map(one => sighting_body(Sighting { ..one, beach_id: 1 }))
+    expect send_batch(admin(), reports).status() == 200
+    shown = pages_of_conflicts("NONE")
+      .flat_map(page => json.decode<List<ShownConflict>>(page.json_at("conflicts")))
+    expect shown.size == expected.size
+    expect shown.map(it => copy it.sightings) == expected
   })
 }
 
