@@ -44,10 +44,10 @@
   are added or set aside, but any tag on an accepted sighting finds the turtle.
 - A beach is one point, in degrees to six decimal places, and distances are rounded down to whole
   kilometers. Correcting a beach changes the flags of all its sightings, old and new.
-- A history shows its first 500 conflicts, by the date of the later sighting, and `has_more_conflicts`
-  says if there are more. Suspects come from those shown, but `clears_history` covers them all.
-- A history lists one night's sightings by id. So the order of the reports can decide which
-  conflicts are among the first 500, and the order of suspects that rank alike.
+- A history's conflicts are in order of the later sighting's date. A page's `next` is refused once
+  either sighting of its last conflict has left that history.
+- A history lists one night's sightings by id. So the order of the reports can decide which page a
+  conflict is on, and the order of suspects that rank alike.
 - A season is a calendar year unless `first_month` says otherwise, and is named for the year in which
   it begins. A female counts once in each season in which she was seen.
 - A return is a gap of 183 days or more between one sighting and the next, rounded to whole years. It

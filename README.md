@@ -71,18 +71,21 @@ flag is left without it, then those that `resolves` the most conflicts, and then
 between two others. An honest retagging that was seen only once can rank as high as a misreading, so
 check the logbook before setting one aside.
 
+A page has up to 500 conflicts, or its `limit`. If it `has_more_conflicts`, pass its `next` as
+`after`. Its suspects are counted from its own conflicts, but `clears_history` covers every page.
+
 ## What's proved, and what's tested
 **Proved,** of the sightings that the code is given, and for requests that get an answer:
 - Each sighting is in exactly one history. Two are in the same one exactly when a chain of shared
   tags joins them.
 - A history is flagged exactly when two of its sightings break a rule in the table above. The
-  conflicts that are shown are real, none is shown twice, and none is left out before the limit.
-  Working out the distance and the days between two sightings is only tested, and so is which
-  reasons a conflict is given.
+  conflicts on a page are real, and one that's due is only left out if the page is full and has a
+  `next`. They're found in order, with none twice and none skipped. Copying that order into the
+  reply, and writing and reading `next`, are only tested. So are the distance and the days between
+  two sightings, and which reasons a conflict is given.
 - A conflict's `resolved_by` has a sighting exactly when removing it alone would resolve that
-  conflict. In a flagged history, a sighting is a suspect that `clears_history` exactly when no
-  turtle would be flagged without it, even if there are more conflicts than are shown. Both hold of
-  the ids in the reply.
+  conflict. On any page that has a conflict, a sighting is a suspect that `clears_history` exactly
+  when no turtle would be flagged without it. Both hold of the ids in the reply.
 - The suspects are counted and ranked as described above. Copying their order, `resolves`, `is_link`
   and `has_more_conflicts` into the reply is only tested.
 - Each female counts once in each season in which she was seen, and as `flagged` too if she is.
@@ -119,5 +122,5 @@ can't be changed, and only a biologist can be recorded as setting it aside.
 With 500,000 sightings, one turtle takes a few milliseconds. The statistics, and each page of
 `GET /turtles`, read the whole survey, which takes about a second and 300 MB. A history of 50,000
 sightings, as a placeholder tag can make, is diagnosed in about a second. So is a chain of 10,000
-retaggings with hundreds of conflicts between its two ends. For such a chain of 50,000, the
-diagnosis would list 25 million ids, and is refused with 507.
+retaggings with hundreds of conflicts between its two ends. For such a chain of 50,000, a
+full page would list 25 million ids, and is refused with 507, so ask for a `limit` of 50.

@@ -8,6 +8,9 @@ import ./site
 // Two positions in a history's sightings.
 pub data Conflict { earlier: Size, later: Size }
 
+// This comes before every conflict.
+pub const start = Conflict { earlier: 0, later: 0 }
+
 pub spec fn is_conflict(turtle: History, earlier: Int, later: Int) -> Bool {
   0 <= earlier < later < turtle.sightings.size
     and not could_follow(turtle.sightings[earlier], turtle.sightings[later])
@@ -82,21 +85,23 @@ pub fn is_flagged(turtle: History) -> Bool {
   not find(turtle, 1).is_empty()
 }
 
-// The history's first conflicts, by their later sighting. There has to be a limit, since a code
+// The history's next conflicts, by their later sighting. There has to be a limit, since a code
 // that's used for many animals makes a history with millions.
-pub fn find(turtle: History, most: Int) -> List<Conflict> {
+pub fn find(turtle: History, most: Int, after: Conflict = start) -> List<Conflict> {
   require most >= 1
   claim result.size <= most
   claim every found in result {
     found.earlier < found.later < turtle.sightings.size
+      and comes_before(after, found)
       and not could_follow(turtle.sightings[found.earlier], turtle.sightings[found.later])
   }
 
-  // They're in order, with none twice, and any that's left out comes after the last.
+  // They're in order, with none twice, and none is skipped on the way to the last.
   claim result.strictly_sorted((a, b) => comes_before(a, b))
   claim every later in 0..turtle.sightings.size {
     every earlier in 0..later {
       could_follow(turtle.sightings[earlier], turtle.sightings[later])
+        or not comes_before(after, Conflict { earlier, later })
         or result.has(Conflict { earlier, later })
         or (result.size == most and comes_before(result[most - 1], Conflict { earlier, later }))
     }
@@ -108,17 +113,19 @@ pub fn find(turtle: History, most: Int) -> List<Conflict> {
     // This is why a sighting that the precedents allow needn't be tried against the rest.
     invariant before.stand_for(sightings, later)
 
-    if before.rule_out(turtle, later) {
+    if later >= after.later and before.rule_out(turtle, later) {
       for earlier in 0..later {
         invariant found.size < most and found.strictly_sorted((a, b) => comes_before(a, b))
         invariant every one in found {
           one.earlier < one.later
+            and comes_before(after, one)
             and comes_before(one, Conflict { earlier, later })
             and not could_follow(sightings[one.earlier], sightings[one.later])
         }
 
-        invariant has_all_before(turtle, found, later, earlier)
+        invariant has_all_between(turtle, found, after, Conflict { earlier, later })
 
+        if later == after.later and earlier <= after.earlier { continue }
         if impossible.are_in_conflict(sightings[earlier], sightings[later]) {
           found.push(Conflict { earlier, later })
           if found.size == most { return found }
@@ -132,10 +139,16 @@ pub fn find(turtle: History, most: Int) -> List<Conflict> {
   found
 }
 
-spec fn has_all_before(turtle: History, found: [Conflict], later: Int, earlier: Int) -> Bool {
+spec fn has_all_between(
+  turtle: History,
+  found: [Conflict],
+  after: Conflict,
+  next: Conflict,
+) -> Bool {
   every j in 0..turtle.sightings.size {
     every i in 0..j {
-      if j < later or (j == later and i < earlier) {
+      if comes_before(after, Conflict { earlier: i, later: j })
+          and comes_before(Conflict { earlier: i, later: j }, next) {
         could_follow(turtle.sightings[i], turtle.sightings[j])
           or found.has(Conflict { earlier: i, later: j })
       }

@@ -25,16 +25,41 @@ pub data Suspect {
 
 pub data Diagnosis { findings: List<Finding>, has_more: Bool, suspects: List<Suspect> }
 
-// Whether the findings are real conflicts, with none twice, and `has_more` says if any is left out.
-pub spec fn lists_conflicts(turtle: History, findings: [Finding], has_more: Bool) -> Bool {
-  (every it in findings { is_conflict(turtle, it.conflict.earlier, it.conflict.later) })
+// Whether the findings are the conflicts that come next, with none twice and none skipped, and
+// `has_more` says if any comes after them.
+pub spec fn lists_conflicts(
+  turtle: History,
+  after: Conflict,
+  findings: [Finding],
+  has_more: Bool,
+) -> Bool {
+  (every it in findings {
+    is_conflict(turtle, it.conflict.earlier, it.conflict.later) and comes_before(after, it.conflict)
+  })
     and findings.strictly_sorted((a, b) => comes_before(a.conflict, b.conflict))
+    and (every later in 0..turtle.sightings.size {
+      every earlier in 0..later {
+        if is_left_over(turtle, after, findings, Conflict { earlier, later }) {
+          every it in findings { comes_before(it.conflict, Conflict { earlier, later }) }
+        }
+      }
+    })
     and has_more == any later in 0..turtle.sightings.size {
       any earlier in 0..later {
-        is_conflict(turtle, earlier, later)
-          and every it in findings { it.conflict != Conflict { earlier, later } }
+        is_left_over(turtle, after, findings, Conflict { earlier, later })
       }
     }
+}
+
+spec fn is_left_over(
+  turtle: History,
+  after: Conflict,
+  findings: [Finding],
+  pair: Conflict,
+) -> Bool {
+  is_conflict(turtle, pair.earlier, pair.later)
+    and comes_before(after, pair)
+    and every it in findings { it.conflict != pair }
 }
 
 // Whether the suspects are the sightings that the findings name, each once and rightly counted.
@@ -59,14 +84,14 @@ spec fn is_between(at: Size, finding: Finding) -> Bool {
   finding.resolved_by.has(at) and at != finding.conflict.earlier and at != finding.conflict.later
 }
 
-// Whether the suspects that are said to clear a flagged history are just the sightings that would.
+// Whether the suspects that are said to clear the history are just the sightings that would.
 pub spec fn names_clearing(turtle: History, suspects: [Suspect]) -> Bool {
   (every suspect in suspects { suspect.clears_history == clears(turtle, suspect.at) })
-    and (conflicts.is_possible(turtle) or every at in 0..turtle.sightings.size {
+    and every at in 0..turtle.sightings.size {
       if clears(turtle, at) {
         any suspect in suspects { suspect.at == at }
       }
-    })
+    }
 }
 
 pub spec fn is_ranked(suspects: [Suspect]) -> Bool {
@@ -81,35 +106,36 @@ spec fn is_likelier(a: Suspect, b: Suspect) -> Bool {
   a.is_link and not b.is_link
 }
 
-// Looks at the first `most` conflicts, and puts the likeliest suspect first.
-pub fn diagnose(turtle: History, most: Int) -> Diagnosis {
+// Looks at the next `most` conflicts, and puts the likeliest suspect first.
+pub fn diagnose(turtle: History, most: Int, after: Conflict = conflicts.start) -> Diagnosis {
   require most >= 1
-  claim lists_conflicts(turtle, result.findings, result.has_more)
+  claim lists_conflicts(turtle, after, result.findings, result.has_more)
   claim result.findings.size <= most and (not result.has_more or result.findings.size == most)
   claim every finding in result.findings { is_traced(turtle, finding) }
   claim is_tally(result.suspects, result.findings) and is_ranked(result.suspects)
-  claim names_clearing(turtle, result.suspects)
+  claim result.findings.is_empty() or names_clearing(turtle, result.suspects)
 
-  found = conflicts.find(turtle, most + 1)
+  found = conflicts.find(turtle, most + 1, after)
   has_more = found.size > most
   findings = trace_conflicts(turtle, found.first_items(most))
-  prove lists_conflicts(turtle, findings, has_more) by {
-    first_are_listed(turtle, found, most, findings)
+  prove lists_conflicts(turtle, after, findings, has_more) by {
+    first_are_listed(turtle, after, found, most, findings)
   }
 
   suspects = tally(findings)
-  clearing_all = Set.of(find_clearing(turtle, findings, has_more, suspects))
+  clearing_all = Set.of(find_clearing(turtle, after, findings, has_more, suspects))
   Diagnosis { findings, has_more, suspects: rank(suspects, clearing_all, findings) }
 }
 
 // Only a sighting that resolves all the findings can clear the history.
 fn find_clearing(
   turtle: History,
+  after: Conflict,
   findings: [Finding],
   has_more: Bool,
   suspects: [Suspect],
 ) -> List<Size> {
-  proved require lists_conflicts(turtle, findings, has_more) and is_tally(suspects, findings)
+  proved require lists_conflicts(turtle, after, findings, has_more) and is_tally(suspects, findings)
   proved require every finding in findings { is_traced(turtle, finding) }
   claim every at: Size { result.has(at) == (findings.size > 0 and clears(turtle, at)) }
   claim every at in result { findings[0].resolved_by.has(at) }
@@ -128,13 +154,14 @@ fn find_clearing(
     chain.has(at) == every finding in findings { finding.resolved_by.has(at) }
   }
 
+  has_others = has_more or after != conflicts.start
   prove every at: Size {
-    if clears(turtle, at) { chain.has(at) } else { has_more or not chain.has(at) }
+    if clears(turtle, at) { chain.has(at) } else { has_others or not chain.has(at) }
   } by {
-    resolving_all_clears(turtle, findings, has_more, at)
+    resolving_all_clears(turtle, after, findings, has_more, at)
   }
 
-  if has_more { clearing.keep_clearing(turtle, first.conflict, chain) } else { chain }
+  if has_others { clearing.keep_clearing(turtle, first.conflict, chain) } else { chain }
 }
 
 fn rank(

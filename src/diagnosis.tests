@@ -44,6 +44,26 @@ test "a sighting that joins three turtles doesn't clear the history if the third
   expect diagnose(turtle, 1).suspects.all(suspect => not suspect.clears_history)
 }
 
+test "pages have all the findings, and each names all that clear the history" (seed: Int) {
+  most = each(1, 3)
+  for turtle in history.assemble(random_survey(seed)) {
+    whole = diagnose(turtle, 1000)
+    var findings = List<Finding>()
+    loop {
+      page = diagnose(turtle, most, findings.last()?.conflict else conflicts.start)
+      findings.extend(page.findings)
+      expect page.clearing() == whole.clearing()
+      if not page.has_more { break }
+    }
+
+    expect findings == whole.findings
+  }
+}
+
+fn Diagnosis.clearing(self) -> List<Size> {
+  @suspects.filter(it => it.clears_history).map(it => it.at).sorted()
+}
+
 test "the suspects are those that removing each sighting in turn finds" (seed: Int) {
   most = each(1, 3, 1000)
   for turtle in history.assemble(random_survey(seed)) {

@@ -438,10 +438,10 @@ test "a biologist is shown each conflict, and the misreading first among the sus
   })
 }
 
-fn pages_of_conflicts(tag: Str, query: Str = "") -> List<Reply> {
-  var pages: List<Reply> = [admin().get("/turtles/{tag}/conflicts?{query}")]
+fn pages_of_conflicts(tag: Str) -> List<Reply> {
+  var pages: List<Reply> = [admin().get("/turtles/{tag}/conflicts")]
   while json.parse(pages[pages.size - 1].body).at("next").opt_text() is some(next) {
-    pages.push(admin().get("/turtles/{tag}/conflicts?{query}&after={next}"))
+    pages.push(admin().get("/turtles/{tag}/conflicts?after={next}"))
   }
 
   pages
@@ -461,6 +461,26 @@ test "a misreading is offered even if 500 other conflicts come before its own" {
     suspects = pages_of_conflicts("C1")
       .flat_map(page => json.decode<List<ShownSuspect>>(page.json_at("suspects")))
     expect suspects.filter(it => it.is_link).map(it => it.sighting.id) == [54]
+  })
+}
+
+test "the next page of conflicts keeps its place as the history changes, or is refused" {
+  with_beaches(ana => {
+    for shell_cm in ["80", "100", "120"] { _ = send_report(ana, "A1", shell_cm: shell_cm) }
+    first = admin().get("/turtles/A1/conflicts?limit=2")
+    expect first.json_at("conflicts.1.sightings") == "[1,3]" and first.text_at("next") == "1-3"
+
+    _ = send_report(ana, "A1", "1990-07-01")
+    second = admin().get("/turtles/A1/conflicts?after=1-3")
+    expect second.int_at("conflicts.size") == 1
+      and second.json_at("conflicts.0.sightings") == "[2,3]"
+    expect second.json_at("has_more_conflicts") == "false" and not second.body.contains("next")
+    expect second.json_at("suspects.0.clears_history") == "false"
+
+    _ = set_aside(admin(), 1)
+    for query in ["after=1-3", "after=2", "after=2-", "after=a-b", "limit=0", "limit=501"] {
+      expect admin().get("/turtles/A1/conflicts?{query}").status() == 400
+    }
   })
 }
 
@@ -692,6 +712,7 @@ fn set_up_patrol(name: Str) -> Customer {
   )
   expect set_aside(biologist, ids[2]).status() == 200
   expect send_batch(biologist, [report_body(name, "2003-07-01", beach_id)]).status() == 200
+  expect biologist.get("/turtles/{name}/conflicts?after={ids[0]}-{ids[0]}").status() == 200
   Customer {
     people: [biologist, volunteer],
     refused: [

@@ -7,7 +7,7 @@ import server/http
 import server/verbs { Verbs }
 import ./access { Biologist, Login, Member }
 import ./clearing { clears }
-import ./conflicts { is_conflict, is_possible }
+import ./conflicts { Conflict, comes_before, is_conflict, is_possible }
 import ./diagnosis
 import ./history { History }
 import ./impossible { Reason }
@@ -70,18 +70,64 @@ data DiagnosisView is Json {
   suspects: List<SuspectView>,
   conflicts: List<ConflictView>,
   has_more_conflicts: Bool,
+  next: Text?,
 }
 
-const most_conflicts_shown = 500
+type ConflictCount = Int where 1 <= it <= 500
+data ConflictsQuery is http.Query { after: Text? = none, limit: ConflictCount = 500 }
 
-fn show_conflicts(biologist: Biologist, request: http.Request, tag: Str) -> DiagnosisView {
+// A page's `next` is the ids in its last conflict, which keep their order as other sightings come
+// and go.
+fn ConflictView.cursor(self) -> Text { "{@sightings[0]}-{@sightings[1]}" }
+
+fn conflict_at(turtle: History, cursor: Str) -> Conflict? {
+  (earlier, later) = cursor.cut('-')
+  Conflict { earlier: try position_of(turtle, earlier), later: try position_of(turtle, try later) }
+}
+
+fn position_of(turtle: History, written_id: Str) -> Size? {
+  id = try written_id.to_int()
+  turtle.sightings.find_where(seen => seen.id == id)
+}
+
+fn show_conflicts(
+  biologist: Biologist,
+  request: http.Request,
+  tag: Str,
+  wanted: ConflictsQuery,
+) -> DiagnosisView {
   worn = error.found(parse_tag(tag))
   sightings = survey.joined_to(biologist.member(), worn)
-  request.compute(() => DiagnosisView.of(error.found(survey.turtle_with(sightings, worn))))
+  request.compute(() => {
+    turtle = error.found(survey.turtle_with(sightings, worn))
+    after = if wanted.after is some(cursor) {
+      error.check_field(
+        "after",
+        conflict_at(turtle, cursor),
+        "isn't in this history, so start again",
+      )
+    } else {
+      conflicts.start
+    }
+
+    DiagnosisView.of(turtle, wanted.limit, after)
+  })
 }
 
-fn DiagnosisView.of(turtle: History) -> DiagnosisView {
-  claim result.conflicts.is_empty() == is_possible(turtle)
+fn DiagnosisView.of(turtle: History, most: ConflictCount, after: Conflict) -> DiagnosisView {
+  claim if after == conflicts.start { result.conflicts.is_empty() == is_possible(turtle) }
+
+  // A conflict is only left out if it's for an earlier page, or this one is full and has a next.
+  claim every later in 0..turtle.sightings.size {
+    every earlier in 0..later {
+      if is_conflict(turtle, earlier, later) and comes_before(after, Conflict { earlier, later }) {
+        (any shown in result.conflicts { shows_conflict(shown, turtle, earlier, later) })
+          or (result.conflicts.size == most
+            and result.has_more_conflicts
+            and result.next is not none)
+      }
+    }
+  }
 
   // Each conflict is real, and is resolved by just the sightings whose removal parts its two.
   claim every shown in result.conflicts {
@@ -97,13 +143,14 @@ fn DiagnosisView.of(turtle: History) -> DiagnosisView {
     any at in 0..turtle.sightings.size { shows_suspect(shown, turtle, at) }
   }
 
-  claim is_possible(turtle) or every at in 0..turtle.sightings.size {
+  claim result.conflicts.is_empty() or every at in 0..turtle.sightings.size {
     if clears(turtle, at) {
       any shown in result.suspects { shows_suspect(shown, turtle, at) }
     }
   }
 
-  found = diagnosis.diagnose(turtle, most_conflicts_shown)
+  found = diagnosis.diagnose(turtle, most, after)
+  views = found.findings.map(finding => ConflictView.of(turtle, finding))
   DiagnosisView {
     turtle: turtle.name(),
     suspects: found.suspects.map(suspect => SuspectView {
@@ -112,8 +159,9 @@ fn DiagnosisView.of(turtle: History) -> DiagnosisView {
       is_link: suspect.is_link,
       clears_history: suspect.clears_history,
     }),
-    conflicts: found.findings.map(finding => ConflictView.of(turtle, finding)),
+    conflicts: views,
     has_more_conflicts: found.has_more,
+    next: if found.has_more { views[views.size - 1].cursor() } else { none },
   }
 }
 
