@@ -77,7 +77,7 @@ A page has up to 500 conflicts, or its `limit`. If it `has_more_conflicts`, pass
 ## What's proved, and what's tested
 **Proved,** of the sightings that the code is given, and for requests that get an answer:
 - Each sighting is in exactly one history. Two are in the same one exactly when a chain of shared
-  tags joins them.
+  tags joins them. The two routes for one turtle reply about all the sightings that they read.
 - A history is flagged exactly when two of its sightings break a rule in the table above. The
   conflicts on a page are real, and one that's due is only left out if the page is full and has a
   `next`. They're found in order, with none twice and none skipped. Copying that order into the

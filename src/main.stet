@@ -42,6 +42,11 @@ spec fn is_for_volunteers(route: Str) -> Bool {
 
 // HOSTS lists the names that the server answers to, and DATABASE_URL names the database.
 fn main() {
+  // The claim on the routes is about staff, and this says who they are.
+  claim before http.serve(_, _, given, _, _, _) {
+    Int(Role.volunteer) < given.staff_role <= Int(Role.biologist)
+  }
+
   system.private_file_modes()  // so that this machine's other users can't read what it saves
   host = settings.host("HOST") else "127.0.0.1"
   port = settings.port("PORT") else 8080

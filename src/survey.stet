@@ -69,8 +69,14 @@ pub fn joined_to(caller: Member, tag: Tag) -> List<Sighting> {
     """)
 }
 
+pub spec fn has_just(turtle: History, sightings: [Sighting]) -> Bool {
+  every seen: Sighting { turtle.sightings.has(seen) == sightings.has(seen) }
+}
+
 // Makes a history of what `joined_to` gave for this tag.
 pub fn turtle_with(sightings: [Sighting], tag: Tag) -> History? {
+  claim if result is some(turtle) { has_just(turtle, sightings) } else { sightings.is_empty() }
+
   var turtles = history.assemble(sightings)
   if turtles.size > 1
       or turtles.any(turtle => not turtle.sightings.any(seen => seen.has_tag(tag))) {

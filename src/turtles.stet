@@ -46,6 +46,15 @@ fn Nesting.of(seen: Sighting) -> Nesting {
 data TurtleView is Json { name: Tag, is_flagged: Bool, tags: List<Tag>, sightings: List<Nesting> }
 
 fn show_turtle(caller: Member, request: http.Request, tag: Str) -> TurtleView {
+  // The reply has all that was read, and nothing else.
+  claim if succeeds {
+    any TurtleView.of(_) returned view { result == view }
+  }
+
+  claim before TurtleView.of(turtle) {
+    last survey.joined_to returned joined and survey.has_just(turtle, joined)
+  }
+
   worn = error.found(parse_tag(tag))
   sightings = survey.joined_to(caller, worn)
   request.compute(() => TurtleView.of(error.found(survey.turtle_with(sightings, worn))))
@@ -53,6 +62,7 @@ fn show_turtle(caller: Member, request: http.Request, tag: Str) -> TurtleView {
 
 fn TurtleView.of(turtle: History) -> TurtleView {
   claim result.is_flagged == not is_possible(turtle)
+  claim result.sightings.map(shown => shown.id) == turtle.sightings.map(seen => seen.id)
 
   TurtleView {
     name: turtle.name(),
@@ -96,6 +106,18 @@ fn show_conflicts(
   tag: Str,
   wanted: ConflictsQuery,
 ) -> DiagnosisView {
+  // The reply is the diagnosis of all that was read, from the start unless a place was asked for.
+  claim if succeeds {
+    any DiagnosisView.of(_, _, _) returned view { result == view }
+  }
+
+  claim before DiagnosisView.of(turtle, most, after) {
+    last survey.joined_to returned joined
+      and survey.has_just(turtle, joined)
+      and most == wanted.limit
+      and (wanted.after is not none or after == conflicts.start)
+  }
+
   worn = error.found(parse_tag(tag))
   sightings = survey.joined_to(biologist.member(), worn)
   request.compute(() => {
