@@ -143,7 +143,6 @@ proof fn one_is_met_first(turtle: History, start: Int, x: Int, y: Int) {
   spec sightings = turtle.sightings
   spec marks = range_list(0, sightings.size)
     .map(i => stay_joined(turtle, x, i, y) or stay_joined(turtle, y, i, x))
-  links.shared_tag_joins(turtle, y, x, x)
   prove every i in 0..sightings.size {
     every j in 0..sightings.size {
       if share_a_tag(sightings[i], sightings[j]) { marks[i] == marks[j] }
@@ -254,6 +253,7 @@ proof fn only_between_can_clear(
         or not keeps_conflict(turtle, chain[j], conflict.later)
     }
   } by {
+    // The earlier cut is on the far side of the later one, so it leaves that one's turtle whole.
     cuts_are_in_line(turtle, chain, conflict, i, j)
     if keeps_conflict(turtle, chain[j], conflict.later) {
       conflict_is_kept(turtle, chain[i], chain[j], conflict.later)
