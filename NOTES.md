@@ -3,7 +3,8 @@
 ## Open questions about the spec
 - **What is impossible?** The spec names only "distant beaches at once", and gives no numbers. The
   rules and tolerances here are a programmer's, and are meant to be generous. A biologist should
-  review them.
+  review them. None limits a life's length, so 1926 typed for 2026 can count as a return after 100
+  years. The alternative is to flag a history that spans too long.
 - **Does a flagged history count as a nesting female?** The spec only keeps it out of return
   statistics. It counts as one female, although it may be two, and each count says how many of its
   females are flagged.
@@ -13,6 +14,11 @@
   not set aside".
 - **What about a turtle with no tags?** Nothing could ever link that sighting to another, so it's
   refused. Tags that the patrol applies that night count as seen.
+- **Does shutting out a biologist have to undo what they set up?** It ends their own token alone.
+  Tokens that they issued still work, including one for the admin's account, which outlasts a change
+  of `ADMIN_TOKEN`. No route lists the accounts. The alternative is that only the admin manages them.
+- **Should one account's reads be limited?** They aren't. Many lookups of a huge history hold up
+  other lookups and the statistics, though not reports. A quota would also refuse honest bursts.
 
 ## Rules that must always hold
 1. Every accepted sighting belongs to exactly one turtle.
@@ -38,6 +44,7 @@
 - A report with the same beach, date, tags, flippers and length as an earlier one is that sighting,
   whoever sends it. It gets 200 and not 201, and stays set aside if it was. So any report can be sent
   again safely, and `idempotency-key` headers are ignored.
+- Batches are loaded one at a time, so each waits for any that's under way.
 - A sighting can't be edited or deleted. It shows who last set it aside, when and why, until it's
   restored.
 - A turtle's name is the alphabetically first tag of its first night. It can change when sightings
@@ -48,6 +55,7 @@
   either sighting of its last conflict has left that history.
 - A history lists one night's sightings by id. So the order of the reports can decide which page a
   conflict is on, and the order of suspects that rank alike.
+- Names of beaches and accounts are compared exactly, so "Gandoca " is another beach than "Gandoca".
 - A season is a calendar year unless `first_month` says otherwise, and is named for the year in which
   it begins. A female counts once in each season in which she was seen.
 - A return is a gap of 183 days or more between one sighting and the next, rounded to whole years. It

@@ -97,14 +97,16 @@ A page has up to 500 conflicts, or its `limit`. If it `has_more_conflicts`, pass
 - Every route but `GET /healthz` asks for a token, and for a biologist's unless the table above says
   "both". Finding a token's owner and role is only tested.
 
-The proofs stop at the SQL on one side, and at the writing of JSON on the other.
+The proofs begin once the database's rows have been made into sightings, and stop at the writing of
+JSON. Of `GET /turtles`, they cover only how a turtle's flag is worked out.
 
 **Checked on every read:** that the database gave no sighting that's set aside, and that those it
 gave for a tag are one turtle, which has worn that tag.
 
 **Enforced by the database:** the same report is stored once, and each sighting has a beach and a
 tag, with none twice. A sighting or its row in the index of tags can't be deleted, what was reported
-can't be changed, and only a biologist can be recorded as setting it aside.
+can't be changed, and an update can only name a biologist as setting it aside. None of that stops an
+operator's `truncate`, or an insert by hand of a false row in the index or of one that's set aside.
 
 **Only tested:**
 - That the database gives every accepted sighting, just as it was reported, and that setting one
@@ -115,12 +117,18 @@ can't be changed, and only a biologist can be recorded as setting it aside.
   who isn't signed in depends on a beach or a sighting.
 - That a request is refused if its token is replaced while it's arriving. `stet check` refuses a
   route that takes one of the library's callers, which skip that second look.
+- That slow reads leave room for changes, and that overlapping batches don't deadlock.
 - Turtles' names, the paging of lists and the checks on a report, and that no request gets a 500.
 - test/decades.py checks the built program against a made-up population with planted misreadings.
+  test/large_survey.py, which needs `psql`, checks it with 500,000 sightings.
 
 ## Size
-With 500,000 sightings, one turtle takes a few milliseconds. The statistics, and each page of
-`GET /turtles`, read the whole survey, which takes about a second and 300 MB. A history of 50,000
-sightings, as a placeholder tag can make, is diagnosed in about a second. So is a chain of 10,000
-retaggings with hundreds of conflicts between its two ends. For such a chain of 50,000, a
-full page would list 25 million ids, and is refused with 507, so ask for a `limit` of 50.
+With 500,000 sightings, one turtle takes a few milliseconds if `DATABASE_URL` ends in
+`?options=-c%20jit%3Doff`. Otherwise Postgres compiles the query each time, which takes 15 to 300 ms.
+The statistics, and each page of `GET /turtles`, read the whole survey, which takes about a second
+and 300 MB.
+
+A history of 50,000 sightings, as a placeholder tag can make, is diagnosed in about a second, or
+seven if each has 16 tags. One of 200,000 can still be read, but one of 400,000 is refused with 507.
+So is a full page of conflicts between the two ends of a chain of 50,000 retaggings, which would
+list 25 million ids. Ask for a `limit` of 50 there.
