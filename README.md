@@ -98,7 +98,7 @@ A page has up to 500 conflicts, or its `limit`. If it `has_more_conflicts`, pass
   "both". Finding a token's owner and role is only tested.
 
 The proofs begin once the database's rows have been made into sightings, and stop at the writing of
-JSON. Of `GET /turtles`, they cover only how a turtle's flag is worked out.
+JSON.
 
 **Checked on every read:** that the database gave no sighting that's set aside, and that those it
 gave for a tag are one turtle, which has worn that tag.
@@ -118,7 +118,8 @@ operator's `truncate`, or an insert by hand of a false row in the index or of on
 - That a request is refused if its token is replaced while it's arriving. `stet check` refuses a
   route that takes one of the library's callers, which skip that second look.
 - That slow reads leave room for changes, and that overlapping batches don't deadlock.
-- Turtles' names, the paging of lists and the checks on a report, and that no request gets a 500.
+- Turtles' names and lists of tags, the filtering and paging of lists, and the checks on a report,
+  and that no request gets a 500.
 - test/decades.py checks the built program against a made-up population with planted misreadings.
   test/large_survey.py, which needs `psql`, checks it with 500,000 sightings.
 
