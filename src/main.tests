@@ -26,16 +26,26 @@ with Keys, KeyChecks =
 
 fn with_server(scene: fn()) { test_db.run(main, database.Migrations.steps, scene) }
 
+// Starts on these rows, in the tables as the first release left them.
+fn with_old_database(rows: [Sql], scene: fn()) {
+  test_db.run(main, database.Migrations.steps[..11], inserts: rows, scene)
+}
+
 fn with_token(name: Str, token: Str) -> TestClient {
   as_user(name).with_header("authorization", "Bearer {token}")
 }
 
 fn admin() -> TestClient { with_token("admin", admin_token) }
 
-fn add_account(name: Str, role: Role) -> TestClient {
-  body = json.object().text("name", name).text("role", role.name).finish()
-  id = admin().post("/accounts", body).int_at("id")
-  with_token(name, admin().post("/accounts/{id}/token", "").text_at("token"))
+fn send_account(client: TestClient, name: Str, role: Role) -> Reply {
+  client.post("/accounts", json.object().text("name", name).text("role", role.name).finish())
+}
+
+fn ask_for_token(client: TestClient, id: Int) -> Reply { client.post("/accounts/{id}/token", "") }
+
+fn add_account(name: Str, role: Role, by: TestClient = admin()) -> TestClient {
+  id = send_account(by, name, role).int_at("id")
+  with_token(name, ask_for_token(by, id).text_at("token"))
 }
 
 // ## Accounts
@@ -58,6 +68,38 @@ test "a new token ends the last one" {
     expect admin().post("/accounts/2/token", "").status() == 201
     expect ana.post("/accounts/2/token", "").status() == 401
     expect admin().post("/accounts/99/token", "").status() == 404
+  })
+}
+
+test "only the admin adds a biologist or gives one a token, and nobody gives account 1 a token" {
+  with_server(() => {
+    north = add_account("north", :biologist)
+    expect send_account(admin(), "south", :biologist).int_at("id") == 3
+    before = test_db.rows("select account::text from account order by id")
+
+    for name in ["east", "south"] { expect send_account(north, name, :biologist).status() == 403 }
+    for id in [1, 2, 3] { expect ask_for_token(north, id).status() == 403 }
+    expect ask_for_token(admin(), 1).status() == 403
+    expect north.get("/turtles").status() == 200
+    expect test_db.rows("select account::text from account order by id") == before
+  })
+}
+
+const old_accounts: Sql = """
+  update account set token_hash = sha256('the old token of admin');
+  insert into account (name, role, token_hash) values
+    ('bea', 'biologist', sha256('the old token of bea')),
+    ('ana', 'volunteer', sha256('the old token of ana'))
+  """
+
+fn with_old_token(name: Str) -> TestClient { with_token(name, "the old token of {name}") }
+
+test "of the tokens in an old database, only account 1's stops working" {
+  with_old_database([old_accounts], () => {
+    expect with_old_token("bea").get("/turtles").status() == 200
+    expect with_old_token("ana").get("/beaches").status() == 200
+    expect with_old_token("admin").get("/beaches").status() == 401
+    expect admin().get("/turtles").status() == 200
   })
 }
 
