@@ -85,6 +85,57 @@ test "only the admin adds a biologist or gives one a token, and nobody gives acc
   })
 }
 
+// Callers and accounts are picked from those that there are, by a number that wraps round.
+type AccountStep = add(caller: Pick, role: Role) | give_token(caller: Pick, account: Pick)
+type AccountSteps = List<AccountStep> where it.size <= 12
+
+data Holder { client: TestClient, id: Int, has_ended: Bool = false }
+
+test "whoever asks for what, only the admin hands out a biologist's powers" (steps: AccountSteps) {
+  set_time_limit(5m)
+  with_server(() => {
+    var roles: List<Role> = [:biologist, :biologist]
+    var holders: List<Holder> = [
+      Holder { client: add_account("north", :biologist), id: 2 },
+      Holder { client: admin(), id: 1 },
+    ]
+
+    for at, step in steps {
+      match step {
+        :add(caller, role) => {
+          holder = holders[caller % holders.size]
+          status = send_account(holder.client, "person {at}", role).status()
+          expect status == holder.expected_status(roles, role)
+          if status == 201 { roles.push(role) }
+        }
+        :give_token(caller, account) => {
+          (holder, id) = (copy holders[caller % holders.size], account % roles.size + 1)
+          reply = ask_for_token(holder.client, id)
+          expected = holder.expected_status(roles, roles[id - 1])
+          expect reply.status() == if id == 1 and expected == 201 { 403 } else { expected }
+          if reply.status() != 201 { continue }
+          for edit last in holders {
+            if last.id == id { last.has_ended = true }
+          }
+
+          holders.push(Holder { client: with_token("holder {at}", reply.text_at("token")), id })
+        }
+      }
+    }
+
+    for holder in holders {
+      is_let_in = holder.client.get("/turtles").status() == 200
+      expect is_let_in == (not holder.has_ended and roles[holder.id - 1] == :biologist)
+    }
+  })
+}
+
+// For adding an account that has this role, or giving it a token.
+fn Holder.expected_status(self, roles: [Role], role: Role) -> Int {
+  if @has_ended { return 401 }
+  if @id == 1 or (roles[@id - 1] == :biologist and role == :volunteer) { 201 } else { 403 }
+}
+
 const old_accounts: Sql = """
   update account set token_hash = sha256('the old token of admin');
   insert into account (name, role, token_hash) values
@@ -735,7 +786,7 @@ test "no read that grows with the data holds up everyone's changes" {
 }
 
 // Everyone shares one survey, so this is only about roles. It covers routes that are added later.
-test "no route lets a volunteer do a biologist's work" {
+test "no route lets a volunteer do a biologist's work, or a biologist do the admin's" {
   set_time_limit(5m)
   access_test.run(with_server, set_up_patrol, [:shared("/*")], read_rows: test_db.rows)
 }
@@ -763,6 +814,7 @@ fn set_up_patrol(name: Str) -> Customer {
       (volunteer, "/turtles/* except /turtles/:tag"),
     ],
     never_changes: [
+      ([biologist], "select account::text from account where role <> 'volunteer'"),
       ([volunteer], "select account::text from account"),
       ([volunteer], "select beach::text from beach"),
       (
