@@ -14,9 +14,6 @@
   not set aside".
 - **What about a turtle with no tags?** Nothing could ever link that sighting to another, so it's
   refused. Tags that the patrol applies that night count as seen.
-- **Does shutting out a biologist have to undo what they set up?** It ends their own token alone.
-  Tokens that they issued still work, including one for the admin's account, which outlasts a change
-  of `ADMIN_TOKEN`. No route lists the accounts. The alternative is that only the admin manages them.
 - **Should one account's reads be limited?** They aren't. Many lookups of a huge history hold up
   other lookups and the statistics, though not reports. A quota would also refuse honest bursts.
 
@@ -33,6 +30,9 @@
    when removing it alone would.
 7. Only a biologist can set a sighting aside, and nobody sees where turtles nest without signing in.
 8. Once a token has been replaced, no work is begun with it, even for a request that was on its way.
+9. Nobody but the admin, who is whoever signs in with `ADMIN_TOKEN`, can get a new token that has a
+   biologist's powers. Account 1 signs in by `ADMIN_TOKEN` alone.
+10. A database that an earlier release wrote opens, with every account, beach and sighting.
 
 ## Other rules
 - A tag's code has 1 to 20 letters and digits. Case, spaces and hyphens are ignored, and leading
@@ -62,4 +62,4 @@
   belongs to each beach that she was on that night. A visit that no patrol saw makes a gap look
   longer.
 - Everyone who's signed in sees every sighting, and there's no quota on reports, since a biologist
-  invites each volunteer. Any biologist can replace any account's token, but not `ADMIN_TOKEN`.
+  invites each volunteer. Any biologist can replace any volunteer's token, whoever issued it.

@@ -12,7 +12,7 @@ SPEC.md is the brief, and NOTES.md has the open questions and the smaller rules.
 Build it with `stet release`, which writes the program to out/. It needs Postgres 14 or later, and
 creates its own tables.
 
-    export ADMIN_TOKEN=$(openssl rand -hex 16)   # signs in as the first biologist
+    export ADMIN_TOKEN=$(openssl rand -hex 16)   # signs in as the admin, who is account 1
     DATABASE_URL=postgres://localhost/turtles out/main
 
 It listens on 127.0.0.1:8080, unless `HOST` or `PORT` is set. `HOSTS` lists the names that it
@@ -41,8 +41,8 @@ there are more. It also takes a `limit`.
 
 | Route | Who | What it does |
 |-|-|-|
-| `POST /accounts` | biologist | Adds a `name` with the `role` `volunteer` or `biologist` |
-| `POST /accounts/:id/token` | biologist | Gives the account a new token, and ends its last |
+| `POST /accounts` | biologist | Adds a `name` with the `role` `volunteer`. Only the admin can add a `biologist` |
+| `POST /accounts/:id/token` | biologist | Gives the account a new token, and ends its last. Only the admin can for a biologist, and nobody can for account 1 |
 | `GET /beaches` | both | Lists the beaches |
 | `POST /beaches`, `PUT /beaches/:id` | biologist | Adds or corrects one. Its `coast` is `caribbean` or `pacific` |
 | `POST /sightings` | both | Records one. A `flipper` is `front_left`, `front_right`, `rear_left` or `rear_right` |

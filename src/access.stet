@@ -23,8 +23,8 @@ pub Role is Row
 // its hash.
 pub type Login { account_id: Int, token_hash: [u8; 32]? }
 
-// The first migration adds this account, which is a biologist's.
-const admin_id = 1
+// The first migration adds this account, which is a biologist's. It never has a stored token.
+pub const admin_id = 1
 
 data TokenOwner is Row { id: Int, role: Role }
 
@@ -86,6 +86,8 @@ pub Biologist is verbs.Caller<Login> {
 
 pub fn Biologist.member(self) -> Member { Member { account_id: @staff.id.account_id } }
 
+fn Biologist.is_admin(self) -> Bool { @staff.id.token_hash is none }
+
 // ## Tables
 
 pub type Accounts {}
@@ -95,8 +97,24 @@ Accounts is tables.OfMember {
   member_column = "id"
 }
 
-pub fn accounts(biologist: Biologist) -> sql.Writable<Accounts, sql.Everyone> {
-  Accounts.whole().for_staff(biologist.staff)
+pub fn accounts(biologist: Biologist) -> sql.Rows<Accounts> {
+  Accounts.whole().for_staff(biologist.staff).read_only()
+}
+
+// The accounts that have this role, to add to or to give tokens. This is the only way to change
+// any.
+pub fn accounts_to_manage(
+  biologist: Biologist,
+  role: Role,
+) -> sql.Writable<Accounts, sql.Everyone> {
+  // No stored token leads to a biologist's, or replacing it wouldn't shut its holder out.
+  claim fails == (role != :volunteer and biologist.staff.id.token_hash is not none)
+
+  if role == :biologist and not biologist.is_admin() {
+    fail error.forbidden("Only the admin manages biologists' accounts.")
+  }
+
+  Accounts.whole().for_staff(biologist.staff).restrict_to("role = {role}")
 }
 
 pub type Beaches {}

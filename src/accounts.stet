@@ -1,4 +1,4 @@
-// Biologists add accounts, and hand out their tokens.
+// Biologists add volunteers and hand out their tokens, and the admin does the same for biologists.
 import error
 import json { Json }
 import sql { Row }
@@ -19,8 +19,9 @@ data NewAccount is Json { name: Name, role: Role }
 data Account is Json, Row { id: Int, name: Text, role: Role }
 
 fn add_account(biologist: Biologist, edit tx: Tx, new: NewAccount) -> Created<Account> {
+  accounts = access.accounts_to_manage(biologist, new.role)
   added = tx.execute_one<Account>("""
-    insert into {access.accounts(biologist)} (name, role) values ({new.name}, {new.role})
+    insert into {accounts} (name, role) values ({new.name}, {new.role})
     on conflict (name) do nothing returning id, name, role
     """)
   Created(added else fail error.conflict("Another account has that name.", code: "name_taken"))
@@ -28,9 +29,13 @@ fn add_account(biologist: Biologist, edit tx: Tx, new: NewAccount) -> Created<Ac
 
 // The account's last token stops working, so this is also how to shut someone out.
 fn replace_token(biologist: Biologist, edit tx: Tx, id: Int) -> http.Response {
+  if id == access.admin_id {
+    fail error.forbidden("That account signs in by ADMIN_TOKEN alone.")
+  }
+
+  account = error.found(tx.find<Account>(access.accounts(biologist), id))
+  accounts = access.accounts_to_manage(biologist, account.role)
   token = auth.new_token()
-  tx.must_change(
-    "update {access.accounts(biologist)} set token_hash = {token.hash} where id = {id}"
-  )
+  tx.must_change("update {accounts} set token_hash = {token.hash} where id = {id}")
   http.json_with_token(201, "token", token)
 }

@@ -100,5 +100,14 @@ pub Migrations is db.Schema {
     // Without its row here, one turtle's history would lose a link that the statistics still had.
     db_rules.on_delete("indexed_tag_is_kept", "tag_index", "false"),
     db_rules.on_update("indexed_tag_is_final", "tag_index", "false"),
+
+    // A build without this step lets any biologist take a biologist's token, so it mustn't start.
+    db.step(
+      "admin_has_no_token",
+      """
+        update account set token_hash = null where id = 1;
+        alter table account add constraint admin_has_no_token check (id <> 1 or token_hash is null)
+        """,
+    ).block_rollback(),
   ]
 }

@@ -53,7 +53,7 @@ fn add_account(name: Str, role: Role, by: TestClient = admin()) -> TestClient {
 test "only biologists add accounts, and a name is used once" {
   with_server(() => {
     (ana, bea) = (add_account("ana", :volunteer), add_account("bea", :biologist))
-    body = `{"name":"carlos","role":"biologist"}`
+    body = `{"name":"carlos","role":"volunteer"}`
     expect anonymous().post("/accounts", body).status() == 401
     expect ana.post("/accounts", body).status() == 403
     expect bea.post("/accounts", body).status() == 201
@@ -151,6 +151,9 @@ test "of the tokens in an old database, only account 1's stops working" {
     expect with_old_token("ana").get("/beaches").status() == 200
     expect with_old_token("admin").get("/beaches").status() == 401
     expect admin().get("/turtles").status() == 200
+
+    refusal = refusal_of("update account set token_hash = sha256('by hand') where id = 1")
+    expect refusal == "a value is invalid"
   })
 }
 
@@ -719,6 +722,8 @@ test "once a token has ended, no request that was begun with it reads or changes
     requests: List<(Str, Str, Text)> = [
       ("POST", "/accounts", `{"name":"carlos","role":"biologist"}`),
       ("POST", "/accounts/1/token", `{}`),
+      ("POST", "/accounts", `{"name":"carlos","role":"volunteer"}`),
+      ("POST", "/accounts/2/token", `{}`),
       ("GET", "/beaches", `{}`),
       ("POST", "/beaches", jalova),
       ("PUT", "/beaches/1", jalova),
