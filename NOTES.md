@@ -63,3 +63,4 @@
   longer.
 - Everyone who's signed in sees every sighting, and there's no quota on reports, since a biologist
   invites each volunteer. Any biologist can replace any volunteer's token, whoever issued it.
+- An account's `token_issued_by` is only about its present token, so it doesn't say who added it.

@@ -41,6 +41,7 @@ there are more. It also takes a `limit`.
 
 | Route | Who | What it does |
 |-|-|-|
+| `GET /accounts` | biologist | Lists the accounts, each with `has_token` and the id that its token was issued by, as `token_issued_by` |
 | `POST /accounts` | biologist | Adds a `name` with the `role` `volunteer`. Only the admin can add a `biologist` |
 | `POST /accounts/:id/token` | biologist | Gives the account a new token, and ends its last. Only the admin can for a biologist, and nobody can for account 1 |
 | `GET /beaches` | both | Lists the beaches |
@@ -54,6 +55,30 @@ there are more. It also takes a `limit`.
 | `GET /turtles/:tag/conflicts` | biologist | Its conflicts, and the sightings whose removal would resolve them |
 | `GET /statistics/females` | biologist | Females in each season. It takes `beach_id`, and the season's `first_month` |
 | `GET /statistics/returns` | biologist | How many returns took each number of years, and the mean. It takes `beach_id` |
+
+## Shutting someone out
+Replace their token, and keep the new one from them. A biologist can't take another, but the tokens
+that they gave to volunteers go on working, so that the night's patrols aren't stopped. They may have
+kept copies, so find and replace those too. As the admin, for the biologist with id 2:
+
+    accounts() {   # prints the accounts on every page
+      page=$(api "/accounts?after=$1")
+      printf '%s' "$page" | jq -c '.items[]'
+      next=$(printf '%s' "$page" | jq -r '.next // empty | @uri')
+      [ -z "$next" ] || accounts "$next"
+    }
+
+    api /accounts/2/token -X POST                    # ends their own token
+    accounts | jq -c 'select(.token_issued_by == 2)' # the volunteers that they gave tokens to
+    api /accounts/4/token -X POST                    # for each of those, here id 4. Hand it over
+
+An earlier release didn't record who issued a token, and let any biologist issue one for a
+biologist. Those tokens still work, except account 1's, and any of them may be in the wrong hands.
+So find and replace them in the same way, the biologists' first:
+
+    accounts | jq -c 'select(.has_token and .token_issued_by == null)'
+
+Stop every copy of that release before you start this one. It won't start again afterward.
 
 ## Conflicts and suspects
 A conflict is any two sightings in one history that can't be the same animal.

@@ -95,14 +95,14 @@ pub type Accounts {}
 Accounts is tables.OfMember {
   name = "account"
   member_column = "id"
+  may_cross = ["token_issued_by"]
 }
 
 pub fn accounts(biologist: Biologist) -> sql.Rows<Accounts> {
   Accounts.whole().for_staff(biologist.staff).read_only()
 }
 
-// The accounts that have this role, to add to or to give tokens. This is the only way to change
-// any.
+// The accounts that have this role, to add to or give tokens. There's no other way to change one.
 pub fn accounts_to_manage(
   biologist: Biologist,
   role: Role,
@@ -114,6 +114,7 @@ pub fn accounts_to_manage(
     fail error.forbidden("Only the admin manages biologists' accounts.")
   }
 
+  tables.any_owner_references<Accounts>()  // A token's issuer is another account.
   Accounts.whole().for_staff(biologist.staff).restrict_to("role = {role}")
 }
 

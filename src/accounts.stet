@@ -3,12 +3,14 @@ import error
 import json { Json }
 import sql { Row }
 import server/auth
-import server/db { Tx }
+import server/db { Page, Tx }
 import server/http { Created }
+import server/owned
 import server/verbs { Verbs }
 import ./access { Biologist, Login, Role }
 
 pub fn add_routes(edit router: http.Router<Login>) {
+  router.read("GET /accounts", list_accounts)
   router.change("POST /accounts", add_account)
   router.change("POST /accounts/:id/token", replace_token)
 }
@@ -17,6 +19,24 @@ type Name = Text where 1 <= it.char_count() <= 100
 
 data NewAccount is Json { name: Name, role: Role }
 data Account is Json, Row { id: Int, name: Text, role: Role }
+
+data ListedAccount is Row {
+  id: Int,
+  name: Text,
+  role: Role,
+  has_token: Bool,
+  token_issued_by: Int?,
+}
+
+ListedAccount is Json { writes_null = true }
+
+fn list_accounts(biologist: Biologist, paging: owned.Wanted<100>) -> Page<ListedAccount> {
+  listed: sql.Rows<ListedAccount> = """
+    select id, name, role, token_hash is not null as has_token, token_issued_by
+    from {access.accounts(biologist)}
+    """
+  db.page<ListedAccount>(listed, "id", paging.page())
+}
 
 fn add_account(biologist: Biologist, edit tx: Tx, new: NewAccount) -> Created<Account> {
   accounts = access.accounts_to_manage(biologist, new.role)
@@ -36,6 +56,10 @@ fn replace_token(biologist: Biologist, edit tx: Tx, id: Int) -> http.Response {
   account = error.found(tx.find<Account>(access.accounts(biologist), id))
   accounts = access.accounts_to_manage(biologist, account.role)
   token = auth.new_token()
-  tx.must_change("update {accounts} set token_hash = {token.hash} where id = {id}")
+  tx.must_change("""
+    update {accounts}
+    set token_hash = {token.hash}, token_issued_by = {biologist.member().account_id}
+    where id = {id}
+    """)
   http.json_with_token(201, "token", token)
 }

@@ -109,5 +109,16 @@ pub Migrations is db.Schema {
         alter table account add constraint admin_has_no_token check (id <> 1 or token_hash is null)
         """,
     ).block_rollback(),
+
+    // A token from before this step has no issuer.
+    db.step(
+      "add_token_issuer",
+      """
+        alter table account
+          add token_issued_by bigint references account,
+          add check (token_issued_by is null or token_hash is not null),
+          add check (token_issued_by is null or token_issued_by = 1 or role = 'volunteer')
+        """,
+    ),
   ]
 }

@@ -85,18 +85,84 @@ test "only the admin adds a biologist or gives one a token, and nobody gives acc
   })
 }
 
+data ShownAccount is Json { name: Text, has_token: Bool, token_issued_by: Int? }
+
+fn listed_tokens() -> List<(Text, Bool, Int?)> {
+  json.decode<List<ShownAccount>>(admin().get("/accounts").json_at("items"))
+    .map(it => (copy it.name, it.has_token, it.token_issued_by))
+}
+
+test "a shut-out biologist's volunteers go on working, and the list says who issued their tokens" {
+  with_server(() => {
+    north = add_account("north", :biologist)
+    _ = send_account(admin(), "south", :biologist)
+    patrol = add_account("patrol", :volunteer, by: north)
+    expect listed_tokens()
+      == [("admin", false, none), ("north", true, 1), ("south", false, none), ("patrol", true, 2)]
+    expect patrol.get("/accounts").status() == 403 and anonymous().get("/accounts").status() == 401
+
+    expect ask_for_token(admin(), 2).status() == 201
+    expect north.get("/beaches").status() == 401 and patrol.get("/beaches").status() == 200
+    expect listed_tokens()[3] == ("patrol", true, 2)
+
+    expect ask_for_token(admin(), 4).status() == 201
+    expect patrol.get("/beaches").status() == 401 and listed_tokens()[3] == ("patrol", true, 1)
+  })
+}
+
+test "accounts are listed by id in pages, with five fields and no more" {
+  with_server(() => {
+    zoe = add_account("zoe", :biologist)
+    _ = add_account("ana", :volunteer, by: zoe)
+    first = zoe.get("/accounts?limit=2")
+    expect first.json_at("items.0")
+      == `{"id":1,"name":"admin","role":"biologist","has_token":false,"token_issued_by":null}`
+    expect names(first) == ["admin", "zoe"]
+    expect zoe.get("/accounts?limit=2&after={first.text_at("next")}").body
+      == `{"items":[{"id":3,"name":"ana","role":"volunteer","has_token":true,"token_issued_by":2}]}`
+  })
+}
+
+test "each token that a biologist issues while being shut out is listed as theirs" {
+  with_server(() => {
+    north = add_account("north", :biologist)
+    for name in ["ana", "beto", "carlos"] { _ = send_account(north, name, :volunteer) }
+    replies = tasks.map_index(4, i => ask_for_token(if i == 0 { admin() } else { north }, i + 2))
+    expect replies[0].status() == 201
+    for at, (_, has_token, issuer) in listed_tokens()[2..] {
+      expect replies[at + 1].status() == if has_token { 201 } else { 401 }
+      expect issuer == if has_token { some(2) } else { none }
+    }
+  })
+}
+
+test "the database won't give account 1 a token, or record a biologist's as another's gift" {
+  with_server(() => {
+    _ = add_account("north", :biologist)
+    _ = send_account(admin(), "ana", :volunteer)
+    statements: List<Sql> = [
+      "update account set token_hash = sha256('by hand') where id = 1",
+      "update account set token_issued_by = 2 where id = 2",
+      "update account set token_issued_by = 2 where id = 3",
+    ]
+    for statement in statements { expect refusal_of(statement) == "a value is invalid" }
+    expect refusal_of("update account set token_hash = 'a', token_issued_by = 2 where id = 3")
+      is none
+  })
+}
+
 // Callers and accounts are picked from those that there are, by a number that wraps round.
 type AccountStep = add(caller: Pick, role: Role) | give_token(caller: Pick, account: Pick)
 type AccountSteps = List<AccountStep> where it.size <= 12
 
-data Holder { client: TestClient, id: Int, has_ended: Bool = false }
+data Holder { client: TestClient, id: Int, issued_by: Int? = none, has_ended: Bool = false }
 
 test "whoever asks for what, only the admin hands out a biologist's powers" (steps: AccountSteps) {
   set_time_limit(5m)
   with_server(() => {
     var roles: List<Role> = [:biologist, :biologist]
     var holders: List<Holder> = [
-      Holder { client: add_account("north", :biologist), id: 2 },
+      Holder { client: add_account("north", :biologist), id: 2, issued_by: 1 },
       Holder { client: admin(), id: 1 },
     ]
 
@@ -118,7 +184,8 @@ test "whoever asks for what, only the admin hands out a biologist's powers" (ste
             if last.id == id { last.has_ended = true }
           }
 
-          holders.push(Holder { client: with_token("holder {at}", reply.text_at("token")), id })
+          client = with_token("holder {at}", reply.text_at("token"))
+          holders.push(Holder { client, id, issued_by: holder.id })
         }
       }
     }
@@ -126,6 +193,13 @@ test "whoever asks for what, only the admin hands out a biologist's powers" (ste
     for holder in holders {
       is_let_in = holder.client.get("/turtles").status() == 200
       expect is_let_in == (not holder.has_ended and roles[holder.id - 1] == :biologist)
+    }
+
+    listed = listed_tokens()
+    expect listed.size == roles.size
+    for at, (_, has_token, issuer) in listed {
+      issued_by = holders.last_where(holder => holder.id == at + 1)?.issued_by
+      expect has_token == (issued_by is not none) and issuer == issued_by
     }
   })
 }
@@ -151,9 +225,7 @@ test "of the tokens in an old database, only account 1's stops working" {
     expect with_old_token("ana").get("/beaches").status() == 200
     expect with_old_token("admin").get("/beaches").status() == 401
     expect admin().get("/turtles").status() == 200
-
-    refusal = refusal_of("update account set token_hash = sha256('by hand') where id = 1")
-    expect refusal == "a value is invalid"
+    expect listed_tokens() == [("admin", false, none), ("bea", true, none), ("ana", true, none)]
   })
 }
 
@@ -720,6 +792,7 @@ test "once a token has ended, no request that was begun with it reads or changes
     bea_id = admin().post("/accounts", `{"name":"bea","role":"biologist"}`).int_at("id")
     before = stored_rows()
     requests: List<(Str, Str, Text)> = [
+      ("GET", "/accounts", `{}`),
       ("POST", "/accounts", `{"name":"carlos","role":"biologist"}`),
       ("POST", "/accounts/1/token", `{}`),
       ("POST", "/accounts", `{"name":"carlos","role":"volunteer"}`),
@@ -815,6 +888,7 @@ fn set_up_patrol(name: Str) -> Customer {
     people: [biologist, volunteer],
     refused: [
       (volunteer, "POST PUT DELETE /* except /sightings"),
+      (volunteer, "/accounts/*"),
       (volunteer, "/statistics/*"),
       (volunteer, "/turtles/* except /turtles/:tag"),
     ],
