@@ -606,6 +606,58 @@ test "a biologist is shown each conflict, and the misreading first among the sus
   })
 }
 
+test "a mistyped century is flagged, and isn't a return" {
+  with_beaches(ana => {
+    for on in ["2020-07-01", "2023-07-01", "1926-07-01"] {
+      expect send_report(ana, "L1", on, beach_id: 2).status() == 201
+    }
+
+    expect is_flagged("L1")
+    found = admin().get("/turtles/L1/conflicts")
+    expect json.decode<List<ShownConflict>>(found.json_at("conflicts")) == [
+      ShownConflict { sightings: [3, 1], reasons: ["life_span"], resolved_by: [3, 1] },
+      ShownConflict { sightings: [3, 2], reasons: ["life_span"], resolved_by: [3, 2] },
+    ]
+
+    suspects = json.decode<List<ShownSuspect>>(found.json_at("suspects"))
+    expect suspects.map(it => (it.sighting.id, it.resolves, it.clears_history))
+      == [(3, 2, true), (1, 1, false), (2, 1, false)]
+    expect admin().get("/statistics/returns").body
+      == `{"returns":0,"mean_years":null,"intervals":[],"flagged_left_out":1}`
+
+    _ = set_aside(admin(), 3)
+    expect not is_flagged("L1")
+    expect admin().get("/statistics/returns").json_at("intervals") == `[{"years":3,"returns":1}]`
+  })
+}
+
+test "a life can span 25,550 days, and no more" {
+  with_beaches(ana => {
+    for on in ["1950-07-01", "2020-06-13"] { _ = send_report(ana, "M1", on, beach_id: 2) }
+    for on in ["1950-07-01", "2020-06-14"] { _ = send_report(ana, "N1", on, beach_id: 2) }
+    expect not is_flagged("M1") and is_flagged("N1")
+    expect admin().get("/statistics/returns").json_at("intervals") == `[{"years":70,"returns":1}]`
+  })
+}
+
+test "a life is too long even if each gap is short, and an old database's sightings count" {
+  rows: Sql = """
+    insert into beach (name, coast, latitude, longitude) values ('Gandoca', 'caribbean', 9.59, -82.6);
+    insert into sighting (beach_id, nested_on, tags, flippers, reported_by) values
+      (1, '1950-07-01', array['P1'], array['front_left'], 1),
+      (1, '1985-07-01', array['P1', 'P2'], array['front_left', 'front_left'], 1),
+      (1, '2021-07-01', array['P2'], array['front_left'], 1)
+    """
+  with_old_database([rows], () => {
+    found = admin().get("/turtles/P1/conflicts")
+    expect found.json_at("conflicts")
+      == `[{"sightings":[1,3],"reasons":["life_span"],"resolved_by":[1,2,3]}]`
+    suspects = json.decode<List<ShownSuspect>>(found.json_at("suspects"))
+    expect suspects.map(it => (it.sighting.id, it.is_link, it.clears_history))
+      == [(2, true, true), (1, false, true), (3, false, true)]
+  })
+}
+
 fn pages_of_conflicts(tag: Str) -> List<Reply> {
   var pages: List<Reply> = [admin().get("/turtles/{tag}/conflicts")]
   while json.parse(pages[pages.size - 1].body).at("next").opt_text() is some(next) {
