@@ -82,6 +82,11 @@ pub fn is_flagged(turtle: History) -> Bool {
     }
   }
 
+  // Nor does she go on nesting for more than 70 years.
+  claim result or every a in turtle.sightings {
+    every b in turtle.sightings { b.night() - a.night() <= 25_550 }
+  }
+
   not find(turtle, 1).is_empty()
 }
 

@@ -150,6 +150,9 @@ pub fn return_intervals(turtles: [History], beach_id: Int?) -> List<Int> {
     result.count_of(years) == total_returns(turtles, years, beach_id)
   }
 
+  // Whatever dates were typed, no return is longer than a life.
+  claim every years in result { years <= 70 }
+
   var intervals = List<Int>()
   for at, turtle in turtles {
     invariant every years: Int {

@@ -40,10 +40,12 @@ pub fn seen(
 const neighbors = [Beach.tortuguero, :jalova]
 
 // A small survey with so few tags and nights that links, ties and conflicts are all common. Its
-// Januaries are just under or just over half a year from its Julys.
+// Januaries are just under or just over half a year from its Julys. In some surveys, a few
+// sightings are a whole life earlier, and so just under or just over that from the rest.
 pub fn random_survey(seed: Int) -> List<Sighting> {
   var rng = random.new(seed)
   tag_count = 2 + rng.below(14)
+  has_old_dates = rng.below(3) == 0
   List.filled_by(rng.below(13), id => {
     numbers = Set.of(List.filled_by(1 + rng.below(3), _ => rng.below(tag_count))).keys()
     tags = numbers.map(number => Reading {
@@ -58,7 +60,9 @@ pub fn random_survey(seed: Int) -> List<Sighting> {
       if rng.below(5) == 0 { Beach.all[rng.below(5)] } else { neighbors[rng.below(2)] },
       if rng.below(3) == 0 { ShellLength(95 + rng.below(12)) } else { none },
     )
-    Sighting { ..one, tags }
+    days_back = if has_old_dates and rng.below(4) == 0 { 70 * 365 } else { 0 }
+    nested_on = one.nested_on.plus_days(-days_back) else panic("that's a date")
+    Sighting { ..one, tags, nested_on }
   })
 }
 
@@ -107,6 +111,7 @@ pub fn model_reasons(a: Sighting, b: Sighting) -> List<Text> {
   var reasons = List<Text>()
   if a.site.coast != b.site.coast { reasons.push("both_coasts") }
   if model_distance(a.site, b.site) > 30 + 100 * days { reasons.push("distant_beaches") }
+  if days > 70 * 365 { reasons.push("life_span") }
   if a.tags.any(mine => b.has_tag(mine.tag) and not b.tags.has(mine)) { reasons.push("moved_tag") }
   if a.shell_cm is some(was) and b.shell_cm is some(now) {
     growth = F64(now) - F64(was)
@@ -146,11 +151,11 @@ pub fn ModelFemale.on_beach(self, beach_id: Int?) -> List<Sighting> {
 
 // This has just the seasons that a random survey can have.
 pub fn model_seasons(survey: [Sighting], beach_id: Int?, first_month: Int) -> List<SeasonCount> {
+  females = model_females(survey)
   var counts = List<SeasonCount>()
-  for season in 1999..2004 {
+  for season in 1929..2004 {
     (from, to) = ("{season}-{first_month.zero_pad(2)}", "{season + 1}-{first_month.zero_pad(2)}")
-    here = model_females(survey)
-      .filter(her => her.on_beach(beach_id).any(one => from < "{one.nested_on}" < to))
+    here = females.filter(her => her.on_beach(beach_id).any(one => from < "{one.nested_on}" < to))
     if not here.is_empty() {
       counts.push(SeasonCount {
         season,
