@@ -3,8 +3,7 @@
 ## Open questions about the spec
 - **What is impossible?** The spec names only "distant beaches at once", and gives no numbers. The
   rules and tolerances here are a programmer's, and are meant to be generous. A biologist should
-  review them. None limits a life's length, so 1926 typed for 2026 can count as a return after 100
-  years. The alternative is to flag a history that spans too long.
+  review them.
 - **Does a flagged history count as a nesting female?** The spec only keeps it out of return
   statistics. It counts as one female, although it may be two, and each count says how many of its
   females are flagged.
@@ -21,8 +20,8 @@
 1. Every accepted sighting belongs to exactly one turtle.
 2. Two sightings are of the same turtle exactly when a chain of shared tags joins them, so the order
    in which the reports arrived makes no difference to turtles, flags or statistics.
-3. A history that puts one animal on distant beaches at once is flagged, and a history in which
-   nothing is impossible isn't.
+3. A history is flagged exactly when two of its sightings break one of README.md's rules, as by
+   putting one animal on distant beaches at once, or by being more than 25,550 days apart.
 4. A flagged history adds nothing to the return statistics.
 5. Setting a sighting aside undoes every connection that depended on it, and no other. The report
    itself is never lost, and restoring it brings back the same turtles, flags and statistics.
@@ -51,8 +50,9 @@
   are added or set aside, but any tag on an accepted sighting finds the turtle.
 - A beach is one point, in degrees to six decimal places, and distances are rounded down to whole
   kilometers. Correcting a beach changes the flags of all its sightings, old and new.
-- A history's conflicts are in order of the later sighting's date. A page's `next` is refused once
-  either sighting of its last conflict has left that history.
+- A history's conflicts are in order of the later sighting's date. `life_span` is the last of a
+  conflict's reasons. A page's `next` is refused once either sighting of its last conflict has left
+  that history.
 - A history lists one night's sightings by id. So the order of the reports can decide which page a
   conflict is on, and the order of suspects that rank alike.
 - Names of beaches and accounts are compared exactly, so "Gandoca " is another beach than "Gandoca".

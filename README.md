@@ -89,6 +89,10 @@ A conflict is any two sightings in one history that can't be the same animal.
 | `both_coasts` | One is on the Caribbean and one on the Pacific, however long apart |
 | `shell_length` | The shell shrank by more than 5 cm, or grew by more than 5 cm plus 2 cm a year |
 | `moved_tag` | One tag is on two different flippers |
+| `life_span` | They're more than 25,550 days apart, which is 70 years of 365 days |
+
+A wrong year that keeps a history within 70 years isn't caught, unless it breaks another rule. It
+counts in the wrong season, and can make a false return. Nor is one in a turtle's only sighting.
 
 A conflict's `resolved_by` has its own two sightings, and each other without which they'd be
 different turtles. `suspects` ranks all of those. First come any that `clears_history`, so that no

@@ -12,13 +12,17 @@ const km_per_day = 100
 const measuring_error: Centimeters = 5
 const growth_per_year: Centimeters = 2
 
-pub type Reason = both_coasts | distant_beaches | shell_length | moved_tag
+const longest_life_days = 70 * 365
+
+// A conflict's reasons are listed in this order.
+pub type Reason = both_coasts | distant_beaches | shell_length | moved_tag | life_span
 pub Reason is Json
 
 // The rules as README.md gives them, with lengths in millimeters.
 pub spec fn could_follow(earlier: Sighting, later: Sighting) -> Bool {
   days = later.night() - earlier.night()
-  earlier.site.coast == later.site.coast
+  days <= 25_550
+    and earlier.site.coast == later.site.coast
     and (earlier.site == later.site or site.km_apart(earlier.site, later.site) <= 30 + 100 * days)
     and (if earlier.shell_cm is some(was) and later.shell_cm is some(now) {
       was.units - now.units <= 50 and 365 * (now.units - was.units) <= 365 * 50 + 20 * days
@@ -65,6 +69,7 @@ fn Reason.applies(self, earlier: Sighting, later: Sighting) -> Bool {
     :moved_tag => earlier.tags.any(mine => {
       later.tags.any(theirs => mine.tag == theirs.tag and mine.flipper != theirs.flipper)
     })
+    :life_span => days > longest_life_days
   }
 }
 

@@ -8,7 +8,15 @@ expect travel(:pacuare, "2000-07-02") == []
 expect travel(:gandoca, "2000-07-02") == [:distant_beaches]
 expect travel(:gandoca, "2000-07-03") == []
 expect travel(:ostional, "2000-07-01") == [:both_coasts, :distant_beaches]
-expect travel(:ostional, "9999-12-31") == [:both_coasts]
+expect travel(:ostional, "2070-06-14") == [:both_coasts]
+expect travel(:ostional, "9999-12-31") == [:both_coasts, :life_span]
+
+// These are 25,550 and 25,551 days later.
+expect travel(:tortuguero, "2070-06-14") == []
+expect travel(:tortuguero, "2070-06-15") == [:life_span]
+
+expect reasons(seen(1, "A1", shell_cm: 120), seen(2, "A1", "2100-07-01", :ostional, 90, :rear_left))
+  == [:both_coasts, :shell_length, :moved_tag, :life_span]
 
 test "30 km in one night is possible, and 31 km isn't" {
   here = seen(1, "A1")

@@ -6,6 +6,7 @@ import ./sighting { Flipper, Reading, Sighting }
 import ./site { Site }
 
 // Sightings are given as positions in the history. Of their tags, it's enough to keep the readings.
+// The earliest is a precedent too, and is always at position 0.
 pub type Precedents {
   latest_at: Map<Site, Size> = Map(),
   longest: Size? = none,
@@ -64,6 +65,7 @@ pub fn Precedents.rule_out(self, turtle: History, next: Size) -> Bool {
 
   seen = turtle.sightings[next]
   @latest_at.any((_, at) => is_against(turtle, at, next))
+    or is_against(turtle, 0, next)
     or is_against(turtle, @longest, next)
     or is_against(turtle, @smallest_for_date, next)
     or seen.tags.any(reading => Flipper.all.any(flipper => {

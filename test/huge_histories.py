@@ -50,3 +50,9 @@ with running():
     assert timed_get("/statistics/returns")["flagged_left_out"] == 3
     assert timed_get("/statistics/females")["seasons"][0]["females"] == 4
     assert len(timed_get("/turtles")["items"]) == 4
+
+    # A mistyped century is then in conflict with all but the first ten years of that history.
+    [mistyped] = load([report(1, "1900-01-01", 100, on_left(tags[0]))])
+    found = timed_get(f"/turtles/{tags[0]}/conflicts")
+    assert [conflict["reasons"] for conflict in found["conflicts"]] == [["life_span"]] * 500
+    assert [it["sighting"]["id"] for it in found["suspects"] if it["clears_history"]] == [mistyped]
