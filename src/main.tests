@@ -276,6 +276,72 @@ test "biologists keep the list of beaches, and volunteers read it" {
   })
 }
 
+// ## Names
+
+// Gandoca's position, under any name.
+fn beach_named(name: Str) -> Text { gandoca.replace(`"Gandoca"`, json.quote(name)) }
+
+fn is_name_taken(reply: Reply) -> Bool {
+  reply.status() == 409 and reply.text_at("code") == "name_taken"
+}
+
+test "a new name loses the spaces at its ends, and is refused if it's blank or looks like another" {
+  with_server(() => {
+    expect admin().post("/beaches", gandoca).status() == 201
+    for name in ["Gandoca ", "gandoca"] {
+      expect is_name_taken(admin().post("/beaches", beach_named(name)))
+    }
+
+    expect admin().post("/beaches", beach_named(" ")).status() == 400
+    added = admin().post("/beaches", beach_named(" Pacuare "))
+    expect added.status() == 201 and added.text_at("name") == "Pacuare"
+
+    path = "/beaches/{added.int_at("id")}"
+    expect is_name_taken(admin().put(path, beach_named("GANDOCA")))
+    expect admin().put(path, beach_named(" ")).status() == 400
+    expect admin().put(path, beach_named("PACUARE")).status() == 200
+    expect names(admin().get("/beaches")) == ["Gandoca", "PACUARE"]
+
+    expect is_name_taken(send_account(admin(), "Admin", :volunteer))
+    expect send_account(admin(), " ", :volunteer).status() == 400
+    expect send_account(admin(), " Ana ", :volunteer).text_at("name") == "Ana"
+  })
+}
+
+test "a name's length is counted without the spaces at its ends" {
+  with_server(() => {
+    for (size, status) in [(0, 400), (100, 201), (101, 400)] {
+      name = " {"ñ".repeat(size)} "
+      expect admin().post("/beaches", beach_named(name)).status() == status
+      expect send_account(admin(), name, :volunteer).status() == status
+    }
+  })
+}
+
+test "an old database's look-alikes keep their names and sightings, and can be corrected" {
+  beaches: Sql = """
+    insert into beach (name, coast, latitude, longitude)
+    select unnest(array['Gandoca', 'gandoca', 'Gandoca ', ' ']), 'caribbean', 9.59, -82.6;
+    insert into sighting (beach_id, nested_on, tags, flippers, reported_by)
+    select id, '2000-07-01', array['A' || id], array['front_left'], 3 from beach order by id
+    """
+  with_old_database([old_accounts, beaches], () => {
+    stored: List<Text> = ["Gandoca", "gandoca", "Gandoca ", " "]
+    expect names(admin().get("/beaches")) == stored
+    for at, name in stored {
+      id = at + 1
+      corrected = admin().put("/beaches/{id}", beach_named(name).replace("9.59", "9.6"))
+      expect corrected.status() == 200 and corrected.json_at("latitude") == "9.600000"
+      expect admin().get("/sightings/{id}").int_at("beach_id") == id
+      expect sighting_ids(admin().get("/turtles/A{id}")) == [id]
+    }
+
+    expect is_name_taken(admin().post("/beaches", beach_named("GANDOCA")))
+    expect is_name_taken(admin().put("/beaches/2", beach_named("GANDOCA")))
+    expect names(admin().get("/beaches")) == stored
+  })
+}
+
 // ## Sightings
 
 // Beach 1 is Tortuguero, and beach 2 is Gandoca, which is 144 km away. The scene gets a volunteer.
