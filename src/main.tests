@@ -342,6 +342,80 @@ test "an old database's look-alikes keep their names and sightings, and can be c
   })
 }
 
+// Some of these only look alike to a person: the space is inside, or the letter isn't from A to Z.
+const spellings: List<Text> = ["", "az", "AZ", "aZ", "a z", "ñ", "Ñ", "admin", "ADMIN"]
+
+fn random_name(edit rng: random.Rng) -> Text {
+  "{" ".repeat(rng.below(3))}{spellings[rng.below(spellings.size)]}{" ".repeat(rng.below(2))}"
+}
+
+fn model_trimmed(name: Str) -> Text { name.words().list().join(" ") }
+
+// The status for a new name, if `success` is what a good one gets.
+fn model_name_status(name: Str, others: [Text], success: Int) -> Int {
+  if model_trimmed(name) == "" { return 400 }
+  is_taken = others.any(other => model_trimmed(other).equals_no_case_ascii(model_trimmed(name)))
+  if is_taken { 409 } else { success }
+}
+
+test "however names are spelled, no change makes a new look-alike or refuses a good name" (
+  seed: Int,
+) {
+  set_time_limit(5m)
+  var rng = random.new(seed)
+  old_rows: Sql = """
+    insert into beach (name, coast, latitude, longitude)
+    select unnest(array['az', ' AZ ', '  ']), 'caribbean', 9.59, -82.6;
+    insert into account (name, role) values ('Ñ ', 'volunteer'), (' Ñ', 'volunteer')
+    """
+  with_old_database([old_rows], () => {
+    var beaches: List<Text> = ["az", " AZ ", "  "], accounts: List<Text> = ["admin", "Ñ ", " Ñ"]
+    for _ in 0..8 {
+      name = random_name(edit rng)
+      status = send_account(admin(), name, :volunteer).status()
+      expect status == model_name_status(name, accounts, 201)
+      if status == 201 { accounts.push(model_trimmed(name)) }
+
+      at = rng.below(beaches.size + 1)
+      if at == beaches.size {
+        added = admin().post("/beaches", beach_named(name)).status()
+        expect added == model_name_status(name, beaches, 201)
+        if added == 201 { beaches.push(model_trimmed(name)) }
+      } else {
+        id = admin().get("/beaches").int_at("items.{at}.id")
+        corrected = admin().put("/beaches/{id}", beach_named(name)).status()
+        is_kept = name == beaches[at] or model_trimmed(name) == beaches[at]
+        others = beaches[..at] + beaches[at + 1..]
+        expect corrected == if is_kept { 200 } else { model_name_status(name, others, 200) }
+        if corrected == 200 and not is_kept { beaches[at] = model_trimmed(name) }
+      }
+
+      expect names(admin().get("/beaches")) == beaches
+      expect names(admin().get("/accounts")) == accounts
+    }
+  })
+}
+
+test "of look-alikes that are sent at once, one gets the name" (seed: Int) {
+  set_time_limit(5m)
+  var rng = random.new(seed)
+  sent = List.filled_by(8, _ => ["Pacuare", "pacuare", " PACUARE"][rng.below(3)])
+  with_server(() => {
+    for beach in [tortuguero, gandoca] { expect admin().post("/beaches", beach).status() == 201 }
+    replies = tasks.map_index(8, i => match i {
+      0 | 1 => admin().put("/beaches/{i + 1}", beach_named(sent[i]))
+      2..=4 => admin().post("/beaches", beach_named(sent[i]))
+      else => send_account(admin(), sent[i], :volunteer)
+    })
+
+    expect replies[..5].count(reply => is_name_taken(reply)) == 4
+    expect replies[5..].count(reply => is_name_taken(reply)) == 2
+    for path in ["/beaches", "/accounts"] {
+      expect names(admin().get(path)).count(name => name.lower_ascii() == "pacuare") == 1
+    }
+  })
+}
+
 // ## Sightings
 
 // Beach 1 is Tortuguero, and beach 2 is Gandoca, which is 144 km away. The scene gets a volunteer.
