@@ -55,7 +55,11 @@
   that history.
 - A history lists one night's sightings by id. So the order of the reports can decide which page a
   conflict is on, and the order of suspects that rank alike.
-- Names of beaches and accounts are compared exactly, so "Gandoca " is another beach than "Gandoca".
+- A new name of a beach or an account loses the spaces at its ends, and then needs 1 to 100
+  characters. It gets 409 with `name_taken` if it matches another's, ignoring spaces at the ends and
+  the case of A to Z. A beach may change the case of its own name.
+- Names that were stored before that rule stay as they are, even blank ones and look-alikes. Such a
+  beach can be corrected under the name that it has, and keeps it exactly.
 - A season is a calendar year unless `first_month` says otherwise, and is named for the year in which
   it begins. A female counts once in each season in which she was seen.
 - A return is a gap of 183 days or more between one sighting and the next, rounded to whole years. It

@@ -6,8 +6,10 @@ import server/auth
 import server/db { Page, Tx }
 import server/http { Created }
 import server/owned
+import server/row
 import server/verbs { Verbs }
 import ./access { Biologist, Login, Role }
+import ./naming { WrittenName }
 
 pub fn add_routes(edit router: http.Router<Login>) {
   router.read("GET /accounts", list_accounts)
@@ -15,9 +17,7 @@ pub fn add_routes(edit router: http.Router<Login>) {
   router.change("POST /accounts/:id/token", replace_token)
 }
 
-type Name = Text where 1 <= it.char_count() <= 100
-
-data NewAccount is Json { name: Name, role: Role }
+data NewAccount is Json { name: WrittenName, role: Role }
 data Account is Json, Row { id: Int, name: Text, role: Role }
 
 data ListedAccount is Row {
@@ -40,11 +40,12 @@ fn list_accounts(biologist: Biologist, paging: owned.Wanted<100>) -> Page<Listed
 
 fn add_account(biologist: Biologist, edit tx: Tx, new: NewAccount) -> Created<Account> {
   accounts = access.accounts_to_manage(biologist, new.role)
-  added = tx.execute_one<Account>("""
-    insert into {accounts} (name, role) values ({new.name}, {new.role})
-    on conflict (name) do nothing returning id, name, role
-    """)
-  Created(added else fail error.conflict("Another account has that name.", code: "name_taken"))
+  name = naming.check_new(edit tx, new.name, access.accounts(biologist))
+    else fail error.conflict("Another account has that name.", code: "name_taken")
+  added = tx.execute_one<Account>(
+    "insert into {accounts} (name, role) values ({name}, {new.role}) returning id, name, role"
+  )
+  Created(row.required(added))
 }
 
 // The account's last token stops working, so this is also how to shut someone out.

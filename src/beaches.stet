@@ -5,8 +5,10 @@ import sql { Row }
 import server/db { Page, Tx }
 import server/http { Created }
 import server/owned
+import server/row
 import server/verbs { Verbs }
 import ./access { Biologist, Login, Member }
+import ./naming { WrittenName }
 import ./site { Coast, Latitude, Longitude }
 
 pub fn add_routes(edit router: http.Router<Login>) {
@@ -15,9 +17,7 @@ pub fn add_routes(edit router: http.Router<Login>) {
   router.change("PUT /beaches/:id", correct_beach)
 }
 
-type Name = Text where 1 <= it.char_count() <= 100
-
-data NewBeach is Json { name: Name, coast: Coast, latitude: Latitude, longitude: Longitude }
+data NewBeach is Json { name: WrittenName, coast: Coast, latitude: Latitude, longitude: Longitude }
 
 data Beach is Json, Row {
   id: Int,
@@ -32,20 +32,33 @@ fn list_beaches(caller: Member, paging: owned.Wanted<100>) -> Page<Beach> {
 }
 
 fn add_beach(biologist: Biologist, edit tx: Tx, new: NewBeach) -> Created<Beach> {
+  name =
+    naming.check_new(edit tx, new.name, access.beaches(biologist.member())) else fail name_taken()
   added = tx.execute_one<Beach>("""
     insert into {access.beaches_to_edit(biologist)} (name, coast, latitude, longitude)
-    values ({new.name}, {new.coast}, {new.latitude}, {new.longitude})
-    on conflict (name) do nothing returning *
+    values ({name}, {new.coast}, {new.latitude}, {new.longitude}) returning *
     """)
-  Created(added else fail error.conflict("Another beach has that name.", code: "name_taken"))
+  Created(row.required(added))
 }
 
-// If the unique key refuses the name, the reply is a 409.
 fn correct_beach(biologist: Biologist, edit tx: Tx, id: Int, new: NewBeach) -> Beach {
-  error.found(tx.execute_one<Beach>("""
+  beaches = access.beaches(biologist.member())
+  stored = error.found(tx.find<Beach>(beaches, id))
+
+  // A beach can keep the name that it has, even an old one that would be refused now.
+  name = if stored.name == new.name or stored.name == naming.trim(new.name) {
+    stored.name
+  } else {
+    naming.check_new(edit tx, new.name, beaches.where("id <> {id}")) else fail name_taken()
+  }
+
+  row.required(tx.execute_one<Beach>("""
     update {access.beaches_to_edit(biologist)}
-    set name = {new.name}, coast = {new.coast}, latitude = {new.latitude},
-      longitude = {new.longitude}
+    set name = {name}, coast = {new.coast}, latitude = {new.latitude}, longitude = {new.longitude}
     where id = {id} returning *
     """))
+}
+
+fn name_taken() -> error.Error {
+  error.conflict("Another beach has that name.", code: "name_taken")
 }
