@@ -119,6 +119,7 @@ pub fn find(turtle: History, most: Int, after: Conflict = start) -> List<Conflic
     invariant before.stand_for(sightings, later)
 
     if later >= after.later and before.rule_out(turtle, later) {
+      compares_tags = before.has_moved_tag(sightings[later])
       for earlier in 0..later {
         invariant found.size < most and found.strictly_sorted((a, b) => comes_before(a, b))
         invariant every one in found {
@@ -131,7 +132,7 @@ pub fn find(turtle: History, most: Int, after: Conflict = start) -> List<Conflic
         invariant has_all_between(turtle, found, after, Conflict { earlier, later })
 
         if later == after.later and earlier <= after.earlier { continue }
-        if impossible.are_in_conflict(sightings[earlier], sightings[later]) {
+        if impossible.are_in_conflict(sightings[earlier], sightings[later], compares_tags) {
           found.push(Conflict { earlier, later })
           if found.size == most { return found }
         }

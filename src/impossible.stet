@@ -29,9 +29,13 @@ pub spec fn could_follow(earlier: Sighting, later: Sighting) -> Bool {
     } else {
       true
     })
-    and every mine in earlier.tags {
-      every theirs in later.tags { mine.tag != theirs.tag or mine.flipper == theirs.flipper }
-    }
+    and tags_stayed(earlier, later)
+}
+
+pub spec fn tags_stayed(earlier: Sighting, later: Sighting) -> Bool {
+  every mine in earlier.tags {
+    every theirs in later.tags { mine.tag != theirs.tag or mine.flipper == theirs.flipper }
+  }
 }
 
 // So the order of one night's sightings doesn't matter.
@@ -50,11 +54,15 @@ pub fn reasons(earlier: Sighting, later: Sighting) -> List<Reason> {
   Reason.all.filter(reason => reason.applies(earlier, later))
 }
 
-pub fn are_in_conflict(earlier: Sighting, later: Sighting) -> Bool {
+// Comparing tags is most of the work, so a caller who knows that none has moved can leave it out.
+pub fn are_in_conflict(earlier: Sighting, later: Sighting, compares_tags: Bool = true) -> Bool {
   require earlier.night() <= later.night()
+  proved require compares_tags or tags_stayed(earlier, later)
   claim result == not could_follow(earlier, later)
 
-  Reason.all.any(reason => reason.applies(earlier, later))
+  Reason.all.any(
+    reason => (compares_tags or reason != :moved_tag) and reason.applies(earlier, later)
+  )
 }
 
 fn Reason.applies(self, earlier: Sighting, later: Sighting) -> Bool {

@@ -63,14 +63,18 @@ pub fn Precedents.rule_out(self, turtle: History, next: Size) -> Bool {
     could_follow(turtle.sightings[earlier], turtle.sightings[next])
   }
 
-  seen = turtle.sightings[next]
   @latest_at.any((_, at) => is_against(turtle, at, next))
     or is_against(turtle, 0, next)
     or is_against(turtle, @longest, next)
     or is_against(turtle, @smallest_for_date, next)
-    or seen.tags.any(reading => Flipper.all.any(flipper => {
-      flipper != reading.flipper and @readings.has(Reading { tag: reading.tag, flipper })
-    }))
+    or @has_moved_tag(turtle.sightings[next])
+}
+
+// Whether one of its tags has been seen on another flipper.
+pub fn Precedents.has_moved_tag(self, seen: Sighting) -> Bool {
+  seen.tags.any(reading => Flipper.all.any(flipper => {
+    flipper != reading.flipper and @readings.has(Reading { tag: reading.tag, flipper })
+  }))
 }
 
 fn is_against(turtle: History, precedent: Size?, next: Size) -> Bool {
