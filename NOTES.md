@@ -1,20 +1,11 @@
 # Notes
 
 ## Open questions about the spec
-- **What is impossible?** The spec names only "distant beaches at once", and gives no numbers. The
-  rules and tolerances here are a programmer's, and are meant to be generous. A biologist should
-  review them.
-- **Does a flagged history count as a nesting female?** The spec only keeps it out of return
-  statistics. It counts as one female, although it may be two, and each count says how many of its
-  females are flagged.
-- **Which beach did she return to, if she was on two that night?** Both, since a report has no time
-  of day. It's still one return in the whole survey, so the beaches' returns can add up to more.
-- **Whose turtle is a sighting that was set aside?** Nobody's. "Accepted" is read as "recorded, and
-  not set aside".
-- **What about a turtle with no tags?** Nothing could ever link that sighting to another, so it's
-  refused. Tags that the patrol applies that night count as seen.
-- **Should one account's reads be limited?** They aren't. Many lookups of a huge history hold up
-  other lookups and the statistics, though not reports. A quota would also refuse honest bursts.
+- **May an old look-alike change the case of its name?** A beach may, but a new name mustn't match
+  another's. With "Gandoca" and "gandoca" both stored, correcting the second to "GANDOCA" gets 409.
+  It can keep the name that it has, or take one that's free.
+- **Is a tab or a no-break space a space in a name?** No. Only U+0020 is dropped from the ends, so a
+  name that's pasted with one of those can still look like another.
 
 ## Rules that must always hold
 1. Every accepted sighting belongs to exactly one turtle.
@@ -34,6 +25,20 @@
 10. A database that an earlier release wrote opens, with every account, beach and sighting.
 
 ## Other rules
+The owner has settled these:
+- The tolerances in README.md's table of conflicts stay.
+- A flagged history counts as one female, although it may be two. Each count says how many of its
+  females are flagged.
+- A return belongs to each beach that she was on that night, and counts once overall. So the beaches'
+  returns can add up to more than the survey's.
+- A sighting that's set aside is nobody's, so "accepted" means recorded and not set aside. One with
+  no tags is refused, and tags that the patrol applies that night count as seen.
+- Reads have no quota, so many lookups of a huge history hold up other lookups and the statistics,
+  though not reports. The sizes that README.md says get 507 may stay.
+- The order of the reports may decide which page a conflict is on, and the order of tied suspects,
+  since a history lists one night's sightings by id.
+
+And these hold too:
 - A tag's code has 1 to 20 letters and digits. Case, spaces and hyphens are ignored, and leading
   zeros aren't. A code is taken to be issued once, across all projects and decades.
 - A report has 1 to 16 different tags, and a date from 1900 to today in UTC. Its shell length is
@@ -53,8 +58,6 @@
 - A history's conflicts are in order of the later sighting's date. `life_span` is the last of a
   conflict's reasons. A page's `next` is refused once either sighting of its last conflict has left
   that history.
-- A history lists one night's sightings by id. So the order of the reports can decide which page a
-  conflict is on, and the order of suspects that rank alike.
 - A new name of a beach or an account loses the spaces at its ends, and then needs 1 to 100
   characters. It gets 409 with `name_taken` if it matches another's, ignoring spaces at the ends and
   the case of A to Z. A beach may change the case of its own name.
@@ -62,9 +65,8 @@
   beach can be corrected under the name that it has, and keeps it exactly.
 - A season is a calendar year unless `first_month` says otherwise, and is named for the year in which
   it begins. A female counts once in each season in which she was seen.
-- A return is a gap of 183 days or more between one sighting and the next, rounded to whole years. It
-  belongs to each beach that she was on that night. A visit that no patrol saw makes a gap look
-  longer.
+- A return is a gap of 183 days or more between one sighting and the next, rounded to whole years. A
+  visit that no patrol saw makes a gap look longer.
 - Everyone who's signed in sees every sighting, and there's no quota on reports, since a biologist
   invites each volunteer. Any biologist can replace any volunteer's token, whoever issued it.
 - An account's `token_issued_by` is only about its present token, so it doesn't say who added it.
