@@ -41,7 +41,7 @@ there are more. It also takes a `limit`.
 
 | Route | Who | What it does |
 |-|-|-|
-| `GET /accounts` | biologist | Lists the accounts, each with `has_token` and the id that its token was issued by, as `token_issued_by` |
+| `GET /accounts` | biologist | Lists each account's `id`, `name`, `role`, `has_token` and `token_issued_by` |
 | `POST /accounts` | biologist | Adds a `name` with the `role` `volunteer`. Only the admin can add a `biologist` |
 | `POST /accounts/:id/token` | biologist | Gives the account a new token, and ends its last. Only the admin can for a biologist, and nobody can for account 1 |
 | `GET /beaches` | both | Lists the beaches |
@@ -57,9 +57,10 @@ there are more. It also takes a `limit`.
 | `GET /statistics/returns` | biologist | How many returns took each number of years, and the mean. It takes `beach_id` |
 
 ## Shutting someone out
-Replace their token, and keep the new one from them. A biologist can't take another, but the tokens
-that they gave to volunteers go on working, so that the night's patrols aren't stopped. They may have
-kept copies, so find and replace those too. As the admin, for the biologist with id 2:
+Replace their token, and keep the new one from them. A biologist can't take another of their own,
+but the tokens that they gave to volunteers go on working, so that the night's patrols aren't
+stopped. They may have kept copies, so replace those too. An account's `token_issued_by` is the id
+of whoever issued its present token. As the admin, for the biologist with id 2:
 
     accounts() {   # prints the accounts on every page
       page=$(api "/accounts?after=$1")
@@ -118,13 +119,17 @@ A page has up to 500 conflicts, or its `limit`. If it `has_more_conflicts`, pass
 - The suspects are counted and ranked as described above. Copying their order, `resolves`, `is_link`
   and `has_more_conflicts` into the reply is only tested.
 - Each female counts once in each season in which she was seen, and as `flagged` too if she is.
-- A flagged history adds no return, and any other adds each of its own exactly once. The total, the
-  list of intervals and `flagged_left_out` are exact, and the mean is right to the nearest hundredth.
-  Both statistics routes reply with these figures, for all that they read and what was asked for.
+- A flagged history adds no return, and any other adds each of its own exactly once. None is of more
+  than 70 years. The total, the list of intervals and `flagged_left_out` are exact, and the mean is
+  right to the nearest hundredth. Both statistics routes reply with these figures, for all that they
+  read and what was asked for.
 - The same reports give the same turtles, flags and statistics, whatever their order and their ids.
   That turtles' names don't change either is only tested.
 - Every route but `GET /healthz` asks for a token, and for a biologist's unless the table above says
   "both". Finding a token's owner and role is only tested.
+- The check before a change to an account passes the admin, and passes another biologist exactly if
+  the role is `volunteer`. Telling who is the admin, and that each route makes that check with the
+  account's own role, are only tested.
 
 The proofs begin once the database's rows have been made into sightings, and stop at the writing of
 JSON.
@@ -136,6 +141,7 @@ gave for a tag are one turtle, which has worn that tag.
 tag, with none twice. A sighting or its row in the index of tags can't be deleted, what was reported
 can't be changed, and an update can only name a biologist as setting it aside. None of that stops an
 operator's `truncate`, or an insert by hand of a false row in the index or of one that's set aside.
+Account 1 can't have a stored token, and no other can be recorded as having issued a biologist's.
 
 **Only tested:**
 - That the database gives every accepted sighting, just as it was reported, and that setting one
@@ -146,6 +152,11 @@ operator's `truncate`, or an insert by hand of a false row in the index or of on
   who isn't signed in depends on a beach or a sighting.
 - That a request is refused if its token is replaced while it's arriving. `stet check` refuses a
   route that takes one of the library's callers, which skip that second look.
+- That no route lets a biologist other than the admin change a biologist's account, and that the list
+  of accounts says who issued each token.
+- That no new name is blank or looks like another, even if they're sent at once. The database itself
+  only refuses an exact repeat.
+- That a database from an earlier release opens with its accounts, tokens, beaches and sightings.
 - That slow reads leave room for changes, and that overlapping batches don't deadlock.
 - Turtles' names and lists of tags, the filtering and paging of lists, and the checks on a report,
   and that no request gets a 500.
@@ -158,7 +169,7 @@ With 500,000 sightings, one turtle takes a few milliseconds if `DATABASE_URL` en
 The statistics, and each page of `GET /turtles`, read the whole survey, which takes about a second
 and 300 MB.
 
-A history of 50,000 sightings, as a placeholder tag can make, is diagnosed in about a second, or
-seven if each has 16 tags. One of 200,000 can still be read, but one of 400,000 is refused with 507.
-So is a full page of conflicts between the two ends of a chain of 50,000 retaggings, which would
-list 25 million ids. Ask for a `limit` of 50 there.
+A history of 50,000 sightings, as a placeholder tag can make, is diagnosed in about a second, or up
+to twenty if each has 16 tags. One of 200,000 can still be read, but one of 400,000 is refused with
+507. So is a full page of conflicts between the two ends of a chain of 50,000 retaggings, which
+would list 25 million ids. Ask for a `limit` of 50 there.
