@@ -1,11 +1,7 @@
 # Notes
 
 ## Open questions about the spec
-- **May an old look-alike change the case of its name?** A beach may, but a new name mustn't match
-  another's. With "Gandoca" and "gandoca" both stored, correcting the second to "GANDOCA" gets 409.
-  It can keep the name that it has, or take one that's free.
-- **Is a tab or a no-break space a space in a name?** No. Only U+0020 is dropped from the ends, so a
-  name that's pasted with one of those can still look like another.
+None.
 
 ## Rules that must always hold
 1. Every accepted sighting belongs to exactly one turtle.
@@ -18,11 +14,19 @@
    itself is never lost, and restoring it brings back the same turtles, flags and statistics.
 6. A sighting is offered as the way to resolve a conflict, or to clear a flagged history, exactly
    when removing it alone would.
-7. Only a biologist can set a sighting aside, and nobody sees where turtles nest without signing in.
+7. Only a biologist can correct a sighting or set one aside, and nobody sees where turtles nest
+   without signing in.
 8. Once a token has been replaced, no work is begun with it, even for a request that was on its way.
 9. Nobody but the admin, who is whoever signs in with `ADMIN_TOKEN`, can get a new token that has a
    biologist's powers. Account 1 signs in by `ADMIN_TOKEN` alone.
 10. A database that an earlier release wrote opens, with every account, beach and sighting.
+11. Turtles, flags and statistics are just what they'd be if each sighting had first been reported
+    in its present wording, which is its beach, date, length, tags and flippers.
+12. No earlier wording, or record of who changed it and why, is ever lost or altered.
+13. A sighting owns its first wording and its present one, even if it's set aside. No wording ever
+    has two owners, even if requests arrive at once.
+14. Every proposal clears its history if it's sent while the survey is unchanged, and none that's due
+    is left out.
 
 ## Other rules
 The owner has settled these:
@@ -37,6 +41,9 @@ The owner has settled these:
   though not reports. The sizes that README.md says get 507 may stay.
 - The order of the reports may decide which page a conflict is on, and the order of tied suspects,
   since a history lists one night's sightings by id.
+- With "Gandoca" and "gandoca" both stored, correcting the second to "GANDOCA" gets 409. It can keep
+  the name that it has, or take one that's free.
+- Only U+0020 counts as a space at the ends of a name.
 
 And these hold too:
 - A tag's code has 1 to 20 letters and digits. Case, spaces and hyphens are ignored, and leading
@@ -45,14 +52,22 @@ And these hold too:
   optional, and is in centimeters to one decimal place, up to 300.
 - Every sighting counts as a nesting, and its date is the one on which the patrol's night began.
 - A report is never refused for contradicting another.
-- A report with the same beach, date, tags, flippers and length as an earlier one is that sighting,
-  whoever sends it. It gets 200 and not 201, and stays set aside if it was. So any report can be sent
-  again safely, and `idempotency-key` headers are ignored.
+- A report of a wording that a sighting owns is that sighting, whoever sends it. It gets 200 and not
+  201, and changes nothing. So any report can be sent again safely, and `idempotency-key` headers are
+  ignored. A wording that a sighting only had between two corrections is free again.
 - Batches are loaded one at a time, so each waits for any that's under way.
-- A sighting can't be edited or deleted. It shows who last set it aside, when and why, until it's
-  restored.
+- A sighting can't be deleted. It shows who last set it aside, when and why, until it's restored.
+  Wherever it shows that, it shows its corrections too, to volunteers as well.
+- A correction's reason is checked as for setting aside, and its report as a new one is. One to the
+  present wording gets 200 and adds no entry. A sighting that's set aside can be corrected, and stays
+  set aside.
+- The worklist proposes an edit of the kind `sides`, `tag` or `length` exactly when it wouldn't be
+  refused, and after it alone none of that history's sightings would be in a flagged turtle. The
+  history may split, and a sighting may go back to its own first wording.
+- Proposals are in order of sighting id, then kind, then the old code and the new, with digits before
+  letters. A history of more than 200 sightings has null for them.
 - A turtle's name is the alphabetically first tag of its first night. It can change when sightings
-  are added or set aside, but any tag on an accepted sighting finds the turtle.
+  are added, corrected or set aside, but any tag on an accepted sighting finds the turtle.
 - A beach is one point, in degrees to six decimal places, and distances are rounded down to whole
   kilometers. Correcting a beach changes the flags of all its sightings, old and new.
 - A history's conflicts are in order of the later sighting's date. `life_span` is the last of a
