@@ -153,3 +153,9 @@ pub type TagIndex {}
 TagIndex is tables.Shared { name = "tag_index" }
 
 pub fn tag_index(_: Member) -> sql.Rows<TagIndex> { TagIndex.rows().read_only() }
+
+// Says which sighting owns each wording. A trigger fills it in.
+pub type WordingOwners {}
+WordingOwners is tables.Shared { name = "wording_owner" }
+
+pub fn wording_owners(_: Member) -> sql.Rows<WordingOwners> { WordingOwners.rows().read_only() }

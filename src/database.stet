@@ -120,5 +120,36 @@ pub Migrations is db.Schema {
           add check (token_issued_by is null or token_issued_by = 1 or role = 'volunteer')
         """,
     ),
+
+    // One key covers first wordings and present ones, so that requests can't race to share one. A
+    // report of a wording that's owned is skipped. Two wordings with no length count as equal.
+    db.step(
+      "create_wording_owner",
+      """
+        create type wording as (
+          beach_id bigint, nested_on date, shell_cm numeric(4, 1), tags text[], flippers text[]);
+        create function wording_of(seen sighting) returns wording language sql immutable as $$
+          select row(seen.beach_id, seen.nested_on, seen.shell_cm, seen.tags, seen.flippers)::wording
+          $$;
+        create table wording_owner (
+          wording wording not null,
+          sighting_id bigint not null,
+          is_first boolean not null);
+        create function own_first_wording() returns trigger language plpgsql as $$
+          begin
+            insert into wording_owner values (wording_of(new), new.id, true) on conflict do nothing;
+            if not found then return null; end if;
+            return new;
+          end $$;
+        create trigger own_first_wording before insert on sighting
+          for each row execute function own_first_wording();
+        insert into wording_owner select wording_of(sighting), id, true from sighting;
+        alter table wording_owner
+          add primary key (wording),
+          add foreign key (sighting_id) references sighting deferrable initially deferred
+        """,
+    ),
+    db_rules.on_update("wording_owner_is_final", "wording_owner", "false"),
+    db_rules.on_delete("first_wording_is_kept", "wording_owner", "not old.is_first"),
   ]
 }

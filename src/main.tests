@@ -508,6 +508,23 @@ test "the same report is one sighting, even if several people send it at once" {
   })
 }
 
+test "an old database's sightings own their wordings, with a length or without" {
+  rows: Sql = """
+    insert into beach (name, coast, latitude, longitude) values ('Gandoca', 'caribbean', 9.59, -82.6);
+    insert into sighting (beach_id, nested_on, shell_cm, tags, flippers, reported_by) values
+      (1, '2000-07-01', null, array['A1'], array['front_left'], 1),
+      (1, '2000-07-01', 100, array['A1'], array['front_left'], 1)
+    """
+  with_old_database([rows], () => {
+    for (shell_cm, id) in [("null", 1), ("100.0", 2)] {
+      again = send_report(admin(), "A1", shell_cm: shell_cm)
+      expect again.status() == 200 and again.int_at("id") == id
+    }
+
+    expect send_report(admin(), "A1", shell_cm: "100.1").status() == 201
+  })
+}
+
 test "a retry records one sighting, whatever went wrong with the first try" {
   with_beaches(ana => {
     first = simulate(() => send_report(ana, "A1"))
@@ -663,9 +680,14 @@ test "the database won't lose or rewrite a report, or let a volunteer set one as
     _ = send_report(ana, "A1")
     before = ana.get("/turtles/A1").body
     statements: List<(Str, Sql)> = [
-      ("is_kept", "with gone as (delete from tag_index) delete from sighting"),
+      (
+        "is_kept",
+        "with a as (delete from tag_index), b as (delete from wording_owner) delete from sighting",
+      ),
       ("indexed_tag_is_kept", "delete from tag_index"),
       ("indexed_tag_is_final", "update tag_index set tag = 'B1'"),
+      ("first_wording_is_kept", "delete from wording_owner"),
+      ("wording_owner_is_final", "update wording_owner set is_first = false"),
       ("report_is_final", "update sighting set beach_id = 2"),
       ("report_is_final", "update sighting set nested_on = '2001-07-01'"),
       ("report_is_final", "update sighting set shell_cm = 100"),

@@ -65,20 +65,23 @@ fn record(edit tx: Tx, caller: Member, new: Report, path: Str = "") -> Recorded 
   readings = new.readings()
   tags = readings.map(reading => copy reading.tag)
   flippers = readings.map(reading => reading.flipper)
+
+  // The database skips this if a sighting owns the wording.
   added = tx.execute_one<SightingRow>("""
     insert into {access.own_reports(caller)}
       (beach_id, nested_on, shell_cm, tags, flippers, reported_by)
     values ({new.beach_id}, {new.nested_on}, {new.shell_cm}, {tags}::text[], {flippers}::text[],
       {caller.account_id})
-    on conflict do nothing returning *
+    returning *
     """)
   if added is some(found) { return Recorded { row: found, is_new: true } }
 
   earlier = tx.one<SightingRow>("""
     select * from {access.sightings(caller)}
-    where beach_id = {new.beach_id} and nested_on = {new.nested_on}
-      and tags = {tags}::text[] and flippers = {flippers}::text[]
-      and shell_cm is not distinct from {new.shell_cm}
+    where id = (
+      select sighting_id from {access.wording_owners(caller)}
+      where wording = row({new.beach_id}, {new.nested_on}, {new.shell_cm}, {tags}::text[],
+        {flippers}::text[])::wording)
     """)
   Recorded { row: row.required(earlier), is_new: false }
 }
