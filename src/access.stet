@@ -127,10 +127,9 @@ pub fn beaches_to_edit(_: Biologist) -> sql.Writable<Beaches, sql.Everyone> { Be
 
 pub type Sightings {}
 
-// What a patrol reported is never rewritten.
 Sightings is tables.Shared {
   name = "sighting"
-  fixed = ["beach_id", "nested_on", "shell_cm", "tags", "flippers", "reported_by"]
+  fixed = ["reported_by"]
 }
 
 pub fn sightings(_: Member) -> sql.Rows<Sightings> { Sightings.rows().read_only() }
@@ -148,13 +147,23 @@ pub fn own_reports(caller: Member) -> sql.Writable<Sightings, sql.Everyone> {
   Sightings.rows().restrict_to("reported_by = {caller.account_id}")
 }
 
-// Says which sightings have each tag. A trigger fills it in.
+pub type Corrections {}
+Corrections is tables.Shared { name = "correction" }
+
+pub fn corrections(_: Member) -> sql.Rows<Corrections> { Corrections.rows().read_only() }
+
+pub fn own_corrections(biologist: Biologist) -> sql.Writable<Corrections, sql.Everyone> {
+  Corrections.rows().restrict_to("corrected_by = {biologist.member().account_id}")
+}
+
+// Says which sightings have ever had each tag, so a reader checks that they still do. Triggers fill
+// it in.
 pub type TagIndex {}
 TagIndex is tables.Shared { name = "tag_index" }
 
 pub fn tag_index(_: Member) -> sql.Rows<TagIndex> { TagIndex.rows().read_only() }
 
-// Says which sighting owns each wording. A trigger fills it in.
+// Says which sighting owns each wording. Triggers keep it up to date.
 pub type WordingOwners {}
 WordingOwners is tables.Shared { name = "wording_owner" }
 

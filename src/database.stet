@@ -151,5 +151,63 @@ pub Migrations is db.Schema {
     ),
     db_rules.on_update("wording_owner_is_final", "wording_owner", "false"),
     db_rules.on_delete("first_wording_is_kept", "wording_owner", "not old.is_first"),
+
+    // A sighting's row has its present wording, and `was` is the one before this correction.
+    db.step(
+      "create_correction",
+      """
+        create table correction (
+          id bigserial primary key,
+          sighting_id bigint not null references sighting,
+          corrected_by bigint not null references account,
+          corrected_at timestamptz not null,
+          reason text not null,
+          was wording not null);
+        create index corrections_in_order on correction (sighting_id, id)
+        """,
+    ),
+    db_rules.on_delete("correction_is_kept", "correction", "false"),
+    db_rules.on_update("correction_is_final", "correction", "false"),
+    db_rules.on_insert(
+      "biologist_corrects",
+      "correction",
+      "exists (select 1 from account where id = new.corrected_by and role = 'biologist')",
+    ),
+
+    // A change to a wording that another sighting owns is skipped. The new wording is taken before
+    // the old is given up, or this could deadlock with a batch that has both.
+    db.step(
+      "follow_new_wording",
+      """
+        create function follow_new_wording() returns trigger language plpgsql as $$
+          begin
+            insert into wording_owner values (wording_of(new), new.id, false) on conflict do nothing;
+            perform from wording_owner where wording = wording_of(new) and sighting_id = new.id;
+            if not found then return null; end if;
+            delete from wording_owner where wording = wording_of(old) and not is_first;
+            insert into tag_index select unnest(new.tags), new.id on conflict do nothing;
+            return new;
+          end $$;
+        create trigger follow_new_wording before update on sighting
+          for each row when (wording_of(new) <> wording_of(old))
+          execute function follow_new_wording()
+        """,
+    ),
+
+    // A wording can now change, but only if the latest correction keeps the one that it replaces.
+    db_rules.on_update(
+      "report_is_final_unless_corrected",
+      "sighting",
+      """
+        (new.id, new.reported_by) = (old.id, old.reported_by)
+          and ((new.beach_id, new.nested_on, new.shell_cm, new.tags, new.flippers)
+              is not distinct from (old.beach_id, old.nested_on, old.shell_cm, old.tags, old.flippers)
+            or (select was from correction where sighting_id = old.id order by id desc limit 1)
+              = (old.beach_id, old.nested_on, old.shell_cm, old.tags, old.flippers)::wording)
+        """,
+    ),
+
+    // A build without this step would follow the tags that a sighting no longer has.
+    db_rules.drop("report_is_final").block_rollback(),
   ]
 }

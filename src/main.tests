@@ -718,6 +718,135 @@ test "reports that race each other and a setting aside end in the same turtles" 
   })
 }
 
+// ## Correcting a sighting
+
+// "A/B" has A on the front left flipper and B on the front right. Either may be left out.
+fn wording(tags: Str, on: Str = "2000-07-01", beach_id: Int = 1, shell_cm: Str = "null") -> Text {
+  (left, right) = tags.cut('/')
+  readings = [(left, "front_left"), (right else "", "front_right")]
+    .filter(((tag, _)) => tag != "")
+    .sorted()
+    .map(((tag, flipper)) => json.object().text("tag", tag).text("flipper", flipper).finish())
+  report_body("", on, beach_id, shell_cm).replace("[]", "[{readings.join(",")}]")
+}
+
+fn report_all(client: TestClient, reports: [Text]) {
+  for report in reports { expect client.post("/sightings", report).status() == 201 }
+}
+
+fn correct(client: TestClient, id: Int, report: Str, reason: Str = "misread") -> Reply {
+  client.post(
+    "/sightings/{id}/corrections",
+    "\{\"reason\":{json.quote(reason)},\"report\":{report}}",
+  )
+}
+
+fn is_already_reported(reply: Reply) -> Bool {
+  reply.status() == 409 and reply.text_at("code") == "already_reported"
+}
+
+fn listed_ids(query: Str) -> List<Int> {
+  json.decode<List<ShownId>>(admin().get("/sightings?{query}").json_at("items")).map(it => it.id)
+}
+
+fn intervals(query: Str = "") -> Text {
+  admin().get("/statistics/returns?{query}").json_at("intervals")
+}
+
+// Two females nest 144 km apart on one night, and sighting 3 misreads A12 as A22.
+fn report_wrong_digit(client: TestClient) {
+  report_all(client, [wording("A11/A12"), wording("A21/A22", beach_id: 2), as_misread()])
+}
+
+fn as_misread() -> Text { wording("A11/A22", "2003-07-10") }
+fn as_in_logbook() -> Text { wording("A11/A12", "2003-07-10") }
+
+test "a corrected sighting keeps its id and its reporter, and only its present wording counts" {
+  with_beaches(ana => {
+    report_wrong_digit(ana)
+    corrected = correct(admin(), 3, as_in_logbook(), "logbook has A12")
+    expect corrected.status() == 200
+    expect corrected.int_at("id") == 3 and corrected.int_at("reported_by") == 2
+    expect corrected.int_at("corrections.size") == 1 and corrected.int_at("corrections.0.by") == 1
+    expect corrected.text_at("corrections.0.reason") == "logbook has A12"
+    expect corrected.json_at("corrections.0.was") == as_misread()
+    expect corrected.text_at("corrections.0.at").starts_with("2027-03-01T09:00")
+
+    expect names(admin().get("/turtles?is_flagged=false")) == ["A11", "A21"]
+    expect sighting_ids(ana.get("/turtles/A22")) == [2]
+    expect intervals() == `[{"years":3,"returns":1}]`
+    expect listed_ids("tag=A22") == [2] and listed_ids("tag=A12") == [1, 3]
+    expect ana.get("/sightings/3").body == corrected.body
+    expect ana.get("/sightings").json_at("items.2") == corrected.body
+  })
+}
+
+test "a sighting owns its first wording and its present one, and none between" {
+  with_beaches(ana => {
+    report_wrong_digit(ana)
+    corrected = correct(admin(), 3, as_in_logbook())
+    for again in [correct(admin(), 3, as_in_logbook()), ana.post("/sightings", as_misread())] {
+      expect again.status() == 200 and again.body == corrected.body
+    }
+
+    expect send_batch(admin(), [as_misread(), as_in_logbook()]).body == `{"ids":[3,3],"added":0}`
+    for owned in [as_misread(), as_in_logbook()] {
+      expect is_already_reported(correct(admin(), 2, owned))
+    }
+
+    undone = correct(admin(), 3, as_misread())
+    expect undone.status() == 200 and undone.int_at("corrections.size") == 2
+    expect undone.json_at("corrections.0") == corrected.json_at("corrections.0")
+    expect undone.json_at("corrections.1.was") == as_in_logbook()
+    expect is_flagged("A22") and listed_ids("tag=A22") == [2, 3]
+    expect ana.post("/sightings", as_in_logbook()).status() == 201
+  })
+}
+
+test "a sighting that's set aside can be corrected, and stays set aside" {
+  with_beaches(ana => {
+    report_all(ana, ["2020-07-01", "2023-07-01", "1926-07-01"].map(on => wording("C1", on)))
+    decided = set_aside(admin(), 3)
+    corrected = correct(admin(), 3, wording("C1", "2026-07-01", beach_id: 2))
+    expect corrected.json_at("set_aside") == decided.json_at("set_aside")
+    expect intervals() == `[{"years":3,"returns":1}]`
+
+    expect restore(admin(), 3).json_at("corrections") == corrected.json_at("corrections")
+    expect intervals() == `[{"years":3,"returns":2}]`
+    expect intervals("beach_id=2") == `[{"years":3,"returns":1}]`
+    expect admin().get("/statistics/females").int_at("seasons.0.season") == 2020
+    expect listed_ids("beach_id=2") == [3]
+    expect set_aside(admin(), 3).json_at("corrections") == corrected.json_at("corrections")
+  })
+}
+
+test "a correction that's refused changes nothing" {
+  with_beaches(ana => {
+    report_all(ana, [wording("D1/D2", "2010-07-01"), wording("D2/D1", "2010-07-01")])
+    _ = set_aside(admin(), 1)
+    before = stored_rows()
+    expect is_already_reported(correct(admin(), 2, wording("D1/D2", "2010-07-01")))
+    for (field, refused) in [
+      ("reason", correct(admin(), 2, wording("D3"), " ")),
+      ("reason", correct(admin(), 2, wording("D3"), "x".repeat(1001))),
+      ("report.nested_on", correct(admin(), 2, wording("D3", "2027-03-02"))),
+      ("report.beach_id", correct(admin(), 2, wording("D3", beach_id: 3))),
+      ("report.tags", correct(admin(), 2, wording(""))),
+      ("report.tags", correct(admin(), 2, wording("D3/d-3"))),
+    ] {
+      expect refused.status() == 400 and refused.contains(field)
+    }
+
+    expect correct(admin(), 99, wording("D3")).status() == 404
+    expect correct(ana, 2, wording("D3")).status() == 403
+    expect correct(anonymous(), 2, wording("D3")).status() == 401
+    expect stored_rows() == before
+    for id in [1, 2] {
+      expect ana.get("/sightings/{id}").json_at("corrections") == "[]"
+    }
+  })
+}
+
 // ## Conflicts
 
 // Two females nest 144 km apart on one night. Two years later, sighting 4 misreads A2 as B2.
@@ -995,6 +1124,8 @@ fn stored_rows() -> List<List<Text?>> {
     select (id, name, role)::text from account
     union all select beach::text from beach
     union all select sighting::text from sighting
+    union all select correction::text from correction
+    union all select wording_owner::text from wording_owner
     order by 1
     """)
 }
@@ -1020,6 +1151,7 @@ test "once a token has ended, no request that was begun with it reads or changes
       ("GET", "/sightings/1", `{}`),
       ("PUT", "/sightings/1/set-aside", `{"reason":"misread"}`),
       ("DELETE", "/sightings/2/set-aside", `{}`),
+      ("POST", "/sightings/1/corrections", "\{\"reason\":\"misread\",\"report\":{wording("C1")}}"),
       ("GET", "/turtles", `{}`),
       ("GET", "/turtles/A1", `{}`),
       ("GET", "/turtles/A1/conflicts", `{}`),

@@ -1,4 +1,4 @@
-// The routes that record sightings, look them up and set them aside.
+// The routes that record sightings, look them up, correct them and set them aside.
 import error
 import json { Json }
 import time
@@ -10,7 +10,7 @@ import server/verbs { Verbs }
 import ./access { Biologist, Login, Member }
 import ./report { Refusal, Report }
 import ./sighting { parse_tag }
-import ./sighting_rows { SightingRow, SightingView }
+import ./sighting_rows { SightingRow, SightingView, Wording, with_corrections }
 
 pub fn add_routes(edit router: http.Router<Login>) {
   router.change("POST /sightings", add_sighting)
@@ -22,6 +22,7 @@ pub fn add_routes(edit router: http.Router<Login>) {
   router.read("GET /sightings/:id", show_sighting)
   router.change("PUT /sightings/:id/set-aside", set_aside)
   router.change("DELETE /sightings/:id/set-aside", restore)
+  router.change("POST /sightings/:id/corrections", correct)
 }
 
 fn add_sighting(caller: Member, edit tx: Tx, new: Report) -> http.Response {
@@ -53,37 +54,40 @@ fn add_batch(biologist: Biologist, edit tx: Tx, batch: Batch) -> BatchResult {
 
 data Recorded { row: SightingRow, is_new: Bool }
 
-// A report that says just what an earlier one did is that sighting. A second copy of a misreading
+// A report of a sighting's first or present wording is that sighting. A second copy of a misreading
 // would hide it, since removing either copy would leave the animals joined. `path` says where the
 // report is in the request, for errors.
 fn record(edit tx: Tx, caller: Member, new: Report, path: Str = "") -> Recorded {
-  if new.refusal(time.date(Clock.now())) is some(refusal) { fail explain(refusal, path) }
-  if tx.one<Int>("select id from {access.beaches(caller)} where id = {new.beach_id}") is none {
-    fail error.with_field(error.bad_request("isn't a known beach"), "{path}beach_id")
-  }
-
-  readings = new.readings()
-  tags = readings.map(reading => copy reading.tag)
-  flippers = readings.map(reading => reading.flipper)
+  Wording { beach_id, nested_on, shell_cm, tags, flippers } =
+    check_report(edit tx, caller, new, path)
 
   // The database skips this if a sighting owns the wording.
   added = tx.execute_one<SightingRow>("""
     insert into {access.own_reports(caller)}
       (beach_id, nested_on, shell_cm, tags, flippers, reported_by)
-    values ({new.beach_id}, {new.nested_on}, {new.shell_cm}, {tags}::text[], {flippers}::text[],
+    values ({beach_id}, {nested_on}, {shell_cm}, {tags}::text[], {flippers}::text[],
       {caller.account_id})
-    returning *
+    returning *, '[]'::json as corrections
     """)
   if added is some(found) { return Recorded { row: found, is_new: true } }
 
   earlier = tx.one<SightingRow>("""
-    select * from {access.sightings(caller)}
+    select * from {with_corrections(caller)}
     where id = (
       select sighting_id from {access.wording_owners(caller)}
-      where wording = row({new.beach_id}, {new.nested_on}, {new.shell_cm}, {tags}::text[],
-        {flippers}::text[])::wording)
+      where wording
+        = row({beach_id}, {nested_on}, {shell_cm}, {tags}::text[], {flippers}::text[])::wording)
     """)
   Recorded { row: row.required(earlier), is_new: false }
+}
+
+fn check_report(edit tx: Tx, caller: Member, new: Report, path: Str) -> Wording {
+  if new.refusal(time.date(Clock.now())) is some(refusal) { fail explain(refusal, path) }
+  if tx.one<Int>("select id from {access.beaches(caller)} where id = {new.beach_id}") is none {
+    fail error.with_field(error.bad_request("isn't a known beach"), "{path}beach_id")
+  }
+
+  Wording.of(new)
 }
 
 fn explain(refusal: Refusal, path: Str) -> error.Error {
@@ -98,7 +102,7 @@ fn explain(refusal: Refusal, path: Str) -> error.Error {
 data Filter is http.Query { beach_id: Int? = none, tag: Text? = none, is_set_aside: Bool? = none }
 
 fn list_sightings(caller: Member, filter: Filter, paging: owned.Wanted<100>) -> Page<SightingView> {
-  var rows = access.sightings(caller)
+  var rows = with_corrections(caller)
   if filter.beach_id is some(beach_id) { rows = rows.where("beach_id = {beach_id}") }
   if filter.is_set_aside is some(wanted) {
     rows = rows.where("(set_aside_at is not null) = {wanted}")
@@ -106,8 +110,10 @@ fn list_sightings(caller: Member, filter: Filter, paging: owned.Wanted<100>) -> 
 
   if filter.tag is some(written) {
     tag = error.check_field("tag", parse_tag(written), "isn't a tag")
-    rows =
-      rows.where("id in (select sighting_id from {access.tag_index(caller)} where tag = {tag})")
+    rows = rows.where("""
+      id in (select sighting_id from {access.tag_index(caller)} where tag = {tag})
+        and {tag} = any(tags)
+      """)
   }
 
   page = db.page<SightingRow>(rows, "id", paging.page())
@@ -115,27 +121,62 @@ fn list_sightings(caller: Member, filter: Filter, paging: owned.Wanted<100>) -> 
 }
 
 fn show_sighting(caller: Member, id: Int) -> SightingView {
-  error.found(db.find<SightingRow>(access.sightings(caller), id)).view()
+  error.found(db.find<SightingRow>(with_corrections(caller), id)).view()
 }
 
 type Reason = Text where not it.is_blank() and it.char_count() <= 1000
 data Decision is Json { reason: Reason }
 
 fn set_aside(biologist: Biologist, edit tx: Tx, id: Int, decision: Decision) -> SightingView {
-  changed = tx.execute_one<SightingRow>("""
+  tx.execute("""
     update {access.sightings_to_review(biologist)}
     set set_aside_by = {biologist.member().account_id}, set_aside_at = now(),
       set_aside_reason = {decision.reason}
-    where id = {id} returning *
+    where id = {id}
     """)
-  error.found(changed).view()
+  find_sighting(edit tx, biologist, id).view()
 }
 
 fn restore(biologist: Biologist, edit tx: Tx, id: Int) -> SightingView {
-  changed = tx.execute_one<SightingRow>("""
+  tx.execute("""
     update {access.sightings_to_review(biologist)}
     set set_aside_by = null, set_aside_at = null, set_aside_reason = null
-    where id = {id} returning *
+    where id = {id}
     """)
-  error.found(changed).view()
+  find_sighting(edit tx, biologist, id).view()
+}
+
+data NewCorrection is Json { reason: Reason, report: Report }
+
+fn correct(biologist: Biologist, edit tx: Tx, id: Int, new: NewCorrection) -> SightingView {
+  stored = find_sighting(edit tx, biologist, id)
+  wording = check_report(edit tx, biologist.member(), new.report, path: "report.")
+  if wording == stored.wording { return stored.view() }
+
+  was = stored.wording
+  tx.execute("""
+    insert into {access.own_corrections(biologist)}
+      (sighting_id, corrected_by, corrected_at, reason, was)
+    values ({id}, {biologist.member().account_id}, now(), {new.reason},
+      row({was.beach_id}, {was.nested_on}, {was.shell_cm}, {was.tags}::text[],
+        {was.flippers}::text[])::wording)
+    """)
+
+  // The database skips this if another sighting owns the wording.
+  changed = tx.execute_and_count("""
+    update {access.sightings_to_review(biologist)}
+    set beach_id = {wording.beach_id}, nested_on = {wording.nested_on},
+      shell_cm = {wording.shell_cm}, tags = {wording.tags}::text[],
+      flippers = {wording.flippers}::text[]
+    where id = {id}
+    """)
+  if changed == 0 {
+    fail error.conflict("Another sighting owns that wording.", code: "already_reported")
+  }
+
+  find_sighting(edit tx, biologist, id).view()
+}
+
+fn find_sighting(edit tx: Tx, biologist: Biologist, id: Int) -> SightingRow {
+  error.found(tx.find<SightingRow>(with_corrections(biologist.member()), id))
 }

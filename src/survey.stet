@@ -58,7 +58,8 @@ pub fn joined_to(caller: Member, tag: Tag) -> List<Sighting> {
       select unnest(seen.tags)
       from worn,
         lateral (select sighting_id from {tag_index} where tag = worn.tag offset 0) indexed,
-        lateral (select tags from {accepted} where id = indexed.sighting_id offset 0) seen)
+        lateral (select tags from {accepted} where id = indexed.sighting_id offset 0) seen
+      where worn.tag = any(seen.tags))
     select {sited_columns}
     from worn,
       lateral (select sighting_id from {tag_index} where tag = worn.tag offset 0) indexed,
