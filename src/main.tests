@@ -13,7 +13,7 @@ import server/scenarios {
 import server/test_db
 import server/two_worlds
 import ./samples { Beach }
-import ./sighting { ShellLength, Sighting }
+import ./sighting { Reading, ShellLength, Sighting }
 import ./site { Site }
 
 with scenarios
@@ -847,6 +847,91 @@ test "a correction that's refused changes nothing" {
   })
 }
 
+const correction_by: Sql = """
+  insert into correction (sighting_id, corrected_at, reason, was, corrected_by)
+  select id, now(), 'by hand', wording_of(sighting),
+  """
+
+test "the database won't lose or rewrite a correction, or change a wording without one" {
+  with_beaches(ana => {
+    _ = send_report(ana, "A1")
+    for tag in ["A2", "A1"] { expect correct(admin(), 1, wording(tag)).status() == 200 }
+    before = stored_rows()
+    statements: List<(Str, Sql)> = [
+      ("correction_is_kept", "delete from correction"),
+      ("correction_is_final", "update correction set reason = 'another'"),
+      ("biologist_corrects", "{correction_by} 2 from sighting"),
+      ("report_is_final", "update sighting set shell_cm = 100"),
+    ]
+    for (rule, statement) in statements { expect (refusal_of(statement) else "").contains(rule) }
+
+    expect stored_rows() == before
+    expect refusal_of(
+      "with kept as ({correction_by} 1 from sighting) update sighting set shell_cm = 100"
+    ) is none
+  })
+}
+
+test "a retry adds one correction, whatever went wrong with the first try" {
+  with_beaches(ana => {
+    _ = send_report(ana, "A1")
+    _ = simulate(() => correct(admin(), 1, wording("A2")))
+    expect becomes_true(5m, () => ana.get("/sightings").end is :status(200))
+    again = correct(admin(), 1, wording("A2"))
+    expect again.int_at("corrections.size") == 1
+    expect again.json_at("corrections.0.was") == wording("A1")
+  })
+}
+
+// In these tests a wording is known by its one tag.
+data ShownWording is Json { tags: List<Reading> }
+data ShownCorrection is Json { reason: Text, was: ShownWording }
+data ShownSighting is Json { id: Int, tags: List<Reading>, corrections: List<ShownCorrection> }
+
+fn ShownSighting.wordings(self) -> List<Text> {
+  @corrections.map(it => "{it.was.tags[0].tag}") + ["{@tags[0].tag}"]
+}
+
+test "of reports, batches and corrections sent at once, none is lost and none shares a wording" (
+  seed: Int,
+) {
+  set_time_limit(5m)
+  var rng = random.new(seed)
+  requests = List.filled_by(8, _ => (rng.below(5), "A{rng.below(5)}", "A{rng.below(5)}"))
+  with_beaches(ana => {
+    report_all(ana, [wording("A0"), wording("B0"), wording("C0")])
+    _ = correct(admin(), 1, wording("A1"), "before")
+    since = checkpoint()
+    replies = tasks.map_index(requests.size, i => match requests[i] {
+      (0, tag, _) => ana.post("/sightings", wording(tag))
+      (4, tag, other) => send_batch(admin(), [wording(tag), wording(other)])
+      (id, tag, _) => correct(admin(), id, wording(tag), "request {i}")
+    })
+
+    expect not since.was_logged("deadlock")
+    stored = json.decode<List<ShownSighting>>(ana.get("/sightings").json_at("items"))
+    for one in stored {
+      for owned in [one.wordings()[0], "{one.tags[0].tag}"] {
+        expect ana.post("/sightings", wording(owned)).int_at("id") == one.id
+      }
+    }
+
+    for i, (id, tag, _) in requests {
+      reply = replies[i]
+      if id is 0 | 4 {
+        expect reply.status() is 200 | 201
+      } else if reply.status() == 200 {
+        answered = json.decode<ShownSighting>(reply.body)
+        expect answered.tags[0].tag == tag
+        expect stored[id - 1].wordings()[..=answered.corrections.size] == answered.wordings()
+      } else {
+        expect is_already_reported(reply)
+        expect stored[id - 1].corrections.all(it => it.reason != "request {i}")
+      }
+    }
+  })
+}
+
 // ## Conflicts
 
 // Two females nest 144 km apart on one night. Two years later, sighting 4 misreads A2 as B2.
@@ -1229,6 +1314,8 @@ fn set_up_patrol(name: Str) -> Customer {
   )
   expect set_aside(biologist, ids[2]).status() == 200
   expect send_batch(biologist, [report_body(name, "2003-07-01", beach_id)]).status() == 200
+  retagged = report_body("{name} {name}2", "2000-07-01", beach_id, "120")
+  expect correct(biologist, ids[1], retagged).status() == 200
   expect biologist.get("/turtles/{name}/conflicts?after={ids[0]}-{ids[0]}").status() == 200
   Customer {
     people: [biologist, volunteer],
@@ -1242,6 +1329,7 @@ fn set_up_patrol(name: Str) -> Customer {
       ([biologist], "select account::text from account where role <> 'volunteer'"),
       ([volunteer], "select account::text from account"),
       ([volunteer], "select beach::text from beach"),
+      ([volunteer], "select correction::text from correction"),
       (
         [volunteer],
         "select sighting::text from sighting where (id <= {ids[2]} or set_aside_at is not null)",
@@ -1342,13 +1430,20 @@ type Step =
   | resend(Pick)
   | set_aside(Pick)
   | restore(Pick)
+  | correct(Pick)
+  | copy_wording(to: Pick, from: Pick)
   | move(Beach, Beach)
   | crash
 
 type Steps = List<Step> where it.size <= 6
 
 // What the server has been told. A beach's id is its position in `sites`, plus 1.
-data Logbook { sites: List<Site>, reports: List<Sighting> = [], aside: Set<Int> = Set() }
+data Logbook {
+  sites: List<Site>,
+  reports: List<Sighting> = [],  // In their present wordings.
+  earlier: List<Sighting> = [],  // What each correction replaced, oldest first.
+  aside: Set<Int> = Set(),
+}
 
 test "after each change, turtles, conflicts and statistics are those of the plain models" (
   seed: Int,
@@ -1361,14 +1456,16 @@ test "after each change, turtles, conflicts and statistics are those of the plai
       expect admin().post("/beaches", beach_body(beach, beach)).status() == 201
     }
 
-    // Each run sets something aside, however few its steps are.
+    // Each run corrects something and sets something aside, however few its steps are.
     book.report(samples.seen(0, "T0"))
     for one in samples.random_survey(seed) { book.report(one) }
-    for at, step in [Step.set_aside(seed.floor_mod(12))] + steps {
+    for at, step in [Step.correct((seed / 12).floor_mod(12)), :set_aside(seed.floor_mod(12))]
+        + steps {
       book.take_step(step, seed +% at +% 1)
       accepted = book.accepted()
       expect_histories(accepted)
       expect_statistics(accepted)
+      book.expect_sightings()
     }
   })
 }
@@ -1376,10 +1473,7 @@ test "after each change, turtles, conflicts and statistics are those of the plai
 fn Logbook.take_step(edit self, step: Step, seed: Int) {
   match step {
     :report_more => for one in samples.random_survey(seed).first_items(3) { @report(one) }
-    :resend(pick) => {
-      one = @pick(pick)
-      expect admin().post("/sightings", sighting_body(one)).int_at("id") == one.id
-    }
+    :resend(pick) => for one in @wordings_of(@pick(pick).id) { @send(one) }
     :set_aside(pick) => {
       expect set_aside(admin(), @pick(pick).id).status() == 200
       @aside.add(@pick(pick).id)
@@ -1388,6 +1482,12 @@ fn Logbook.take_step(edit self, step: Step, seed: Int) {
       id = @aside.keys().get(pick % max(@aside.size, 1)) else @pick(pick).id
       expect restore(admin(), id).status() == 200
       _ = @aside.swap_remove(id)
+    }
+    :correct(pick) => for one in samples.random_survey(seed).first_items(1) {
+      @correct(@pick(pick).id, as_sent(one))
+    }
+    :copy_wording(to, from) => for one in @wordings_of(@pick(from).id).reversed() {
+      @correct(@pick(to).id, one)
     }
     :move(beach, to) => {
       expect admin().put("/beaches/{Int(beach) + 1}", beach_body(beach, to)).status() == 200
@@ -1402,12 +1502,61 @@ fn Logbook.take_step(edit self, step: Step, seed: Int) {
 
 fn Logbook.pick(self, pick: Pick) -> Sighting { @reports[pick % @reports.size] }
 
-fn Logbook.report(edit self, sample: Sighting) {
-  sent = Sighting { ..sample, beach_id: sample.beach_id + 1 }
+fn as_sent(sample: Sighting) -> Sighting { Sighting { ..sample, beach_id: sample.beach_id + 1 } }
+
+fn in_order(one: Sighting) -> Sighting {
+  Sighting { ..one, tags: one.tags.sorted_by(it => it.tag[..]) }
+}
+
+fn Logbook.report(edit self, sample: Sighting) { @send(as_sent(sample)) }
+
+fn Logbook.send(edit self, sent: Sighting) {
   reply = admin().post("/sightings", sighting_body(sent))
-  kept = Sighting { ..sent, id: reply.int_at("id"), tags: sent.tags.sorted_by(it => it.tag[..]) }
-  expect reply.status() == if @reports.has(kept) { 200 } else { 201 }
-  @reports.push_unique(kept)
+  owner = @owner_of(sent)
+  expect reply.status() == if owner is none { 201 } else { 200 }
+  if owner is some(id) {
+    expect reply.int_at("id") == id
+  } else {
+    @reports.push(Sighting { ..in_order(sent), id: reply.int_at("id") })
+  }
+}
+
+fn Logbook.correct(edit self, id: Int, sent: Sighting) {
+  reply = correct(admin(), id, sighting_body(sent))
+  is_free = (@owner_of(sent) else id) == id
+  expect if is_free { reply.status() == 200 } else { is_already_reported(reply) }
+
+  corrected = Sighting { ..in_order(sent), id }
+  for edit one in @reports {
+    if is_free and one.id == id and one != corrected { @earlier.push(replace(edit one, corrected)) }
+  }
+}
+
+// From its first to its present one.
+fn Logbook.wordings_of(self, id: Int) -> List<Sighting> {
+  (@earlier + @reports).filter(one => one.id == id)
+}
+
+fn Logbook.owner_of(self, sent: Sighting) -> Int? {
+  @reports.first_where(one => {
+    [@wordings_of(one.id)[0], one].has(Sighting { ..in_order(sent), id: one.id })
+  })?.id
+}
+
+fn Logbook.expect_sightings(self) {
+  listed = admin().get("/sightings")
+  expect listed.int_at("items.size") == @reports.size
+  for at, one in @reports {
+    was = @earlier.filter(it => it.id == one.id)
+    expect listed.int_at("items.{at}.corrections.size") == was.size
+    for number, before in was {
+      expect listed.json_at("items.{at}.corrections.{number}.was") == sighting_body(before)
+    }
+  }
+
+  for tag in ["T0", "T1"] {
+    expect listed_ids("tag={tag}") == @reports.filter(one => one.has_tag(tag)).map(one => one.id)
+  }
 }
 
 fn Logbook.accepted(self) -> List<Sighting> {
