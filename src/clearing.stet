@@ -86,7 +86,7 @@ fn leaves_any_flagged(turtle: History, removed: Size) -> Bool {
   turtles.any(left => conflicts.is_flagged(left))
 }
 
-fn turtles_without(turtle: History, removed: Size) -> List<History> {
+pub fn turtles_without(turtle: History, removed: Size) -> List<History> {
   require removed < turtle.sightings.size
   claim are_turtles_of(result, turtle.sightings.without(removed))
 

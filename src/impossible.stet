@@ -65,6 +65,16 @@ pub fn are_in_conflict(earlier: Sighting, later: Sighting, compares_tags: Bool =
   )
 }
 
+// The same for two sightings in either order, apart from whether a tag has moved.
+pub fn are_at_odds(a: Sighting, b: Sighting) -> Bool {
+  if a.night() > b.night() { return breaks_other_rule(b, a) }
+  breaks_other_rule(a, b)
+}
+
+fn breaks_other_rule(earlier: Sighting, later: Sighting) -> Bool {
+  Reason.all.any(reason => reason != :moved_tag and reason.applies(earlier, later))
+}
+
 fn Reason.applies(self, earlier: Sighting, later: Sighting) -> Bool {
   days = later.night() - earlier.night()
   match self {

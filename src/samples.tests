@@ -66,6 +66,59 @@ pub fn random_survey(seed: Int) -> List<Sighting> {
   })
 }
 
+// Three females who lose tags, with a slip or two. Most of a random survey's flagged histories have
+// too many conflicts for one edit to clear.
+pub fn slipped_survey(seed: Int) -> List<Sighting> {
+  var rng = random.new(seed), survey = List<Sighting>()
+  for female in 0..3 {
+    var oldest_tag = 0
+    for year in 2000..=2000 + rng.below(4) {
+      tags = List.filled_by(2 + rng.below(2), at => Reading {
+        tag: "T{female}{oldest_tag + at}",
+        flipper: Flipper.all[(oldest_tag + at) % 2],
+      })
+
+      shell_cm = if rng.below(2) == 0 { some(ShellLength(90 + 15 * female)) } else { none }
+      beach = if female == 1 { Beach.gandoca } else { :tortuguero }
+      survey.push(Sighting { ..seen(survey.size, "T0", "{year}-07-01", beach, shell_cm), tags })
+      oldest_tag += rng.below(2)
+    }
+  }
+
+  for _ in 0..=rng.below(2) {
+    at = rng.below(survey.size)
+    survey[at] = with_slip(survey[at], edit rng)
+  }
+
+  survey
+}
+
+fn with_slip(one: Sighting, edit rng: random.Rng) -> Sighting {
+  match rng.below(4) {
+    0 => mirrored(one)
+    1 => Sighting { ..one, shell_cm: 60 }
+    else => {
+      (right, wrong) = (one.tags[rng.below(one.tags.size)].tag, "T{rng.below(3)}{rng.below(4)}")
+      if one.has_tag(wrong) { copy one } else { recoded(one, right, wrong) }
+    }
+  }
+}
+
+fn mirrored(one: Sighting) -> Sighting {
+  tags = one.tags.map(reading => {
+    (end, side) = reading.flipper.name.cut('_')
+    flipper = Flipper.from_name(if side == "left" { "{end}_right" } else { "{end}_left" })
+    Reading { tag: reading.tag, flipper: flipper else panic("that's a flipper") }
+  })
+
+  Sighting { ..one, tags }
+}
+
+fn recoded(one: Sighting, from: Str, to: Str) -> Sighting {
+  tags = one.tags.map(it => if it.tag == from { Reading { ..it, tag: to } } else { copy it })
+  Sighting { ..one, tags }
+}
+
 pub fn shuffled(sightings: [Sighting], seed: Int) -> List<Sighting> {
   var rng = random.new(seed), mixed = copy sightings
   rng.shuffle(edit mixed)
@@ -134,6 +187,47 @@ pub fn model_conflicts(survey: [Sighting]) -> List<(Int, Int)> {
   }
 
   pairs.sorted()
+}
+
+pub data ModelProposal { kind: Text, corrected: Sighting }
+
+// The edits after which none of her sightings is in a flagged turtle, whether or not they'd be
+// refused. This makes each in the whole survey.
+pub fn model_proposals(survey: [Sighting], hers: [Sighting]) -> List<ModelProposal> {
+  hers.sorted_by(one => one.id).flat_map(one => model_edits(one, hers)).filter(tried => {
+    after =
+      survey.map(one => if one.id == tried.corrected.id { copy tried.corrected } else { copy one })
+    flagged = model_females(after)
+      .filter(female => female.is_flagged)
+      .flat_map(female => copy female.sightings)
+    not flagged.any(one => hers.any(mine => mine.id == one.id))
+  })
+}
+
+fn model_edits(one: Sighting, hers: [Sighting]) -> List<ModelProposal> {
+  var edits: List<ModelProposal> = [ModelProposal { kind: "sides", corrected: mirrored(one) }]
+  for reading in one.tags.sorted_by(it => it.tag[..]) {
+    for code in misspellings(reading.tag).sorted() {
+      is_worn =
+        hers.any(other => other.tags.any(it => it.tag == code and it.flipper == reading.flipper))
+      if is_worn and not one.has_tag(code) {
+        edits.push(ModelProposal { kind: "tag", corrected: recoded(one, reading.tag, code) })
+      }
+    }
+  }
+
+  edits + [ModelProposal { kind: "length", corrected: Sighting { ..one, shell_cm: none } }]
+}
+
+fn misspellings(code: Str) -> List<Text> {
+  var codes = List<Text>()
+  for at in 0..code.size {
+    for character in "ABCDEFGHIJKLMNOPQRSTUVWXYZ0123456789".chars {
+      codes.push("{code[..at]}{character}{code[at + 1..]}")
+    }
+  }
+
+  codes
 }
 
 pub data ModelFemale { sightings: List<Sighting>, is_flagged: Bool }
