@@ -3,6 +3,14 @@ import ./sighting { Flipper, Reading, Sighting, Tag }
 
 pub type Edit = sides | tag(from: Tag, to: Tag) | length
 
+pub fn Edit.kind(self) -> Text {
+  match self {
+    :sides => "sides"
+    :tag(_, _) => "tag"
+    :length => "length"
+  }
+}
+
 // The edits to try, in the worklist's order. `worn` has the readings in the sighting's history.
 pub fn edits_of(seen: Sighting, worn: [Reading]) -> List<Edit> {
   var recodings = List<(Tag, Tag)>()

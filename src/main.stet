@@ -15,6 +15,7 @@ import ./beaches
 import ./sightings
 import ./turtles
 import ./statistics
+import ./worklist
 
 fn add_routes(edit router: http.Router<Login>) {
   // A route is for biologists unless it's listed here, and only the health check is open to all.
@@ -32,6 +33,7 @@ fn add_routes(edit router: http.Router<Login>) {
   sightings.add_routes(edit router)
   turtles.add_routes(edit router)
   statistics.add_routes(edit router)
+  worklist.add_routes(edit router)
   router.health("/healthz", () => true)
 }
 

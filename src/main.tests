@@ -4,6 +4,7 @@ import keys { FakeKeys }
 import random
 import sql
 import tasks
+import time
 import server/access_test { Customer }
 import server/db { Schema }
 import server/request_search
@@ -1135,6 +1136,179 @@ test "turtles are listed by name, and a biologist can ask for the flagged ones" 
   })
 }
 
+// ## The worklist
+
+data ShownProposal is Json { sighting_id: Int, kind: Text, report: json.RawJson }
+
+fn proposals_in(page: Reply, at: Int = 0) -> List<(Int, Text, Text)> {
+  json.decode<List<ShownProposal>>(page.json_at("items.{at}.proposals"))
+    .map(it => (it.sighting_id, copy it.kind, "{it.report.text()}"))
+}
+
+fn worklist_page(query: Str = "") -> Reply { admin().get("/worklist?{query}") }
+
+fn is_worklist_empty() -> Bool { worklist_page().body == `{"items":[]}` }
+
+test "a wrong digit has two proposals, which come back if the correction is undone" {
+  with_beaches(ana => {
+    report_wrong_digit(ana)
+    before = stored_rows()
+    listed = worklist_page()
+    expect names(listed) == ["A11"] and listed.int_at("items.0.sighting_count") == 3
+    expect proposals_in(listed)
+      == [(3, "tag", wording("A21/A22", "2003-07-10")), (3, "tag", as_in_logbook())]
+    expect stored_rows() == before
+
+    expect correct(admin(), 3, listed.json_at("items.0.proposals.1.report")).status() == 200
+    expect is_worklist_empty()
+    expect correct(admin(), 3, as_misread()).status() == 200
+    expect worklist_page().body == listed.body
+  })
+}
+
+fn clear_swapped_sides() {
+  expect proposals_in(worklist_page()) == [(2, "sides", wording("S1/S2", "2013-07-01"))]
+  expect correct(admin(), 2, wording("S1/S2", "2013-07-01")).status() == 200
+  expect not is_flagged("S1") and intervals() == `[{"years":3,"returns":2}]`
+}
+
+test "swapped sides are proposed, and the correction brings back her returns" {
+  with_beaches(ana => {
+    for (tags, year) in [("S1/S2", 2010), ("S2/S1", 2013), ("S1/S2", 2016)] {
+      report_all(ana, [wording(tags, "{year}-07-01")])
+    }
+
+    clear_swapped_sides()
+  })
+}
+
+test "a database from before corrections opens as it was, and its sightings can be corrected" {
+  rows: Sql = """
+    insert into beach (name, coast, latitude, longitude)
+    values ('Tortuguero', 'caribbean', 10.54, -83.5);
+    insert into sighting (beach_id, nested_on, tags, flippers, reported_by) values
+      (1, '2010-07-01', '\{S1,S2}', '\{front_left,front_right}', 1),
+      (1, '2013-07-01', '\{S1,S2}', '\{front_right,front_left}', 1),
+      (1, '2016-07-01', '\{S1,S2}', '\{front_left,front_right}', 1),
+      (1, '2010-07-01', '\{T1}', '\{front_left}', 1);
+    update sighting
+    set set_aside_by = 1, set_aside_at = '2020-01-01 00:00Z', set_aside_reason = 'misread'
+    where id = 4
+    """
+  test_db.run(main, database.Migrations.steps[..13], inserts: [rows], () => {
+    for at, (tags, year) in [("S1/S2", 2010), ("S2/S1", 2013), ("S1/S2", 2016), ("T1", 2010)] {
+      shown = admin().get("/sightings/{at + 1}")
+      expect shown.contains(wording(tags, "{year}-07-01").trim_prefix(`{`).trim_suffix(`}`))
+      expect shown.json_at("corrections") == "[]"
+    }
+
+    expect listed_ids("is_set_aside=true") == [4]
+    clear_swapped_sides()
+
+    kill()
+    start([])
+    again = admin().post("/sightings", wording("S2/S1", "2013-07-01"))
+    expect again.status() == 200 and again.int_at("id") == 2
+    expect again.json_at("corrections.0.was") == wording("S2/S1", "2013-07-01")
+  })
+}
+
+test "a wrong length is dropped, unless the biologist knows the true one" {
+  with_beaches(ana => {
+    for (day, shell_cm) in [("01", "100.0"), ("13", "90.0"), ("25", "100.5")] {
+      report_all(ana, [wording("L1", "2010-07-{day}", shell_cm: shell_cm)])
+    }
+
+    expect proposals_in(worklist_page()) == [(2, "length", wording("L1", "2010-07-13"))]
+    corrected = correct(admin(), 2, wording("L1", "2010-07-13", shell_cm: each("100.0", "null")))
+    expect corrected.json_at("corrections.0.was.shell_cm") == "90.0" and is_worklist_empty()
+  })
+}
+
+test "a mistyped century is listed with no proposal" {
+  with_beaches(ana => {
+    report_all(ana, ["2020-07-01", "2023-07-01", "1926-07-01"].map(on => wording("C1", on)))
+    expect worklist_page().body == `{"items":[{"name":"C1","sighting_count":3,"proposals":[]}]}`
+  })
+}
+
+test "an edit isn't proposed if it would make one sighting the same as another" {
+  with_beaches(ana => {
+    report_all(ana, [wording("D1/D2", "2010-07-01"), wording("D2/D1", "2010-07-01")])
+    expect worklist_page().body == `{"items":[{"name":"D1","sighting_count":2,"proposals":[]}]}`
+  })
+}
+
+test "an edit isn't proposed while a sighting outside the history owns its wording" {
+  with_beaches(ana => {
+    mended = wording("S1/S2", "2013-07-01")
+    report_all(ana, [wording("S1/S2"), wording("S2/S1", "2013-07-01"), wording("Z1"), mended])
+    other = (1, "sides", wording("S2/S1"))
+    _ = set_aside(admin(), 4)
+    expect proposals_in(worklist_page()) == [other]
+
+    // It's still sighting 4's first wording.
+    _ = correct(admin(), 4, wording("Z2"))
+    expect proposals_in(worklist_page()) == [other]
+
+    // A later wording is only owned while it's the present one.
+    _ = correct(admin(), 3, other.2)
+    _ = set_aside(admin(), 3)
+    expect proposals_in(worklist_page()) == []
+    _ = correct(admin(), 3, wording("Z3"))
+    expect proposals_in(worklist_page()) == [other]
+  })
+}
+
+test "a sighting's own first wording is proposed if a correction was the slip" {
+  with_beaches(ana => {
+    report_all(ana, ["2000-07-01", "2003-07-01", "2006-07-01"].map(on => wording("S1", on)))
+    _ = correct(admin(), 1, wording("/S1"))
+    expect proposals_in(worklist_page()) == [(1, "sides", wording("S1"))]
+  })
+}
+
+test "an edit isn't proposed if its date would be refused" {
+  rows: Sql = """
+    insert into beach (name, coast, latitude, longitude) values ('Gandoca', 'caribbean', 9.59, -82.6);
+    insert into sighting (beach_id, nested_on, tags, flippers, reported_by) values
+      (1, '2000-07-01', array['F1'], array['front_left'], 1),
+      (1, '2030-07-01', array['F1'], array['front_right'], 1)
+    """
+  with_old_database([rows], () => {
+    expect proposals_in(worklist_page()) == [(1, "sides", wording("/F1"))]
+  })
+}
+
+test "a history of 200 sightings has proposals, and one of 201 can only be corrected by hand" {
+  with_beaches(ana => {
+    first = time.Date.parse("2010-01-01") else panic("that's a date")
+    nights = List.filled_by(200, at => "{first.plus_days(at) else panic("that's a date")}")
+    reports = nights.map(on => wording(if on == nights[199] { "/Z1" } else { "Z1" }, on))
+    expect send_batch(admin(), reports).int_at("added") == 200
+    expect proposals_in(worklist_page()) == [(200, "sides", wording("Z1", nights[199]))]
+
+    report_all(ana, [wording("Z1", "2011-01-01")])
+    expect worklist_page().body == `{"items":[{"name":"Z1","sighting_count":201,"proposals":null}]}`
+    expect correct(admin(), 200, wording("Z1", nights[199])).status() == 200
+    expect is_worklist_empty()
+  })
+}
+
+test "the worklist has the flagged turtles by name, in pages" {
+  with_beaches(ana => {
+    for tag in ["D1", "B1", "A1"] { report_all(ana, [wording(tag), wording("/{tag}")]) }
+    report_all(ana, [wording("C1"), wording("E1")])
+    first = worklist_page("limit=2")
+    second = worklist_page("limit=2&after={first.text_at("next")}")
+    expect names(first) == ["A1", "B1"] and names(second) == ["D1"]
+    expect not second.body.contains("next") and not worklist_page("limit=3").body.contains("next")
+    for query in ["limit=0", "limit=10001", "after=%3F"] {
+      expect worklist_page(query).status() == 400
+    }
+  })
+}
+
 // ## Statistics
 
 test "a flagged history has no returns until its misreading is set aside" {
@@ -1195,6 +1369,7 @@ test "nothing is shown without signing in, and a volunteer can't use a biologist
 
     for path in [
       "/turtles", "/turtles/A1/conflicts", "/statistics/females", "/statistics/returns",
+      "/worklist",
     ] {
       expect anonymous().get(path).status() == 401 and ana.get(path).status() == 403
     }
@@ -1242,6 +1417,7 @@ test "once a token has ended, no request that was begun with it reads or changes
       ("GET", "/turtles/A1/conflicts", `{}`),
       ("GET", "/statistics/females", `{}`),
       ("GET", "/statistics/returns", `{}`),
+      ("GET", "/worklist", `{}`),
     ]
 
     let_in = requests.filter(((method, path, body)) => {
@@ -1288,6 +1464,7 @@ test "no read that grows with the data holds up everyone's changes" {
     expect leaves_room_for_changes(ana, "/turtles/A1")
     for path in [
       "/turtles", "/turtles/A1/conflicts", "/statistics/females", "/statistics/returns",
+      "/worklist",
     ] {
       expect leaves_room_for_changes(admin(), path)
     }
@@ -1323,6 +1500,7 @@ fn set_up_patrol(name: Str) -> Customer {
       (volunteer, "POST PUT DELETE /* except /sightings"),
       (volunteer, "/accounts/*"),
       (volunteer, "/statistics/*"),
+      (volunteer, "/worklist"),
       (volunteer, "/turtles/* except /turtles/:tag"),
     ],
     never_changes: [

@@ -1,7 +1,7 @@
 // A sighting as a volunteer sends it, and what it has to meet to be accepted.
 import json { Json }
 import time { Date }
-import ./sighting { Flipper, Reading, ShellLength, parse_tag }
+import ./sighting { Flipper, Reading, ShellLength, Sighting, parse_tag }
 
 type WrittenTag = Text
   where parse_tag(it) is not none,
@@ -16,6 +16,17 @@ pub data Report is Json {
   nested_on: Date,
   shell_cm: ShellLength? = none,
   tags: WrittenReadings,
+}
+
+// This is none if the sighting has more tags than a report may.
+pub fn Report.of(seen: Sighting) -> Report? {
+  tags = seen.tags.map(reading => WrittenReading { tag: reading.tag, flipper: reading.flipper })
+  Report {
+    beach_id: seen.beach_id,
+    nested_on: seen.nested_on,
+    shell_cm: seen.shell_cm,
+    tags: try WrittenReadings.of(tags),
+  }
 }
 
 // The tags in their standard spelling and in alphabetical order, so that two reports of the same

@@ -220,10 +220,15 @@ spec fn shows_suspect(shown: SuspectView, turtle: History, at: Int) -> Bool {
     and shown.clears_history == clears(turtle, at)
 }
 
-type PageSize = Int where 1 <= it <= 10_000
-data Listing is http.Query { is_flagged: Bool? = none, after: Tag? = none, limit: PageSize = 100 }
+pub type PageSize = Int where 1 <= it <= 10_000
 
-data Summary is Json {
+pub data Listing is http.Query {
+  is_flagged: Bool? = none,
+  after: Tag? = none,
+  limit: PageSize = 100,
+}
+
+pub data Summary is Json {
   name: Tag,
   is_flagged: Bool,
   sighting_count: Int,
@@ -248,7 +253,7 @@ fn list_turtles(biologist: Biologist, request: http.Request, wanted: Listing) ->
   request.compute(() => page_of(history.assemble(sightings), wanted))
 }
 
-fn page_of(turtles: [History], wanted: Listing) -> Page<Summary> {
+pub fn page_of(turtles: [History], wanted: Listing) -> Page<Summary> {
   var items = turtles.map(turtle => Summary.of(turtle))
   if wanted.is_flagged is some(is_flagged) { items.retain(item => item.is_flagged == is_flagged) }
   if wanted.after is some(after) { items.retain(item => item.name > after) }

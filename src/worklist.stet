@@ -1,0 +1,109 @@
+// The route that lists the flagged turtles, with the corrections that would clear each.
+import json { Json }
+import sql { Row }
+import time { Date }
+import server/db { Page }
+import server/http
+import server/verbs { Verbs }
+import ./access { Biologist, Login }
+import ./conflicts
+import ./history { History }
+import ./proposals { Proposal, proposals_for }
+import ./report { Report }
+import ./sighting { Tag }
+import ./sighting_rows { Wording, WordingView }
+import ./survey
+import ./turtles { Listing, PageSize }
+
+pub fn add_routes(edit router: http.Router<Login>) {
+  router.with(survey.whole_survey_limits, group => group.read("GET /worklist", show_worklist))
+}
+
+// A longer history is given no list of proposals.
+const most_sightings = 200
+
+data WorklistQuery is http.Query { after: Tag? = none, limit: PageSize = 100 }
+data ProposalView is Json { sighting_id: Int, kind: Text, report: WordingView }
+data EntryView { name: Tag, sighting_count: Int, proposals: List<ProposalView>? }
+EntryView is Json { writes_null = true }
+
+fn show_worklist(
+  biologist: Biologist,
+  request: http.Request,
+  wanted: WorklistQuery,
+) -> Page<EntryView> {
+  sightings = survey.all_accepted(biologist)
+  today = time.date(Clock.now())
+  page = request.compute(() => page_of(history.assemble(sightings), wanted, today))
+  owners = owners_of(biologist, page.items)
+  request.compute(() => Page {
+    items: page.items.map(entry => entry.view(owners)),
+    next: page.next,
+  })
+}
+
+// A draft is a proposal unless another sighting owns its wording, which only the database knows.
+data Draft { sighting_id: Int, kind: Text, wording: Wording }
+data Entry { name: Tag, sighting_count: Int, drafts: List<Draft>? }
+
+fn page_of(all: [History], wanted: WorklistQuery, today: Date) -> Page<Entry> {
+  flagged = all.filter(turtle => conflicts.is_flagged(turtle))
+  named = Map.of(flagged, turtle => (turtle.name(), copy turtle))
+  listed = turtles.page_of(flagged, Listing { after: wanted.after, limit: wanted.limit })
+  Page { items: listed.items.map(it => Entry.of(named[it.name], today)), next: listed.next }
+}
+
+fn Entry.of(turtle: History, today: Date) -> Entry {
+  Entry {
+    name: turtle.name(),
+    sighting_count: turtle.sightings.size,
+    drafts: if turtle.sightings.size > most_sightings {
+      none
+    } else {
+      proposals_for(turtle).filter_map(proposal => Draft.of(proposal, today))
+    },
+  }
+}
+
+// This is none if the report itself would be refused.
+fn Draft.of(proposal: Proposal, today: Date) -> Draft? {
+  report = try Report.of(proposal.corrected)
+  if report.refusal(today) is not none { return none }
+  Draft {
+    sighting_id: proposal.corrected.id,
+    kind: proposal.change.kind(),
+    wording: Wording.of(report),
+  }
+}
+
+data Ownership is Row { wording: json.AsText<Wording>, sighting_id: Int }
+
+// The id of the sighting that owns each draft's wording, if any does.
+fn owners_of(biologist: Biologist, entries: [Entry]) -> Map<Wording, Int> {
+  drafts = entries.flat_map(entry => copy entry.drafts else [])
+  wordings = json.encode(drafts.map(draft => copy draft.wording))
+  var owners = Map<Wording, Int>()
+  db.each_batch<Ownership>(
+    """
+      select to_json(wording) as wording, sighting_id
+      from {access.wording_owners(biologist.member())}
+      where wording in (select json_populate_recordset(null::wording, {wordings}::json))
+      """,
+    rows => for found in rows { owners[found.wording.value] = found.sighting_id },
+  )
+  owners
+}
+
+fn Entry.view(self, owners: Map<Wording, Int>) -> EntryView {
+  EntryView {
+    name: @name,
+    sighting_count: @sighting_count,
+    proposals: @drafts.map(drafts => drafts.filter_map(draft => draft.view(owners))),
+  }
+}
+
+// A sighting can go back to its own first wording.
+fn Draft.view(self, owners: Map<Wording, Int>) -> ProposalView? {
+  if owners.get(@wording) is some(owner) and owner != @sighting_id { return none }
+  ProposalView { sighting_id: @sighting_id, kind: @kind, report: @wording.view() }
+}
