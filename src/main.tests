@@ -1629,10 +1629,7 @@ test "after each change, turtles, conflicts and statistics are those of the plai
 ) {
   set_time_limit(5m)
   with_server(() => {
-    var book = Logbook { sites: Beach.all.map(beach => samples.site_of(beach)) }
-    for beach in Beach.all {
-      expect admin().post("/beaches", beach_body(beach, beach)).status() == 201
-    }
+    var book = Logbook.begin()
 
     // Each run corrects something and sets something aside, however few its steps are.
     book.report(samples.seen(0, "T0"))
@@ -1644,18 +1641,64 @@ test "after each change, turtles, conflicts and statistics are those of the plai
       expect_histories(accepted)
       expect_statistics(accepted)
       book.expect_sightings()
+      book.expect_worklist()
     }
   })
+}
+
+test "each proposal that's due is listed, and clears its history when it's sent" (seed: Int) {
+  set_time_limit(5m)
+  var rng = random.new(seed)
+  with_server(() => {
+    var book = Logbook.begin()
+    for one in samples.slipped_survey(seed) { book.report(one) }
+
+    // Some of the edits are reported and set aside, so that they'd be refused.
+    for her in book.flagged() {
+      for tried in book.due_proposals(her.sightings).filter(_ => rng.below(4) == 0) {
+        book.send(tried.corrected)
+        book.set_aside(book.reports[book.reports.size - 1].id)
+      }
+    }
+
+    book.expect_worklist()
+    listed = worklist_page()
+    for at, name in names(listed) {
+      turtle = admin().get("/turtles/{name}")
+      for (id, _, report) in proposals_in(listed, at) {
+        corrected = correct(admin(), id, report)
+        expect corrected.status() == 200
+        for one in book.reports.filter(it => sighting_ids(turtle).has(it.id)) {
+          expect not is_flagged(admin().get("/sightings/{one.id}").text_at("tags.0.tag"))
+        }
+
+        last = corrected.int_at("corrections.size") - 1
+        expect correct(admin(), id, corrected.json_at("corrections.{last}.was")).status() == 200
+      }
+    }
+
+    expect worklist_page().body == listed.body
+  })
+}
+
+fn Logbook.begin() -> Logbook {
+  for beach in Beach.all {
+    expect admin().post("/beaches", beach_body(beach, beach)).status() == 201
+  }
+
+  Logbook { sites: Beach.all.map(beach => samples.site_of(beach)) }
+}
+
+fn Logbook.set_aside(edit self, id: Int) {
+  expect set_aside(admin(), id).status() == 200
+  @aside.add(id)
 }
 
 fn Logbook.take_step(edit self, step: Step, seed: Int) {
   match step {
     :report_more => for one in samples.random_survey(seed).first_items(3) { @report(one) }
     :resend(pick) => for one in @wordings_of(@pick(pick).id) { @send(one) }
-    :set_aside(pick) => {
-      expect set_aside(admin(), @pick(pick).id).status() == 200
-      @aside.add(@pick(pick).id)
-    }
+    :set_aside(pick) => @set_aside(@pick(pick).id)
     :restore(pick) => {
       id = @aside.keys().get(pick % max(@aside.size, 1)) else @pick(pick).id
       expect restore(admin(), id).status() == 200
@@ -1717,7 +1760,7 @@ fn Logbook.wordings_of(self, id: Int) -> List<Sighting> {
 
 fn Logbook.owner_of(self, sent: Sighting) -> Int? {
   @reports.first_where(one => {
-    [@wordings_of(one.id)[0], one].has(Sighting { ..in_order(sent), id: one.id })
+    [@wordings_of(one.id)[0], one].any(it => sighting_body(it) == sighting_body(in_order(sent)))
   })?.id
 }
 
@@ -1734,6 +1777,27 @@ fn Logbook.expect_sightings(self) {
 
   for tag in ["T0", "T1"] {
     expect listed_ids("tag={tag}") == @reports.filter(one => one.has_tag(tag)).map(one => one.id)
+  }
+}
+
+fn Logbook.flagged(self) -> List<samples.ModelFemale> {
+  samples.model_females(@accepted()).filter(her => her.is_flagged)
+}
+
+fn Logbook.due_proposals(self, hers: [Sighting]) -> List<samples.ModelProposal> {
+  samples.model_proposals(@accepted(), hers)
+    .filter(tried => (@owner_of(tried.corrected) else tried.corrected.id) == tried.corrected.id)
+}
+
+fn Logbook.expect_worklist(self) {
+  listed = worklist_page()
+  expect names(listed) == names(admin().get("/turtles?is_flagged=true"))
+  for her in @flagged() {
+    at = names(listed).find_where(name => tags_in(her.sightings).has(name))
+      else panic("she isn't listed")
+    expect listed.int_at("items.{at}.sighting_count") == her.sightings.size
+    expect proposals_in(listed, at) == @due_proposals(her.sightings)
+      .map(it => (it.corrected.id, copy it.kind, sighting_body(in_order(it.corrected))))
   }
 }
 
