@@ -6,7 +6,7 @@ Set SIZE for the number of sightings in each.
 import datetime
 import os
 
-from service import load, report, running, timed_get
+from service import call, load, report, running, timed_get
 
 SIZE = int(os.environ.get("SIZE", 10000))
 
@@ -56,3 +56,17 @@ with running():
     found = timed_get(f"/turtles/{tags[0]}/conflicts")
     assert [conflict["reasons"] for conflict in found["conflicts"]] == [["life_span"]] * 500
     assert [it["sighting"]["id"] for it in found["suspects"] if it["clears_history"]] == [mistyped]
+    assert [her["proposals"] for her in timed_get("/worklist")["items"]] == [None] * 4
+
+    # The largest history that has proposals. Any of its sightings could part the two ends, and each
+    # code is one character away from about forty others.
+    codes = [f"{'A' * 17}{n // 225:X}{n // 15 % 15:X}{n % 15:X}" for n in range(3001)]
+    lengths = {0: 120, 199: 90}
+    load([report(1, night(n), lengths.get(n), on_left(*codes[15 * n :][:16])) for n in range(200)])
+    [her] = timed_get("/worklist?after=A&limit=1")["items"]
+    assert len({proposal["sighting_id"] for proposal in her["proposals"]}) == 200
+
+    proposal = her["proposals"][len(her["proposals"]) // 2]
+    correction = {"reason": "misread", "report": proposal["report"]}
+    call("POST", f"/sightings/{proposal['sighting_id']}/corrections", correction)
+    assert not any(timed_get(f"/turtles/{end}")["is_flagged"] for end in [codes[0], codes[-1]])

@@ -35,6 +35,7 @@ READS = [
         6 * FEMALES,
     ),
     ("/turtles?is_flagged=true", lambda it: [her["name"] for her in it["items"]], ["NONE"]),
+    ("/worklist", lambda it: [her["sighting_count"] for her in it["items"]], [PLACEHOLDERS]),
     ("/turtles/NONE", lambda it: len(it["sightings"]), PLACEHOLDERS),
     ("/turtles/NONE/conflicts", lambda it: it["suspects"][0]["resolves"], 500),
 ]
