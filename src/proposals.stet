@@ -20,8 +20,13 @@ pub fn proposals_for(turtle: History) -> List<Proposal> {
   var proposals = List<Proposal>()
   for suspect in suspects {
     seen = turtle.sightings[suspect.at]
+
+    // If it joins two others that are in conflict, it still will unless one of its codes changes.
+    changes = edits_of(seen, worn).filter(change => change is :tag(_, _) or not suspect.is_link)
+    if changes.is_empty() { continue }
+
     rest = Remainder(turtle, suspect.at)
-    for change in edits_of(seen, worn) {
+    for change in changes {
       corrected = change.applied_to(seen)
       if rest.is_clear_with(corrected) { proposals.push(Proposal { change, corrected }) }
     }
