@@ -79,13 +79,11 @@ fn recodings(seen: Sighting, worn: [Reading]) -> List<(Tag, Tag)> {
 
   var found = List<(Tag, Tag)>()
   for place, mine in seen.tags {
-    for at, theirs in worn {
+    for theirs in worn {
       invariant every (from, to) in found { is_recoding(from, to, seen, worn) }
       invariant every earlier in seen.tags[..place] {
         every other in worn { lists(found, seen, earlier, other) }
       }
-
-      invariant every other in worn[..at] { lists(found, seen, mine, other) }
 
       if theirs.flipper == mine.flipper
           and differ_by_one(mine.tag, theirs.tag)
@@ -112,8 +110,6 @@ fn differ_by_one(a: Str, b: Str) -> Bool {
   if a.size != b.size { return false }
   var differences = 0
   for at in 0..a.size {
-    invariant differences == range_list(0, at).count(i => a[i] != b[i])
-
     if a[at] != b[at] { differences += 1 }
   }
 

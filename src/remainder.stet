@@ -120,7 +120,6 @@ fn Remainder.joined_by(self, added: Sighting) -> List<Size>? {
 
   var joined = List<Size>()
   for place, reading in added.tags {
-    invariant every at in joined { at < @turtles.size and touches(@turtles[at], added) }
     invariant every earlier in added.tags[..place] {
       if @wearers.get(earlier.tag) is some(its) {
         its.flipper == earlier.flipper and joined.has(its.turtle)

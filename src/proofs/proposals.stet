@@ -75,20 +75,13 @@ proof fn same_codes_keep_joins(turtle: History, at: Int, corrected: Sighting, si
   spec sightings = turtle.sightings
   spec rest = sightings.without(at)
   links.members_without(sightings, at)
+
+  // With the sighting back in its correction's place, this is a side of the whole history.
   spec before =
     sightings.filter(seen => if rest.has(seen) { side.has(seen) } else { side.has(corrected) })
-  prove every seen in sightings {
-    before.has(seen) == if rest.has(seen) { side.has(seen) } else { side.has(corrected) }
-  }
-
-  prove every seen in sightings { rest.has(seen) or seen == sightings[at] }
-  prove every seen in rest {
-    if share_a_tag(sightings[at], seen) { side.has(seen) == side.has(corrected) }
-  }
 
   prove is_cut_off(sightings, before)
   links.shares_with_itself(sightings[at])
-  prove before.has(sightings[at]) == side.has(corrected)
   prove every a in rest { are_joined(sightings, a, sightings[at]) }
 }
 
@@ -99,10 +92,6 @@ proof fn link_needs_a_new_code(turtle: History, at: Int, proposal: Proposal) {
   if proposal.change is not :tag(_, _) and is_clearing_edit(turtle, at, proposal) {
     spec sightings = turtle.sightings
     spec all = sightings.without(at) + [proposal.corrected]
-    links.members_without(sightings, at)
-    prove every other in sightings {
-      if share_a_tag(sightings[at], other) { share_a_tag(proposal.corrected, other) }
-    }
 
     prove every side: List<Sighting> {
       if is_cut_off(all, side) {

@@ -71,20 +71,6 @@ spec fn are_clashes(clashes: [(Size, Size)], turtles: [History]) -> Bool {
 proof fn clear_turtles_are_apart(rest: [Sighting], turtles: [History]) {
   require are_turtles_of(turtles, rest), is_clear(rest)
   claim are_apart(turtles)
-
-  prove every i in 0..turtles.size {
-    every j in 0..turtles.size {
-      every a in turtles[i].sightings {
-        every b in turtles[j].sightings {
-          if share_a_tag(a, b) { i == j and tags_stayed(a, b) }
-        }
-      }
-    }
-  } by {
-    prove are_joined(rest, a, b)
-    prove are_joined(rest, b, a)
-    prove turtles[i].sightings.has(b)
-  }
 }
 
 // ## Adding a sighting
@@ -95,10 +81,6 @@ pub proof fn more_keep_joins(rest: [Sighting], added: Sighting) {
       if are_joined(rest, a, b) { are_joined(rest + [added], a, b) }
     }
   }
-
-  prove every side: List<Sighting> {
-    if is_cut_off(rest + [added], side) { is_cut_off(rest, side) }
-  }
 }
 
 proof fn touched_is_joined(rest: [Sighting], turtles: [History], added: Sighting, at: Int) {
@@ -106,28 +88,17 @@ proof fn touched_is_joined(rest: [Sighting], turtles: [History], added: Sighting
   claim every a in turtles[at].sightings { are_joined(rest + [added], a, added) }
 
   more_keep_joins(rest, added)
-  prove every a in turtles[at].sightings {
-    every link in turtles[at].sightings {
-      if share_a_tag(link, added) { are_joined(rest + [added], a, added) }
-    }
-  } by {
-    prove are_joined(rest + [added], a, link)
-    prove are_joined(rest + [added], link, added)
-  }
 }
 
 proof fn untouched_is_cut_off(rest: [Sighting], turtles: [History], added: Sighting, at: Int) {
   require are_turtles_of(turtles, rest), 0 <= at < turtles.size, not touches(turtles[at], added)
   claim is_cut_off(rest + [added], turtles[at].sightings)
 
-  links.shares_with_itself(added)
   prove every a in rest {
     every b in rest {
       if share_a_tag(a, b) { are_joined(rest, a, b) and are_joined(rest, b, a) }
     }
   }
-
-  prove is_cut_off(rest, turtles[at].sightings)
 }
 
 proof fn clear_fits(rest: [Sighting], turtles: [History], added: Sighting) {
@@ -185,8 +156,6 @@ proof fn unreached_keeps_its_turtle(
 proof fn joined_could_be_one(rest: [Sighting], a: Sighting, b: Sighting) {
   require is_clear(rest), are_joined(rest, a, b)
   claim could_be_one(a, b)
-
-  prove are_joined(rest, b, a)
 }
 
 proof fn either_order(a: Sighting, b: Sighting) {
@@ -217,8 +186,6 @@ proof fn reached_could_be_one(
   } by {
     either_order(a, b)
     if i == j { joined_could_be_one(rest, a, b) }
-    if i < j { prove could_have(turtles[i], b) }
-    if j < i { prove could_have(turtles[j], a) }
   }
 }
 
@@ -237,14 +204,14 @@ proof fn fitting_is_clear(rest: [Sighting], turtles: [History], added: Sighting)
     }
   } by {
     either_order(a, b)
+
+    // Either they were one turtle already, or each is the new sighting or in a turtle that it
+    // joins.
     unreached_keeps_its_turtle(rest, turtles, added, a, b)
     unreached_keeps_its_turtle(rest, turtles, added, b, a)
-    if are_joined(rest, a, b) { joined_could_be_one(rest, a, b) }
     if is_reached(turtles, added, a) and is_reached(turtles, added, b) {
       reached_could_be_one(rest, turtles, added, a, b)
     }
-
-    prove could_be_one(a, b)
   }
 }
 
