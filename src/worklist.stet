@@ -35,7 +35,7 @@ fn show_worklist(
   sightings = survey.all_accepted(biologist)
   today = time.date(Clock.now())
   page = request.compute(() => page_of(history.assemble(sightings), wanted, today))
-  owners = owners_of(biologist, page.items)
+  owners = owners_of(biologist, request.compute(() => wordings_as_json(page.items)))
   request.compute(() => Page {
     items: page.items.map(entry => entry.view(owners)),
     next: page.next,
@@ -76,12 +76,14 @@ fn Draft.of(proposal: Proposal, today: Date) -> Draft? {
   }
 }
 
+fn wordings_as_json(entries: [Entry]) -> Text {
+  json.encode(entries.flat_map(entry => copy entry.drafts else []).map(draft => copy draft.wording))
+}
+
 data Ownership is Row { wording: json.AsText<Wording>, sighting_id: Int }
 
-// The id of the sighting that owns each draft's wording, if any does.
-fn owners_of(biologist: Biologist, entries: [Entry]) -> Map<Wording, Int> {
-  drafts = entries.flat_map(entry => copy entry.drafts else [])
-  wordings = json.encode(drafts.map(draft => copy draft.wording))
+// The id of the sighting that owns each of these wordings, if any does.
+fn owners_of(biologist: Biologist, wordings: Text) -> Map<Wording, Int> {
   var owners = Map<Wording, Int>()
   db.each_batch<Ownership>(
     """
