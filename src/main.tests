@@ -830,6 +830,7 @@ test "a correction that's refused changes nothing" {
     for (field, refused) in [
       ("reason", correct(admin(), 2, wording("D3"), " ")),
       ("reason", correct(admin(), 2, wording("D3"), "x".repeat(1001))),
+      ("reason", correct(admin(), 2, wording("D2/D1", "2010-07-01"), "a\0")),
       ("report.nested_on", correct(admin(), 2, wording("D3", "2027-03-02"))),
       ("report.beach_id", correct(admin(), 2, wording("D3", beach_id: 3))),
       ("report.tags", correct(admin(), 2, wording(""))),

@@ -124,7 +124,8 @@ fn show_sighting(caller: Member, id: Int) -> SightingView {
   error.found(db.find<SightingRow>(with_corrections(caller), id)).view()
 }
 
-type Reason = Text where not it.is_blank() and it.char_count() <= 1000
+// Postgres refuses a NUL too, but never sees the reason for a correction that changes nothing.
+type Reason = Text where not it.is_blank() and it.char_count() <= 1000 and not it.has('\0')
 data Decision is Json { reason: Reason }
 
 fn set_aside(biologist: Biologist, edit tx: Tx, id: Int, decision: Decision) -> SightingView {
