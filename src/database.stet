@@ -209,5 +209,12 @@ pub Migrations is db.Schema {
 
     // A build without this step would follow the tags that a sighting no longer has.
     db_rules.drop("report_is_final").block_rollback(),
+
+    // The index of tags refuses this in a new sighting, but not in a corrected one.
+    db_rules.on_update(
+      "no_tag_twice",
+      "sighting",
+      "cardinality(new.tags) = (select count(distinct tag) from unnest(new.tags) tag)",
+    ),
   ]
 }

@@ -864,6 +864,13 @@ test "the database won't lose or rewrite a correction, or change a wording witho
       ("correction_is_final", "update correction set reason = 'another'"),
       ("biologist_corrects", "{correction_by} 2 from sighting"),
       ("report_is_final", "update sighting set shell_cm = 100"),
+      (
+        "no_tag_twice",
+        """
+          with kept as ({correction_by} 1 from sighting)
+          update sighting set tags = tags || tags, flippers = flippers || flippers
+          """,
+      ),
     ]
     for (rule, statement) in statements { expect (refusal_of(statement) else "").contains(rule) }
 
