@@ -3,9 +3,10 @@
 An HTTP service on Postgres that recognizes sea turtles by their overlapping flipper tags.
 Volunteers report the tags that they saw together on a nesting female. The service follows shared
 tags into life histories, flags those that no one animal could have lived, and shows biologists
-which single sighting to set aside. It also counts nesting females and their return intervals.
+which single sighting to correct or set aside. It also counts nesting females and their return
+intervals.
 
-Only sightings are stored. Turtles, flags and statistics are worked out from them on each request.
+No turtle is stored. Turtles, flags and statistics are worked out from the sightings on each request.
 SPEC.md is the brief, and NOTES.md has the open questions and the smaller rules.
 
 ## Running it
@@ -33,7 +34,41 @@ answers to. Here two females nest 144 km apart on one night, and a later misread
     api /sightings/3/set-aside -X PUT --json '{"reason": "A2 was misread as B2"}'
     api /statistics/females      # two females in 2000
 
-To correct a sighting, set it aside and report it again as it should have been.
+Stop every copy of a release from before corrections before you start this one. The first start
+takes a few seconds with 500,000 sightings, and that release won't start again afterward.
+
+## From the worklist to a correction
+`GET /worklist` lists the flagged turtles, each with the small edits that would clear her flag. Going
+on from above, with sighting 3 restored:
+
+    api /sightings/3/set-aside -X DELETE
+    api /worklist | jq -c '.items[].proposals[]'   # two for sighting 3: it was B1/B2, or A1/A2
+
+    # The logbook has A2, so send the second.
+    api /sightings/3/corrections --json "$(api /worklist |
+      jq '{reason: "logbook has A2", report: .items[0].proposals[1].report}')"
+    api /worklist                # empty
+    api /statistics/returns      # one return, of 3 years
+
+**A proposal is a guess, so check it against the logbook.** Several can clear one history, and none
+of them need be what happened. A history with two slips often has none, and nor does a wrong date or
+beach. Look at its conflicts then, and send a `report` of your own. A history of more than 200
+sightings has null for its `proposals`.
+
+| `kind` | The edit to one sighting |
+|-|-|
+| `sides` | All of its tags change between left and right. Front stays front, and rear stays rear |
+| `tag` | One character of one code is replaced. The sighting lacks the new code, and another in the history has it on that flipper |
+| `length` | Its shell length is dropped, since the true one can't be guessed |
+
+An edit is proposed exactly when it wouldn't be refused, and after it alone none of that history's
+sightings would be in a flagged turtle. The history may split.
+
+A sighting's *wording* is its beach, date, length, tags and flippers, and only its present one
+counts. Its `corrections` have `by`, `at`, `reason`, and the wording that it `was`. To undo one, send
+that back as a correction. A sighting owns its first wording and its present one, so a report of
+either changes nothing, and reloading a logbook brings no slip back. A correction to a wording that
+another sighting owns, even one that's set aside, gets 409 with the code `already_reported`.
 
 ## Routes
 Each but `GET /healthz` needs a bearer token. A list has `items`, and a `next` to pass as `after` if
@@ -50,11 +85,16 @@ there are more. It also takes a `limit`.
 | `POST /sightings/batch` | biologist | Records up to 1,000 `sightings`, all or none |
 | `GET /sightings`, `GET /sightings/:id` | both | Shows reports, by `beach_id`, `tag` or `is_set_aside` |
 | `PUT`, `DELETE /sightings/:id/set-aside` | biologist | Sets one aside with a `reason`, or restores it |
+| `POST /sightings/:id/corrections` | biologist | Corrects one to a whole `report`, with a `reason` |
+| `GET /worklist` | biologist | Lists each flagged turtle's `name`, `sighting_count` and `proposals` |
 | `GET /turtles/:tag` | both | The life history of the turtle that has worn this tag |
 | `GET /turtles` | biologist | Lists the turtles. `?is_flagged=true` gives those to look into |
 | `GET /turtles/:tag/conflicts` | biologist | Its conflicts, and the sightings whose removal would resolve them |
 | `GET /statistics/females` | biologist | Females in each season. It takes `beach_id`, and the season's `first_month` |
 | `GET /statistics/returns` | biologist | How many returns took each number of years, and the mean. It takes `beach_id` |
+
+A new name of a beach or an account is compared with the others without the spaces at its ends or the
+case of A to Z. A tab or a no-break space can still make a look-alike.
 
 ## Shutting someone out
 Replace their token, and keep the new one from them. A biologist can't take another of their own,
@@ -118,6 +158,10 @@ A page has up to 500 conflicts, or its `limit`. If it `has_more_conflicts`, pass
   when no turtle would be flagged without it. Both hold of the ids in the reply.
 - The suspects are counted and ranked as described above. Copying their order, `resolves`, `is_link`
   and `has_more_conflicts` into the reply is only tested.
+- The edits that are found for a flagged history are exactly those in the table of kinds that would
+  leave none of its sightings in a flagged turtle. None brings in a tag from outside the history.
+  Leaving out those that would be refused, their order, the limit of 200 and copying them into the
+  reply are only tested.
 - Each female counts once in each season in which she was seen, and as `flagged` too if she is.
 - A flagged history adds no return, and any other adds each of its own exactly once. None is of more
   than 70 years. The total, the list of intervals and `flagged_left_out` are exact, and the mean is
@@ -137,17 +181,21 @@ JSON.
 **Checked on every read:** that the database gave no sighting that's set aside, and that those it
 gave for a tag are one turtle, which has worn that tag.
 
-**Enforced by the database:** the same report is stored once, and each sighting has a beach and a
-tag, with none twice. A sighting or its row in the index of tags can't be deleted, what was reported
-can't be changed, and an update can only name a biologist as setting it aside. None of that stops an
-operator's `truncate`, or an insert by hand of a false row in the index or of one that's set aside.
+**Enforced by the database:** no wording has two owners, and each sighting has a beach and a tag,
+with none twice. A sighting or its row in the index of tags can't be deleted. Its wording can only
+change if its latest correction keeps the one before, and a correction can't be changed or deleted.
+Only a biologist can be named as correcting a sighting, or by an update as setting it aside. None of
+that stops an insert by hand of a false correction, a false row in an index or a sighting that's set
+aside.
 Account 1 can't have a stored token, and no other can be recorded as having issued a biologist's.
 
 **Only tested:**
-- That the database gives every accepted sighting, just as it was reported, and that setting one
-  aside or restoring it changes that one alone. After each such step, the server's turtles,
-  conflicts, suspects and statistics are compared with plain models. It's also tried with races,
-  crashes and lost replies.
+- That the database gives every accepted sighting in its present wording, and that correcting one,
+  setting it aside or restoring it changes that one alone. After each such step, the server's
+  turtles, conflicts, suspects, statistics, corrections and worklist are compared with plain models.
+  It's also tried with races, crashes and lost replies.
+- That each proposal is accepted and clears its history when it's sent, and that reading the
+  worklist changes nothing.
 - That a volunteer can't change what a biologist decides by any route, and that no reply to someone
   who isn't signed in depends on a beach or a sighting.
 - That a request is refused if its token is replaced while it's arriving. `stet check` refuses a
@@ -161,13 +209,19 @@ Account 1 can't have a stored token, and no other can be recorded as having issu
 - Turtles' names and lists of tags, the filtering and paging of lists, and the checks on a report,
   and that no request gets a 500.
 - test/decades.py checks the built program against a made-up population with planted misreadings.
-  test/large_survey.py, which needs `psql`, checks it with 500,000 sightings.
+  test/large_survey.py, which needs `psql`, checks it with 500,000 sightings. slow/slips.py times the
+  worklist, and isn't part of the gate.
 
 ## Size
 With 500,000 sightings, one turtle takes a few milliseconds if `DATABASE_URL` ends in
 `?options=-c%20jit%3Doff`. Otherwise Postgres compiles the query each time, which takes 15 to 300 ms.
 The statistics, and each page of `GET /turtles`, read the whole survey, which takes about a second
-and 300 MB.
+and 300 MB. So does each page of the worklist. With a slip in 2.5% of the sightings, a page of 100
+takes about 1.2 times as long as one of `GET /turtles`.
+
+A made-up chain of 200 retaggings, whose codes are all alike, can have thousands of proposals and
+take up to a second. More than about thirty of those on one page get 504, so ask for a smaller
+`limit` there.
 
 A history of 50,000 sightings, as a placeholder tag can make, is diagnosed in about a second, or up
 to twenty if each has 16 tags. One of 200,000 can still be read, but one of 400,000 is refused with
