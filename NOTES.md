@@ -25,8 +25,8 @@ None.
 12. No earlier wording, or record of who changed it and why, is ever lost or altered.
 13. A sighting owns its first wording and its present one, even if it's set aside. No wording ever
     has two owners, even if requests arrive at once.
-14. Every proposal clears its history if it's sent while the survey is unchanged, and none that's due
-    is left out.
+14. Every proposal clears its history if it's sent while the survey is unchanged, and none that's
+    due is left out.
 
 ## Other rules
 The owner has settled these:
@@ -53,19 +53,19 @@ And these hold too:
 - Every sighting counts as a nesting, and its date is the one on which the patrol's night began.
 - A report is never refused for contradicting another.
 - A report of a wording that a sighting owns is that sighting, whoever sends it. It gets 200 and not
-  201, and changes nothing. So any report can be sent again safely, and `idempotency-key` headers are
-  ignored. A wording that a sighting only had between two corrections is free again.
+  201, and changes nothing. So any report can be sent again safely, and `idempotency-key` headers
+  are ignored. A wording that a sighting only had between two corrections is free again.
 - Batches are loaded one at a time, so each waits for any that's under way.
 - A sighting can't be deleted. It shows who last set it aside, when and why, until it's restored.
   Wherever it shows that, it shows its corrections too, to volunteers as well.
 - A correction's reason is checked as for setting aside, and its report as a new one is. One to the
-  present wording gets 200 and adds no entry. A sighting that's set aside can be corrected, and stays
-  set aside.
+  present wording gets 200 and adds no entry. A sighting that's set aside can be corrected, and
+  stays set aside.
 - The worklist proposes an edit of the kind `sides`, `tag` or `length` exactly when it wouldn't be
   refused, and after it alone none of that history's sightings would be in a flagged turtle. The
   history may split, and a sighting may go back to its own first wording.
-- Proposals are in order of sighting id, then kind, then the old code and the new, with digits before
-  letters. A history of more than 200 sightings has null for them.
+- Proposals are in order of sighting id, then kind, then the old code and the new, with digits
+  before letters. A history of more than 200 sightings has null for them.
 - A turtle's name is the alphabetically first tag of its first night. It can change when sightings
   are added, corrected or set aside, but any tag on an accepted sighting finds the turtle.
 - A beach is one point, in degrees to six decimal places, and distances are rounded down to whole

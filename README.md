@@ -6,8 +6,8 @@ tags into life histories, flags those that no one animal could have lived, and s
 which single sighting to correct or set aside. It also counts nesting females and their return
 intervals.
 
-No turtle is stored. Turtles, flags and statistics are worked out from the sightings on each request.
-SPEC.md is the brief, and NOTES.md has the open questions and the smaller rules.
+No turtle is stored. Turtles, flags and statistics are worked out from the sightings on each
+request. SPEC.md is the brief, and NOTES.md has the open questions and the smaller rules.
 
 ## Running it
 Build it with `stet release`, which writes the program to out/. It needs Postgres 14 or later, and
@@ -38,8 +38,8 @@ Stop every copy of a release from before corrections before you start this one. 
 takes a few seconds with 500,000 sightings, and that release won't start again afterward.
 
 ## From the worklist to a correction
-`GET /worklist` lists the flagged turtles, each with the small edits that would clear her flag. Going
-on from above, with sighting 3 restored:
+`GET /worklist` lists the flagged turtles, each with the small edits that would clear her flag.
+Going on from above, with sighting 3 restored:
 
     api /sightings/3/set-aside -X DELETE
     api /worklist | jq -c '.items[].proposals[]'   # two for sighting 3: it was B1/B2, or A1/A2
@@ -65,10 +65,10 @@ An edit is proposed exactly when it wouldn't be refused, and after it alone none
 sightings would be in a flagged turtle. The history may split.
 
 A sighting's *wording* is its beach, date, length, tags and flippers, and only its present one
-counts. Its `corrections` have `by`, `at`, `reason`, and the wording that it `was`. To undo one, send
-that back as a correction. A sighting owns its first wording and its present one, so a report of
-either changes nothing, and reloading a logbook brings no slip back. A correction to a wording that
-another sighting owns, even one that's set aside, gets 409 with the code `already_reported`.
+counts. Its `corrections` have `by`, `at`, `reason`, and the wording that it `was`. To undo one,
+send that back as a correction. A sighting owns its first wording and its present one, so a report
+of either changes nothing, and reloading a logbook brings no slip back. A correction to a wording
+that another sighting owns, even one that's set aside, gets 409 with the code `already_reported`.
 
 ## Routes
 Each but `GET /healthz` needs a bearer token. A list has `items`, and a `next` to pass as `after` if
@@ -93,8 +93,8 @@ there are more. It also takes a `limit`.
 | `GET /statistics/females` | biologist | Females in each season. It takes `beach_id`, and the season's `first_month` |
 | `GET /statistics/returns` | biologist | How many returns took each number of years, and the mean. It takes `beach_id` |
 
-A new name of a beach or an account is compared with the others without the spaces at its ends or the
-case of A to Z. A tab or a no-break space can still make a look-alike.
+A new name of a beach or an account is compared with the others without the spaces at its ends or
+the case of A to Z. A tab or a no-break space can still make a look-alike.
 
 ## Shutting someone out
 Replace their token, and keep the new one from them. A biologist can't take another of their own,
@@ -209,8 +209,8 @@ Account 1 can't have a stored token, and no other can be recorded as having issu
 - Turtles' names and lists of tags, the filtering and paging of lists, and the checks on a report,
   and that no request gets a 500.
 - test/decades.py checks the built program against a made-up population with planted misreadings.
-  test/large_survey.py, which needs `psql`, checks it with 500,000 sightings. slow/slips.py times the
-  worklist, and isn't part of the gate.
+  test/large_survey.py, which needs `psql`, checks it with 500,000 sightings. slow/slips.py times
+  the worklist, and isn't part of the gate.
 
 ## Size
 With 500,000 sightings, one turtle takes a few milliseconds if `DATABASE_URL` ends in
