@@ -51,9 +51,9 @@ Going on from above, with sighting 3 restored:
     api /statistics/returns      # one return, of 3 years
 
 **A proposal is a guess, so check it against the logbook.** Several can clear one history, and none
-of them need be what happened. A history with two slips often has none, and nor does a wrong date or
-beach. Look at its conflicts then, and send a `report` of your own. A history of more than 200
-sightings has null for its `proposals`.
+of them need be what happened. A history with two slips often has none, and no proposal changes a
+date or a beach. Look at its conflicts then, and send a `report` of your own. A history of more than
+200 sightings has null for its `proposals`.
 
 | `kind` | The edit to one sighting |
 |-|-|
