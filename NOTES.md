@@ -1,7 +1,10 @@
 # Notes
 
 ## Open questions about the spec
-None.
+- What should a move do with a sighting that was reported at both beaches? The ticket moves every
+  sighting, but that one's wording would then have two owners, against rule 13. For now the whole
+  move gets 409, and a biologist has to correct the copy first. Setting it aside isn't enough.
+  Leaving such copies behind would save that work, but wouldn't empty the beach.
 
 ## Rules that must always hold
 1. Every accepted sighting belongs to exactly one turtle.
@@ -14,8 +17,8 @@ None.
    itself is never lost, and restoring it brings back the same turtles, flags and statistics.
 6. A sighting is offered as the way to resolve a conflict, or to clear a flagged history, exactly
    when removing it alone would.
-7. Only a biologist can correct a sighting or set one aside, and nobody sees where turtles nest
-   without signing in.
+7. Only a biologist can correct a sighting, move it or set it aside, and nobody sees where turtles
+   nest without signing in.
 8. Once a token has been replaced, no work is begun with it, even for a request that was on its way.
 9. Nobody but the admin, who is whoever signs in with `ADMIN_TOKEN`, can get a new token that has a
    biologist's powers. Account 1 signs in by `ADMIN_TOKEN` alone.
@@ -27,6 +30,9 @@ None.
     has two owners, even if requests arrive at once.
 14. Every proposal clears its history if it's sent while the survey is unchanged, and none that's
     due is left out.
+15. After a move, turtles, flags and statistics are just what they'd be if the moved sightings had
+    first been reported at the other beach.
+16. A move that's refused, or cut short by a crash, changes nothing.
 
 ## Other rules
 The owner has settled these:
@@ -55,12 +61,16 @@ And these hold too:
 - A report of a wording that a sighting owns is that sighting, whoever sends it. It gets 200 and not
   201, and changes nothing. So any report can be sent again safely, and `idempotency-key` headers
   are ignored. A wording that a sighting only had between two corrections is free again.
-- Batches are loaded one at a time, so each waits for any that's under way.
+- Batches and moves are done one at a time, so each waits for any that's under way.
 - A sighting can't be deleted. It shows who last set it aside, when and why, until it's restored.
   Wherever it shows that, it shows its corrections too, to volunteers as well.
 - A correction's reason is checked as for setting aside, and its report as a new one is. One to the
   present wording gets 200 and adds no entry. A sighting that's set aside can be corrected, and
   stays set aside.
+- A move corrects the beach of every sighting that's at one beach, and nothing else. Each gains one
+  entry in its corrections, and one that's set aside stays so. The beaches may be any distance
+  apart. Neither is changed, and the emptied one still takes reports.
+- A move's reason is checked as a correction's is, even if there's nothing to move.
 - The worklist proposes an edit of the kind `sides`, `tag` or `length` exactly when it wouldn't be
   refused, and after it alone none of that history's sightings would be in a flagged turtle. The
   history may split, and a sighting may go back to its own first wording.
