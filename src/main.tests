@@ -941,6 +941,183 @@ test "of reports, batches and corrections sent at once, none is lost and none sh
   })
 }
 
+// ## Moving a beach's sightings
+
+// Beach 3 is Gandoca again, as Playa Gandoca.
+fn with_gandoca_twice(scene: fn(TestClient)) {
+  with_beaches(ana => {
+    expect admin().post("/beaches", beach_named("Playa Gandoca")).int_at("id") == 3
+    scene(ana)
+  })
+}
+
+fn move_body(to: Int, reason: Str = "entered twice") -> Text {
+  json.object().put("to_beach_id", to).text("reason", reason).finish()
+}
+
+fn move_sightings(client: TestClient, from: Int, to: Int, reason: Str = "entered twice") -> Reply {
+  client.post("/beaches/{from}/move-sightings", move_body(to, reason))
+}
+
+fn has_moved(reply: Reply, count: Int) -> Bool {
+  reply.status() == 200 and reply.body == "\{\"moved\":{count}}"
+}
+
+// Each season, with its number of females.
+fn females(query: Str = "") -> List<(Int, Int)> {
+  counted = admin().get("/statistics/females?{query}")
+  List.filled_by(
+    counted.int_at("seasons.size"),
+    at => (counted.int_at("seasons.{at}.season"), counted.int_at("seasons.{at}.females")),
+  )
+}
+
+fn report_split_beach(client: TestClient) {
+  report_all(client, [
+    wording("A1", "2010-07-01", 2),
+    wording("A1", "2013-07-01", 3, shell_cm: "101.5"),
+    wording("B1", "2013-07-05", 3),
+    wording("C1", "2013-07-05", 1),
+  ])
+}
+
+test "a move brings a beach's counts together, and each moved sighting says where it was" {
+  with_gandoca_twice(ana => {
+    report_split_beach(ana)
+    expect intervals("beach_id=2") == "[]"
+    expect has_moved(move_sightings(admin(), 3, 2), 2)
+    expect listed_ids("beach_id=2") == [1, 2, 3] and listed_ids("beach_id=3") == []
+
+    moved = ana.get("/sightings/2")
+    expect moved.json_at("shell_cm") == "101.5" and moved.int_at("reported_by") == 2
+    expect moved.int_at("corrections.size") == 1 and moved.int_at("corrections.0.by") == 1
+    expect moved.text_at("corrections.0.reason") == "entered twice"
+    expect moved.text_at("corrections.0.at").starts_with("2027-03-01T09:00")
+    expect moved.json_at("corrections.0.was") == wording("A1", "2013-07-01", 3, "101.5")
+    for id in [1, 4] {
+      expect ana.get("/sightings/{id}").json_at("corrections") == "[]"
+    }
+
+    expect females("beach_id=2") == [(2010, 1), (2013, 2)]
+    expect intervals("beach_id=2") == `[{"years":3,"returns":1}]`
+  })
+}
+
+test "an emptied beach has nothing more to move, is still listed, and still takes reports" {
+  with_gandoca_twice(ana => {
+    report_split_beach(ana)
+    beaches = ana.get("/beaches").body
+    _ = move_sightings(admin(), 3, 2)
+    before = stored_rows()
+    expect has_moved(move_sightings(admin(), 3, 2), 0) and stored_rows() == before
+    expect ana.get("/beaches").body == beaches
+
+    again = ana.post("/sightings", wording("B1", "2013-07-05", 3))
+    expect again.status() == 200 and again.int_at("id") == 3 and again.int_at("beach_id") == 2
+    report_all(ana, [wording("D1", "2014-07-01", 3)])
+  })
+}
+
+test "a sighting that's set aside moves in its present wording, and stays set aside" {
+  with_gandoca_twice(ana => {
+    report_all(ana, [wording("E1", "2010-07-01", 3)])
+    _ = correct(admin(), 1, wording("E1", "2011-07-01", 3))
+    decided = set_aside(admin(), 1)
+    wait(1m)
+    expect has_moved(move_sightings(add_account("bea", :biologist), 3, 2), 1)
+
+    moved = ana.get("/sightings/1")
+    expect moved.int_at("beach_id") == 2 and moved.text_at("nested_on") == "2011-07-01"
+    expect moved.json_at("set_aside") == decided.json_at("set_aside")
+    expect moved.int_at("corrections.size") == 2 and moved.int_at("corrections.1.by") == 3
+    expect moved.json_at("corrections.0") == decided.json_at("corrections.0")
+    expect moved.json_at("corrections.1.was") == wording("E1", "2011-07-01", 3)
+    expect females() == []
+
+    _ = restore(admin(), 1)
+    expect females("beach_id=2") == [(2011, 1)]
+  })
+}
+
+test "a move to a distant beach clears one flag and raises another" {
+  with_gandoca_twice(ana => {
+    for (tag, beach_id, year) in [("F1", 1, 2013), ("G1", 2, 2012)] {
+      report_all(ana, [
+        wording(tag, "2010-07-01", beach_id),
+        wording(tag, "2010-07-02", 3),
+        wording(tag, "{year}-07-01", beach_id),
+      ])
+    }
+
+    expect names(admin().get("/turtles?is_flagged=true")) == ["F1"]
+    expect intervals() == `[{"years":2,"returns":1}]`
+
+    expect has_moved(move_sightings(admin(), 3, 1), 2)
+    expect names(admin().get("/turtles?is_flagged=true")) == ["G1"]
+    expect admin().get("/turtles/G1/conflicts").json_at("conflicts.0.reasons")
+      == `["distant_beaches"]`
+    expect intervals() == `[{"years":3,"returns":1}]`
+  })
+}
+
+test "a move that's refused changes nothing" {
+  with_gandoca_twice(ana => {
+    report_all(ana, [wording("H1", "2010-07-01", 3)])
+    before = stored_rows()
+    for to in [2, 99] { expect move_sightings(admin(), 99, to).status() == 404 }
+    for (field, refused) in [
+      ("to_beach_id", move_sightings(admin(), 3, 99)),
+      ("to_beach_id", move_sightings(admin(), 3, 3)),
+      ("to_beach_id", admin().post("/beaches/3/move-sightings", `{"reason":"entered twice"}`)),
+      ("reason", admin().post("/beaches/3/move-sightings", `{"to_beach_id":2}`)),
+      ("reason", move_sightings(admin(), 3, 2, " ")),
+      ("reason", move_sightings(admin(), 3, 2, "x".repeat(1001))),
+      ("reason", move_sightings(admin(), 1, 2, "a\0")),
+    ] {
+      expect refused.status() == 400 and refused.contains(field)
+    }
+
+    expect move_sightings(ana, 3, 2).status() == 403
+    expect move_sightings(anonymous(), 3, 2).status() == 401
+    expect stored_rows() == before
+  })
+}
+
+test "a move is refused whole while another sighting owns a wording that it would give" {
+  with_gandoca_twice(ana => {
+    report_all(
+      ana,
+      [("A1", 3), ("B1", 3), ("C1", 3), ("B1", 2)].map(
+        ((tag, beach_id)) => wording(tag, beach_id: beach_id)
+      ),
+    )
+
+    match each("both count", "the copy is set aside", "the other is", "the other is corrected") {
+      "the copy is set aside" => expect set_aside(admin(), 2).status() == 200
+      "the other is" => expect set_aside(admin(), 4).status() == 200
+      "the other is corrected" => expect correct(admin(), 4, wording("B2")).status() == 200
+      else => {}
+    }
+
+    before = stored_rows()
+    refused = move_sightings(admin(), 3, 2)
+    expect is_already_reported(refused) and stored_rows() == before
+    expect refused.text_at("error") == "Sighting 2 would have a wording that sighting 4 owns."
+
+    expect correct(admin(), 2, wording("B1COPY", beach_id: 3)).status() == 200
+    expect has_moved(move_sightings(admin(), 3, 2), 3)
+  })
+}
+
+test "moving them back takes along the other beach's own sightings" {
+  with_gandoca_twice(ana => {
+    report_split_beach(ana)
+    _ = move_sightings(admin(), 3, 2)
+    expect has_moved(move_sightings(admin(), 2, 3), 3) and listed_ids("beach_id=3") == [1, 2, 3]
+    expect [1, 2, 3].map(id => ana.get("/sightings/{id}").int_at("corrections.size")) == [1, 2, 2]
+  })
+}
+
 // ## Conflicts
 
 // Two females nest 144 km apart on one night. Two years later, sighting 4 misreads A2 as B2.
@@ -1413,6 +1590,7 @@ test "once a token has ended, no request that was begun with it reads or changes
       ("GET", "/beaches", `{}`),
       ("POST", "/beaches", jalova),
       ("PUT", "/beaches/1", jalova),
+      ("POST", "/beaches/1/move-sightings", move_body(2)),
       ("POST", "/sightings", report_body("C1")),
       ("POST", "/sightings/batch", "\{\"sightings\":[{report_body("C1")}]}"),
       ("GET", "/sightings", `{}`),

@@ -1,6 +1,7 @@
-// The routes that record sightings, look them up, correct them and set them aside.
+// The routes that record sightings, look them up, correct them, move them and set them aside.
 import error
 import json { Json }
+import sql { Row }
 import time
 import server/db { Page, Tx }
 import server/http
@@ -23,6 +24,7 @@ pub fn add_routes(edit router: http.Router<Login>) {
   router.change("PUT /sightings/:id/set-aside", set_aside)
   router.change("DELETE /sightings/:id/set-aside", restore)
   router.change("POST /sightings/:id/corrections", correct)
+  router.change("POST /beaches/:id/move-sightings", move_sightings)
 }
 
 fn add_sighting(caller: Member, edit tx: Tx, new: Report) -> http.Response {
@@ -83,11 +85,15 @@ fn record(edit tx: Tx, caller: Member, new: Report, path: Str = "") -> Recorded 
 
 fn check_report(edit tx: Tx, caller: Member, new: Report, path: Str) -> Wording {
   if new.refusal(time.date(Clock.now())) is some(refusal) { fail explain(refusal, path) }
-  if tx.one<Int>("select id from {access.beaches(caller)} where id = {new.beach_id}") is none {
+  if not is_beach(edit tx, caller, new.beach_id) {
     fail error.with_field(error.bad_request("isn't a known beach"), "{path}beach_id")
   }
 
   Wording.of(new)
+}
+
+fn is_beach(edit tx: Tx, caller: Member, id: Int) -> Bool {
+  tx.one<Int>("select id from {access.beaches(caller)} where id = {id}") is not none
 }
 
 fn explain(refusal: Refusal, path: Str) -> error.Error {
@@ -176,6 +182,53 @@ fn correct(biologist: Biologist, edit tx: Tx, id: Int, new: NewCorrection) -> Si
   }
 
   find_sighting(edit tx, biologist, id).view()
+}
+
+data Move is Json { to_beach_id: Int, reason: Reason }
+data MoveResult is Json { moved: Int }
+
+// Corrects the beach of every sighting that's at this one, or of none.
+fn move_sightings(biologist: Biologist, edit tx: Tx, id: Int, move: Move) -> MoveResult {
+  caller = biologist.member()
+  if not is_beach(edit tx, caller, id) { fail error.not_found() }
+  if move.to_beach_id == id or not is_beach(edit tx, caller, move.to_beach_id) {
+    fail error.with_field(error.bad_request("isn't another known beach"), "to_beach_id")
+  }
+
+  tx.execute("""
+    insert into {access.own_corrections(biologist)}
+      (sighting_id, corrected_by, corrected_at, reason, was)
+    select id, {caller.account_id}, now(), {move.reason},
+      row(beach_id, nested_on, shell_cm, tags, flippers)::wording
+    from {access.sightings(caller)} where beach_id = {id}
+    """)
+
+  // The database skips each sighting whose new wording another owns.
+  moved = tx.execute_and_count("""
+    update {access.sightings_to_review(biologist)}
+    set beach_id = {move.to_beach_id} where beach_id = {id}
+    """)
+  if first_clash(edit tx, caller, id, move.to_beach_id) is some(clash) {
+    fail error.conflict(
+      "Sighting {clash.id} would have a wording that sighting {clash.owner_id} owns.",
+      code: "already_reported",
+    )
+  }
+
+  MoveResult { moved }
+}
+
+data Clash is Row { id: Int, owner_id: Int }
+
+// The first sighting that a move left behind, and the one that was in its way.
+fn first_clash(edit tx: Tx, caller: Member, from_id: Int, to_id: Int) -> Clash? {
+  tx.one<Clash>("""
+    select id, (
+      select sighting_id from {access.wording_owners(caller)}
+      where wording = row({to_id}, sighting.nested_on, sighting.shell_cm, sighting.tags,
+        sighting.flippers)::wording) as owner_id
+    from {access.sightings(caller)} where beach_id = {from_id} order by id limit 1
+    """)
 }
 
 fn find_sighting(edit tx: Tx, biologist: Biologist, id: Int) -> SightingRow {
