@@ -1102,7 +1102,8 @@ test "a move is refused whole while another sighting owns a wording that it woul
     before = stored_rows()
     refused = move_sightings(admin(), 3, 2)
     expect is_already_reported(refused) and stored_rows() == before
-    expect refused.text_at("error") == "Sighting 2 would have a wording that sighting 4 owns."
+    expect refused.text_at("error")
+      == "Another sighting owns the wording that sighting 2 would have."
 
     expect correct(admin(), 2, wording("B1COPY", beach_id: 3)).status() == 200
     expect has_moved(move_sightings(admin(), 3, 2), 3)
@@ -1115,6 +1116,57 @@ test "moving them back takes along the other beach's own sightings" {
     _ = move_sightings(admin(), 3, 2)
     expect has_moved(move_sightings(admin(), 2, 3), 3) and listed_ids("beach_id=3") == [1, 2, 3]
     expect [1, 2, 3].map(id => ana.get("/sightings/{id}").int_at("corrections.size")) == [1, 2, 2]
+  })
+}
+
+// Starts a move of beach 3 to beach 2 that stalls for a second once it has added its entries, and
+// meanwhile does something else.
+fn move_stalled_by(meanwhile: fn()) -> Reply {
+  replies = tasks.map_index(3, i => {
+    wait(100ms * i)
+    if i == 1 { return some(move_sightings(admin(), 3, 2)) }
+    if i == 0 { hold_lock("select from beach where id = 2 for update", 1s) } else { meanwhile() }
+    none
+  })
+
+  replies[1] else panic("that's the move")
+}
+
+test "a report is taken while its beach is being moved, and stays there" {
+  with_gandoca_twice(ana => {
+    report_split_beach(ana)
+    reply = move_stalled_by(() => report_all(ana.with_timeout(100ms), [wording("D1", beach_id: 3)]))
+    expect has_moved(reply, 2) and listed_ids("beach_id=3") == [5]
+    expect ana.get("/sightings/5").json_at("corrections") == "[]"
+  })
+}
+
+test "a correction waits for a move of its sighting, and keeps the wording that the move gave" {
+  with_gandoca_twice(ana => {
+    report_split_beach(ana)
+    reply = move_stalled_by(() => expect correct(admin(), 3, wording("B2")).status() == 200)
+    expect has_moved(reply, 2) and listed_ids("beach_id=1") == [3, 4]
+    expect [0, 1].map(at => ana.get("/sightings/3").json_at("corrections.{at}.was"))
+      == [3, 2].map(beach_id => wording("B1", "2013-07-05", beach_id))
+  })
+}
+
+test "two opposite moves take turns, and don't swap their sightings" {
+  with_gandoca_twice(ana => {
+    report_split_beach(ana)
+    reply = move_stalled_by(() => expect has_moved(move_sightings(admin(), 2, 3), 3))
+    expect has_moved(reply, 2) and listed_ids("beach_id=3") == [1, 2, 3]
+  })
+}
+
+test "a move that's cut short by a crash changes nothing" {
+  with_gandoca_twice(ana => {
+    report_split_beach(ana)
+    before = stored_rows()
+    expect move_stalled_by(() => kill()).end is not :status(_)
+    start([])
+    expect stored_rows() == before
+    expect has_moved(move_sightings(admin(), 3, 2), 2)
   })
 }
 
@@ -1622,7 +1674,7 @@ test "once a token has ended, no request that was begun with it reads or changes
 fn leaves_room_for_changes(client: TestClient, path: Str) -> Bool {
   answered = tasks.map_index(22, i => {
     if i == 0 {
-      lock_beaches(1s)
+      hold_lock("lock table beach", 1s)
       return true
     }
 
@@ -1635,10 +1687,10 @@ fn leaves_room_for_changes(client: TestClient, path: Str) -> Bool {
   answered[1]
 }
 
-fn lock_beaches(time: Duration) {
+fn hold_lock(statement: Sql, time: Duration) {
   with db.Pool = db.new_pool(), db.Db = test_db.of_scene() {
     db.transaction_no_retry(tx => {
-      _ = tx.execute_and_count(db.unchecked("lock table beach"))
+      _ = tx.execute_and_count(db.unchecked(statement))
       wait(time)
     })
   }

@@ -24,7 +24,9 @@ pub fn add_routes(edit router: http.Router<Login>) {
   router.change("PUT /sightings/:id/set-aside", set_aside)
   router.change("DELETE /sightings/:id/set-aside", restore)
   router.change("POST /sightings/:id/corrections", correct)
-  router.change("POST /beaches/:id/move-sightings", move_sightings)
+  router.with(http.Options { time_limit: 10m }, group => {
+    group.write("POST /beaches/:id/move-sightings", move_sightings)
+  })
 }
 
 fn add_sighting(caller: Member, edit tx: Tx, new: Report) -> http.Response {
@@ -187,48 +189,59 @@ fn correct(biologist: Biologist, edit tx: Tx, id: Int, new: NewCorrection) -> Si
 data Move is Json { to_beach_id: Int, reason: Reason }
 data MoveResult is Json { moved: Int }
 
-// Corrects the beach of every sighting that's at this one, or of none.
-fn move_sightings(biologist: Biologist, edit tx: Tx, id: Int, move: Move) -> MoveResult {
-  caller = biologist.member()
-  if not is_beach(edit tx, caller, id) { fail error.not_found() }
-  if move.to_beach_id == id or not is_beach(edit tx, caller, move.to_beach_id) {
-    fail error.with_field(error.bad_request("isn't another known beach"), "to_beach_id")
-  }
+// A large move takes seconds, so at the usual level it would lose to the night's reports on every
+// try. It locks the sightings that it moves instead, and a report that it doesn't see comes after
+// it.
+fn move_sightings(biologist: Biologist, id: Int, move: Move) -> MoveResult {
+  db.read_committed(tx => {
+    if not is_beach(edit tx, biologist.member(), id) { fail error.not_found() }
+    if move.to_beach_id == id or not is_beach(edit tx, biologist.member(), move.to_beach_id) {
+      fail error.with_field(error.bad_request("isn't another known beach"), "to_beach_id")
+    }
 
+    // Otherwise two opposite moves could swap their sightings, or one could deadlock with a batch.
+    tx.execute("select pg_advisory_xact_lock({batch_lock})")
+    ids = lock_sightings_at(edit tx, biologist, id)
+    correct_beaches(edit tx, biologist, ids, move)
+    MoveResult { moved: ids.size }
+  })
+}
+
+data Ids is Row { ids: List<Int> }
+
+fn lock_sightings_at(edit tx: Tx, biologist: Biologist, beach_id: Int) -> List<Int> {
+  row.required(tx.one<Ids>("""
+    select array(
+      select id from {access.sightings_to_review(biologist)}
+      where beach_id = {beach_id} for no key update) as ids
+    """)).ids
+}
+
+fn correct_beaches(edit tx: Tx, biologist: Biologist, ids: [Int], move: Move) {
+  caller = biologist.member()
   tx.execute("""
     insert into {access.own_corrections(biologist)}
       (sighting_id, corrected_by, corrected_at, reason, was)
     select id, {caller.account_id}, now(), {move.reason},
       row(beach_id, nested_on, shell_cm, tags, flippers)::wording
-    from {access.sightings(caller)} where beach_id = {id}
+    from {access.sightings(caller)} where id = any({ids})
     """)
 
   // The database skips each sighting whose new wording another owns.
-  moved = tx.execute_and_count("""
+  changed = tx.execute_and_count("""
     update {access.sightings_to_review(biologist)}
-    set beach_id = {move.to_beach_id} where beach_id = {id}
+    set beach_id = {move.to_beach_id} where id = any({ids})
     """)
-  if first_clash(edit tx, caller, id, move.to_beach_id) is some(clash) {
-    fail error.conflict(
-      "Sighting {clash.id} would have a wording that sighting {clash.owner_id} owns.",
-      code: "already_reported",
-    )
-  }
+  if changed == ids.size { return }
 
-  MoveResult { moved }
-}
-
-data Clash is Row { id: Int, owner_id: Int }
-
-// The first sighting that a move left behind, and the one that was in its way.
-fn first_clash(edit tx: Tx, caller: Member, from_id: Int, to_id: Int) -> Clash? {
-  tx.one<Clash>("""
-    select id, (
-      select sighting_id from {access.wording_owners(caller)}
-      where wording = row({to_id}, sighting.nested_on, sighting.shell_cm, sighting.tags,
-        sighting.flippers)::wording) as owner_id
-    from {access.sightings(caller)} where beach_id = {from_id} order by id limit 1
-    """)
+  skipped = row.required(tx.one<Int>("""
+    select id from {access.sightings(caller)}
+    where id = any({ids}) and beach_id <> {move.to_beach_id} order by id limit 1
+    """))
+  fail error.conflict(
+    "Another sighting owns the wording that sighting {skipped} would have.",
+    code: "already_reported",
+  )
 }
 
 fn find_sighting(edit tx: Tx, biologist: Biologist, id: Int) -> SightingRow {

@@ -44,8 +44,8 @@ def load(reports):
 
 
 @contextlib.contextmanager
-def running():
-    """Starts the server, with Tortuguero as beach 1 and Gandoca, 144 km away, as beach 2."""
+def started():
+    """Starts the server on the database as it is."""
     server = subprocess.Popen([os.environ["PROGRAM"]], env={**os.environ, "ADMIN_TOKEN": TOKEN})
     try:
         deadline = time.monotonic() + 60
@@ -57,10 +57,17 @@ def running():
                 assert server.poll() is None and time.monotonic() < deadline, "it didn't start"
                 time.sleep(0.1)
 
-        for name, latitude, longitude in [("Tortuguero", 10.54, -83.5), ("Gandoca", 9.59, -82.6)]:
-            beach = {"name": name, "coast": "caribbean", "latitude": latitude, "longitude": longitude}
-            call("POST", "/beaches", beach)
-        yield
+        yield server
     finally:
         server.terminate()
         server.wait()
+
+
+@contextlib.contextmanager
+def running():
+    """Starts the server, with Tortuguero as beach 1 and Gandoca, 144 km away, as beach 2."""
+    with started() as server:
+        for name, latitude, longitude in [("Tortuguero", 10.54, -83.5), ("Gandoca", 9.59, -82.6)]:
+            beach = {"name": name, "coast": "caribbean", "latitude": latitude, "longitude": longitude}
+            call("POST", "/beaches", beach)
+        yield server
