@@ -892,10 +892,16 @@ test "a retry adds one correction, whatever went wrong with the first try" {
   })
 }
 
-// In these tests a wording is known by its one tag.
-data ShownWording is Json { tags: List<Reading> }
+// In these tests a wording is known by its beach and its one tag.
+data ShownWording is Json { beach_id: Int, tags: List<Reading> }
 data ShownCorrection is Json { reason: Text, was: ShownWording }
-data ShownSighting is Json { id: Int, tags: List<Reading>, corrections: List<ShownCorrection> }
+
+data ShownSighting is Json {
+  id: Int,
+  beach_id: Int,
+  tags: List<Reading>,
+  corrections: List<ShownCorrection>,
+}
 
 fn ShownSighting.wordings(self) -> List<Text> {
   @corrections.map(it => "{it.was.tags[0].tag}") + ["{@tags[0].tag}"]
@@ -1151,6 +1157,23 @@ test "a correction waits for a move of its sighting, and keeps the wording that 
   })
 }
 
+test "a move waits for a correction that's under way, and leaves the sighting where that put it" {
+  with_gandoca_twice(ana => {
+    report_split_beach(ana)
+    _ = tasks.map_index(3, i => {
+      wait(100ms * i)
+      match i {
+        0 => hold_lock("select from beach where id = 1 for update", 1s)
+        1 => expect correct(admin(), 3, wording("B2")).status() == 200
+        else => expect has_moved(move_sightings(admin(), 3, 2), 1)
+      }
+    })
+
+    expect listed_ids("beach_id=1") == [3, 4]
+    expect ana.get("/sightings/3").int_at("corrections.size") == 1
+  })
+}
+
 test "two opposite moves take turns, and don't swap their sightings" {
   with_gandoca_twice(ana => {
     report_split_beach(ana)
@@ -1167,6 +1190,80 @@ test "a move that's cut short by a crash changes nothing" {
     start([])
     expect stored_rows() == before
     expect has_moved(move_sightings(admin(), 3, 2), 2)
+  })
+}
+
+test "whatever goes wrong, a move is done whole or not at all, and a retry adds no second entry" {
+  with_gandoca_twice(ana => {
+    report_split_beach(ana)
+    before = stored_rows()
+    first = simulate(() => move_sightings(admin(), 3, 2))
+    expect becomes_true(5m, () => ana.get("/sightings").end is :status(200))
+    is_done = stored_rows() != before
+    expect listed_ids("beach_id=3") == if is_done { [] } else { [2, 3] }
+    if first.end is :status(200) { expect is_done }
+
+    expect has_moved(move_sightings(admin(), 3, 2), if is_done { 0 } else { 2 })
+    expect [2, 3].all(id => ana.get("/sightings/{id}").int_at("corrections.size") == 1)
+  })
+}
+
+// Each entry in a sighting's corrections, with the wording that it led to.
+data ShownChange { reason: Text, was: ShownWording, became: ShownWording }
+
+fn ShownSighting.changes(self) -> List<ShownChange> {
+  present = ShownWording { beach_id: @beach_id, tags: @tags }
+  List.filled_by(@corrections.size, at => ShownChange {
+    reason: @corrections[at].reason,
+    was: @corrections[at].was,
+    became: @corrections.get(at + 1)?.was else present,
+  })
+}
+
+test "of moves, reports and corrections sent at once, each leaves just its own entries" (
+  seed: Int,
+) {
+  set_time_limit(5m)
+  var rng = random.new(seed)
+  requests = List.filled_by(8, _ => (rng.below(6), 1 + rng.below(3), "A{rng.below(8)}"))
+  with_gandoca_twice(ana => {
+    report_all(ana, List.filled_by(4, at => wording("A{at}", beach_id: at % 3 + 1)))
+    since = checkpoint()
+    replies = tasks.map_index(requests.size, i => match requests[i] {
+      (0, beach_id, tag) => ana.post("/sightings", wording(tag, beach_id: beach_id))
+      (1, beach_id, tag) =>
+        send_batch(admin(), [tag, "B1"].map(it => wording(it, beach_id: beach_id)))
+      (2, id, tag) => correct(admin(), id, wording(tag, beach_id: 3), "request {i}")
+      (3, id, _) => set_aside(admin(), id)
+      (kind, from, _) => move_sightings(admin(), from, (from + kind - 4) % 3 + 1, "request {i}")
+    })
+
+    expect not since.was_logged("deadlock")
+    stored = json.decode<List<ShownSighting>>(ana.get("/sightings").json_at("items"))
+    for one in stored {
+      present = ShownWording { beach_id: one.beach_id, tags: one.tags }
+      for owned in [one.corrections.first()?.was else present, present] {
+        again = ana.post("/sightings", wording(owned.tags[0].tag, beach_id: owned.beach_id))
+        expect again.int_at("id") == one.id
+      }
+    }
+
+    for i, (kind, from, tag) in requests {
+      made = stored.flat_map(one => one.changes()).filter(it => it.reason == "request {i}")
+      if replies[i].status() is not 200 | 201 {
+        expect kind is 2 | 4 | 5 and is_already_reported(replies[i]) and made.is_empty()
+      } else if kind == 2 {
+        expect made.all(it => it.became.beach_id == 3 and it.became.tags[0].tag == tag)
+      } else if kind == 3 {
+        expect listed_ids("is_set_aside=true").has(from)
+      } else if kind >= 4 {
+        expect has_moved(replies[i], made.size)
+        for change in made {
+          expect change.was.beach_id == from and change.became.tags == change.was.tags
+          expect change.became.beach_id == (from + kind - 4) % 3 + 1
+        }
+      }
+    }
   })
 }
 
@@ -1731,6 +1828,9 @@ fn set_up_patrol(name: Str) -> Customer {
   expect send_batch(biologist, [report_body(name, "2003-07-01", beach_id)]).status() == 200
   retagged = report_body("{name} {name}2", "2000-07-01", beach_id, "120")
   expect correct(biologist, ids[1], retagged).status() == 200
+  twin_id = biologist.post("/beaches", beach_named("Playa {name}")).int_at("id")
+  expect send_report(volunteer, name, "2006-07-01", twin_id).status() == 201
+  expect has_moved(move_sightings(biologist, twin_id, beach_id), 1)
   expect biologist.get("/turtles/{name}/conflicts?after={ids[0]}-{ids[0]}").status() == 200
   Customer {
     people: [biologist, volunteer],
@@ -1849,6 +1949,7 @@ type Step =
   | correct(Pick)
   | copy_wording(to: Pick, from: Pick)
   | move(Beach, Beach)
+  | move_sightings(from: Pick, to: Beach)
   | crash
 
 type Steps = List<Step> where it.size <= 6
@@ -1869,11 +1970,16 @@ test "after each change, turtles, conflicts and statistics are those of the plai
   with_server(() => {
     var book = Logbook.begin()
 
-    // Each run corrects something and sets something aside, however few its steps are.
+    // Each run corrects something, sets something aside and tries a move, however few its steps
+    // are.
     book.report(samples.seen(0, "T0"))
     for one in samples.random_survey(seed) { book.report(one) }
-    for at, step in [Step.correct((seed / 12).floor_mod(12)), :set_aside(seed.floor_mod(12))]
-        + steps {
+    opening: List<Step> = [
+      :correct((seed / 12).floor_mod(12)),
+      :set_aside(seed.floor_mod(12)),
+      :move_sightings((seed / 5).floor_mod(12), Beach.all[seed.floor_mod(5)]),
+    ]
+    for at, step in opening + steps {
       book.take_step(step, seed +% at +% 1)
       accepted = book.accepted()
       expect_histories(accepted)
@@ -1952,6 +2058,7 @@ fn Logbook.take_step(edit self, step: Step, seed: Int) {
       expect admin().put("/beaches/{Int(beach) + 1}", beach_body(beach, to)).status() == 200
       @sites[Int(beach)] = samples.site_of(to)
     }
+    :move_sightings(from, to) => @move_sightings(@pick(from).beach_id, Int(to) + 1)
     :crash => {
       kill()
       start([])
@@ -1988,6 +2095,22 @@ fn Logbook.correct(edit self, id: Int, sent: Sighting) {
   corrected = Sighting { ..in_order(sent), id }
   for edit one in @reports {
     if is_free and one.id == id and one != corrected { @earlier.push(replace(edit one, corrected)) }
+  }
+}
+
+fn Logbook.move_sightings(edit self, from: Int, to: Int) {
+  reply = move_sightings(admin(), from, to)
+  moving = @reports.filter(one => one.beach_id == from)
+  if from == to {
+    expect reply.status() == 400
+  } else if moving.any(one => (@owner_of(Sighting { ..one, beach_id: to }) else one.id) != one.id) {
+    expect is_already_reported(reply)
+  } else {
+    expect has_moved(reply, moving.size)
+    @earlier.extend(moving)
+    for edit one in @reports {
+      if one.beach_id == from { one.beach_id = to }
+    }
   }
 }
 
