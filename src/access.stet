@@ -86,6 +86,11 @@ pub Biologist is verbs.Caller<Login> {
 
 pub fn Biologist.member(self) -> Member { Member { account_id: @staff.id.account_id } }
 
+// For a change that opens a transaction of its own.
+pub fn Biologist.check_token(self, edit tx: Tx) {
+  check_token(edit tx, http.caller_of_staff(@staff))
+}
+
 fn Biologist.is_admin(self) -> Bool { @staff.id.token_hash is none }
 
 // ## Tables

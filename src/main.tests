@@ -1125,13 +1125,18 @@ test "moving them back takes along the other beach's own sightings" {
   })
 }
 
-// Starts a move of beach 3 to beach 2 that stalls for a second once it has added its entries, and
-// meanwhile does something else.
-fn move_stalled_by(meanwhile: fn()) -> Reply {
+// Starts a move of beach 3 to beach 2 that stalls once it has added its entries, and meanwhile
+// does something else.
+fn move_stalled_by(meanwhile: fn(), stall: Duration = 1s) -> Reply {
   replies = tasks.map_index(3, i => {
     wait(100ms * i)
-    if i == 1 { return some(move_sightings(admin(), 3, 2)) }
-    if i == 0 { hold_lock("select from beach where id = 2 for update", 1s) } else { meanwhile() }
+    if i == 1 { return some(move_sightings(admin().with_timeout(1m), 3, 2)) }
+    if i == 0 {
+      hold_lock("select from beach where id = 2 for update", stall)
+    } else {
+      meanwhile()
+    }
+
     none
   })
 
@@ -1179,6 +1184,40 @@ test "two opposite moves take turns, and don't swap their sightings" {
     report_split_beach(ana)
     reply = move_stalled_by(() => expect has_moved(move_sightings(admin(), 2, 3), 3))
     expect has_moved(reply, 2) and listed_ids("beach_id=3") == [1, 2, 3]
+  })
+}
+
+test "a move that waited for its turn is dated when it got it" {
+  with_gandoca_twice(ana => {
+    report_split_beach(ana)
+    _ = move_stalled_by(() => expect has_moved(move_sightings(admin(), 1, 3), 1))
+    expect ana.get("/sightings/4").text_at("corrections.0.at").starts_with("2027-03-01T09:00:01")
+  })
+}
+
+test "a move isn't begun if its token was replaced while it waited for its turn" {
+  with_gandoca_twice(ana => {
+    report_split_beach(ana)
+    bea = add_account("bea", :biologist)
+    _ = move_stalled_by(() => {
+      statuses = tasks.map_index(2, i => {
+        wait(100ms * i)
+        if i == 0 { move_sightings(bea, 1, 3).status() } else { ask_for_token(admin(), 3).status() }
+      })
+
+      expect statuses == [401, 201]
+    })
+
+    expect listed_ids("beach_id=1") == [4]
+  })
+}
+
+test "a batch that waits 30 seconds for a move is refused, and the move goes on" {
+  with_gandoca_twice(ana => {
+    report_split_beach(ana)
+    patient = admin().with_timeout(1m)
+    reply = move_stalled_by(() => expect send_batch(patient, [wording("D1")]).status() == 503, 40s)
+    expect has_moved(reply, 2) and listed_ids("tag=D1") == []
   })
 }
 
@@ -1787,8 +1826,11 @@ fn leaves_room_for_changes(client: TestClient, path: Str) -> Bool {
 fn hold_lock(statement: Sql, time: Duration) {
   with db.Pool = db.new_pool(), db.Db = test_db.of_scene() {
     db.transaction_no_retry(tx => {
-      _ = tx.execute_and_count(db.unchecked(statement))
-      wait(time)
+      // A transaction that's idle for 3 s is ended.
+      for _ in 0..time.seconds() {
+        _ = tx.execute_and_count(db.unchecked(statement))
+        wait(1s)
+      }
     })
   }
 }

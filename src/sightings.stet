@@ -189,9 +189,8 @@ fn correct(biologist: Biologist, edit tx: Tx, id: Int, new: NewCorrection) -> Si
 data Move is Json { to_beach_id: Int, reason: Reason }
 data MoveResult is Json { moved: Int }
 
-// A large move takes seconds, so at the usual level it would lose to the night's reports on every
-// try. It locks the sightings that it moves instead, and a report that it doesn't see comes after
-// it.
+// A large move takes seconds, so if it were serializable it would lose to the night's reports on
+// every try. It locks the sightings that it moves instead, and later reports stay where they are.
 fn move_sightings(biologist: Biologist, id: Int, move: Move) -> MoveResult {
   db.read_committed(tx => {
     if not is_beach(edit tx, biologist.member(), id) { fail error.not_found() }
@@ -201,6 +200,8 @@ fn move_sightings(biologist: Biologist, id: Int, move: Move) -> MoveResult {
 
     // Otherwise two opposite moves could swap their sightings, or one could deadlock with a batch.
     tx.execute("select pg_advisory_xact_lock({batch_lock})")
+    biologist.check_token(edit tx)
+
     ids = lock_sightings_at(edit tx, biologist, id)
     correct_beaches(edit tx, biologist, ids, move)
     MoveResult { moved: ids.size }
@@ -222,7 +223,7 @@ fn correct_beaches(edit tx: Tx, biologist: Biologist, ids: [Int], move: Move) {
   tx.execute("""
     insert into {access.own_corrections(biologist)}
       (sighting_id, corrected_by, corrected_at, reason, was)
-    select id, {caller.account_id}, now(), {move.reason},
+    select id, {caller.account_id}, statement_timestamp(), {move.reason},
       row(beach_id, nested_on, shell_cm, tags, flippers)::wording
     from {access.sightings(caller)} where id = any({ids})
     """)
