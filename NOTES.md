@@ -70,7 +70,8 @@ And these hold too:
 - A move corrects the beach of every sighting that's at one beach, and nothing else. Each gains one
   entry in its corrections, and one that's set aside stays so. The beaches may be any distance
   apart. Neither is changed, and the emptied one still takes reports.
-- A move's reason is checked as a correction's is, even if there's nothing to move.
+- A move's reason is checked as a correction's is, even if there's nothing to move. A bad reason gets
+  400 even if the beach is unknown.
 - The worklist proposes an edit of the kind `sides`, `tag` or `length` exactly when it wouldn't be
   refused, and after it alone none of that history's sightings would be in a flagged turtle. The
   history may split, and a sighting may go back to its own first wording.

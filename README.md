@@ -70,6 +70,27 @@ send that back as a correction. A sighting owns its first wording and its presen
 of either changes nothing, and reloading a logbook brings no slip back. A correction to a wording
 that another sighting owns, even one that's set aside, gets 409 with the code `already_reported`.
 
+## Moving one beach's sightings to another
+If a beach was entered twice, move one entry's sightings to the other. Going on from above:
+
+    api /beaches --json '{"name": "Playa Gandoca", "coast": "caribbean", "latitude": 9.59, "longitude": -82.6}'
+    api /sightings --json '{"beach_id": 3, "nested_on": "2002-07-01", "tags": [{"tag": "B1", "flipper": "front_left"}]}'
+
+    api /beaches/3/move-sightings --json '{"to_beach_id": 2, "reason": "entered twice"}'   # {"moved":1}
+    api '/statistics/returns?beach_id=2'   # one return, of 2 years
+
+Every sighting at the beach moves, even one that's set aside, and gains an entry in its
+`corrections`. The emptied beach is still listed and still takes reports, so tell the patrols which
+to use. A report that arrives during the move stays there, until you send the move again.
+
+**Moving them back would take along the other beach's own sightings,** so check both ids first. To
+undo a move, send each moved sighting's last `was` back as a correction.
+
+If one nesting was reported at both beaches, its wording would have two owners. The move then
+changes nothing, and gets 409 with the code `already_reported` and the id of the first such
+sighting. Setting that copy aside isn't enough, since it would still move. Set it aside, correct it
+to a wording that's free at both beaches, such as one with another length, and send the move again.
+
 ## Routes
 Each but `GET /healthz` needs a bearer token. A list has `items`, and a `next` to pass as `after` if
 there are more. It also takes a `limit`.
@@ -81,6 +102,7 @@ there are more. It also takes a `limit`.
 | `POST /accounts/:id/token` | biologist | Gives the account a new token, and ends its last. Only the admin can for a biologist, and nobody can for account 1 |
 | `GET /beaches` | both | Lists the beaches |
 | `POST /beaches`, `PUT /beaches/:id` | biologist | Adds or corrects one. Its `coast` is `caribbean` or `pacific` |
+| `POST /beaches/:id/move-sightings` | biologist | Moves all of its sightings to `to_beach_id`, with a `reason`, and says how many it `moved` |
 | `POST /sightings` | both | Records one. A `flipper` is `front_left`, `front_right`, `rear_left` or `rear_right` |
 | `POST /sightings/batch` | biologist | Records up to 1,000 `sightings`, all or none |
 | `GET /sightings`, `GET /sightings/:id` | both | Shows reports, by `beach_id`, `tag` or `is_set_aside` |
@@ -194,6 +216,9 @@ Account 1 can't have a stored token, and no other can be recorded as having issu
   setting it aside or restoring it changes that one alone. After each such step, the server's
   turtles, conflicts, suspects, statistics, corrections and worklist are compared with plain models.
   It's also tried with races, crashes and lost replies.
+- That a move changes the beach of all of one beach's sightings and nothing else, and that one that's
+  refused or cut short changes nothing. It's compared with the same models, and tried in the same
+  ways. test/large_move.py, which needs `psql`, moves 20,000 with a crash, and while reports arrive.
 - That each proposal is accepted and clears its history when it's sent, and that reading the
   worklist changes nothing.
 - That a volunteer can't change what a biologist decides by any route, and that no reply to someone
@@ -218,6 +243,12 @@ With 500,000 sightings, one turtle takes a few milliseconds if `DATABASE_URL` en
 The statistics, and each page of `GET /turtles`, read the whole survey, which takes about a second
 and 300 MB. So does each page of the worklist. With a slip in 2.5% of the sightings, a page of 100
 takes about 1.2 times as long as one of `GET /turtles`.
+
+Moving 20,000 sightings takes about 9 seconds, or 20 if each has 16 tags, and the time grows in
+proportion. **The limit on a move is ten minutes.** 500,000 with one tag took four, and 100,000 with
+16 tags took two. Past the limit it gets 503, and has moved all of them or none, so look at the
+beach. Reads and new reports go on meanwhile. Other moves wait for it. So do batches, changes to the
+sightings that are moving and reports of their new wordings, which get 503 after 30 seconds.
 
 A made-up chain of 200 retaggings, whose codes are all alike, can have thousands of proposals and
 take up to a second. More than about thirty of those on one page get 504, so ask for a smaller
