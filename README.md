@@ -216,9 +216,10 @@ Account 1 can't have a stored token, and no other can be recorded as having issu
   setting it aside or restoring it changes that one alone. After each such step, the server's
   turtles, conflicts, suspects, statistics, corrections and worklist are compared with plain models.
   It's also tried with races, crashes and lost replies.
-- That a move changes the beach of all of one beach's sightings and nothing else, and that one that's
-  refused or cut short changes nothing. It's compared with the same models, and tried in the same
-  ways. test/large_move.py, which needs `psql`, moves 20,000 with a crash, and while reports arrive.
+- That a move changes the beach of all of one beach's sightings and nothing else, and that one
+  that's refused or cut short changes nothing. It's compared with the same models, and tried in the
+  same ways. test/large_move.py, which needs `psql`, moves 20,000 with a crash, and while reports
+  arrive.
 - That each proposal is accepted and clears its history when it's sent, and that reading the
   worklist changes nothing.
 - That a volunteer can't change what a biologist decides by any route, and that no reply to someone
