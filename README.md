@@ -167,38 +167,45 @@ A page has up to 500 conflicts, or its `limit`. If it `has_more_conflicts`, pass
 `after`. Its suspects are counted from its own conflicts, but `clears_history` covers every page.
 
 ## What's proved, and what's tested
-**Proved,** of the sightings that the code is given, and for requests that get an answer:
+**Proved,** of the sightings that the database gives, and for requests that get an answer:
 - Each sighting is in exactly one history. Two are in the same one exactly when a chain of shared
   tags joins them. The two routes for one turtle reply about all the sightings that they read.
-- A history is flagged exactly when two of its sightings break a rule in the table above. The
-  conflicts on a page are real, and one that's due is only left out if the page is full and has a
-  `next`. They're found in order, with none twice and none skipped. Copying that order into the
-  reply, and writing and reading `next`, are only tested. So are the distance and the days between
-  two sightings, and which reasons a conflict is given.
+- A history is flagged exactly when two of its sightings break a rule in the table of conflicts.
+- Every conflict on a page is real. They're found in order, with none twice and none skipped, and a
+  page only stops short of the last if it's full and has a `next`.
 - A conflict's `resolved_by` has a sighting exactly when removing it alone would resolve that
-  conflict. On any page that has a conflict, a sighting is a suspect that `clears_history` exactly
-  when no turtle would be flagged without it. Both hold of the ids in the reply.
-- The suspects are counted and ranked as described above. Copying their order, `resolves`, `is_link`
-  and `has_more_conflicts` into the reply is only tested.
+  conflict.
+- On any page that has a conflict, a sighting is a suspect that `clears_history` exactly when
+  removing it alone would leave no part of that history flagged.
+- The suspects are counted and ranked as described above.
 - The edits that are found for a flagged history are exactly those in the table of kinds that would
   leave none of its sightings in a flagged turtle. None brings in a tag from outside the history.
-  Leaving out those that would be refused, their order, the limit of 200 and copying them into the
-  reply are only tested.
 - Each female counts once in each season in which she was seen, and as `flagged` too if she is.
-- A flagged history adds no return, and any other adds each of its own exactly once. None is of more
-  than 70 years. The total, the list of intervals and `flagged_left_out` are exact, and the mean is
-  right to the nearest hundredth. Both statistics routes reply with these figures, for all that they
-  read and what was asked for.
-- The same reports give the same turtles, flags and statistics, whatever their order and their ids.
-  That turtles' names don't change either is only tested.
-- Every route but `GET /healthz` asks for a token, and for a biologist's unless the table above says
-  "both". Finding a token's owner and role is only tested.
-- The check before a change to an account passes the admin, and passes another biologist exactly if
-  the role is `volunteer`. Telling who is the admin, and that each route makes that check with the
-  account's own role, are only tested.
+- A flagged history adds no return, and any other adds each of its own exactly once. A return is a
+  gap of 183 days or more between one sighting and the next, and none is of more than 70 years.
+- The number of returns, the list of intervals and `flagged_left_out` are exact, and the mean is
+  right to the nearest hundredth.
+- Both statistics routes reply with those figures, from all the sightings that they read, and for
+  the `beach_id` and `first_month` that were asked for.
+- The same sightings give the same turtles, flags and statistics, whatever their order and their
+  ids. That the turtles get the same names is only tested.
+- Every route but `GET /healthz` asks for a token, and for a biologist's unless the table of routes
+  says "both". Finding a token's owner and role is only tested.
+- The check on changing an account lets the admin change any, and another biologist just a
+  volunteer's. Telling who is the admin, and that each route makes that check with the account's own
+  role, are only tested.
 
 The proofs begin once the database's rows have been made into sightings, and stop at the writing of
-JSON.
+JSON. So they don't cover storing, correcting or moving a sighting, or setting one aside. The rules
+above also rest on these jobs, which are only tested:
+- Reading "ab-123" and "AB 123" as one tag, and working out the distance and the days between two
+  sightings.
+- Putting every flagged turtle on the worklist, and in `GET /turtles?is_flagged=true`.
+- Leaving out the edits that would be refused, or whose history has more than 200 sightings, and
+  putting the rest in order in the reply.
+- Giving a conflict its `reasons`, and writing and reading a page's `next`.
+- Copying `resolves`, `is_link`, `has_more_conflicts` and the order of the conflicts and suspects
+  into the reply.
 
 **Checked on every read:** that the database gave no sighting that's set aside, and that those it
 gave for a tag are one turtle, which has worn that tag.
