@@ -1116,6 +1116,56 @@ test "a move is refused whole while another sighting owns a wording that it woul
   })
 }
 
+data ShownCopy is Json { sighting_id: Int, owner_id: Int, owner_is_set_aside: Bool }
+
+fn copies_in(refused: Reply) -> List<(Int, Int, Bool)> {
+  expect is_already_reported(refused)
+  json.decode<List<ShownCopy>>(refused.json_at("copies"))
+    .map(it => (it.sighting_id, it.owner_id, it.owner_is_set_aside))
+}
+
+fn report_in_2010(client: TestClient, seen: [(Str, Int)]) {
+  report_all(client, seen.map(((tag, beach_id)) => wording(tag, "2010-07-01", beach_id)))
+}
+
+test "a move lists the accepted copies, and leaves behind those that are set aside" {
+  with_gandoca_twice(ana => {
+    report_in_2010(ana, [("A1", 2), ("A1", 3), ("B1", 3), ("C1", 2), ("C1", 3), ("D1", 3)])
+    for id in [1, 6] { _ = set_aside(admin(), id) }
+    before = stored_rows()
+    expect copies_in(move_sightings(admin(), 3, 2)) == [(2, 1, true), (5, 4, false)]
+    expect stored_rows() == before
+
+    fifth = set_aside(admin(), 5)
+    expect move_sightings(admin(), 3, 2).json_at("copies")
+      == `[{"sighting_id":2,"owner_id":1,"owner_is_set_aside":true}]`
+
+    _ = restore(admin(), 1)
+    second = set_aside(admin(), 2)
+    expect move_sightings(admin(), 3, 2).body == `{"moved":2,"left_behind":2}`
+    expect listed_ids("beach_id=2") == [1, 3, 4, 6] and listed_ids("is_set_aside=true") == [2, 5, 6]
+    expect ana.get("/sightings?beach_id=3").json_at("items") == "[{second.body},{fifth.body}]"
+    expect females("beach_id=2") == [(2010, 3)] and females("beach_id=3") == []
+
+    expect move_sightings(admin(), 3, 2).body == `{"moved":0,"left_behind":2}`
+    again = ana.post("/sightings", wording("A1", "2010-07-01", 3))
+    expect again.status() == 200 and again.int_at("id") == 2
+  })
+}
+
+test "a sighting is a copy if another's first wording is in its way, but not if its own is" {
+  with_gandoca_twice(ana => {
+    report_in_2010(ana, [("E1", 2), ("E1", 3), ("F1", 2)])
+    _ = correct(admin(), 1, wording("E7", "2010-07-01", 2))
+    _ = correct(admin(), 3, wording("F1", "2010-07-01", 3))
+    expect copies_in(move_sightings(admin(), 3, 2)) == [(2, 1, false)]
+
+    _ = set_aside(admin(), 2)
+    expect move_sightings(admin(), 3, 2).body == `{"moved":1,"left_behind":1}`
+    expect listed_ids("beach_id=2") == [1, 3]
+  })
+}
+
 test "moving them back takes along the other beach's own sightings" {
   with_gandoca_twice(ana => {
     report_split_beach(ana)
