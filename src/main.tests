@@ -965,8 +965,8 @@ fn move_sightings(client: TestClient, from: Int, to: Int, reason: Str = "entered
   client.post("/beaches/{from}/move-sightings", move_body(to, reason))
 }
 
-fn has_moved(reply: Reply, count: Int) -> Bool {
-  reply.status() == 200 and reply.body == "\{\"moved\":{count}}"
+fn has_moved(reply: Reply, count: Int, left_behind: Int = 0) -> Bool {
+  reply.status() == 200 and reply.body == "\{\"moved\":{count},\"left_behind\":{left_behind}}"
 }
 
 // Each season, with its number of females.
@@ -2117,6 +2117,36 @@ test "each proposal that's due is listed, and clears its history when it's sent"
   })
 }
 
+test "getting past a move's 409 as README.md says loses no nesting, and adds none" (seed: Int) {
+  set_time_limit(5m)
+  var rng = random.new(seed)
+  with_server(() => {
+    var book = Logbook.begin()
+    for _ in 0..10 {
+      book.report(samples.seen(0, "T{rng.below(4)}", beach: Beach.all[rng.below(2)]))
+      one = book.pick(Pick(rng.below(12)))
+      match rng.below(4) {
+        0 | 1 => book.set_aside(one.id)
+        2 => book.correct(one.id, Sighting { ..one, shell_cm: 100 })
+        else => {}
+      }
+    }
+
+    nested = tags_in(book.accepted())
+    for (copy_id, owner_id, owner_is_set_aside) in book.move_sightings(2, 1) {
+      if owner_is_set_aside { book.restore(owner_id) }
+      book.set_aside(copy_id)
+    }
+
+    counted = listed_ids("is_set_aside=false")
+    expect book.move_sightings(2, 1) == []
+    expect listed_ids("is_set_aside=false") == counted
+    expect listed_ids("is_set_aside=false&beach_id=1") == counted
+    expect names(admin().get("/turtles")) == nested
+    book.expect_sightings()
+  })
+}
+
 fn Logbook.begin() -> Logbook {
   for beach in Beach.all {
     expect admin().post("/beaches", beach_body(beach, beach)).status() == 201
@@ -2130,16 +2160,17 @@ fn Logbook.set_aside(edit self, id: Int) {
   @aside.add(id)
 }
 
+fn Logbook.restore(edit self, id: Int) {
+  expect restore(admin(), id).status() == 200
+  _ = @aside.swap_remove(id)
+}
+
 fn Logbook.take_step(edit self, step: Step, seed: Int) {
   match step {
     :report_more => for one in samples.random_survey(seed).first_items(3) { @report(one) }
     :resend(pick) => for one in @wordings_of(@pick(pick).id) { @send(one) }
     :set_aside(pick) => @set_aside(@pick(pick).id)
-    :restore(pick) => {
-      id = @aside.keys().get(pick % max(@aside.size, 1)) else @pick(pick).id
-      expect restore(admin(), id).status() == 200
-      _ = @aside.swap_remove(id)
-    }
+    :restore(pick) => @restore(@aside.keys().get(pick % max(@aside.size, 1)) else @pick(pick).id)
     :correct(pick) => for one in samples.random_survey(seed).first_items(1) {
       @correct(@pick(pick).id, as_sent(one))
     }
@@ -2150,7 +2181,7 @@ fn Logbook.take_step(edit self, step: Step, seed: Int) {
       expect admin().put("/beaches/{Int(beach) + 1}", beach_body(beach, to)).status() == 200
       @sites[Int(beach)] = samples.site_of(to)
     }
-    :move_sightings(from, to) => @move_sightings(@pick(from).beach_id, Int(to) + 1)
+    :move_sightings(from, to) => _ = @move_sightings(@pick(from).beach_id, Int(to) + 1)
     :crash => {
       kill()
       start([])
@@ -2190,20 +2221,38 @@ fn Logbook.correct(edit self, id: Int, sent: Sighting) {
   }
 }
 
-fn Logbook.move_sightings(edit self, from: Int, to: Int) {
+// Returns the copies that it was refused for, as `copies_in` does.
+fn Logbook.move_sightings(edit self, from: Int, to: Int) -> List<(Int, Int, Bool)> {
   reply = move_sightings(admin(), from, to)
-  moving = @reports.filter(one => one.beach_id == from)
   if from == to {
     expect reply.status() == 400
-  } else if moving.any(one => (@owner_of(Sighting { ..one, beach_id: to }) else one.id) != one.id) {
-    expect is_already_reported(reply)
-  } else {
-    expect has_moved(reply, moving.size)
-    @earlier.extend(moving)
-    for edit one in @reports {
-      if one.beach_id == from { one.beach_id = to }
+    return []
+  }
+
+  var moving = List<Sighting>(), copies = List<(Int, Int, Bool)>(), left_behind = 0
+  for one in @reports.filter(it => it.beach_id == from) {
+    owner = @owner_of(Sighting { ..one, beach_id: to }) else one.id
+    if owner == one.id {
+      moving.push(one)
+    } else if @aside.has(one.id) {
+      left_behind += 1
+    } else {
+      copies.push((one.id, owner, @aside.has(owner)))
     }
   }
+
+  if not copies.is_empty() {
+    expect copies_in(reply) == copies
+    return copies
+  }
+
+  expect has_moved(reply, moving.size, left_behind)
+  @earlier.extend(moving)
+  for edit one in @reports {
+    if moving.has(one) { one.beach_id = to }
+  }
+
+  []
 }
 
 // From its first to its present one.
