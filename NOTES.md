@@ -1,10 +1,7 @@
 # Notes
 
 ## Open questions about the spec
-- What should a move do with a sighting that was reported at both beaches? The ticket moves every
-  sighting, but that one's wording would then have two owners, against rule 13. For now the whole
-  move gets 409, and a biologist has to correct the copy first. Setting it aside isn't enough.
-  Leaving such copies behind would save that work, but wouldn't empty the beach.
+None.
 
 ## Rules that must always hold
 1. Every accepted sighting belongs to exactly one turtle.
@@ -33,6 +30,7 @@
 15. After a move, turtles, flags and statistics are just what they'd be if the moved sightings had
     first been reported at the other beach.
 16. A move that's refused, or cut short by a crash, changes nothing.
+17. A move never changes which sightings count.
 
 ## Other rules
 The owner has settled these:
@@ -67,9 +65,12 @@ And these hold too:
 - A correction's reason is checked as for setting aside, and its report as a new one is. One to the
   present wording gets 200 and adds no entry. A sighting that's set aside can be corrected, and
   stays set aside.
-- A move corrects the beach of every sighting that's at one beach, and nothing else. Each gains one
-  entry in its corrections, and one that's set aside stays so. The beaches may be any distance
-  apart. Neither is changed, and the emptied one still takes reports.
+- A move corrects the beach of the sightings at one beach, and nothing else. Each gains one entry in
+  its corrections, and one that's set aside stays so. The beaches may be any distance apart. Neither
+  is changed, and the emptied one still takes reports.
+- A sighting is a copy if another owns the wording that a move would give it. One that's set aside
+  stays behind, unchanged, and any that's accepted gets the whole move 409. That goes for a copy
+  that a report or a correction makes during the move too.
 - A move's reason is checked as a correction's is, even if there's nothing to move. A bad reason gets
   400 even if the beach is unknown.
 - The worklist proposes an edit of the kind `sides`, `tag` or `length` exactly when it wouldn't be

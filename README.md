@@ -76,20 +76,28 @@ If a beach was entered twice, move one entry's sightings to the other. Going on 
     api /beaches --json '{"name": "Playa Gandoca", "coast": "caribbean", "latitude": 9.59, "longitude": -82.6}'
     api /sightings --json '{"beach_id": 3, "nested_on": "2002-07-01", "tags": [{"tag": "B1", "flipper": "front_left"}]}'
 
-    api /beaches/3/move-sightings --json '{"to_beach_id": 2, "reason": "entered twice"}'   # {"moved":1}
+    api /beaches/3/move-sightings --json '{"to_beach_id": 2, "reason": "entered twice"}'
+    # {"moved":1,"left_behind":0}
     api '/statistics/returns?beach_id=2'   # one return, of 2 years
 
-Every sighting at the beach moves, even one that's set aside, and gains an entry in its
-`corrections`. The emptied beach is still listed and still takes reports, so tell the patrols which
-to use. A report that arrives during the move stays there, until you send the move again.
+Every sighting at the beach that isn't a copy moves, even one that's set aside, and gains an entry
+in its `corrections`. The emptied beach is still listed and still takes reports, so tell the patrols
+which to use. A report that arrives during the move stays there, until you send the move again.
 
 **Moving them back would take along the other beach's own sightings,** so check both ids first. To
 undo a move, send each moved sighting's last `was` back as a correction.
 
-If one nesting was reported at both beaches, its wording would have two owners. The move then
-changes nothing, and gets 409 with the code `already_reported` and the id of the first such
-sighting. Setting that copy aside isn't enough, since it would still move. Set it aside, correct it
-to a wording that's free at both beaches, such as one with another length, and send the move again.
+A sighting is a *copy* if another owns the wording that the move would give it, as when one nesting
+was reported at both beaches. A copy that's set aside stays where it is, unchanged, and `left_behind`
+counts those. If any copy is accepted, the move changes nothing, and gets 409 with the code
+`already_reported`. Its `copies` lists the first 1,000 accepted ones by id, each with its
+`sighting_id`, `owner_id` and `owner_is_set_aside`. **Leave one of each pair accepted:**
+1. If `owner_is_set_aside`, restore the owner, or the nesting would no longer count.
+2. Set the copy aside.
+3. When you've done that for each, send the move again.
+
+An owner that has been corrected may only own the wording as its first, so check it against the
+logbook. If the copy is another nesting, restore it after the move, and it counts at its old beach.
 
 ## Routes
 Each but `GET /healthz` needs a bearer token. A list has `items`, and a `next` to pass as `after` if
@@ -102,7 +110,7 @@ there are more. It also takes a `limit`.
 | `POST /accounts/:id/token` | biologist | Gives the account a new token, and ends its last. Only the admin can for a biologist, and nobody can for account 1 |
 | `GET /beaches` | both | Lists the beaches |
 | `POST /beaches`, `PUT /beaches/:id` | biologist | Adds or corrects one. Its `coast` is `caribbean` or `pacific` |
-| `POST /beaches/:id/move-sightings` | biologist | Moves all of its sightings to `to_beach_id`, with a `reason`, and says how many it `moved` |
+| `POST /beaches/:id/move-sightings` | biologist | Moves its sightings to `to_beach_id`, with a `reason`, and says how many it `moved` and `left_behind` |
 | `POST /sightings` | both | Records one. A `flipper` is `front_left`, `front_right`, `rear_left` or `rear_right` |
 | `POST /sightings/batch` | biologist | Records up to 1,000 `sightings`, all or none |
 | `GET /sightings`, `GET /sightings/:id` | both | Shows reports, by `beach_id`, `tag` or `is_set_aside` |
@@ -223,10 +231,10 @@ Account 1 can't have a stored token, and no other can be recorded as having issu
   setting it aside or restoring it changes that one alone. After each such step, the server's
   turtles, conflicts, suspects, statistics, corrections and worklist are compared with plain models.
   It's also tried with races, crashes and lost replies.
-- That a move changes the beach of all of one beach's sightings and nothing else, and that one
-  that's refused or cut short changes nothing. It's compared with the same models, and tried in the
-  same ways. test/large_move.py, which needs `psql`, moves 20,000 with a crash, and while reports
-  arrive.
+- That a move changes the beach of all of one beach's sightings but the copies, and nothing else,
+  and that one that's refused or cut short changes nothing. It's compared with the same models, and
+  tried in the same ways. test/large_move.py, which needs `psql`, moves 20,000 with a crash, and
+  while reports arrive.
 - That each proposal is accepted and clears its history when it's sent, and that reading the
   worklist changes nothing.
 - That a volunteer can't change what a biologist decides by any route, and that no reply to someone

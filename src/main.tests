@@ -1089,7 +1089,7 @@ test "a move that's refused changes nothing" {
   })
 }
 
-test "a move is refused whole while another sighting owns a wording that it would give" {
+test "a move is refused whole while an accepted sighting is a copy" {
   with_gandoca_twice(ana => {
     report_all(
       ana,
@@ -1098,9 +1098,8 @@ test "a move is refused whole while another sighting owns a wording that it woul
       ),
     )
 
-    match each("both count", "the copy is set aside", "the other is", "the other is corrected") {
-      "the copy is set aside" => expect set_aside(admin(), 2).status() == 200
-      "the other is" => expect set_aside(admin(), 4).status() == 200
+    match each("both count", "the other is set aside", "the other is corrected") {
+      "the other is set aside" => expect set_aside(admin(), 4).status() == 200
       "the other is corrected" => expect correct(admin(), 4, wording("B2")).status() == 200
       else => {}
     }
@@ -1166,6 +1165,24 @@ test "a sighting is a copy if another's first wording is in its way, but not if 
   })
 }
 
+test "a move lists the first 1,000 accepted copies, and counts all that it leaves behind" {
+  rows: Sql = """
+    insert into beach (name, coast, latitude, longitude)
+    select unnest(array['Tortuguero', 'Gandoca', 'Playa Gandoca']), 'caribbean', 9.59, -82.6;
+    insert into sighting (beach_id, nested_on, tags, flippers, reported_by)
+    select beach_id, '2000-07-01', array['A' || number], array['front_left'], 1
+    from generate_series(2, 3) beach_id, generate_series(1, 1002) number order by beach_id, number
+    """
+  with_old_database([rows], () => {
+    _ = set_aside(admin(), 1003)
+    expect copies_in(move_sightings(admin(), 3, 2))
+      == List.filled_by(1000, at => (1004 + at, 2 + at, false))
+
+    expect refusal_of("{set_aside_by} 1 where beach_id = 3") is none
+    expect has_moved(move_sightings(admin(), 3, 2), 0, left_behind: 1002)
+  })
+}
+
 test "moving them back takes along the other beach's own sightings" {
   with_gandoca_twice(ana => {
     report_split_beach(ana)
@@ -1199,6 +1216,32 @@ test "a report is taken while its beach is being moved, and stays there" {
     reply = move_stalled_by(() => report_all(ana.with_timeout(100ms), [wording("D1", beach_id: 3)]))
     expect has_moved(reply, 2) and listed_ids("beach_id=3") == [5]
     expect ana.get("/sightings/5").json_at("corrections") == "[]"
+  })
+}
+
+test "a report that makes a copy during a move is noticed as an earlier one would be" {
+  with_gandoca_twice(ana => {
+    report_split_beach(ana)
+    is_set_aside = each(false, true)
+    if is_set_aside { _ = set_aside(admin(), 3) }
+
+    // The move has looked for copies by the time that it waits to add its entries.
+    replies = tasks.map_index(3, i => {
+      wait(100ms * i)
+      match i {
+        0 => hold_lock("lock table correction in share mode", 1s)
+        1 => return some(move_sightings(admin(), 3, 2))
+        else => report_all(ana, [wording("B1", "2013-07-05", 2)])
+      }
+
+      none
+    })
+
+    reply = replies[1] else panic("that's the move")
+    expect if is_set_aside { has_moved(reply, 1, 1) } else { copies_in(reply) == [(3, 5, false)] }
+    expect listed_ids("beach_id=3") == if is_set_aside { [3] } else { [2, 3] }
+    expect ana.get("/sightings/2").int_at("corrections.size") == if is_set_aside { 1 } else { 0 }
+    expect ana.get("/sightings/3").json_at("corrections") == "[]"
   })
 }
 
@@ -1346,7 +1389,9 @@ test "of moves, reports and corrections sent at once, each leaves just its own e
       } else if kind == 3 {
         expect listed_ids("is_set_aside=true").has(from)
       } else if kind >= 4 {
-        expect has_moved(replies[i], made.size)
+        left_behind = replies[i].int_at("left_behind")
+        expect has_moved(replies[i], made.size, left_behind)
+        expect left_behind <= listed_ids("is_set_aside=true").size
         for change in made {
           expect change.was.beach_id == from and change.became.tags == change.was.tags
           expect change.became.beach_id == (from + kind - 4) % 3 + 1

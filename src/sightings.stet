@@ -187,25 +187,45 @@ fn correct(biologist: Biologist, edit tx: Tx, id: Int, new: NewCorrection) -> Si
 }
 
 data Move is Json { to_beach_id: Int, reason: Reason }
-data MoveResult is Json { moved: Int }
+data MoveResult is Json { moved: Int, left_behind: Int }
 
 // A large move takes seconds, so if it were serializable it would lose to the night's reports on
 // every try. It locks the sightings that it moves instead, and later reports stay where they are.
-fn move_sightings(biologist: Biologist, id: Int, move: Move) -> MoveResult {
-  db.read_committed(tx => {
-    if not is_beach(edit tx, biologist.member(), id) { fail error.not_found() }
-    if move.to_beach_id == id or not is_beach(edit tx, biologist.member(), move.to_beach_id) {
-      fail error.with_field(error.bad_request("isn't another known beach"), "to_beach_id")
+fn move_sightings(biologist: Biologist, id: Int, move: Move) -> http.Response {
+  loop {
+    return db.read_committed(tx => try_move(edit tx, biologist, id, move)) catch NewCopy(_) {
+      continue
     }
+  }
+}
 
-    // Otherwise two opposite moves could swap their sightings, or one could deadlock with a batch.
-    tx.execute("select pg_advisory_xact_lock({batch_lock})")
-    biologist.check_token(edit tx)
+fn try_move(edit tx: Tx, biologist: Biologist, id: Int, move: Move) -> http.Response {
+  caller = biologist.member()
+  if not is_beach(edit tx, caller, id) { fail error.not_found() }
+  if move.to_beach_id == id or not is_beach(edit tx, caller, move.to_beach_id) {
+    fail error.with_field(error.bad_request("isn't another known beach"), "to_beach_id")
+  }
 
-    ids = lock_sightings_at(edit tx, biologist, id)
-    correct_beaches(edit tx, biologist, ids, move)
-    MoveResult { moved: ids.size }
-  })
+  // Otherwise two opposite moves could swap their sightings, or one could deadlock with a batch.
+  tx.execute("select pg_advisory_xact_lock({batch_lock})")
+  biologist.check_token(edit tx)
+
+  ids = lock_sightings_at(edit tx, biologist, id)
+  copies = copies_among(caller, ids, move.to_beach_id)
+  accepted = tx.page<CopyRow>(copies.where("not is_set_aside"), "sighting_id", db.PageRequest {
+    limit: most_copies_listed,
+  }).items
+
+  if not accepted.is_empty() { return refuse_copies(accepted) }
+
+  staying = Set.of(
+    row.required(
+      tx.one<Ids>("select array(select sighting_id from {copies} where is_set_aside) as ids")
+    ).ids
+  )
+  moving = ids.filter(one => not staying.has(one))
+  correct_beaches(edit tx, biologist, moving, move)
+  http.json(200, json.encode(MoveResult { moved: moving.size, left_behind: staying.size }))
 }
 
 data Ids is Row { ids: List<Int> }
@@ -217,6 +237,58 @@ fn lock_sightings_at(edit tx: Tx, biologist: Biologist, beach_id: Int) -> List<I
       where beach_id = {beach_id} for no key update) as ids
     """)).ids
 }
+
+// A sighting is a copy if another owns the wording that a move would give it.
+data CopyRow is Row {
+  sighting_id: Int,
+  is_set_aside: Bool,
+  owner_id: Int,
+  owner_is_set_aside: Bool,
+}
+
+// Each `offset 0` keeps a lookup from being turned into a join, which could scan a table for each
+// sighting if Postgres thought that there were few.
+fn copies_among(caller: Member, ids: [Int], to_beach_id: Int) -> sql.Rows<CopyRow> {
+  """
+    select seen.id as sighting_id, seen.set_aside_at is not null as is_set_aside,
+      owned.sighting_id as owner_id, other.set_aside_at is not null as owner_is_set_aside
+    from (select * from {access.sightings(caller)} where id = any({ids})) seen,
+      lateral (
+        select sighting_id from {access.wording_owners(caller)}
+        where wording
+          = row({to_beach_id}, seen.nested_on, seen.shell_cm, seen.tags, seen.flippers)::wording
+        offset 0) owned,
+      lateral (
+        select set_aside_at from {access.sightings(caller)} where id = owned.sighting_id
+        offset 0) other
+    where owned.sighting_id <> seen.id
+    """
+}
+
+const most_copies_listed = 1000
+
+data CopyView is Json { sighting_id: Int, owner_id: Int, owner_is_set_aside: Bool }
+data CopiesRefusal is Json { error: Text, code: Text, copies: List<CopyView> }
+
+fn refuse_copies(copies: [CopyRow]) -> http.Response {
+  require not copies.is_empty()
+
+  refusal = CopiesRefusal {
+    error: "Another sighting owns the wording that sighting {copies[0].sighting_id} would have.",
+    code: "already_reported",
+    copies: copies.map(one => CopyView {
+      sighting_id: one.sighting_id,
+      owner_id: one.owner_id,
+      owner_is_set_aside: one.owner_is_set_aside,
+    }),
+  }
+
+  http.json(409, json.encode(refusal))
+}
+
+// A report or a correction made a copy after the move had looked for them, so it has to start
+// again.
+type NewCopy {}
 
 fn correct_beaches(edit tx: Tx, biologist: Biologist, ids: [Int], move: Move) {
   caller = biologist.member()
@@ -233,16 +305,7 @@ fn correct_beaches(edit tx: Tx, biologist: Biologist, ids: [Int], move: Move) {
     update {access.sightings_to_review(biologist)}
     set beach_id = {move.to_beach_id} where id = any({ids})
     """)
-  if changed == ids.size { return }
-
-  skipped = row.required(tx.one<Int>("""
-    select id from {access.sightings(caller)}
-    where id = any({ids}) and beach_id <> {move.to_beach_id} order by id limit 1
-    """))
-  fail error.conflict(
-    "Another sighting owns the wording that sighting {skipped} would have.",
-    code: "already_reported",
-  )
+  if changed != ids.size { fail NewCopy {} }
 }
 
 fn find_sighting(edit tx: Tx, biologist: Biologist, id: Int) -> SightingRow {
