@@ -1826,6 +1826,39 @@ test "statistics can be for one beach, and a season can begin in any month" {
   })
 }
 
+// ## Names in a query
+
+fn refuses_name(reply: Reply, name: Str) -> Bool {
+  reply.status() == 400
+    and reply.text_at("field") == name
+    and reply.text_at("error").starts_with(name)
+}
+
+test "a misspelled filter is refused, and doesn't give the whole survey's figures" {
+  with_gandoca_twice(ana => {
+    report_in_2010(ana, [("G1", 1), ("H1", 3)])
+    expect females("beach_id=3") == [(2010, 1)]
+    for (path, name) in [
+      ("/statistics/females?beach=3", "beach"),
+      ("/statistics/females?beach_id=3&first_mouth=7", "first_mouth"),
+      ("/sightings?beach=3", "beach"),
+      ("/turtles?flagged=true", "flagged"),
+      ("/turtles/G1?limit=1", "limit"),
+    ] {
+      expect refuses_name(admin().get(path), name)
+    }
+
+    before = stored_rows()
+    dry_run = admin().post("/beaches/3/move-sightings?dry_run=true", move_body(2))
+    expect refuses_name(dry_run, "dry_run") and stored_rows() == before
+
+    expect ana.get("/statistics/females?beach=3").status() == 403
+    expect anonymous().get("/statistics/females?beach=3").status() == 401
+    expect anonymous().get("/healthz?x=1").status() == 200
+    expect has_moved(move_sightings(admin(), 3, 2), 1)
+  })
+}
+
 // ## The whole server
 
 test "nothing is shown without signing in, and a volunteer can't use a biologist's routes" {
