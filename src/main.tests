@@ -1859,6 +1859,93 @@ test "a misspelled filter is refused, and doesn't give the whole survey's figure
   })
 }
 
+// From README.md.
+fn names_taken_by(method: Str, path: Str) -> List<Text> {
+  match "{method} {path}" {
+    "GET /accounts" | "GET /beaches" | "GET /worklist" => ["after", "limit"]
+    "GET /sightings" => ["after", "limit", "beach_id", "tag", "is_set_aside"]
+    "GET /turtles" => ["after", "limit", "is_flagged"]
+    "GET /turtles/A1/conflicts" => ["after", "limit"]
+    "GET /statistics/females" => ["beach_id", "first_month"]
+    "GET /statistics/returns" => ["beach_id"]
+    else => []
+  }
+}
+
+// No name takes the value "?", so a route that doesn't refuse it has ignored the name.
+test "no route ignores a name in its query, or refuses one that it takes" {
+  set_time_limit(5m)
+  with_beaches(ana => {
+    for tags in ["A1", "B1"] { _ = send_report(ana, tags) }
+    before = stored_rows()
+    all_names =
+      Set.of(sample_requests().flat_map(((method, path, _)) => names_taken_by(method, path)))
+    for (method, path, body) in sample_requests() {
+      if path == "/accounts/1/token" { continue }  // It gets 403, which the next test covers.
+      for name in all_names.keys() + ["x", "Limit", "limit[]", "id", "reason"] {
+        refused = admin().call(method, "{path}?{name.percent_encode()}=%3F", body)
+        is_taken = names_taken_by(method, path).has(name)
+        expect refused.status() == 400 and refused.contains(name)
+        expect refused.contains("isn't a query name") != is_taken
+      }
+    }
+
+    expect stored_rows() == before
+  })
+}
+
+test "a name that a route doesn't take comes after each 401 and 403, and before a 404" {
+  with_beaches(_ => {
+    client = match each("a stranger", "a volunteer", "a biologist") {
+      "a stranger" => anonymous()
+      "a volunteer" => add_account("beto", :volunteer)
+      else => add_account("bea", :biologist)
+    }
+
+    more: List<(Str, Str, Text)> = [
+      ("POST", "/accounts/3/token", `{}`),
+      ("POST", "/accounts/99/token", `{}`),
+      ("GET", "/sightings/99", `{}`),
+    ]
+    for (method, path, body) in sample_requests() + more {
+      refused = client.call(method, "{path}?x=1", body)
+      status = client.call(method, path, body).status()
+      if status is 401 | 403 {
+        expect refused.status() == status
+      } else {
+        expect refuses_name(refused, "x")
+      }
+    }
+  })
+}
+
+test "a query's names are read as the filters read them, however they're written" {
+  with_gandoca_twice(ana => {
+    report_in_2010(ana, [("G1", 1), ("H1", 3)])
+    for query in ["beach%5Fid=3", "&beach_id=3&&", "first_month=1&%62each_id=3"] {
+      expect females(query) == [(2010, 1)]
+    }
+
+    for (query, name) in [
+      ("beach", "beach"),
+      ("beach=", "beach"),
+      ("beach_id+=3", "beach_id "),
+      ("beach_id%3D3", "beach_id=3"),
+      ("?beach_id=3", "?beach_id"),
+      ("beach_id=x&b=3&c=4", "b"),
+    ] {
+      expect refuses_name(admin().get("/statistics/females?{query}"), name)
+    }
+
+    for query in ["=3", "%FF=3", "%=3", "%00=3", "first_month=1;beach_id=3"] {
+      expect admin().get("/statistics/females?{query}").status() == 400
+    }
+
+    expect admin().call("HEAD", "/sightings?beach_id=3", "").status() == 200
+    expect admin().call("HEAD", "/sightings?beach=3", "").status() == 400
+  })
+}
+
 // ## The whole server
 
 test "nothing is shown without signing in, and a volunteer can't use a biologist's routes" {
@@ -1891,38 +1978,42 @@ fn stored_rows() -> List<List<Text?>> {
     """)
 }
 
+// A method, a path and a body for each route that needs a token. They expect ana's account, two
+// beaches, and sightings of A1 and B1.
+fn sample_requests() -> List<(Str, Str, Text)> {
+  [
+    ("GET", "/accounts", `{}`),
+    ("POST", "/accounts", `{"name":"carlos","role":"biologist"}`),
+    ("POST", "/accounts/1/token", `{}`),
+    ("POST", "/accounts", `{"name":"carlos","role":"volunteer"}`),
+    ("POST", "/accounts/2/token", `{}`),
+    ("GET", "/beaches", `{}`),
+    ("POST", "/beaches", jalova),
+    ("PUT", "/beaches/1", jalova),
+    ("POST", "/beaches/1/move-sightings", move_body(2)),
+    ("POST", "/sightings", report_body("C1")),
+    ("POST", "/sightings/batch", "\{\"sightings\":[{report_body("C1")}]}"),
+    ("GET", "/sightings", `{}`),
+    ("GET", "/sightings/1", `{}`),
+    ("PUT", "/sightings/1/set-aside", `{"reason":"misread"}`),
+    ("DELETE", "/sightings/2/set-aside", `{}`),
+    ("POST", "/sightings/1/corrections", "\{\"reason\":\"misread\",\"report\":{wording("C1")}}"),
+    ("GET", "/turtles", `{}`),
+    ("GET", "/turtles/A1", `{}`),
+    ("GET", "/turtles/A1/conflicts", `{}`),
+    ("GET", "/statistics/females", `{}`),
+    ("GET", "/statistics/returns", `{}`),
+    ("GET", "/worklist", `{}`),
+  ]
+}
+
 test "once a token has ended, no request that was begun with it reads or changes anything" {
   with_beaches(ana => {
     for tags in ["A1", "B1"] { _ = send_report(ana, tags) }
     _ = set_aside(admin(), 2)
     bea_id = admin().post("/accounts", `{"name":"bea","role":"biologist"}`).int_at("id")
     before = stored_rows()
-    requests: List<(Str, Str, Text)> = [
-      ("GET", "/accounts", `{}`),
-      ("POST", "/accounts", `{"name":"carlos","role":"biologist"}`),
-      ("POST", "/accounts/1/token", `{}`),
-      ("POST", "/accounts", `{"name":"carlos","role":"volunteer"}`),
-      ("POST", "/accounts/2/token", `{}`),
-      ("GET", "/beaches", `{}`),
-      ("POST", "/beaches", jalova),
-      ("PUT", "/beaches/1", jalova),
-      ("POST", "/beaches/1/move-sightings", move_body(2)),
-      ("POST", "/sightings", report_body("C1")),
-      ("POST", "/sightings/batch", "\{\"sightings\":[{report_body("C1")}]}"),
-      ("GET", "/sightings", `{}`),
-      ("GET", "/sightings/1", `{}`),
-      ("PUT", "/sightings/1/set-aside", `{"reason":"misread"}`),
-      ("DELETE", "/sightings/2/set-aside", `{}`),
-      ("POST", "/sightings/1/corrections", "\{\"reason\":\"misread\",\"report\":{wording("C1")}}"),
-      ("GET", "/turtles", `{}`),
-      ("GET", "/turtles/A1", `{}`),
-      ("GET", "/turtles/A1/conflicts", `{}`),
-      ("GET", "/statistics/females", `{}`),
-      ("GET", "/statistics/returns", `{}`),
-      ("GET", "/worklist", `{}`),
-    ]
-
-    let_in = requests.filter(((method, path, body)) => {
+    let_in = sample_requests().filter(((method, path, body)) => {
       bea = with_token("bea", admin().post("/accounts/{bea_id}/token", "").text_at("token"))
       send_while_shut_out(bea, bea_id, method, path, body).status() != 401
     })
