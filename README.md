@@ -101,7 +101,8 @@ logbook. If the copy is another nesting, restore it after the move, and it count
 
 ## Routes
 Each but `GET /healthz` needs a bearer token. A list has `items`, and a `next` to pass as `after` if
-there are more. It also takes a `limit`.
+there are more. It also takes a `limit`. On each but `GET /healthz`, a query name that the route
+doesn't take gets 400, with that name as its `field`, and changes nothing. 401 and 403 come first.
 
 | Route | Who | What it does |
 |-|-|-|
@@ -241,6 +242,7 @@ Account 1 can't have a stored token, and no other can be recorded as having issu
   who isn't signed in depends on a beach or a sighting.
 - That a request is refused if its token is replaced while it's arriving. `stet check` refuses a
   route that takes one of the library's callers, which skip that second look.
+- That no route ignores a name in its query.
 - That no route lets a biologist other than the admin change a biologist's account, and that the list
   of accounts says who issued each token.
 - That no new name is blank or looks like another, even if they're sent at once. The database itself

@@ -10,9 +10,11 @@ import server/db { Tx }
 import server/http { SignedIn, Staff }
 import server/tables
 import server/verbs
+import ./query
 
 // ## Callers
-// A handler takes a Member if any volunteer may call it, and a Biologist otherwise.
+// A handler takes a Member if any volunteer may call it, and a Biologist otherwise. Each
+// refuses a query name that the route doesn't take, once no 401 or 403 is due.
 
 // In order of rank, since the library knows a role by its number.
 pub type Role = volunteer | biologist
@@ -61,14 +63,17 @@ fn check_token(edit tx: Tx, caller: SignedIn<Login>) {
   }
 }
 
+pub data Asked { request: http.Request }
+
 // A volunteer or a biologist.
 pub check Member { pub readonly account_id: Int }
 
 pub Member is verbs.Caller<Login> {
   checks = ["token"]
 
-  fn admit(take by: SignedIn<Login>, _: (), edit tx: Tx) -> Member {
+  fn admit(take by: SignedIn<Login>, asked: Asked, edit tx: Tx) -> Member {
     check_token(edit tx, by)
+    query.check_names(asked.request)
     Member { account_id: by.id.account_id }
   }
 }
@@ -78,9 +83,22 @@ pub check Biologist { staff: Staff<Login> }
 pub Biologist is verbs.Caller<Login> {
   checks = ["token"]
 
-  fn admit(take by: Staff<Login>, _: (), edit tx: Tx) -> Biologist {
+  fn admit(take by: Staff<Login>, asked: Asked, edit tx: Tx) -> Biologist {
     check_token(edit tx, http.caller_of_staff(by))
+    query.check_names(asked.request)
     Biologist { staff: by }
+  }
+}
+
+// A biologist who asks to change an account. That may get 403 yet, so the handler checks the query.
+pub check Manager { pub readonly biologist: Biologist }
+
+pub Manager is verbs.Caller<Login> {
+  checks = ["token"]
+
+  fn admit(take by: Staff<Login>, _: (), edit tx: Tx) -> Manager {
+    check_token(edit tx, http.caller_of_staff(by))
+    Manager { biologist: Biologist { staff: by } }
   }
 }
 
