@@ -1549,6 +1549,55 @@ test "the next page of conflicts keeps its place as the history changes, or is r
   })
 }
 
+fn pairs_in(page: Reply) -> List<(Int, Int)> {
+  json.decode<List<ShownConflict>>(page.json_at("conflicts"))
+    .map(it => (it.sightings[0], it.sightings[1]))
+}
+
+fn page_after(page: Reply, limit: Int) -> Reply {
+  admin().get("/turtles/A1/conflicts?limit={limit}&after={page.text_at("next")}")
+}
+
+fn says_start_again(reply: Reply) -> Bool {
+  reply.status() == 400 and reply.text_at("field") == "after" and reply.contains("start again")
+}
+
+// Her conflicts are sightings 1 and 2, 3 and 4, and 5 and 6.
+fn report_three_conflicts(client: TestClient) {
+  for on in ["2001-07-01", "2004-07-01", "2007-07-01"] {
+    report_all(client, [wording("A1", on, 1), wording("A1", on, 2)])
+  }
+}
+
+test "correcting the last conflict to a later year doesn't hide her others" {
+  with_beaches(ana => {
+    report_three_conflicts(ana)
+    first = admin().get("/turtles/A1/conflicts?limit=1")
+    expect pairs_in(first) == [(1, 2)]
+
+    _ = correct(admin(), 2, wording("A1", "2010-07-01", 2))
+    expect says_start_again(page_after(first, 1))
+    expect pairs_in(admin().get("/turtles/A1/conflicts")) == [(3, 4), (5, 6)]
+  })
+}
+
+test "correcting the last conflict to an earlier year doesn't show another twice" {
+  with_beaches(ana => {
+    report_three_conflicts(ana)
+    first = admin().get("/turtles/A1/conflicts?limit=2")
+    expect pairs_in(first) == [(1, 2), (3, 4)]
+
+    _ = correct(admin(), 6, wording("A1", "2007-07-01", 2, shell_cm: "100"))
+    expect pairs_in(page_after(first, 2)) == [(5, 6)]
+
+    for id in [3, 4] {
+      _ = correct(admin(), id, wording("A1", "1998-07-01", id - 2))
+    }
+
+    expect says_start_again(page_after(first, 2))
+  })
+}
+
 test "however many conflicts a history has, its pages show each of them once" (seed: Int) {
   set_time_limit(5m)
   var rng = random.new(seed)
