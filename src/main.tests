@@ -1631,6 +1631,55 @@ test "however many conflicts a history has, its pages show each of them once" (s
   })
 }
 
+// There are few nights, so that many sightings share one.
+fn random_nesting(edit rng: random.Rng, tags: Str = "A1") -> Text {
+  on = "{2001 + rng.below(4)}-07-01"
+  wording(tags, on, 1 + rng.below(2), shell_cm: "{90 + rng.below(12)}")
+}
+
+test "whatever changes between pages, each conflict that lasts is shown once" (seed: Int) {
+  set_time_limit(5m)
+  var rng = random.new(seed)
+  with_beaches(ana => {
+    // Sighting 1 is never changed, so that the tag always finds her.
+    report_all(ana, List.filled_by(6, at => wording("A1", "{2001 + at / 2}-07-01", 1 + at % 2)))
+    for _ in 0..3 {
+      var lasting = pairs_in(admin().get("/turtles/A1/conflicts"))
+      limit = 1 + rng.below(3)
+      var page = admin().get("/turtles/A1/conflicts?limit={limit}"), shown = pairs_in(page)
+      while page.status() == 200 and page.json_at("has_more_conflicts") == "true" {
+        (earlier, later) = shown[shown.size - 1]
+        id = [earlier, later, 2 + rng.below(5), 2 + rng.below(5)][rng.below(4)]
+        is_changed = change_at_random(edit rng, id)
+        if is_changed { lasting.retain(pair => pair.0 != id and pair.1 != id) }
+
+        page = page_after(page, limit)
+        if page.status() == 200 {
+          shown.extend(pairs_in(page))
+        } else {
+          expect says_start_again(page) and is_changed and (id == earlier or id == later)
+        }
+      }
+
+      if page.status() == 200 { expect shown.filter(pair => lasting.has(pair)) == lasting }
+    }
+  })
+}
+
+// Says whether this sighting was changed. It may report another instead.
+fn change_at_random(edit rng: random.Rng, id: Int) -> Bool {
+  kind = if id == 1 { 0 } else { rng.below(8) }
+  reply = match kind {
+    0 => admin().post("/sightings", random_nesting(edit rng))
+    1 => restore(admin(), 2 + rng.below(5))
+    2 => set_aside(admin(), id)
+    3 => correct(admin(), id, random_nesting(edit rng, "B1"))
+    else => correct(admin(), id, random_nesting(edit rng))
+  }
+
+  kind >= 2 and reply.status() == 200
+}
+
 fn names(page: Reply) -> List<Text> {
   List.filled_by(page.int_at("items.size"), at => page.text_at("items.{at}.name"))
 }
