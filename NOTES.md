@@ -31,6 +31,8 @@ None.
     first been reported at the other beach.
 16. A move that's refused, or cut short by a crash, changes nothing.
 17. A move never changes which sightings count.
+18. Following `next` to the end without a 400 shows, exactly once, each conflict that a turtle had
+    throughout between two unchanged sightings.
 
 ## Other rules
 The owner has settled these:
@@ -83,8 +85,8 @@ And these hold too:
 - A beach is one point, in degrees to six decimal places, and distances are rounded down to whole
   kilometers. Correcting a beach changes the flags of all its sightings, old and new.
 - A history's conflicts are in order of the later sighting's date. `life_span` is the last of a
-  conflict's reasons. A page's `next` is refused once either sighting of its last conflict has left
-  that history.
+  conflict's reasons. A page's `next` is refused while either sighting of its last conflict is out
+  of that history, or has another date. So is an earlier release's, which has no dates.
 - A new name of a beach or an account loses the spaces at its ends, and then needs 1 to 100
   characters. It gets 409 with `name_taken` if it matches another's, ignoring spaces at the ends and
   the case of A to Z. A beach may change the case of its own name.

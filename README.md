@@ -175,6 +175,10 @@ check the logbook before setting one aside.
 A page has up to 500 conflicts, or its `limit`. If it `has_more_conflicts`, pass its `next` as
 `after`. Its suspects are counted from its own conflicts, but `clears_history` covers every page.
 
+You can mend what a page shows before you turn it. If a sighting of its last conflict then has
+another date, or has left the history, its `next` gets 400, so start again. Otherwise the pages go
+on, and show each conflict that lasts between two unchanged sightings exactly once.
+
 ## What's proved, and what's tested
 **Proved,** of the sightings that the database gives, and for requests that get an answer:
 - Each sighting is in exactly one history. Two are in the same one exactly when a chain of shared
@@ -212,7 +216,8 @@ above also rest on these jobs, which are only tested:
 - Putting every flagged turtle on the worklist, and in `GET /turtles?is_flagged=true`.
 - Leaving out the edits that would be refused, or whose history has more than 200 sightings, and
   putting the rest in order in the reply.
-- Giving a conflict its `reasons`, and writing and reading a page's `next`.
+- Giving a conflict its `reasons`, and writing and reading a page's `next`, so that it keeps its
+  place as the history changes.
 - Copying `resolves`, `is_link`, `has_more_conflicts` and the order of the conflicts and suspects
   into the reply.
 

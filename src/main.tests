@@ -1533,17 +1533,22 @@ test "the next page of conflicts keeps its place as the history changes, or is r
   with_beaches(ana => {
     for shell_cm in ["80", "100", "120"] { _ = send_report(ana, "A1", shell_cm: shell_cm) }
     first = admin().get("/turtles/A1/conflicts?limit=2")
-    expect first.json_at("conflicts.1.sightings") == "[1,3]" and first.text_at("next") == "1-3"
+    next = first.text_at("next")
+    expect first.json_at("conflicts.1.sightings") == "[1,3]" and next == "2000-07-01.1_2000-07-01.3"
 
     _ = send_report(ana, "A1", "1990-07-01")
-    second = admin().get("/turtles/A1/conflicts?after=1-3")
+    second = admin().get("/turtles/A1/conflicts?after={next}")
     expect second.int_at("conflicts.size") == 1
       and second.json_at("conflicts.0.sightings") == "[2,3]"
     expect second.json_at("has_more_conflicts") == "false" and not second.body.contains("next")
     expect second.json_at("suspects.0.clears_history") == "false"
 
     _ = set_aside(admin(), 1)
-    for query in ["after=1-3", "after=2", "after=2-", "after=a-b", "limit=0", "limit=501"] {
+    for after in [next, "2-3", "2", "2-", "a-b", "2000-07-01.2", "2000-07-01.2_", "a.b_c.d"] {
+      expect says_start_again(admin().get("/turtles/A1/conflicts?after={after}"))
+    }
+
+    for query in ["limit=0", "limit=501"] {
       expect admin().get("/turtles/A1/conflicts?{query}").status() == 400
     }
   })
@@ -2190,7 +2195,8 @@ fn set_up_patrol(name: Str) -> Customer {
   twin_id = biologist.post("/beaches", beach_named("Playa {name}")).int_at("id")
   expect send_report(volunteer, name, "2006-07-01", twin_id).status() == 201
   expect has_moved(move_sightings(biologist, twin_id, beach_id), 1)
-  expect biologist.get("/turtles/{name}/conflicts?after={ids[0]}-{ids[0]}").status() == 200
+  place = "2000-07-01.{ids[0]}"
+  expect biologist.get("/turtles/{name}/conflicts?after={place}_{place}").status() == 200
   Customer {
     people: [biologist, volunteer],
     refused: [

@@ -86,18 +86,23 @@ data DiagnosisView is Json {
 type ConflictCount = Int where 1 <= it <= 500
 data ConflictsQuery is http.Query { after: Text? = none, limit: ConflictCount = 500 }
 
-// A page's `next` is the ids in its last conflict, which keep their order as other sightings come
-// and go.
-fn ConflictView.cursor(self) -> Text { "{@sightings[0]}-{@sightings[1]}" }
+// A history is in order of date and then id, so a page's `next` has both for the sightings of its
+// last conflict. While those stand, every conflict between unchanged sightings stays on its side.
+fn cursor_of(turtle: History, last: Conflict) -> Text {
+  "{place_of(turtle.sightings[last.earlier])}_{place_of(turtle.sightings[last.later])}"
+}
+
+fn place_of(seen: Sighting) -> Text { "{seen.nested_on}.{seen.id}" }
 
 fn conflict_at(turtle: History, cursor: Str) -> Conflict? {
-  (earlier, later) = cursor.cut('-')
+  (earlier, later) = cursor.cut('_')
   Conflict { earlier: try position_of(turtle, earlier), later: try position_of(turtle, try later) }
 }
 
-fn position_of(turtle: History, written_id: Str) -> Size? {
-  id = try written_id.to_int()
-  turtle.sightings.find_where(seen => seen.id == id)
+fn position_of(turtle: History, place: Str) -> Size? {
+  (_, written_id) = place.cut('.')
+  id = try (try written_id).to_int()
+  turtle.sightings.find_where(seen => seen.id == id and place_of(seen) == place)
 }
 
 fn show_conflicts(
@@ -126,7 +131,7 @@ fn show_conflicts(
       error.check_field(
         "after",
         conflict_at(turtle, cursor),
-        "isn't in this history, so start again",
+        "isn't a place in this history as it is now, so start again",
       )
     } else {
       conflicts.start
@@ -183,7 +188,11 @@ fn DiagnosisView.of(turtle: History, most: ConflictCount, after: Conflict) -> Di
     }),
     conflicts: views,
     has_more_conflicts: found.has_more,
-    next: if found.has_more { views[views.size - 1].cursor() } else { none },
+    next: if found.has_more {
+      cursor_of(turtle, found.findings[views.size - 1].conflict)
+    } else {
+      none
+    },
   }
 }
 
