@@ -1314,6 +1314,38 @@ test "a batch that waits 30 seconds for a move is refused, and the move goes on"
   })
 }
 
+// Sends `count` requests during a move of sightings 2 and 3, and gives up on each after 2 seconds.
+// The patrols' requests then have to be answered at once.
+fn expect_patrols_go_on(patrol: TestClient, count: Size, send: fn(TestClient, Int)) {
+  reply = move_stalled_by(() => {
+    tasks.each_index(count, i => send(admin().with_timeout(2s), i))
+    hurried = patrol.with_timeout(500ms)
+    expect hurried.post("/sightings", wording("N1")).end is :status(201)
+    for path in ["/beaches", "/turtles/C1"] { expect hurried.get(path).end is :status(200) }
+  }, 5s)
+
+  expect has_moved(reply, 2)
+}
+
+test "the patrols go on while 50 repeats, batches or settings aside wait for a move" {
+  set_time_limit(5m)
+  kinds = each("repeats", "batches", "settings aside", "a mix")
+  with_gandoca_twice(ana => {
+    report_split_beach(ana)
+    expect_patrols_go_on(ana, 50, (client, i) => {
+      _ = match if kinds == "a mix" {
+        ["repeats", "batches", "settings aside"][i % 3]
+      } else {
+        kinds
+      } {
+        "repeats" => move_sightings(client, 3, 2)
+        "batches" => send_batch(client, [wording("W{i}")])
+        else => set_aside(client, 2 + i % 2)
+      }
+    })
+  })
+}
+
 test "a move that's cut short by a crash changes nothing" {
   with_gandoca_twice(ana => {
     report_split_beach(ana)
