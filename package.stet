@@ -14,3 +14,7 @@ limits src/main.stet
 
   // A read of any number of rows uses db.each_batch, which leaves most connections for other work.
   nobody may use db.all, db.Tx.all
+
+  // A change that waits for a lock mustn't keep its connection, so src/changes runs them all.
+  nobody may use verbs.Verbs.change
+  only src/changes may use db.transaction, db.read_committed

@@ -1194,10 +1194,10 @@ test "moving them back takes along the other beach's own sightings" {
 
 // Starts a move of beach 3 to beach 2 that stalls once it has added its entries, and meanwhile
 // does something else.
-fn move_stalled_by(meanwhile: fn(), stall: Duration = 1s) -> Reply {
+fn move_stalled_by(meanwhile: fn(), stall: Duration = 1s, by: TestClient = admin()) -> Reply {
   replies = tasks.map_index(3, i => {
     wait(100ms * i)
-    if i == 1 { return some(move_sightings(admin().with_timeout(1m), 3, 2)) }
+    if i == 1 { return some(move_sightings(by.with_timeout(1m), 3, 2)) }
     if i == 0 {
       hold_lock("select from beach where id = 2 for update", stall)
     } else {
@@ -1314,17 +1314,21 @@ test "a batch that waits 30 seconds for a move is refused, and the move goes on"
   })
 }
 
-// Sends `count` requests during a move of sightings 2 and 3, and gives up on each after 2 seconds.
-// The patrols' requests then have to be answered at once.
+// Sends `count` requests during a move of sightings 2 and 3 by account 3, and gives up on each
+// after 2 seconds. The patrols' requests then have to be answered at once.
 fn expect_patrols_go_on(patrol: TestClient, count: Size, send: fn(TestClient, Int)) {
-  reply = move_stalled_by(() => {
+  reply = move_stalled_by(stall: 5s, by: add_account("bea", :biologist), meanwhile: () => {
     tasks.each_index(count, i => send(admin().with_timeout(2s), i))
-    hurried = patrol.with_timeout(500ms)
-    expect hurried.post("/sightings", wording("N1")).end is :status(201)
-    for path in ["/beaches", "/turtles/C1"] { expect hurried.get(path).end is :status(200) }
-  }, 5s)
+    expect_quick_answers(patrol)
+  })
 
   expect has_moved(reply, 2)
+}
+
+fn expect_quick_answers(patrol: TestClient) {
+  hurried = patrol.with_timeout(500ms)
+  expect hurried.post("/sightings", wording("N1")).end is :status(201)
+  for path in ["/beaches", "/turtles/C1"] { expect hurried.get(path).end is :status(200) }
 }
 
 test "the patrols go on while 50 repeats, batches or settings aside wait for a move" {
@@ -1343,6 +1347,83 @@ test "the patrols go on while 50 repeats, batches or settings aside wait for a m
         else => set_aside(client, 2 + i % 2)
       }
     })
+  })
+}
+
+// Each way in which a change can need something that a move has locked.
+type Blocked =
+  | move
+  | batch
+  | set_aside
+  | restore
+  | correction
+  | correction_to_new_wording
+  | report_of_new_wording
+  | rename_of_beach
+  | token_of_mover
+
+fn Blocked.send(self, client: TestClient, number: Int) -> Reply {
+  match self {
+    :move => move_sightings(client, 3, 2)
+    :batch => send_batch(client, [wording("W{number}")])
+    :set_aside => set_aside(client, 2)
+    :restore => restore(client, 2)
+    :correction => correct(client, 3, wording("W{number}"))
+    :correction_to_new_wording => correct(client, 1, wording("B1", "2013-07-05", 2))
+    :report_of_new_wording => client.post("/sightings", wording("B1", "2013-07-05", 2))
+    :rename_of_beach => client.put("/beaches/2", beach_named("Gandoca {number}"))
+    :token_of_mover => ask_for_token(client, 3)
+  }
+}
+
+test "no kind of change that waits for a move holds up the patrols" {
+  set_time_limit(5m)
+  kind = each(Blocked.all)
+  with_gandoca_twice(ana => {
+    report_split_beach(ana)
+    expect_patrols_go_on(ana, 20, (client, i) => _ = kind.send(client, i))
+  })
+}
+
+// The server runs 512 requests at once. Each of these leaves a tag of its own, if it's done.
+test "of 600 changes that wait for a move, none holds up others, and each is done or gets 503" {
+  set_time_limit(5m)
+  kind = each(Blocked.batch, Blocked.correction)
+  with_gandoca_twice(ana => {
+    report_split_beach(ana)
+    reply = move_stalled_by(() => {
+      statuses = tasks.map_index(601, i => {
+        if i < 600 { return kind.send(admin().with_timeout(1m), i).status() }
+        wait(1s)
+        expect_quick_answers(ana)
+        set_aside(admin().with_timeout(500ms), 4).status()
+      })
+
+      expect statuses[600] == 200 and statuses[..600].has(200)
+      stored = json.encode(stored_rows())
+      for i, status in statuses[..600] {
+        expect status == if stored.contains("\{W{i}}") { 200 } else { 503 }
+      }
+    }, 2s)
+
+    expect has_moved(reply, 2)
+  })
+}
+
+// They wait for each other just as they do for a move.
+test "batches that wait for a slow one don't hold up the patrols, and are done in turn" {
+  with_gandoca_twice(ana => {
+    report_split_beach(ana)
+    tasks.each_index(22, i => {
+      wait(10ms * i)
+      match i {
+        0 => hold_lock("select from beach where id = 2 for update", 2s)
+        21 => expect_quick_answers(ana)
+        else => expect send_batch(admin(), [wording("W{i}", beach_id: 2)]).int_at("added") == 1
+      }
+    })
+
+    expect List.filled_by(20, at => listed_ids("tag=W{at + 1}")[0]).is_sorted()
   })
 }
 
