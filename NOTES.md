@@ -33,6 +33,7 @@ None.
 17. A move never changes which sightings count.
 18. Following `next` to the end without a 400 shows, exactly once, each conflict that a turtle had
     throughout between two unchanged sightings.
+19. However many requests are waiting for a move, reads and unrelated reports go on.
 
 ## Other rules
 The owner has settled these:
@@ -61,7 +62,9 @@ And these hold too:
 - A report of a wording that a sighting owns is that sighting, whoever sends it. It gets 200 and not
   201, and changes nothing. So any report can be sent again safely, and `idempotency-key` headers
   are ignored. A wording that a sighting only had between two corrections is free again.
-- Batches and moves are done one at a time, so each waits for any that's under way.
+- Batches and moves are done one at a time, so each waits for any that's under way. Other changes
+  that wait for a move are done within a few seconds of its end, in no set order. A request that's
+  waiting may still be done after its client has given up.
 - A sighting can't be deleted. It shows who last set it aside, when and why, until it's restored.
   Wherever it shows that, it shows its corrections too, to volunteers as well.
 - A correction's reason is checked as for setting aside, and its report as a new one is. One to the

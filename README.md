@@ -254,6 +254,8 @@ Account 1 can't have a stored token, and no other can be recorded as having issu
   only refuses an exact repeat.
 - That a database from an earlier release opens with its accounts, tokens, beaches and sightings.
 - That slow reads leave room for changes, and that overlapping batches don't deadlock.
+- That reads and unrelated reports go on while changes of any kind wait for a move.
+  slow/crowded_move.py tries it with a move of 100,000, and isn't part of the gate.
 - Turtles' names and lists of tags, the filtering and paging of lists, and the checks on a report,
   and that no request gets a 500.
 - test/decades.py checks the built program against a made-up population with planted misreadings.
@@ -270,8 +272,14 @@ takes about 1.2 times as long as one of `GET /turtles`.
 Moving 20,000 sightings takes about 9 seconds, or 20 if each has 16 tags, and the time grows in
 proportion. **The limit on a move is ten minutes.** 500,000 with one tag took four, and 100,000 with
 16 tags took two. Past the limit it gets 503, and has moved all of them or none, so look at the
-beach. Reads and new reports go on meanwhile. Other moves wait for it. So do batches, changes to the
-sightings that are moving and reports of their new wordings, which get 503 after 30 seconds.
+beach.
+
+Reads and unrelated reports go on during a move, however many requests are waiting for it. Other
+moves wait, within their own ten minutes. So do these, which get 503 after 30 seconds: batches,
+changes to the beach's sightings, reports of the wordings that it gives or frees, a new name for the
+beach that they go to, and a new token for whoever sent it. Each copy of the server has room for 200
+batches and moves, and 200 other changes that are waiting, and any more get 503. One that's refused
+while it waits has changed nothing. The log has a line with 55P03 each time that a change meets a lock.
 
 A made-up chain of 200 retaggings, whose codes are all alike, can have thousands of proposals and
 take up to a second. More than about thirty of those on one page get 504, so ask for a smaller

@@ -9,13 +9,14 @@ import server/owned
 import server/row
 import server/verbs { Verbs }
 import ./access { Biologist, Login, Manager, Role }
+import ./changes
 import ./naming { WrittenName }
 import ./query
 
 pub fn add_routes(edit router: http.Router<Login>) {
   router.read("GET /accounts", list_accounts)
-  router.change("POST /accounts", add_account)
-  router.change("POST /accounts/:id/token", replace_token)
+  changes.add(edit router, "POST /accounts", add_account)
+  changes.add(edit router, "POST /accounts/:id/token", replace_token)
 }
 
 data NewAccount is Json { name: WrittenName, role: Role }

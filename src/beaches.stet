@@ -8,13 +8,14 @@ import server/owned
 import server/row
 import server/verbs { Verbs }
 import ./access { Biologist, Login, Member }
+import ./changes
 import ./naming { WrittenName }
 import ./site { Coast, Latitude, Longitude }
 
 pub fn add_routes(edit router: http.Router<Login>) {
   router.read("GET /beaches", list_beaches)
-  router.change("POST /beaches", add_beach)
-  router.change("PUT /beaches/:id", correct_beach)
+  changes.add(edit router, "POST /beaches", add_beach)
+  changes.add(edit router, "PUT /beaches/:id", correct_beach)
 }
 
 data NewBeach is Json { name: WrittenName, coast: Coast, latitude: Latitude, longitude: Longitude }

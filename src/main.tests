@@ -1258,12 +1258,20 @@ test "a correction waits for a move of its sighting, and keeps the wording that 
 test "a move waits for a correction that's under way, and leaves the sighting where that put it" {
   with_gandoca_twice(ana => {
     report_split_beach(ana)
-    _ = tasks.map_index(3, i => {
-      wait(100ms * i)
-      match i {
-        0 => hold_lock("select from beach where id = 1 for update", 1s)
-        1 => expect correct(admin(), 3, wording("B2")).status() == 200
-        else => expect has_moved(move_sightings(admin(), 3, 2), 1)
+
+    // No lock can stall the route's own, so this does what that would, and is slow to commit.
+    correction: Sql = """
+      with entry as (
+        insert into correction (sighting_id, corrected_by, corrected_at, reason, was)
+        select id, 1, now(), 'misread', wording_of(sighting) from sighting where id = 3)
+      update sighting set beach_id = 1, tags = array['B2'] where id = 3
+      """
+    tasks.each_index(2, i => {
+      wait(200ms * i)
+      if i == 0 {
+        hold_lock(correction, 1s)
+      } else {
+        expect has_moved(move_sightings(admin(), 3, 2), 1)
       }
     })
 
@@ -1394,7 +1402,7 @@ test "of 600 changes that wait for a move, none holds up others, and each is don
     reply = move_stalled_by(() => {
       statuses = tasks.map_index(601, i => {
         if i < 600 { return kind.send(admin().with_timeout(1m), i).status() }
-        wait(1s)
+        wait(6s)  // A burst of 600 takes a few seconds on the simulated network.
         expect_quick_answers(ana)
         set_aside(admin().with_timeout(500ms), 4).status()
       })
@@ -1404,7 +1412,7 @@ test "of 600 changes that wait for a move, none holds up others, and each is don
       for i, status in statuses[..600] {
         expect status == if stored.contains("\{W{i}}") { 200 } else { 503 }
       }
-    }, 2s)
+    }, 8s)
 
     expect has_moved(reply, 2)
   })
@@ -1424,6 +1432,33 @@ test "batches that wait for a slow one don't hold up the patrols, and are done i
     })
 
     expect List.filled_by(20, at => listed_ids("tag=W{at + 1}")[0]).is_sorted()
+  })
+}
+
+test "a batch and a move wait for one that another copy of the server is running" {
+  with_gandoca_twice(ana => {
+    report_split_beach(ana)
+    before = stored_rows()
+    is_batch = each(true, false)
+    tasks.each_index(3, i => {
+      wait(300ms * i)
+      match i {
+        0 => hold_lock("select pg_advisory_xact_lock(1)", 1s)
+        1 => expect (if is_batch { Blocked.batch } else { :move }).send(admin(), 0).status() == 200
+        else => expect stored_rows() == before
+      }
+    })
+  })
+}
+
+test "a change that waits 30 seconds for a move is refused, and is never made" {
+  with_gandoca_twice(ana => {
+    report_split_beach(ana)
+    patient = admin().with_timeout(1m)
+    reply = move_stalled_by(() => expect correct(patient, 3, wording("B2")).status() == 503, 40s)
+    wait(1m)
+    expect has_moved(reply, 2) and listed_ids("tag=B2") == []
+    expect ana.get("/sightings/3").int_at("corrections.size") == 1
   })
 }
 

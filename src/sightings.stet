@@ -9,21 +9,22 @@ import server/owned
 import server/row
 import server/verbs { Verbs }
 import ./access { Biologist, Login, Member }
+import ./changes
 import ./report { Refusal, Report }
 import ./sighting { parse_tag }
 import ./sighting_rows { SightingRow, SightingView, Wording, with_corrections }
 
 pub fn add_routes(edit router: http.Router<Login>) {
-  router.change("POST /sightings", add_sighting)
-  router.with(http.Options { max_body: 2 << 20 }, group => {
-    group.change("POST /sightings/batch", add_batch)
+  changes.add(edit router, "POST /sightings", add_sighting)
+  router.with(http.Options { ..changes.limits, max_body: 2 << 20 }, group => {
+    group.write("POST /sightings/batch", add_batch)
   })
 
   router.read("GET /sightings", list_sightings)
   router.read("GET /sightings/:id", show_sighting)
-  router.change("PUT /sightings/:id/set-aside", set_aside)
-  router.change("DELETE /sightings/:id/set-aside", restore)
-  router.change("POST /sightings/:id/corrections", correct)
+  changes.add(edit router, "PUT /sightings/:id/set-aside", set_aside)
+  changes.add(edit router, "DELETE /sightings/:id/set-aside", restore)
+  changes.add(edit router, "POST /sightings/:id/corrections", correct)
   router.with(http.Options { time_limit: 10m }, group => {
     group.write("POST /beaches/:id/move-sightings", move_sightings)
   })
@@ -38,14 +39,12 @@ type Reports = List<Report> where it.size <= 1000
 data Batch is Json { sightings: Reports }
 data BatchResult is Json { ids: List<Int> = [], added: Int = 0 }
 
-const batch_lock = 1
-
 // For loading old logbooks. If one report is refused, none is recorded.
-fn add_batch(biologist: Biologist, edit tx: Tx, batch: Batch) -> BatchResult {
-  // Batches take turns, since two that had the same reports in different orders would deadlock.
-  tx.execute("select pg_advisory_xact_lock({batch_lock})")
+fn add_batch(biologist: Biologist, batch: Batch) -> BatchResult {
+  changes.run_batch(biologist, tx => record_all(edit tx, biologist.member(), batch))
+}
 
-  caller = biologist.member()
+fn record_all(edit tx: Tx, caller: Member, batch: Batch) -> BatchResult {
   var outcome = BatchResult {}
   for at, new in batch.sightings {
     recorded = record(edit tx, caller, new, path: "sightings[{at}].")
@@ -189,29 +188,30 @@ fn correct(biologist: Biologist, edit tx: Tx, id: Int, new: NewCorrection) -> Si
 data Move is Json { to_beach_id: Int, reason: Reason }
 data MoveResult is Json { moved: Int, left_behind: Int }
 
-// A large move takes seconds, so if it were serializable it would lose to the night's reports on
-// every try. It locks the sightings that it moves instead, and later reports stay where they are.
 fn move_sightings(biologist: Biologist, id: Int, move: Move) -> http.Response {
+  // No beach is ever deleted, so this needn't wait for a turn.
+  caller = biologist.member()
+  db.snapshot(tx => {
+    if not is_beach(edit tx, caller, id) { fail error.not_found() }
+    if move.to_beach_id == id or not is_beach(edit tx, caller, move.to_beach_id) {
+      fail error.with_field(error.bad_request("isn't another known beach"), "to_beach_id")
+    }
+  })
+
   loop {
-    return db.read_committed(tx => try_move(edit tx, biologist, id, move)) catch NewCopy(_) {
+    return changes.run_move(
+      biologist,
+      tx => try_move(edit tx, biologist, id, move),
+    ) catch NewCopy(_) {
       continue
     }
   }
 }
 
+// It locks the sightings that are at the beach now, and later reports stay where they are.
 fn try_move(edit tx: Tx, biologist: Biologist, id: Int, move: Move) -> http.Response {
-  caller = biologist.member()
-  if not is_beach(edit tx, caller, id) { fail error.not_found() }
-  if move.to_beach_id == id or not is_beach(edit tx, caller, move.to_beach_id) {
-    fail error.with_field(error.bad_request("isn't another known beach"), "to_beach_id")
-  }
-
-  // Otherwise two opposite moves could swap their sightings, or one could deadlock with a batch.
-  tx.execute("select pg_advisory_xact_lock({batch_lock})")
-  biologist.check_token(edit tx)
-
   ids = lock_sightings_at(edit tx, biologist, id)
-  copies = copies_among(caller, ids, move.to_beach_id)
+  copies = copies_among(biologist.member(), ids, move.to_beach_id)
   accepted = tx.page<CopyRow>(copies.where("not is_set_aside"), "sighting_id", db.PageRequest {
     limit: most_copies_listed,
   }).items

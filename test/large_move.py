@@ -6,10 +6,9 @@ Set SIZE for another number. This needs `psql`.
 import concurrent.futures
 import itertools
 import os
-import subprocess
 import time
 
-from service import call, report, running, started
+from service import call, psql, report, running, started
 
 SIZE = int(os.environ.get("SIZE", 20000))
 NESTINGS = f"""
@@ -17,11 +16,6 @@ NESTINGS = f"""
     select 3, '2010-07-01', array['T' || number], array['front_left'], 1
     from generate_series(1, {SIZE}) number
 """
-
-
-def psql(statement):
-    command = ["psql", "-XqAt", os.environ["DATABASE_URL"], "-c", statement]
-    return subprocess.run(command, check=True, capture_output=True, text=True).stdout.strip()
 
 
 def move(from_id, to_id):

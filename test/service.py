@@ -9,15 +9,20 @@ import urllib.request
 TOKEN = "the-admin-token-for-scripts"
 
 
-def call(method, path, body=None):
+def call(method, path, body=None, token=TOKEN, timeout=120):
     request = urllib.request.Request(
         os.environ["URL"] + path,
         method=method,
         data=None if body is None else json.dumps(body).encode(),
-        headers={"Authorization": f"Bearer {TOKEN}", "Content-Type": "application/json"},
+        headers={"Authorization": f"Bearer {token}", "Content-Type": "application/json"},
     )
-    with urllib.request.urlopen(request, timeout=120) as reply:
+    with urllib.request.urlopen(request, timeout=timeout) as reply:
         return json.load(reply)
+
+
+def psql(statement):
+    command = ["psql", "-XqAt", os.environ["DATABASE_URL"], "-c", statement]
+    return subprocess.run(command, check=True, capture_output=True, text=True).stdout.strip()
 
 
 def timed_get(path):
