@@ -240,7 +240,8 @@ Account 1 can't have a stored token, and no other can be recorded as having issu
 - That a move changes the beach of all of one beach's sightings but the copies, and nothing else,
   and that one that's refused or cut short changes nothing. It's compared with the same models, and
   tried in the same ways. test/large_move.py, which needs `psql`, moves 20,000 with a crash, and
-  while reports arrive.
+  while reports arrive. test/move_cost.py counts the rows that a move reads after many histories of
+  corrections, and slow/corrected_move.py times one.
 - That each proposal is accepted and clears its history when it's sent, and that reading the
   worklist changes nothing.
 - That a volunteer can't change what a biologist decides by any route, and that no reply to someone

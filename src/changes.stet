@@ -23,6 +23,13 @@ fn too_busy() -> error.Error {
   )
 }
 
+// A connection keeps the plans of triggers and foreign keys. So if any change let one scan a table
+// that's small now, a later move could scan it for each sighting. A scan that's still needed then
+// looks so costly that Postgres would compile it.
+fn plan_with_indexes(edit tx: Tx) {
+  tx.execute("select set_config('enable_seqscan', 'off', true), set_config('jit', 'off', true)")
+}
+
 // ## Short changes
 
 // Like the library's `change`, but one that meets a lock is rolled back, and tried again later.
@@ -35,6 +42,7 @@ pub fn add<W: verbs.Caller<Login>, A: record of Input, R: Reply>(
 
   router.with(limits, group => group.writes(route.planned, call => until_unlocked(() => {
     db.transaction(tx => {
+      plan_with_indexes(edit tx)
       tx.execute("select set_config('lock_timeout', '1ms', true)")
       caller =
         W.Tx.within(edit tx, lent => W.admit(call.verified(), call.inputs<W.Given>(), edit lent))
@@ -124,6 +132,7 @@ const turn_lock = 1
 
 // That one then waits for any that another copy is running.
 fn take_turn(edit tx: Tx, biologist: Biologist) {
+  plan_with_indexes(edit tx)
   tx.execute("select pg_advisory_xact_lock({turn_lock})")
   biologist.check_token(edit tx)
 }

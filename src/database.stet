@@ -216,5 +216,29 @@ pub Migrations is db.Schema {
       "sighting",
       "cardinality(new.tags) = (select count(distinct tag) from unnest(new.tags) tag)",
     ),
+
+    // The same rule, with a lookup that only `corrections_in_order` can serve. Asked for the latest
+    // by `order by id`, Postgres may walk back through every sighting's corrections instead.
+    db_rules.on_update(
+      "report_is_final_unless_was_is_kept",
+      "sighting",
+      """
+        (new.id, new.reported_by) = (old.id, old.reported_by)
+          and ((new.beach_id, new.nested_on, new.shell_cm, new.tags, new.flippers)
+              is not distinct from (old.beach_id, old.nested_on, old.shell_cm, old.tags, old.flippers)
+            or (select own.was
+                from (select id, was from correction where sighting_id = old.id offset 0) own
+                order by own.id desc limit 1)
+              = (old.beach_id, old.nested_on, old.shell_cm, old.tags, old.flippers)::wording)
+        """,
+    ),
+    db_rules.drop("report_is_final_unless_corrected"),
+
+    // A move gives each sighting one. If Postgres went by the few that were corrected before, it
+    // would scan the table for each sighting on a page.
+    db.step(
+      "expect_few_corrections_each",
+      "alter table correction alter sighting_id set (n_distinct = -1)",
+    ),
   ]
 }
