@@ -46,7 +46,11 @@ pub fn add<W: verbs.Caller<Login>, A: record of Input, R: Reply>(
       tx.execute("select set_config('lock_timeout', '1ms', true)")
       caller =
         W.Tx.within(edit tx, lent => W.admit(call.verified(), call.inputs<W.Given>(), edit lent))
-      handler(caller, edit tx, ..call.inputs<A>()).respond()
+      reply = handler(caller, edit tx, ..call.inputs<A>()).respond()
+
+      // The database's rules take locks too. If the commit met one, its outcome would be unknown.
+      tx.execute("set constraints all immediate")
+      reply
     })
   })))
 }

@@ -1462,6 +1462,21 @@ test "a change that waits 30 seconds for a move is refused, and is never made" {
   })
 }
 
+// Changes by one biologist take turns to check the database's rules, as do those to one sighting.
+test "a change that meets a lock as its rules are checked is tried again, and made once" {
+  with_gandoca_twice(ana => {
+    report_split_beach(ana)
+    tasks.each_index(3, i => {
+      wait(200ms * i)
+      match i {
+        0 => hold_lock("lock table st_rule_turns", 1s)
+        1 => expect correct(admin(), 3, wording("B2")).int_at("corrections.size") == 1
+        else => expect set_aside(admin(), 4).status() == 200
+      }
+    })
+  })
+}
+
 test "a move that's cut short by a crash changes nothing" {
   with_gandoca_twice(ana => {
     report_split_beach(ana)
