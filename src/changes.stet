@@ -78,10 +78,13 @@ fn until_unlocked(attempt: fn() -> http.Response fails error.Error) -> http.Resp
   ) else fail too_busy()
 }
 
-const lock_not_available: Str = "55P03"
+// Once in some thousands of times, Postgres reports a lock's timeout as a canceled statement.
+fn met_a_lock(failure: error.Error) -> Bool {
+  failure.code is "55P03" | "57014" and failure.had_no_effect()
+}
 
 fn pause_after(failure: error.Error, edit retries: backoff.Backoff) {
-  if failure.code != lock_not_available or not failure.had_no_effect() { fail failure }
+  if not met_a_lock(failure) { fail failure }
   if not retries.wait() { fail too_busy() }
 }
 

@@ -1477,6 +1477,24 @@ test "a change that meets a lock as its rules are checked is tried again, and ma
   })
 }
 
+test "a change is tried again if Postgres reports its wait for a lock as canceled" {
+  with_gandoca_twice(ana => {
+    statements: List<Sql> = [
+      "create sequence tries",
+      """
+        create function cancel_once() returns trigger language plpgsql as $$
+          begin
+            if nextval('tries') = 1 then raise query_canceled; end if;
+            return new;
+          end $$
+        """,
+      "create trigger cancel_once before insert on sighting for each row execute function cancel_once()",
+    ]
+    for statement in statements { expect refusal_of(statement) is none }
+    expect send_report(ana, "A1").status() == 201 and listed_ids("").size == 1
+  })
+}
+
 test "a move that's cut short by a crash changes nothing" {
   with_gandoca_twice(ana => {
     report_split_beach(ana)
