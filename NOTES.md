@@ -51,6 +51,8 @@ The owner has settled these:
 - With "Gandoca" and "gandoca" both stored, correcting the second to "GANDOCA" gets 409. It can keep
   the name that it has, or take one that's free.
 - Only U+0020 counts as a space at the ends of a name.
+- README.md's three limits on wordings and proposals stay.
+- A season of 183 days or more makes a return of 1 year.
 
 And these hold too:
 - A tag's code has 1 to 20 letters and digits. Case, spaces and hyphens are ignored, and leading
@@ -60,8 +62,8 @@ And these hold too:
 - Every sighting counts as a nesting, and its date is the one on which the patrol's night began.
 - A report is never refused for contradicting another.
 - A report of a wording that a sighting owns is that sighting, whoever sends it. It gets 200 and not
-  201, and changes nothing. So any report can be sent again safely, and `idempotency-key` headers
-  are ignored. A wording that a sighting only had between two corrections is free again.
+  201, and changes nothing. So a report can be retried safely, and `idempotency-key` headers are
+  ignored. A wording that a sighting only had between two corrections is free again.
 - Batches and moves are done one at a time, so each waits for any that's under way. Other changes
   that wait for a move are done within a few seconds of its end, in no set order. A request that's
   waiting may still be done after its client has given up.

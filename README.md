@@ -67,8 +67,17 @@ sightings would be in a flagged turtle. The history may split.
 A sighting's *wording* is its beach, date, length, tags and flippers, and only its present one
 counts. Its `corrections` have `by`, `at`, `reason`, and the wording that it `was`. To undo one,
 send that back as a correction. A sighting owns its first wording and its present one, so a report
-of either changes nothing, and reloading a logbook brings no slip back. A correction to a wording
-that another sighting owns, even one that's set aside, gets 409 with the code `already_reported`.
+of either changes nothing. A correction to a wording that another sighting owns, even one that's set
+aside, gets 409 with the code `already_reported`.
+
+Those rules have three limits:
+- **After a move, reloading a logbook that has a corrected sighting can add it again, slip and all.**
+  The sighting owns neither its misreading at the new beach, nor its corrected wording at the old.
+- **A real nesting that matches another's first wording is taken for that sighting.** If K101 was
+  corrected to K107, a report of the true K101 on that night and beach, with the same length and
+  flipper, gets 200 and isn't recorded.
+- **A proposal is a whole wording, so an old one undoes later changes,** such as a corrected date or
+  a move. Read the worklist again just before you send one.
 
 ## Moving one beach's sightings to another
 If a beach was entered twice, move one entry's sightings to the other. Going on from above:
@@ -278,9 +287,10 @@ beach.
 Reads and unrelated reports go on during a move, however many requests are waiting for it. Other
 moves wait, within their own ten minutes. So do these, which get 503 after 30 seconds: batches,
 changes to the beach's sightings, reports of the wordings that it gives or frees, a new name for the
-beach that they go to, and a new token for whoever sent it. Each copy of the server has room for 200
-batches and moves, and 200 other changes that are waiting, and any more get 503. One that's refused
-while it waits has changed nothing. The log has a line with 55P03 each time that a change meets a lock.
+beach that they go to, and a new token for whoever sent it. Other corrections and settings aside may
+wait while it commits. Each copy of the server has room for 200 batches and moves, and 200 other
+changes that are waiting, and any more get 503. One that's refused while it waits has changed
+nothing. The log has a line with 55P03 each time that a change meets a lock.
 
 A made-up chain of 200 retaggings, whose codes are all alike, can have thousands of proposals and
 take up to a second. More than about thirty of those on one page get 504, so ask for a smaller
