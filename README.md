@@ -71,8 +71,8 @@ of either changes nothing. A correction to a wording that another sighting owns,
 aside, gets 409 with the code `already_reported`.
 
 Those rules have three limits:
-- **After a move, reloading a logbook that has a corrected sighting can add it again, slip and all.**
-  The sighting owns neither its misreading at the new beach, nor its corrected wording at the old.
+- **After a move, reloading a logbook that has a corrected sighting can add it again,** slip and
+  all. It owns neither its misreading at the new beach, nor its corrected wording at the old.
 - **A real nesting that matches another's first wording is taken for that sighting.** If K101 was
   corrected to K107, a report of the true K101 on that night and beach, with the same length and
   flipper, gets 200 and isn't recorded.
@@ -97,9 +97,9 @@ which to use. A report that arrives during the move stays there, until you send 
 undo a move, send each moved sighting's last `was` back as a correction.
 
 A sighting is a *copy* if another owns the wording that the move would give it, as when one nesting
-was reported at both beaches. A copy that's set aside stays where it is, unchanged, and `left_behind`
-counts those. If any copy is accepted, the move changes nothing, and gets 409 with the code
-`already_reported`. Its `copies` lists the first 1,000 accepted ones by id, each with its
+was reported at both beaches. A copy that's set aside stays where it is, unchanged, and
+`left_behind` counts those. If any copy is accepted, the move changes nothing, and gets 409 with the
+code `already_reported`. Its `copies` lists the first 1,000 accepted ones by id, each with its
 `sighting_id`, `owner_id` and `owner_is_set_aside`. **Leave one of each pair accepted:**
 1. If `owner_is_set_aside`, restore the owner, or the nesting would no longer count.
 2. Set the copy aside.
