@@ -7,7 +7,8 @@ which single sighting to correct or set aside. It also counts nesting females an
 intervals.
 
 No turtle is stored. Turtles, flags and statistics are worked out from the sightings on each
-request. SPEC.md is the brief, and NOTES.md has the open questions and the smaller rules.
+request. A sighting is *accepted* if it's recorded and isn't set aside, and only those count.
+SPEC.md is the brief, and NOTES.md has the rules that must always hold and the smaller ones.
 
 ## Running it
 Build it with `stet release`, which writes the program to out/. It needs Postgres 14 or later, and
