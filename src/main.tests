@@ -14,7 +14,7 @@ import server/scenarios {
 import server/test_db
 import server/two_worlds
 import ./samples { Beach }
-import ./sighting { Reading, ShellLength, Sighting }
+import ./sighting { Flipper, Reading, ShellLength, Sighting }
 import ./site { Site }
 
 with scenarios
@@ -427,15 +427,48 @@ fn with_beaches(scene: fn(TestClient)) {
   })
 }
 
-// `tags` has a space between codes, and they're all on one flipper.
+// Its values are kept as they were written, so that a test can send one that's wrong.
+data ReportBody is Json {
+  beach_id: Int,
+  nested_on: Text,
+  shell_cm: json.RawJson,
+  tags: List<WrittenTag>,
+}
+
+data WrittenTag is Json { tag: Text, flipper: Flipper }
+
+// "A B/C" has A and B on the front left flipper, and C on the front right. Either side may be left
+// out.
 fn report_body(
   tags: Str,
   on: Str = "2000-07-01",
   beach_id: Int = 1,
   shell_cm: Str = "null",
 ) -> Text {
-  readings = tags.words().map(tag => "\{\"tag\":\"{tag}\",\"flipper\":\"front_left\"}").join(",")
-  "\{\"beach_id\":{beach_id},\"nested_on\":\"{on}\",\"shell_cm\":{shell_cm},\"tags\":[{readings}]}"
+  (left, right) = tags.cut('/')
+  json.encode(ReportBody {
+    beach_id,
+    nested_on: on,
+    shell_cm: json.RawJson.read_json(shell_cm) else panic("that isn't JSON"),
+    tags: left.words().map(tag => WrittenTag { tag, flipper: :front_left })
+      + (right else "").words().map(tag => WrittenTag { tag, flipper: :front_right }),
+  })
+}
+
+// The same, for one of the plain models' sightings.
+fn report_of(one: Sighting) -> Text {
+  json.encode(ReportBody {
+    beach_id: one.beach_id,
+    nested_on: "{one.nested_on}",
+    shell_cm: json.encode_raw(one.shell_cm),
+    tags: one.tags.map(reading => WrittenTag { tag: reading.tag, flipper: reading.flipper }),
+  })
+}
+
+// A reply has a report's tags in alphabetical order.
+fn as_shown(report: Str) -> Text {
+  sent = json.decode<ReportBody>(report)
+  json.encode(ReportBody { ..sent, tags: sent.tags.sorted_by(it => it.tag[..]) })
 }
 
 fn send_report(
@@ -721,16 +754,6 @@ test "reports that race each other and a setting aside end in the same turtles" 
 
 // ## Correcting a sighting
 
-// "A/B" has A on the front left flipper and B on the front right. Either may be left out.
-fn wording(tags: Str, on: Str = "2000-07-01", beach_id: Int = 1, shell_cm: Str = "null") -> Text {
-  (left, right) = tags.cut('/')
-  readings = [(left, "front_left"), (right else "", "front_right")]
-    .filter(((tag, _)) => tag != "")
-    .sorted()
-    .map(((tag, flipper)) => json.object().text("tag", tag).text("flipper", flipper).finish())
-  report_body("", on, beach_id, shell_cm).replace("[]", "[{readings.join(",")}]")
-}
-
 fn report_all(client: TestClient, reports: [Text]) {
   for report in reports { expect client.post("/sightings", report).status() == 201 }
 }
@@ -756,11 +779,11 @@ fn intervals(query: Str = "") -> Text {
 
 // Two females nest 144 km apart on one night, and sighting 3 misreads A12 as A22.
 fn report_wrong_digit(client: TestClient) {
-  report_all(client, [wording("A11/A12"), wording("A21/A22", beach_id: 2), as_misread()])
+  report_all(client, [report_body("A11/A12"), report_body("A21/A22", beach_id: 2), as_misread()])
 }
 
-fn as_misread() -> Text { wording("A11/A22", "2003-07-10") }
-fn as_in_logbook() -> Text { wording("A11/A12", "2003-07-10") }
+fn as_misread() -> Text { report_body("A11/A22", "2003-07-10") }
+fn as_in_logbook() -> Text { report_body("A11/A12", "2003-07-10") }
 
 test "a corrected sighting keeps its id and its reporter, and only its present wording counts" {
   with_beaches(ana => {
@@ -806,9 +829,9 @@ test "a sighting owns its first wording and its present one, and none between" {
 
 test "a sighting that's set aside can be corrected, and stays set aside" {
   with_beaches(ana => {
-    report_all(ana, ["2020-07-01", "2023-07-01", "1926-07-01"].map(on => wording("C1", on)))
+    report_all(ana, ["2020-07-01", "2023-07-01", "1926-07-01"].map(on => report_body("C1", on)))
     decided = set_aside(admin(), 3)
-    corrected = correct(admin(), 3, wording("C1", "2026-07-01", beach_id: 2))
+    corrected = correct(admin(), 3, report_body("C1", "2026-07-01", beach_id: 2))
     expect corrected.json_at("set_aside") == decided.json_at("set_aside")
     expect intervals() == `[{"years":3,"returns":1}]`
 
@@ -823,25 +846,25 @@ test "a sighting that's set aside can be corrected, and stays set aside" {
 
 test "a correction that's refused changes nothing" {
   with_beaches(ana => {
-    report_all(ana, [wording("D1/D2", "2010-07-01"), wording("D2/D1", "2010-07-01")])
+    report_all(ana, [report_body("D1/D2", "2010-07-01"), report_body("D2/D1", "2010-07-01")])
     _ = set_aside(admin(), 1)
     before = stored_rows()
-    expect is_already_reported(correct(admin(), 2, wording("D1/D2", "2010-07-01")))
+    expect is_already_reported(correct(admin(), 2, report_body("D1/D2", "2010-07-01")))
     for (field, refused) in [
-      ("reason", correct(admin(), 2, wording("D3"), " ")),
-      ("reason", correct(admin(), 2, wording("D3"), "x".repeat(1001))),
-      ("reason", correct(admin(), 2, wording("D2/D1", "2010-07-01"), "a\0")),
-      ("report.nested_on", correct(admin(), 2, wording("D3", "2027-03-02"))),
-      ("report.beach_id", correct(admin(), 2, wording("D3", beach_id: 3))),
-      ("report.tags", correct(admin(), 2, wording(""))),
-      ("report.tags", correct(admin(), 2, wording("D3/d-3"))),
+      ("reason", correct(admin(), 2, report_body("D3"), " ")),
+      ("reason", correct(admin(), 2, report_body("D3"), "x".repeat(1001))),
+      ("reason", correct(admin(), 2, report_body("D2/D1", "2010-07-01"), "a\0")),
+      ("report.nested_on", correct(admin(), 2, report_body("D3", "2027-03-02"))),
+      ("report.beach_id", correct(admin(), 2, report_body("D3", beach_id: 3))),
+      ("report.tags", correct(admin(), 2, report_body(""))),
+      ("report.tags", correct(admin(), 2, report_body("D3/d-3"))),
     ] {
       expect refused.status() == 400 and refused.contains(field)
     }
 
-    expect correct(admin(), 99, wording("D3")).status() == 404
-    expect correct(ana, 2, wording("D3")).status() == 403
-    expect correct(anonymous(), 2, wording("D3")).status() == 401
+    expect correct(admin(), 99, report_body("D3")).status() == 404
+    expect correct(ana, 2, report_body("D3")).status() == 403
+    expect correct(anonymous(), 2, report_body("D3")).status() == 401
     expect stored_rows() == before
     for id in [1, 2] {
       expect ana.get("/sightings/{id}").json_at("corrections") == "[]"
@@ -857,7 +880,7 @@ const correction_by: Sql = """
 test "the database won't lose or rewrite a correction, or change a wording without one" {
   with_beaches(ana => {
     _ = send_report(ana, "A1")
-    for tag in ["A2", "A1"] { expect correct(admin(), 1, wording(tag)).status() == 200 }
+    for tag in ["A2", "A1"] { expect correct(admin(), 1, report_body(tag)).status() == 200 }
     before = stored_rows()
     statements: List<(Str, Sql)> = [
       ("correction_is_kept", "delete from correction"),
@@ -884,11 +907,11 @@ test "the database won't lose or rewrite a correction, or change a wording witho
 test "a retry adds one correction, whatever went wrong with the first try" {
   with_beaches(ana => {
     _ = send_report(ana, "A1")
-    _ = simulate(() => correct(admin(), 1, wording("A2")))
+    _ = simulate(() => correct(admin(), 1, report_body("A2")))
     expect becomes_true(5m, () => ana.get("/sightings").end is :status(200))
-    again = correct(admin(), 1, wording("A2"))
+    again = correct(admin(), 1, report_body("A2"))
     expect again.int_at("corrections.size") == 1
-    expect again.json_at("corrections.0.was") == wording("A1")
+    expect again.json_at("corrections.0.was") == report_body("A1")
   })
 }
 
@@ -914,20 +937,20 @@ test "of reports, batches and corrections sent at once, none is lost and none sh
   var rng = random.new(seed)
   requests = List.filled_by(8, _ => (rng.below(5), "A{rng.below(5)}", "A{rng.below(5)}"))
   with_beaches(ana => {
-    report_all(ana, [wording("A0"), wording("B0"), wording("C0")])
-    _ = correct(admin(), 1, wording("A1"), "before")
+    report_all(ana, [report_body("A0"), report_body("B0"), report_body("C0")])
+    _ = correct(admin(), 1, report_body("A1"), "before")
     since = checkpoint()
     replies = tasks.map_index(requests.size, i => match requests[i] {
-      (0, tag, _) => ana.post("/sightings", wording(tag))
-      (4, tag, other) => send_batch(admin(), [wording(tag), wording(other)])
-      (id, tag, _) => correct(admin(), id, wording(tag), "request {i}")
+      (0, tag, _) => ana.post("/sightings", report_body(tag))
+      (4, tag, other) => send_batch(admin(), [report_body(tag), report_body(other)])
+      (id, tag, _) => correct(admin(), id, report_body(tag), "request {i}")
     })
 
     expect not since.was_logged("deadlock")
     stored = json.decode<List<ShownSighting>>(ana.get("/sightings").json_at("items"))
     for one in stored {
       for owned in [one.wordings()[0], "{one.tags[0].tag}"] {
-        expect ana.post("/sightings", wording(owned)).int_at("id") == one.id
+        expect ana.post("/sightings", report_body(owned)).int_at("id") == one.id
       }
     }
 
@@ -980,10 +1003,10 @@ fn females(query: Str = "") -> List<(Int, Int)> {
 
 fn report_split_beach(client: TestClient) {
   report_all(client, [
-    wording("A1", "2010-07-01", 2),
-    wording("A1", "2013-07-01", 3, shell_cm: "101.5"),
-    wording("B1", "2013-07-05", 3),
-    wording("C1", "2013-07-05", 1),
+    report_body("A1", "2010-07-01", 2),
+    report_body("A1", "2013-07-01", 3, shell_cm: "101.5"),
+    report_body("B1", "2013-07-05", 3),
+    report_body("C1", "2013-07-05", 1),
   ])
 }
 
@@ -999,7 +1022,7 @@ test "a move brings a beach's counts together, and each moved sighting says wher
     expect moved.int_at("corrections.size") == 1 and moved.int_at("corrections.0.by") == 1
     expect moved.text_at("corrections.0.reason") == "entered twice"
     expect moved.text_at("corrections.0.at").starts_with("2027-03-01T09:00")
-    expect moved.json_at("corrections.0.was") == wording("A1", "2013-07-01", 3, "101.5")
+    expect moved.json_at("corrections.0.was") == report_body("A1", "2013-07-01", 3, "101.5")
     for id in [1, 4] {
       expect ana.get("/sightings/{id}").json_at("corrections") == "[]"
     }
@@ -1018,16 +1041,16 @@ test "an emptied beach has nothing more to move, is still listed, and still take
     expect has_moved(move_sightings(admin(), 3, 2), 0) and stored_rows() == before
     expect ana.get("/beaches").body == beaches
 
-    again = ana.post("/sightings", wording("B1", "2013-07-05", 3))
+    again = ana.post("/sightings", report_body("B1", "2013-07-05", 3))
     expect again.status() == 200 and again.int_at("id") == 3 and again.int_at("beach_id") == 2
-    report_all(ana, [wording("D1", "2014-07-01", 3)])
+    report_all(ana, [report_body("D1", "2014-07-01", 3)])
   })
 }
 
 test "a sighting that's set aside moves in its present wording, and stays set aside" {
   with_gandoca_twice(ana => {
-    report_all(ana, [wording("E1", "2010-07-01", 3)])
-    _ = correct(admin(), 1, wording("E1", "2011-07-01", 3))
+    report_all(ana, [report_body("E1", "2010-07-01", 3)])
+    _ = correct(admin(), 1, report_body("E1", "2011-07-01", 3))
     decided = set_aside(admin(), 1)
     wait(1m)
     expect has_moved(move_sightings(add_account("bea", :biologist), 3, 2), 1)
@@ -1037,7 +1060,7 @@ test "a sighting that's set aside moves in its present wording, and stays set as
     expect moved.json_at("set_aside") == decided.json_at("set_aside")
     expect moved.int_at("corrections.size") == 2 and moved.int_at("corrections.1.by") == 3
     expect moved.json_at("corrections.0") == decided.json_at("corrections.0")
-    expect moved.json_at("corrections.1.was") == wording("E1", "2011-07-01", 3)
+    expect moved.json_at("corrections.1.was") == report_body("E1", "2011-07-01", 3)
     expect females() == []
 
     _ = restore(admin(), 1)
@@ -1049,9 +1072,9 @@ test "a move to a distant beach clears one flag and raises another" {
   with_gandoca_twice(ana => {
     for (tag, beach_id, year) in [("F1", 1, 2013), ("G1", 2, 2012)] {
       report_all(ana, [
-        wording(tag, "2010-07-01", beach_id),
-        wording(tag, "2010-07-02", 3),
-        wording(tag, "{year}-07-01", beach_id),
+        report_body(tag, "2010-07-01", beach_id),
+        report_body(tag, "2010-07-02", 3),
+        report_body(tag, "{year}-07-01", beach_id),
       ])
     }
 
@@ -1068,7 +1091,7 @@ test "a move to a distant beach clears one flag and raises another" {
 
 test "a move that's refused changes nothing" {
   with_gandoca_twice(ana => {
-    report_all(ana, [wording("H1", "2010-07-01", 3)])
+    report_all(ana, [report_body("H1", "2010-07-01", 3)])
     before = stored_rows()
     for to in [2, 99] { expect move_sightings(admin(), 99, to).status() == 404 }
     for (field, refused) in [
@@ -1094,13 +1117,13 @@ test "a move is refused whole while an accepted sighting is a copy" {
     report_all(
       ana,
       [("A1", 3), ("B1", 3), ("C1", 3), ("B1", 2)].map(
-        ((tag, beach_id)) => wording(tag, beach_id: beach_id)
+        ((tag, beach_id)) => report_body(tag, beach_id: beach_id)
       ),
     )
 
     match each("both count", "the other is set aside", "the other is corrected") {
       "the other is set aside" => expect set_aside(admin(), 4).status() == 200
-      "the other is corrected" => expect correct(admin(), 4, wording("B2")).status() == 200
+      "the other is corrected" => expect correct(admin(), 4, report_body("B2")).status() == 200
       else => {}
     }
 
@@ -1110,7 +1133,7 @@ test "a move is refused whole while an accepted sighting is a copy" {
     expect refused.text_at("error")
       == "Another sighting owns the wording that sighting 2 would have."
 
-    expect correct(admin(), 2, wording("B1COPY", beach_id: 3)).status() == 200
+    expect correct(admin(), 2, report_body("B1COPY", beach_id: 3)).status() == 200
     expect has_moved(move_sightings(admin(), 3, 2), 3)
   })
 }
@@ -1124,7 +1147,7 @@ fn copies_in(refused: Reply) -> List<(Int, Int, Bool)> {
 }
 
 fn report_in_2010(client: TestClient, seen: [(Str, Int)]) {
-  report_all(client, seen.map(((tag, beach_id)) => wording(tag, "2010-07-01", beach_id)))
+  report_all(client, seen.map(((tag, beach_id)) => report_body(tag, "2010-07-01", beach_id)))
 }
 
 test "a move lists the accepted copies, and leaves behind those that are set aside" {
@@ -1147,7 +1170,7 @@ test "a move lists the accepted copies, and leaves behind those that are set asi
     expect females("beach_id=2") == [(2010, 3)] and females("beach_id=3") == []
 
     expect move_sightings(admin(), 3, 2).body == `{"moved":0,"left_behind":2}`
-    again = ana.post("/sightings", wording("A1", "2010-07-01", 3))
+    again = ana.post("/sightings", report_body("A1", "2010-07-01", 3))
     expect again.status() == 200 and again.int_at("id") == 2
   })
 }
@@ -1155,8 +1178,8 @@ test "a move lists the accepted copies, and leaves behind those that are set asi
 test "a sighting is a copy if another's first wording is in its way, but not if its own is" {
   with_gandoca_twice(ana => {
     report_in_2010(ana, [("E1", 2), ("E1", 3), ("F1", 2)])
-    _ = correct(admin(), 1, wording("E7", "2010-07-01", 2))
-    _ = correct(admin(), 3, wording("F1", "2010-07-01", 3))
+    _ = correct(admin(), 1, report_body("E7", "2010-07-01", 2))
+    _ = correct(admin(), 3, report_body("F1", "2010-07-01", 3))
     expect copies_in(move_sightings(admin(), 3, 2)) == [(2, 1, false)]
 
     _ = set_aside(admin(), 2)
@@ -1213,7 +1236,8 @@ fn move_stalled_by(meanwhile: fn(), stall: Duration = 1s, by: TestClient = admin
 test "a report is taken while its beach is being moved, and stays there" {
   with_gandoca_twice(ana => {
     report_split_beach(ana)
-    reply = move_stalled_by(() => report_all(ana.with_timeout(100ms), [wording("D1", beach_id: 3)]))
+    reply =
+      move_stalled_by(() => report_all(ana.with_timeout(100ms), [report_body("D1", beach_id: 3)]))
     expect has_moved(reply, 2) and listed_ids("beach_id=3") == [5]
     expect ana.get("/sightings/5").json_at("corrections") == "[]"
   })
@@ -1231,7 +1255,7 @@ test "a report that makes a copy during a move is noticed as an earlier one woul
       match i {
         0 => hold_lock("lock table correction in share mode", 1s)
         1 => return some(move_sightings(admin(), 3, 2))
-        else => report_all(ana, [wording("B1", "2013-07-05", 2)])
+        else => report_all(ana, [report_body("B1", "2013-07-05", 2)])
       }
 
       none
@@ -1248,10 +1272,10 @@ test "a report that makes a copy during a move is noticed as an earlier one woul
 test "a correction waits for a move of its sighting, and keeps the wording that the move gave" {
   with_gandoca_twice(ana => {
     report_split_beach(ana)
-    reply = move_stalled_by(() => expect correct(admin(), 3, wording("B2")).status() == 200)
+    reply = move_stalled_by(() => expect correct(admin(), 3, report_body("B2")).status() == 200)
     expect has_moved(reply, 2) and listed_ids("beach_id=1") == [3, 4]
     expect [0, 1].map(at => ana.get("/sightings/3").json_at("corrections.{at}.was"))
-      == [3, 2].map(beach_id => wording("B1", "2013-07-05", beach_id))
+      == [3, 2].map(beach_id => report_body("B1", "2013-07-05", beach_id))
   })
 }
 
@@ -1317,7 +1341,8 @@ test "a batch that waits 30 seconds for a move is refused, and the move goes on"
   with_gandoca_twice(ana => {
     report_split_beach(ana)
     patient = admin().with_timeout(1m)
-    reply = move_stalled_by(() => expect send_batch(patient, [wording("D1")]).status() == 503, 40s)
+    reply =
+      move_stalled_by(() => expect send_batch(patient, [report_body("D1")]).status() == 503, 40s)
     expect has_moved(reply, 2) and listed_ids("tag=D1") == []
   })
 }
@@ -1335,7 +1360,7 @@ fn expect_patrols_go_on(patrol: TestClient, count: Size, send: fn(TestClient, In
 
 fn expect_quick_answers(patrol: TestClient) {
   hurried = patrol.with_timeout(500ms)
-  expect hurried.post("/sightings", wording("N1")).end is :status(201)
+  expect hurried.post("/sightings", report_body("N1")).end is :status(201)
   for path in ["/beaches", "/turtles/C1"] { expect hurried.get(path).end is :status(200) }
 }
 
@@ -1351,7 +1376,7 @@ test "the patrols go on while 50 repeats, batches or settings aside wait for a m
         kinds
       } {
         "repeats" => move_sightings(client, 3, 2)
-        "batches" => send_batch(client, [wording("W{i}")])
+        "batches" => send_batch(client, [report_body("W{i}")])
         else => set_aside(client, 2 + i % 2)
       }
     })
@@ -1373,12 +1398,12 @@ type Blocked =
 fn Blocked.send(self, client: TestClient, number: Int) -> Reply {
   match self {
     :move => move_sightings(client, 3, 2)
-    :batch => send_batch(client, [wording("W{number}")])
+    :batch => send_batch(client, [report_body("W{number}")])
     :set_aside => set_aside(client, 2)
     :restore => restore(client, 2)
-    :correction => correct(client, 3, wording("W{number}"))
-    :correction_to_new_wording => correct(client, 1, wording("B1", "2013-07-05", 2))
-    :report_of_new_wording => client.post("/sightings", wording("B1", "2013-07-05", 2))
+    :correction => correct(client, 3, report_body("W{number}"))
+    :correction_to_new_wording => correct(client, 1, report_body("B1", "2013-07-05", 2))
+    :report_of_new_wording => client.post("/sightings", report_body("B1", "2013-07-05", 2))
     :rename_of_beach => client.put("/beaches/2", beach_named("Gandoca {number}"))
     :token_of_mover => ask_for_token(client, 3)
   }
@@ -1427,7 +1452,7 @@ test "batches that wait for a slow one don't hold up the patrols, and are done i
       match i {
         0 => hold_lock("select from beach where id = 2 for update", 2s)
         21 => expect_quick_answers(ana)
-        else => expect send_batch(admin(), [wording("W{i}", beach_id: 2)]).int_at("added") == 1
+        else => expect send_batch(admin(), [report_body("W{i}", beach_id: 2)]).int_at("added") == 1
       }
     })
 
@@ -1455,7 +1480,8 @@ test "a change that waits 30 seconds for a move is refused, and is never made" {
   with_gandoca_twice(ana => {
     report_split_beach(ana)
     patient = admin().with_timeout(1m)
-    reply = move_stalled_by(() => expect correct(patient, 3, wording("B2")).status() == 503, 40s)
+    reply =
+      move_stalled_by(() => expect correct(patient, 3, report_body("B2")).status() == 503, 40s)
     wait(1m)
     expect has_moved(reply, 2) and listed_ids("tag=B2") == []
     expect ana.get("/sightings/3").int_at("corrections.size") == 1
@@ -1470,7 +1496,7 @@ test "a change that meets a lock as its rules are checked is tried again, and ma
       wait(200ms * i)
       match i {
         0 => hold_lock("lock table st_rule_turns", 1s)
-        1 => expect correct(admin(), 3, wording("B2")).int_at("corrections.size") == 1
+        1 => expect correct(admin(), 3, report_body("B2")).int_at("corrections.size") == 1
         else => expect set_aside(admin(), 4).status() == 200
       }
     })
@@ -1540,13 +1566,13 @@ test "of moves, reports and corrections sent at once, each leaves just its own e
   var rng = random.new(seed)
   requests = List.filled_by(8, _ => (rng.below(6), 1 + rng.below(3), "A{rng.below(8)}"))
   with_gandoca_twice(ana => {
-    report_all(ana, List.filled_by(4, at => wording("A{at}", beach_id: at % 3 + 1)))
+    report_all(ana, List.filled_by(4, at => report_body("A{at}", beach_id: at % 3 + 1)))
     since = checkpoint()
     replies = tasks.map_index(requests.size, i => match requests[i] {
-      (0, beach_id, tag) => ana.post("/sightings", wording(tag, beach_id: beach_id))
+      (0, beach_id, tag) => ana.post("/sightings", report_body(tag, beach_id: beach_id))
       (1, beach_id, tag) =>
-        send_batch(admin(), [tag, "B1"].map(it => wording(it, beach_id: beach_id)))
-      (2, id, tag) => correct(admin(), id, wording(tag, beach_id: 3), "request {i}")
+        send_batch(admin(), [tag, "B1"].map(it => report_body(it, beach_id: beach_id)))
+      (2, id, tag) => correct(admin(), id, report_body(tag, beach_id: 3), "request {i}")
       (3, id, _) => set_aside(admin(), id)
       (kind, from, _) => move_sightings(admin(), from, (from + kind - 4) % 3 + 1, "request {i}")
     })
@@ -1556,7 +1582,7 @@ test "of moves, reports and corrections sent at once, each leaves just its own e
     for one in stored {
       present = ShownWording { beach_id: one.beach_id, tags: one.tags }
       for owned in [one.corrections.first()?.was else present, present] {
-        again = ana.post("/sightings", wording(owned.tags[0].tag, beach_id: owned.beach_id))
+        again = ana.post("/sightings", report_body(owned.tags[0].tag, beach_id: owned.beach_id))
         expect again.int_at("id") == one.id
       }
     }
@@ -1751,7 +1777,7 @@ fn says_start_again(reply: Reply) -> Bool {
 // Her conflicts are sightings 1 and 2, 3 and 4, and 5 and 6.
 fn report_three_conflicts(client: TestClient) {
   for on in ["2001-07-01", "2004-07-01", "2007-07-01"] {
-    report_all(client, [wording("A1", on, 1), wording("A1", on, 2)])
+    report_all(client, [report_body("A1", on, 1), report_body("A1", on, 2)])
   }
 }
 
@@ -1761,7 +1787,7 @@ test "correcting the last conflict to a later year doesn't hide her others" {
     first = admin().get("/turtles/A1/conflicts?limit=1")
     expect pairs_in(first) == [(1, 2)]
 
-    _ = correct(admin(), 2, wording("A1", "2010-07-01", 2))
+    _ = correct(admin(), 2, report_body("A1", "2010-07-01", 2))
     expect says_start_again(page_after(first, 1))
     expect pairs_in(admin().get("/turtles/A1/conflicts")) == [(3, 4), (5, 6)]
   })
@@ -1773,11 +1799,11 @@ test "correcting the last conflict to an earlier year doesn't show another twice
     first = admin().get("/turtles/A1/conflicts?limit=2")
     expect pairs_in(first) == [(1, 2), (3, 4)]
 
-    _ = correct(admin(), 6, wording("A1", "2007-07-01", 2, shell_cm: "100"))
+    _ = correct(admin(), 6, report_body("A1", "2007-07-01", 2, shell_cm: "100"))
     expect pairs_in(page_after(first, 2)) == [(5, 6)]
 
     for id in [3, 4] {
-      _ = correct(admin(), id, wording("A1", "1998-07-01", id - 2))
+      _ = correct(admin(), id, report_body("A1", "1998-07-01", id - 2))
     }
 
     expect says_start_again(page_after(first, 2))
@@ -1808,7 +1834,7 @@ test "however many conflicts a history has, its pages show each of them once" (s
   }
 
   with_beaches(_ => {
-    reports = crowd.map(one => sighting_body(Sighting { ..one, beach_id: 1 }))
+    reports = crowd.map(one => report_of(Sighting { ..one, beach_id: 1 }))
     expect send_batch(admin(), reports).status() == 200
     shown = pages_of_conflicts("NONE")
       .flat_map(page => json.decode<List<ShownConflict>>(page.json_at("conflicts")))
@@ -1820,7 +1846,7 @@ test "however many conflicts a history has, its pages show each of them once" (s
 // There are few nights, so that many sightings share one.
 fn random_nesting(edit rng: random.Rng, tags: Str = "A1") -> Text {
   on = "{2001 + rng.below(4)}-07-01"
-  wording(tags, on, 1 + rng.below(2), shell_cm: "{90 + rng.below(12)}")
+  report_body(tags, on, 1 + rng.below(2), shell_cm: "{90 + rng.below(12)}")
 }
 
 test "whatever changes between pages, each conflict that lasts is shown once" (seed: Int) {
@@ -1828,7 +1854,7 @@ test "whatever changes between pages, each conflict that lasts is shown once" (s
   var rng = random.new(seed)
   with_beaches(ana => {
     // Sighting 1 is never changed, so that the tag always finds her.
-    report_all(ana, List.filled_by(6, at => wording("A1", "{2001 + at / 2}-07-01", 1 + at % 2)))
+    report_all(ana, List.filled_by(6, at => report_body("A1", "{2001 + at / 2}-07-01", 1 + at % 2)))
     for _ in 0..3 {
       var lasting = pairs_in(admin().get("/turtles/A1/conflicts"))
       limit = 1 + rng.below(3)
@@ -1908,7 +1934,7 @@ test "a wrong digit has two proposals, which come back if the correction is undo
     listed = worklist_page()
     expect names(listed) == ["A11"] and listed.int_at("items.0.sighting_count") == 3
     expect proposals_in(listed)
-      == [(3, "tag", wording("A21/A22", "2003-07-10")), (3, "tag", as_in_logbook())]
+      == [(3, "tag", report_body("A21/A22", "2003-07-10")), (3, "tag", as_in_logbook())]
     expect stored_rows() == before
 
     expect correct(admin(), 3, listed.json_at("items.0.proposals.1.report")).status() == 200
@@ -1919,15 +1945,15 @@ test "a wrong digit has two proposals, which come back if the correction is undo
 }
 
 fn clear_swapped_sides() {
-  expect proposals_in(worklist_page()) == [(2, "sides", wording("S1/S2", "2013-07-01"))]
-  expect correct(admin(), 2, wording("S1/S2", "2013-07-01")).status() == 200
+  expect proposals_in(worklist_page()) == [(2, "sides", report_body("S1/S2", "2013-07-01"))]
+  expect correct(admin(), 2, report_body("S1/S2", "2013-07-01")).status() == 200
   expect not is_flagged("S1") and intervals() == `[{"years":3,"returns":2}]`
 }
 
 test "swapped sides are proposed, and the correction brings back her returns" {
   with_beaches(ana => {
     for (tags, year) in [("S1/S2", 2010), ("S2/S1", 2013), ("S1/S2", 2016)] {
-      report_all(ana, [wording(tags, "{year}-07-01")])
+      report_all(ana, [report_body(tags, "{year}-07-01")])
     }
 
     clear_swapped_sides()
@@ -1950,7 +1976,9 @@ test "a database from before corrections opens as it was, and its sightings can 
   test_db.run(main, database.Migrations.steps[..13], inserts: [rows], () => {
     for at, (tags, year) in [("S1/S2", 2010), ("S2/S1", 2013), ("S1/S2", 2016), ("T1", 2010)] {
       shown = admin().get("/sightings/{at + 1}")
-      expect shown.contains(wording(tags, "{year}-07-01").trim_prefix(`{`).trim_suffix(`}`))
+      expect shown.contains(
+        as_shown(report_body(tags, "{year}-07-01")).trim_prefix(`{`).trim_suffix(`}`)
+      )
       expect shown.json_at("corrections") == "[]"
     }
 
@@ -1959,64 +1987,70 @@ test "a database from before corrections opens as it was, and its sightings can 
 
     kill()
     start([])
-    again = admin().post("/sightings", wording("S2/S1", "2013-07-01"))
+    again = admin().post("/sightings", report_body("S2/S1", "2013-07-01"))
     expect again.status() == 200 and again.int_at("id") == 2
-    expect again.json_at("corrections.0.was") == wording("S2/S1", "2013-07-01")
+    expect again.json_at("corrections.0.was") == as_shown(report_body("S2/S1", "2013-07-01"))
   })
 }
 
 test "a wrong length is dropped, unless the biologist knows the true one" {
   with_beaches(ana => {
     for (day, shell_cm) in [("01", "100.0"), ("13", "90.0"), ("25", "100.5")] {
-      report_all(ana, [wording("L1", "2010-07-{day}", shell_cm: shell_cm)])
+      report_all(ana, [report_body("L1", "2010-07-{day}", shell_cm: shell_cm)])
     }
 
-    expect proposals_in(worklist_page()) == [(2, "length", wording("L1", "2010-07-13"))]
-    corrected = correct(admin(), 2, wording("L1", "2010-07-13", shell_cm: each("100.0", "null")))
+    expect proposals_in(worklist_page()) == [(2, "length", report_body("L1", "2010-07-13"))]
+    corrected =
+      correct(admin(), 2, report_body("L1", "2010-07-13", shell_cm: each("100.0", "null")))
     expect corrected.json_at("corrections.0.was.shell_cm") == "90.0" and is_worklist_empty()
   })
 }
 
 test "a mistyped century is listed with no proposal" {
   with_beaches(ana => {
-    report_all(ana, ["2020-07-01", "2023-07-01", "1926-07-01"].map(on => wording("C1", on)))
+    report_all(ana, ["2020-07-01", "2023-07-01", "1926-07-01"].map(on => report_body("C1", on)))
     expect worklist_page().body == `{"items":[{"name":"C1","sighting_count":3,"proposals":[]}]}`
   })
 }
 
 test "an edit isn't proposed if it would make one sighting the same as another" {
   with_beaches(ana => {
-    report_all(ana, [wording("D1/D2", "2010-07-01"), wording("D2/D1", "2010-07-01")])
+    report_all(ana, [report_body("D1/D2", "2010-07-01"), report_body("D2/D1", "2010-07-01")])
     expect worklist_page().body == `{"items":[{"name":"D1","sighting_count":2,"proposals":[]}]}`
   })
 }
 
 test "an edit isn't proposed while a sighting outside the history owns its wording" {
   with_beaches(ana => {
-    mended = wording("S1/S2", "2013-07-01")
-    report_all(ana, [wording("S1/S2"), wording("S2/S1", "2013-07-01"), wording("Z1"), mended])
-    other = (1, "sides", wording("S2/S1"))
+    mended = report_body("S1/S2", "2013-07-01")
+    report_all(ana, [
+      report_body("S1/S2"),
+      report_body("S2/S1", "2013-07-01"),
+      report_body("Z1"),
+      mended,
+    ])
+    other = (1, "sides", as_shown(report_body("S2/S1")))
     _ = set_aside(admin(), 4)
     expect proposals_in(worklist_page()) == [other]
 
     // It's still sighting 4's first wording.
-    _ = correct(admin(), 4, wording("Z2"))
+    _ = correct(admin(), 4, report_body("Z2"))
     expect proposals_in(worklist_page()) == [other]
 
     // A later wording is only owned while it's the present one.
     _ = correct(admin(), 3, other.2)
     _ = set_aside(admin(), 3)
     expect proposals_in(worklist_page()) == []
-    _ = correct(admin(), 3, wording("Z3"))
+    _ = correct(admin(), 3, report_body("Z3"))
     expect proposals_in(worklist_page()) == [other]
   })
 }
 
 test "a sighting's own first wording is proposed if a correction was the slip" {
   with_beaches(ana => {
-    report_all(ana, ["2000-07-01", "2003-07-01", "2006-07-01"].map(on => wording("S1", on)))
-    _ = correct(admin(), 1, wording("/S1"))
-    expect proposals_in(worklist_page()) == [(1, "sides", wording("S1"))]
+    report_all(ana, ["2000-07-01", "2003-07-01", "2006-07-01"].map(on => report_body("S1", on)))
+    _ = correct(admin(), 1, report_body("/S1"))
+    expect proposals_in(worklist_page()) == [(1, "sides", report_body("S1"))]
   })
 }
 
@@ -2028,7 +2062,7 @@ test "an edit isn't proposed if its date would be refused" {
       (1, '2030-07-01', array['F1'], array['front_right'], 1)
     """
   with_old_database([rows], () => {
-    expect proposals_in(worklist_page()) == [(1, "sides", wording("/F1"))]
+    expect proposals_in(worklist_page()) == [(1, "sides", report_body("/F1"))]
   })
 }
 
@@ -2036,21 +2070,21 @@ test "a history of 200 sightings has proposals, and one of 201 can only be corre
   with_beaches(ana => {
     first = time.Date.parse("2010-01-01") else panic("that's a date")
     nights = List.filled_by(200, at => "{first.plus_days(at) else panic("that's a date")}")
-    reports = nights.map(on => wording(if on == nights[199] { "/Z1" } else { "Z1" }, on))
+    reports = nights.map(on => report_body(if on == nights[199] { "/Z1" } else { "Z1" }, on))
     expect send_batch(admin(), reports).int_at("added") == 200
-    expect proposals_in(worklist_page()) == [(200, "sides", wording("Z1", nights[199]))]
+    expect proposals_in(worklist_page()) == [(200, "sides", report_body("Z1", nights[199]))]
 
-    report_all(ana, [wording("Z1", "2011-01-01")])
+    report_all(ana, [report_body("Z1", "2011-01-01")])
     expect worklist_page().body == `{"items":[{"name":"Z1","sighting_count":201,"proposals":null}]}`
-    expect correct(admin(), 200, wording("Z1", nights[199])).status() == 200
+    expect correct(admin(), 200, report_body("Z1", nights[199])).status() == 200
     expect is_worklist_empty()
   })
 }
 
 test "the worklist has the flagged turtles by name, in pages" {
   with_beaches(ana => {
-    for tag in ["D1", "B1", "A1"] { report_all(ana, [wording(tag), wording("/{tag}")]) }
-    report_all(ana, [wording("C1"), wording("E1")])
+    for tag in ["D1", "B1", "A1"] { report_all(ana, [report_body(tag), report_body("/{tag}")]) }
+    report_all(ana, [report_body("C1"), report_body("E1")])
     first = worklist_page("limit=2")
     second = worklist_page("limit=2&after={first.text_at("next")}")
     expect names(first) == ["A1", "B1"] and names(second) == ["D1"]
@@ -2281,7 +2315,11 @@ fn sample_requests() -> List<(Str, Str, Text)> {
     ("GET", "/sightings/1", `{}`),
     ("PUT", "/sightings/1/set-aside", `{"reason":"misread"}`),
     ("DELETE", "/sightings/2/set-aside", `{}`),
-    ("POST", "/sightings/1/corrections", "\{\"reason\":\"misread\",\"report\":{wording("C1")}}"),
+    (
+      "POST",
+      "/sightings/1/corrections",
+      "\{\"reason\":\"misread\",\"report\":{report_body("C1")}}",
+    ),
     ("GET", "/turtles", `{}`),
     ("GET", "/turtles/A1", `{}`),
     ("GET", "/turtles/A1/conflicts", `{}`),
@@ -2654,7 +2692,7 @@ fn in_order(one: Sighting) -> Sighting {
 fn Logbook.report(edit self, sample: Sighting) { @send(as_sent(sample)) }
 
 fn Logbook.send(edit self, sent: Sighting) {
-  reply = admin().post("/sightings", sighting_body(sent))
+  reply = admin().post("/sightings", report_of(sent))
   owner = @owner_of(sent)
   expect reply.status() == if owner is none { 201 } else { 200 }
   if owner is some(id) {
@@ -2665,7 +2703,7 @@ fn Logbook.send(edit self, sent: Sighting) {
 }
 
 fn Logbook.correct(edit self, id: Int, sent: Sighting) {
-  reply = correct(admin(), id, sighting_body(sent))
+  reply = correct(admin(), id, report_of(sent))
   is_free = (@owner_of(sent) else id) == id
   expect if is_free { reply.status() == 200 } else { is_already_reported(reply) }
 
@@ -2716,7 +2754,7 @@ fn Logbook.wordings_of(self, id: Int) -> List<Sighting> {
 
 fn Logbook.owner_of(self, sent: Sighting) -> Int? {
   @reports.first_where(one => {
-    [@wordings_of(one.id)[0], one].any(it => sighting_body(it) == sighting_body(in_order(sent)))
+    [@wordings_of(one.id)[0], one].any(it => report_of(it) == report_of(in_order(sent)))
   })?.id
 }
 
@@ -2727,7 +2765,7 @@ fn Logbook.expect_sightings(self) {
     was = @earlier.filter(it => it.id == one.id)
     expect listed.int_at("items.{at}.corrections.size") == was.size
     for number, before in was {
-      expect listed.json_at("items.{at}.corrections.{number}.was") == sighting_body(before)
+      expect listed.json_at("items.{at}.corrections.{number}.was") == report_of(before)
     }
   }
 
@@ -2753,7 +2791,7 @@ fn Logbook.expect_worklist(self) {
       else panic("she isn't listed")
     expect listed.int_at("items.{at}.sighting_count") == her.sightings.size
     expect proposals_in(listed, at) == @due_proposals(her.sightings)
-      .map(it => (it.corrected.id, copy it.kind, sighting_body(in_order(it.corrected))))
+      .map(it => (it.corrected.id, copy it.kind, report_of(in_order(it.corrected))))
   }
 }
 
@@ -2770,15 +2808,6 @@ fn beach_body(named: Beach, at: Beach) -> Text {
     .put("coast", site.coast)
     .put("latitude", site.latitude)
     .put("longitude", site.longitude)
-    .finish()
-}
-
-fn sighting_body(one: Sighting) -> Text {
-  json.object()
-    .put("beach_id", one.beach_id)
-    .put("nested_on", one.nested_on)
-    .put("shell_cm", one.shell_cm)
-    .put("tags", one.tags)
     .finish()
 }
 
