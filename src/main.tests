@@ -1,53 +1,36 @@
 // These tests run the real server beside an empty database, on a simulated network and clock.
 import json { Json }
-import keys { FakeKeys }
 import random
 import sql
 import tasks
 import time
 import server/access_test { Customer }
-import server/db { Schema }
 import server/request_search
 import server/scenarios {
-  Reply, TestClient, anonymous, as_user, becomes_true, checkpoint, kill, start, wait,
+  Reply, TestClient, anonymous, becomes_true, checkpoint, kill, start, wait,
 }
 import server/test_db
 import server/two_worlds
 import ./samples { Beach }
-import ./sighting { Flipper, Reading, ShellLength, Sighting }
+import ./sighting { Reading, ShellLength, Sighting }
 import ./site { Site }
-
-with scenarios
-
-const admin_token: Str = "the admin's token for tests"
-
-// The test database accepts any client, so its password is empty.
-with Keys, KeyChecks =
-  FakeKeys.with_keys([("DATABASE_URL", "".bytes), ("ADMIN_TOKEN", admin_token.bytes)])
-
-fn with_server(scene: fn()) { test_db.run(main, database.Migrations.steps, scene) }
-
-// Starts on these rows, in the tables as the first release left them.
-fn with_old_database(rows: [Sql], scene: fn()) {
-  test_db.run(main, database.Migrations.steps[..11], inserts: rows, scene)
+import ./scenes/helpers/replies {
+  ShownConflict, ShownId, ShownSuspect, copies_in, females, has_moved, intervals,
+  is_already_reported, is_flagged, is_worklist_empty, listed_ids, names, proposals_in, sighting_ids,
+  worklist_page,
+}
+import ./scenes/helpers/requests {
+  add_account, admin, as_shown, ask_for_token, beach_named, correct, gandoca, jalova, move_body,
+  move_sightings, report_all, report_body, report_of, restore, sample_requests, send_account,
+  send_batch, send_report, send_while_shut_out, set_aside, tortuguero, with_token,
+}
+import ./scenes/helpers/rows { hold_lock, refusal_of, set_aside_by, stored_rows }
+import ./scenes/helpers/surveys {
+  as_in_logbook, as_misread, report_in_2010, report_misreading, report_split_beach,
+  report_wrong_digit, with_beaches, with_gandoca_twice,
 }
 
-fn with_token(name: Str, token: Str) -> TestClient {
-  as_user(name).with_header("authorization", "Bearer {token}")
-}
-
-fn admin() -> TestClient { with_token("admin", admin_token) }
-
-fn send_account(client: TestClient, name: Str, role: Role) -> Reply {
-  client.post("/accounts", json.object().text("name", name).text("role", role.name).finish())
-}
-
-fn ask_for_token(client: TestClient, id: Int) -> Reply { client.post("/accounts/{id}/token", "") }
-
-fn add_account(name: Str, role: Role, by: TestClient = admin()) -> TestClient {
-  id = send_account(by, name, role).int_at("id")
-  with_token(name, ask_for_token(by, id).text_at("token"))
-}
+with main
 
 // ## Accounts
 
@@ -154,6 +137,7 @@ test "the database won't give account 1 a token, or record a biologist's as anot
 
 // Callers and accounts are picked from those that there are, by a number that wraps round.
 type AccountStep = add(caller: Pick, role: Role) | give_token(caller: Pick, account: Pick)
+
 type AccountSteps = List<AccountStep> where it.size <= 12
 
 data Holder { client: TestClient, id: Int, issued_by: Int? = none, has_ended: Bool = false }
@@ -230,18 +214,6 @@ test "of the tokens in an old database, only account 1's stops working" {
   })
 }
 
-// Sends the request's headers, then has the admin end the account's token, and then sends its body.
-fn send_while_shut_out(client: TestClient, id: Int, method: Str, path: Str, body: Str) -> Reply {
-  replies = tasks.map_index(2, i => {
-    if i == 0 { return client.with_slow_body(2s).call(method, path, body) }
-    wait(1s)
-    admin().post("/accounts/{id}/token", "")
-  })
-
-  expect replies[1].status() == 201
-  replies[0]
-}
-
 test "a biologist who's shut out can't get a new token by a request that they'd already begun" {
   with_server(() => {
     bea = add_account("bea", :biologist)
@@ -250,12 +222,6 @@ test "a biologist who's shut out can't get a new token by a request that they'd 
 }
 
 // ## Beaches
-
-const tortuguero: Str =
-  `{"name":"Tortuguero","coast":"caribbean","latitude":10.54,"longitude":-83.5}`
-
-const gandoca: Str = `{"name":"Gandoca","coast":"caribbean","latitude":9.59,"longitude":-82.6}`
-const jalova: Str = `{"name":"Jalova","coast":"caribbean","latitude":10.35,"longitude":-83.39}`
 
 test "biologists keep the list of beaches, and volunteers read it" {
   with_server(() => {
@@ -278,9 +244,6 @@ test "biologists keep the list of beaches, and volunteers read it" {
 }
 
 // ## Names
-
-// Gandoca's position, under any name.
-fn beach_named(name: Str) -> Text { gandoca.replace(`"Gandoca"`, json.quote(name)) }
 
 fn is_name_taken(reply: Reply) -> Bool {
   reply.status() == 409 and reply.text_at("code") == "name_taken"
@@ -419,68 +382,6 @@ test "of look-alikes that are sent at once, one gets the name" (seed: Int) {
 
 // ## Sightings
 
-// Beach 1 is Tortuguero, and beach 2 is Gandoca, which is 144 km away. The scene gets a volunteer.
-fn with_beaches(scene: fn(TestClient)) {
-  with_server(() => {
-    for beach in [tortuguero, gandoca] { expect admin().post("/beaches", beach).status() == 201 }
-    scene(add_account("ana", :volunteer))
-  })
-}
-
-// Its values are kept as they were written, so that a test can send one that's wrong.
-data ReportBody is Json {
-  beach_id: Int,
-  nested_on: Text,
-  shell_cm: json.RawJson,
-  tags: List<WrittenTag>,
-}
-
-data WrittenTag is Json { tag: Text, flipper: Flipper }
-
-// "A B/C" has A and B on the front left flipper, and C on the front right. Either side may be left
-// out.
-fn report_body(
-  tags: Str,
-  on: Str = "2000-07-01",
-  beach_id: Int = 1,
-  shell_cm: Str = "null",
-) -> Text {
-  (left, right) = tags.cut('/')
-  json.encode(ReportBody {
-    beach_id,
-    nested_on: on,
-    shell_cm: json.RawJson.read_json(shell_cm) else panic("that isn't JSON"),
-    tags: left.words().map(tag => WrittenTag { tag, flipper: :front_left })
-      + (right else "").words().map(tag => WrittenTag { tag, flipper: :front_right }),
-  })
-}
-
-// The same, for one of the plain models' sightings.
-fn report_of(one: Sighting) -> Text {
-  json.encode(ReportBody {
-    beach_id: one.beach_id,
-    nested_on: "{one.nested_on}",
-    shell_cm: json.encode_raw(one.shell_cm),
-    tags: one.tags.map(reading => WrittenTag { tag: reading.tag, flipper: reading.flipper }),
-  })
-}
-
-// A reply has a report's tags in alphabetical order.
-fn as_shown(report: Str) -> Text {
-  sent = json.decode<ReportBody>(report)
-  json.encode(ReportBody { ..sent, tags: sent.tags.sorted_by(it => it.tag[..]) })
-}
-
-fn send_report(
-  client: TestClient,
-  tags: Str,
-  on: Str = "2000-07-01",
-  beach_id: Int = 1,
-  shell_cm: Str = "null",
-) -> Reply {
-  client.post("/sightings", report_body(tags, on, beach_id, shell_cm))
-}
-
 test "a sighting is recorded with its tags respelled, and can be found again" {
   with_beaches(ana => {
     added = ana.post(
@@ -570,10 +471,6 @@ test "a retry records one sighting, whatever went wrong with the first try" {
   })
 }
 
-fn send_batch(client: TestClient, reports: [Text]) -> Reply {
-  client.post("/sightings/batch", "\{\"sightings\":[{reports.join(",")}]}")
-}
-
 test "a biologist loads a batch, which is recorded whole or not at all" {
   with_beaches(ana => {
     _ = send_report(ana, "B1")
@@ -626,10 +523,6 @@ test "reports sent at once, in any batches and any order, are each recorded once
 
 // ## Turtles
 
-fn sighting_ids(turtle: Reply) -> List<Int> {
-  List.filled_by(turtle.int_at("sightings.size"), at => turtle.int_at("sightings.{at}.id"))
-}
-
 test "a late report joins two turtles, and any of their tags then finds the whole history" {
   with_beaches(ana => {
     _ = send_report(ana, "C1 C2", "2020-07-01")
@@ -648,12 +541,6 @@ test "a late report joins two turtles, and any of their tags then finds the whol
 }
 
 // ## Setting a sighting aside
-
-fn set_aside(client: TestClient, id: Int) -> Reply {
-  client.put("/sightings/{id}/set-aside", `{"reason":"misread"}`)
-}
-
-fn restore(client: TestClient, id: Int) -> Reply { client.delete("/sightings/{id}/set-aside") }
 
 test "setting a sighting aside undoes its links, and restoring it makes them again" {
   with_beaches(ana => {
@@ -696,18 +583,6 @@ test "only a biologist sets a sighting aside or restores it, and has to say why"
     expect set_aside(admin(), 2).status() == 404 and restore(admin(), 2).status() == 404
   })
 }
-
-// Why the database refused the statement, if it did.
-fn refusal_of(statement: Sql) -> Text? {
-  with db.Pool = db.new_pool(), db.Db = test_db.of_scene() {
-    db.transaction(tx => tx.execute(db.unchecked(statement))) catch e { return "{e}" }
-  }
-
-  none
-}
-
-const set_aside_by: Sql =
-  "update sighting set set_aside_at = now(), set_aside_reason = 'misread', set_aside_by ="
 
 test "the database won't lose or rewrite a report, or let a volunteer set one aside" {
   with_beaches(ana => {
@@ -753,37 +628,6 @@ test "reports that race each other and a setting aside end in the same turtles" 
 }
 
 // ## Correcting a sighting
-
-fn report_all(client: TestClient, reports: [Text]) {
-  for report in reports { expect client.post("/sightings", report).status() == 201 }
-}
-
-fn correct(client: TestClient, id: Int, report: Str, reason: Str = "misread") -> Reply {
-  client.post(
-    "/sightings/{id}/corrections",
-    "\{\"reason\":{json.quote(reason)},\"report\":{report}}",
-  )
-}
-
-fn is_already_reported(reply: Reply) -> Bool {
-  reply.status() == 409 and reply.text_at("code") == "already_reported"
-}
-
-fn listed_ids(query: Str) -> List<Int> {
-  json.decode<List<ShownId>>(admin().get("/sightings?{query}").json_at("items")).map(it => it.id)
-}
-
-fn intervals(query: Str = "") -> Text {
-  admin().get("/statistics/returns?{query}").json_at("intervals")
-}
-
-// Two females nest 144 km apart on one night, and sighting 3 misreads A12 as A22.
-fn report_wrong_digit(client: TestClient) {
-  report_all(client, [report_body("A11/A12"), report_body("A21/A22", beach_id: 2), as_misread()])
-}
-
-fn as_misread() -> Text { report_body("A11/A22", "2003-07-10") }
-fn as_in_logbook() -> Text { report_body("A11/A12", "2003-07-10") }
 
 test "a corrected sighting keeps its id and its reporter, and only its present wording counts" {
   with_beaches(ana => {
@@ -917,6 +761,7 @@ test "a retry adds one correction, whatever went wrong with the first try" {
 
 // In these tests a wording is known by its beach and its one tag.
 data ShownWording is Json { beach_id: Int, tags: List<Reading> }
+
 data ShownCorrection is Json { reason: Text, was: ShownWording }
 
 data ShownSighting is Json {
@@ -971,44 +816,6 @@ test "of reports, batches and corrections sent at once, none is lost and none sh
 }
 
 // ## Moving a beach's sightings
-
-// Beach 3 is Gandoca again, as Playa Gandoca.
-fn with_gandoca_twice(scene: fn(TestClient)) {
-  with_beaches(ana => {
-    expect admin().post("/beaches", beach_named("Playa Gandoca")).int_at("id") == 3
-    scene(ana)
-  })
-}
-
-fn move_body(to: Int, reason: Str = "entered twice") -> Text {
-  json.object().put("to_beach_id", to).text("reason", reason).finish()
-}
-
-fn move_sightings(client: TestClient, from: Int, to: Int, reason: Str = "entered twice") -> Reply {
-  client.post("/beaches/{from}/move-sightings", move_body(to, reason))
-}
-
-fn has_moved(reply: Reply, count: Int, left_behind: Int = 0) -> Bool {
-  reply.status() == 200 and reply.body == "\{\"moved\":{count},\"left_behind\":{left_behind}}"
-}
-
-// Each season, with its number of females.
-fn females(query: Str = "") -> List<(Int, Int)> {
-  counted = admin().get("/statistics/females?{query}")
-  List.filled_by(
-    counted.int_at("seasons.size"),
-    at => (counted.int_at("seasons.{at}.season"), counted.int_at("seasons.{at}.females")),
-  )
-}
-
-fn report_split_beach(client: TestClient) {
-  report_all(client, [
-    report_body("A1", "2010-07-01", 2),
-    report_body("A1", "2013-07-01", 3, shell_cm: "101.5"),
-    report_body("B1", "2013-07-05", 3),
-    report_body("C1", "2013-07-05", 1),
-  ])
-}
 
 test "a move brings a beach's counts together, and each moved sighting says where it was" {
   with_gandoca_twice(ana => {
@@ -1136,18 +943,6 @@ test "a move is refused whole while an accepted sighting is a copy" {
     expect correct(admin(), 2, report_body("B1COPY", beach_id: 3)).status() == 200
     expect has_moved(move_sightings(admin(), 3, 2), 3)
   })
-}
-
-data ShownCopy is Json { sighting_id: Int, owner_id: Int, owner_is_set_aside: Bool }
-
-fn copies_in(refused: Reply) -> List<(Int, Int, Bool)> {
-  expect is_already_reported(refused)
-  json.decode<List<ShownCopy>>(refused.json_at("copies"))
-    .map(it => (it.sighting_id, it.owner_id, it.owner_is_set_aside))
-}
-
-fn report_in_2010(client: TestClient, seen: [(Str, Int)]) {
-  report_all(client, seen.map(((tag, beach_id)) => report_body(tag, "2010-07-01", beach_id)))
 }
 
 test "a move lists the accepted copies, and leaves behind those that are set aside" {
@@ -1610,18 +1405,6 @@ test "of moves, reports and corrections sent at once, each leaves just its own e
 
 // ## Conflicts
 
-// Two females nest 144 km apart on one night. Two years later, sighting 4 misreads A2 as B2.
-fn report_misreading(client: TestClient) {
-  _ = send_report(client, "A1 A2", "2000-07-01")
-  _ = send_report(client, "B1 B2", "2000-07-01", beach_id: 2)
-  _ = send_report(client, "B1 B2", "2003-07-01", beach_id: 2)
-  expect send_report(client, "A1 B2", "2002-07-01").int_at("id") == 4
-}
-
-fn is_flagged(tag: Str) -> Bool {
-  admin().get("/turtles/{tag}").json_at("is_flagged") == "true"
-}
-
 test "a history on distant beaches at once is flagged until the misreading is set aside" {
   with_beaches(ana => {
     report_misreading(ana)
@@ -1892,10 +1675,6 @@ fn change_at_random(edit rng: random.Rng, id: Int) -> Bool {
   kind >= 2 and reply.status() == 200
 }
 
-fn names(page: Reply) -> List<Text> {
-  List.filled_by(page.int_at("items.size"), at => page.text_at("items.{at}.name"))
-}
-
 test "turtles are listed by name, and a biologist can ask for the flagged ones" {
   with_beaches(ana => {
     report_misreading(ana)
@@ -1915,17 +1694,6 @@ test "turtles are listed by name, and a biologist can ask for the flagged ones" 
 }
 
 // ## The worklist
-
-data ShownProposal is Json { sighting_id: Int, kind: Text, report: json.RawJson }
-
-fn proposals_in(page: Reply, at: Int = 0) -> List<(Int, Text, Text)> {
-  json.decode<List<ShownProposal>>(page.json_at("items.{at}.proposals"))
-    .map(it => (it.sighting_id, copy it.kind, "{it.report.text()}"))
-}
-
-fn worklist_page(query: Str = "") -> Reply { admin().get("/worklist?{query}") }
-
-fn is_worklist_empty() -> Bool { worklist_page().body == `{"items":[]}` }
 
 test "a wrong digit has two proposals, which come back if the correction is undone" {
   with_beaches(ana => {
@@ -2285,50 +2053,6 @@ test "nothing is shown without signing in, and a volunteer can't use a biologist
   })
 }
 
-fn stored_rows() -> List<List<Text?>> {
-  test_db.rows("""
-    select (id, name, role)::text from account
-    union all select beach::text from beach
-    union all select sighting::text from sighting
-    union all select correction::text from correction
-    union all select wording_owner::text from wording_owner
-    order by 1
-    """)
-}
-
-// A method, a path and a body for each route that needs a token. They expect ana's account, two
-// beaches, and sightings of A1 and B1.
-fn sample_requests() -> List<(Str, Str, Text)> {
-  [
-    ("GET", "/accounts", `{}`),
-    ("POST", "/accounts", `{"name":"carlos","role":"biologist"}`),
-    ("POST", "/accounts/1/token", `{}`),
-    ("POST", "/accounts", `{"name":"carlos","role":"volunteer"}`),
-    ("POST", "/accounts/2/token", `{}`),
-    ("GET", "/beaches", `{}`),
-    ("POST", "/beaches", jalova),
-    ("PUT", "/beaches/1", jalova),
-    ("POST", "/beaches/1/move-sightings", move_body(2)),
-    ("POST", "/sightings", report_body("C1")),
-    ("POST", "/sightings/batch", "\{\"sightings\":[{report_body("C1")}]}"),
-    ("GET", "/sightings", `{}`),
-    ("GET", "/sightings/1", `{}`),
-    ("PUT", "/sightings/1/set-aside", `{"reason":"misread"}`),
-    ("DELETE", "/sightings/2/set-aside", `{}`),
-    (
-      "POST",
-      "/sightings/1/corrections",
-      "\{\"reason\":\"misread\",\"report\":{report_body("C1")}}",
-    ),
-    ("GET", "/turtles", `{}`),
-    ("GET", "/turtles/A1", `{}`),
-    ("GET", "/turtles/A1/conflicts", `{}`),
-    ("GET", "/statistics/females", `{}`),
-    ("GET", "/statistics/returns", `{}`),
-    ("GET", "/worklist", `{}`),
-  ]
-}
-
 test "once a token has ended, no request that was begun with it reads or changes anything" {
   with_beaches(ana => {
     for tags in ["A1", "B1"] { _ = send_report(ana, tags) }
@@ -2362,18 +2086,6 @@ fn leaves_room_for_changes(client: TestClient, path: Str) -> Bool {
 
   expect answered[2..].all(it => it)
   answered[1]
-}
-
-fn hold_lock(statement: Sql, time: Duration) {
-  with db.Pool = db.new_pool(), db.Db = test_db.of_scene() {
-    db.transaction_no_retry(tx => {
-      // A transaction that's idle for 3 s is ended.
-      for _ in 0..time.seconds() {
-        _ = tx.execute_and_count(db.unchecked(statement))
-        wait(1s)
-      }
-    })
-  }
 }
 
 test "no read that grows with the data holds up everyone's changes" {
@@ -2841,10 +2553,6 @@ fn expect_histories(accepted: [Sighting]) {
 fn tags_in(sightings: [Sighting]) -> List<Text> {
   Set.of(sightings.flat_map(one => one.tags.map(reading => "{reading.tag}"))).keys().sorted()
 }
-
-data ShownConflict is Json { sightings: List<Int>, reasons: List<Text>, resolved_by: List<Int> }
-data ShownId is Json { id: Int }
-data ShownSuspect is Json { sighting: ShownId, resolves: Int, is_link: Bool, clears_history: Bool }
 
 // This removes each sighting in turn, to see which conflicts go.
 fn expect_diagnosis(reply: Reply, by_date: [Sighting]) {

@@ -1,0 +1,21 @@
+// Starts the real server for the tests in scenes/, beside a database of its own and on a simulated
+// network and clock. A file of those tests says `with main`.
+import keys { FakeKeys }
+import server/db { Schema }
+import server/scenarios
+import server/test_db
+
+pub const admin_token: Str = "the admin's token for tests"
+
+with scenarios
+
+// The test database accepts any client, so its password is empty.
+with Keys, KeyChecks =
+  FakeKeys.with_keys([("DATABASE_URL", "".bytes), ("ADMIN_TOKEN", admin_token.bytes)])
+
+pub fn with_server(scene: fn()) { test_db.run(main, database.Migrations.steps, scene) }
+
+// Starts on these rows, in the tables as the first release left them.
+pub fn with_old_database(rows: [Sql], scene: fn()) {
+  test_db.run(main, database.Migrations.steps[..11], inserts: rows, scene)
+}
