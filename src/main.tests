@@ -20,9 +20,9 @@ import ./scenes/helpers/replies {
   worklist_page,
 }
 import ./scenes/helpers/requests {
-  add_account, admin, as_shown, ask_for_token, beach_named, correct, gandoca, jalova, move_body,
-  move_sightings, report_all, report_body, report_of, restore, sample_requests, send_account,
-  send_batch, send_report, send_while_shut_out, set_aside, tortuguero, with_token,
+  add_account, admin, as_shown, ask_for_token, beach_named, correct, jalova, move_body,
+  move_sightings, report_all, report_body, report_of, restore, sample_requests, send_batch,
+  send_report, send_while_shut_out, set_aside, tortuguero, with_token,
 }
 import ./scenes/helpers/rows { hold_lock, refusal_of, set_aside_by, stored_rows }
 import ./scenes/helpers/surveys {
@@ -31,354 +31,6 @@ import ./scenes/helpers/surveys {
 }
 
 with main
-
-// ## Accounts
-
-test "only biologists add accounts, and a name is used once" {
-  with_server(() => {
-    (ana, bea) = (add_account("ana", :volunteer), add_account("bea", :biologist))
-    body = `{"name":"carlos","role":"volunteer"}`
-    expect anonymous().post("/accounts", body).status() == 401
-    expect ana.post("/accounts", body).status() == 403
-    expect bea.post("/accounts", body).status() == 201
-    expect bea.post("/accounts", body).status() == 409
-  })
-}
-
-test "a new token ends the last one" {
-  with_server(() => {
-    ana = add_account("ana", :volunteer)
-    expect ana.post("/accounts/2/token", "").status() == 403
-    expect admin().post("/accounts/2/token", "").status() == 201
-    expect ana.post("/accounts/2/token", "").status() == 401
-    expect admin().post("/accounts/99/token", "").status() == 404
-  })
-}
-
-test "only the admin adds a biologist or gives one a token, and nobody gives account 1 a token" {
-  with_server(() => {
-    north = add_account("north", :biologist)
-    expect send_account(admin(), "south", :biologist).int_at("id") == 3
-    before = test_db.rows("select account::text from account order by id")
-
-    for name in ["east", "south"] { expect send_account(north, name, :biologist).status() == 403 }
-    for id in [1, 2, 3] { expect ask_for_token(north, id).status() == 403 }
-    expect ask_for_token(admin(), 1).status() == 403
-    expect north.get("/turtles").status() == 200
-    expect test_db.rows("select account::text from account order by id") == before
-  })
-}
-
-data ShownAccount is Json { name: Text, has_token: Bool, token_issued_by: Int? }
-
-fn listed_tokens() -> List<(Text, Bool, Int?)> {
-  json.decode<List<ShownAccount>>(admin().get("/accounts").json_at("items"))
-    .map(it => (copy it.name, it.has_token, it.token_issued_by))
-}
-
-test "a shut-out biologist's volunteers go on working, and the list says who issued their tokens" {
-  with_server(() => {
-    north = add_account("north", :biologist)
-    _ = send_account(admin(), "south", :biologist)
-    patrol = add_account("patrol", :volunteer, by: north)
-    expect listed_tokens()
-      == [("admin", false, none), ("north", true, 1), ("south", false, none), ("patrol", true, 2)]
-    expect patrol.get("/accounts").status() == 403 and anonymous().get("/accounts").status() == 401
-
-    expect ask_for_token(admin(), 2).status() == 201
-    expect north.get("/beaches").status() == 401 and patrol.get("/beaches").status() == 200
-    expect listed_tokens()[3] == ("patrol", true, 2)
-
-    expect ask_for_token(admin(), 4).status() == 201
-    expect patrol.get("/beaches").status() == 401 and listed_tokens()[3] == ("patrol", true, 1)
-  })
-}
-
-test "accounts are listed by id in pages, with five fields and no more" {
-  with_server(() => {
-    zoe = add_account("zoe", :biologist)
-    _ = add_account("ana", :volunteer, by: zoe)
-    first = zoe.get("/accounts?limit=2")
-    expect first.json_at("items.0")
-      == `{"id":1,"name":"admin","role":"biologist","has_token":false,"token_issued_by":null}`
-    expect names(first) == ["admin", "zoe"]
-    expect zoe.get("/accounts?limit=2&after={first.text_at("next")}").body
-      == `{"items":[{"id":3,"name":"ana","role":"volunteer","has_token":true,"token_issued_by":2}]}`
-  })
-}
-
-test "each token that a biologist issues while being shut out is listed as theirs" {
-  with_server(() => {
-    north = add_account("north", :biologist)
-    for name in ["ana", "beto", "carlos"] { _ = send_account(north, name, :volunteer) }
-    replies = tasks.map_index(4, i => ask_for_token(if i == 0 { admin() } else { north }, i + 2))
-    expect replies[0].status() == 201
-    for at, (_, has_token, issuer) in listed_tokens()[2..] {
-      expect replies[at + 1].status() == if has_token { 201 } else { 401 }
-      expect issuer == if has_token { some(2) } else { none }
-    }
-  })
-}
-
-test "the database won't give account 1 a token, or record a biologist's as another's gift" {
-  with_server(() => {
-    _ = add_account("north", :biologist)
-    _ = send_account(admin(), "ana", :volunteer)
-    statements: List<Sql> = [
-      "update account set token_hash = sha256('by hand') where id = 1",
-      "update account set token_issued_by = 2 where id = 2",
-      "update account set token_issued_by = 2 where id = 3",
-    ]
-    for statement in statements { expect refusal_of(statement) == "a value is invalid" }
-    expect refusal_of("update account set token_hash = 'a', token_issued_by = 2 where id = 3")
-      is none
-  })
-}
-
-// Callers and accounts are picked from those that there are, by a number that wraps round.
-type AccountStep = add(caller: Pick, role: Role) | give_token(caller: Pick, account: Pick)
-
-type AccountSteps = List<AccountStep> where it.size <= 12
-
-data Holder { client: TestClient, id: Int, issued_by: Int? = none, has_ended: Bool = false }
-
-test "whoever asks for what, only the admin hands out a biologist's powers" (steps: AccountSteps) {
-  set_time_limit(5m)
-  with_server(() => {
-    var roles: List<Role> = [:biologist, :biologist]
-    var holders: List<Holder> = [
-      Holder { client: add_account("north", :biologist), id: 2, issued_by: 1 },
-      Holder { client: admin(), id: 1 },
-    ]
-
-    for at, step in steps {
-      match step {
-        :add(caller, role) => {
-          holder = holders[caller % holders.size]
-          status = send_account(holder.client, "person {at}", role).status()
-          expect status == holder.expected_status(roles, role)
-          if status == 201 { roles.push(role) }
-        }
-        :give_token(caller, account) => {
-          (holder, id) = (copy holders[caller % holders.size], account % roles.size + 1)
-          reply = ask_for_token(holder.client, id)
-          expected = holder.expected_status(roles, roles[id - 1])
-          expect reply.status() == if id == 1 and expected == 201 { 403 } else { expected }
-          if reply.status() != 201 { continue }
-          for edit last in holders {
-            if last.id == id { last.has_ended = true }
-          }
-
-          client = with_token("holder {at}", reply.text_at("token"))
-          holders.push(Holder { client, id, issued_by: holder.id })
-        }
-      }
-    }
-
-    for holder in holders {
-      is_let_in = holder.client.get("/turtles").status() == 200
-      expect is_let_in == (not holder.has_ended and roles[holder.id - 1] == :biologist)
-    }
-
-    listed = listed_tokens()
-    expect listed.size == roles.size
-    for at, (_, has_token, issuer) in listed {
-      issued_by = holders.last_where(holder => holder.id == at + 1)?.issued_by
-      expect has_token == (issued_by is not none) and issuer == issued_by
-    }
-  })
-}
-
-// For adding an account that has this role, or giving it a token.
-fn Holder.expected_status(self, roles: [Role], role: Role) -> Int {
-  if @has_ended { return 401 }
-  if @id == 1 or (roles[@id - 1] == :biologist and role == :volunteer) { 201 } else { 403 }
-}
-
-const old_accounts: Sql = """
-  update account set token_hash = sha256('the old token of admin');
-  insert into account (name, role, token_hash) values
-    ('bea', 'biologist', sha256('the old token of bea')),
-    ('ana', 'volunteer', sha256('the old token of ana'))
-  """
-
-fn with_old_token(name: Str) -> TestClient { with_token(name, "the old token of {name}") }
-
-test "of the tokens in an old database, only account 1's stops working" {
-  with_old_database([old_accounts], () => {
-    expect with_old_token("bea").get("/turtles").status() == 200
-    expect with_old_token("ana").get("/beaches").status() == 200
-    expect with_old_token("admin").get("/beaches").status() == 401
-    expect admin().get("/turtles").status() == 200
-    expect listed_tokens() == [("admin", false, none), ("bea", true, none), ("ana", true, none)]
-  })
-}
-
-test "a biologist who's shut out can't get a new token by a request that they'd already begun" {
-  with_server(() => {
-    bea = add_account("bea", :biologist)
-    expect send_while_shut_out(bea, 2, "POST", "/accounts/2/token", "\{}").status() == 401
-  })
-}
-
-// ## Beaches
-
-test "biologists keep the list of beaches, and volunteers read it" {
-  with_server(() => {
-    ana = add_account("ana", :volunteer)
-    expect ana.post("/beaches", tortuguero).status() == 403
-    expect admin().post("/beaches", tortuguero).int_at("id") == 1
-    expect admin().post("/beaches", gandoca).status() == 201
-    expect admin().post("/beaches", tortuguero).status() == 409
-    expect admin().post("/beaches", gandoca.replace("9.59", "90.1")).status() == 400
-
-    moved = tortuguero.replace("10.54", "10.6")
-    expect ana.put("/beaches/1", moved).status() == 403
-    expect admin().put("/beaches/1", moved).status() == 200
-    expect admin().put("/beaches/1", gandoca).status() == 409
-    expect admin().put("/beaches/99", moved).status() == 404
-
-    expect ana.get("/beaches").json_at("items.0.latitude") == "10.600000"
-    expect anonymous().get("/beaches").status() == 401
-  })
-}
-
-// ## Names
-
-fn is_name_taken(reply: Reply) -> Bool {
-  reply.status() == 409 and reply.text_at("code") == "name_taken"
-}
-
-test "a new name loses the spaces at its ends, and is refused if it's blank or looks like another" {
-  with_server(() => {
-    expect admin().post("/beaches", gandoca).status() == 201
-    for name in ["Gandoca ", "gandoca"] {
-      expect is_name_taken(admin().post("/beaches", beach_named(name)))
-    }
-
-    expect admin().post("/beaches", beach_named(" ")).status() == 400
-    added = admin().post("/beaches", beach_named(" Pacuare "))
-    expect added.status() == 201 and added.text_at("name") == "Pacuare"
-
-    path = "/beaches/{added.int_at("id")}"
-    expect is_name_taken(admin().put(path, beach_named("GANDOCA")))
-    expect admin().put(path, beach_named(" ")).status() == 400
-    expect admin().put(path, beach_named("PACUARE")).status() == 200
-    expect names(admin().get("/beaches")) == ["Gandoca", "PACUARE"]
-
-    expect is_name_taken(send_account(admin(), "Admin", :volunteer))
-    expect send_account(admin(), " ", :volunteer).status() == 400
-    expect send_account(admin(), " Ana ", :volunteer).text_at("name") == "Ana"
-  })
-}
-
-test "a name's length is counted without the spaces at its ends" {
-  with_server(() => {
-    for (size, status) in [(0, 400), (100, 201), (101, 400)] {
-      name = " {"ñ".repeat(size)} "
-      expect admin().post("/beaches", beach_named(name)).status() == status
-      expect send_account(admin(), name, :volunteer).status() == status
-    }
-  })
-}
-
-test "an old database's look-alikes keep their names and sightings, and can be corrected" {
-  beaches: Sql = """
-    insert into beach (name, coast, latitude, longitude)
-    select unnest(array['Gandoca', 'gandoca', 'Gandoca ', ' ']), 'caribbean', 9.59, -82.6;
-    insert into sighting (beach_id, nested_on, tags, flippers, reported_by)
-    select id, '2000-07-01', array['A' || id], array['front_left'], 3 from beach order by id
-    """
-  with_old_database([old_accounts, beaches], () => {
-    stored: List<Text> = ["Gandoca", "gandoca", "Gandoca ", " "]
-    expect names(admin().get("/beaches")) == stored
-    for at, name in stored {
-      id = at + 1
-      corrected = admin().put("/beaches/{id}", beach_named(name).replace("9.59", "9.6"))
-      expect corrected.status() == 200 and corrected.json_at("latitude") == "9.600000"
-      expect admin().get("/sightings/{id}").int_at("beach_id") == id
-      expect sighting_ids(admin().get("/turtles/A{id}")) == [id]
-    }
-
-    expect is_name_taken(admin().post("/beaches", beach_named("GANDOCA")))
-    expect is_name_taken(admin().put("/beaches/2", beach_named("GANDOCA")))
-    expect names(admin().get("/beaches")) == stored
-  })
-}
-
-// Some of these only look alike to a person: the space is inside, or the letter isn't from A to Z.
-const spellings: List<Text> = ["", "az", "AZ", "aZ", "a z", "ñ", "Ñ", "admin", "ADMIN"]
-
-fn random_name(edit rng: random.Rng) -> Text {
-  "{" ".repeat(rng.below(3))}{spellings[rng.below(spellings.size)]}{" ".repeat(rng.below(2))}"
-}
-
-fn model_trimmed(name: Str) -> Text { name.words().list().join(" ") }
-
-// The status for a new name, if `success` is what a good one gets.
-fn model_name_status(name: Str, others: [Text], success: Int) -> Int {
-  if model_trimmed(name) == "" { return 400 }
-  is_taken = others.any(other => model_trimmed(other).equals_no_case_ascii(model_trimmed(name)))
-  if is_taken { 409 } else { success }
-}
-
-test "however names are spelled, no change makes a new look-alike or refuses a good name" (
-  seed: Int,
-) {
-  set_time_limit(5m)
-  var rng = random.new(seed)
-  old_rows: Sql = """
-    insert into beach (name, coast, latitude, longitude)
-    select unnest(array['az', ' AZ ', '  ']), 'caribbean', 9.59, -82.6;
-    insert into account (name, role) values ('Ñ ', 'volunteer'), (' Ñ', 'volunteer')
-    """
-  with_old_database([old_rows], () => {
-    var beaches: List<Text> = ["az", " AZ ", "  "], accounts: List<Text> = ["admin", "Ñ ", " Ñ"]
-    for _ in 0..8 {
-      name = random_name(edit rng)
-      status = send_account(admin(), name, :volunteer).status()
-      expect status == model_name_status(name, accounts, 201)
-      if status == 201 { accounts.push(model_trimmed(name)) }
-
-      at = rng.below(beaches.size + 1)
-      if at == beaches.size {
-        added = admin().post("/beaches", beach_named(name)).status()
-        expect added == model_name_status(name, beaches, 201)
-        if added == 201 { beaches.push(model_trimmed(name)) }
-      } else {
-        id = admin().get("/beaches").int_at("items.{at}.id")
-        corrected = admin().put("/beaches/{id}", beach_named(name)).status()
-        is_kept = name == beaches[at] or model_trimmed(name) == beaches[at]
-        others = beaches[..at] + beaches[at + 1..]
-        expect corrected == if is_kept { 200 } else { model_name_status(name, others, 200) }
-        if corrected == 200 and not is_kept { beaches[at] = model_trimmed(name) }
-      }
-
-      expect names(admin().get("/beaches")) == beaches
-      expect names(admin().get("/accounts")) == accounts
-    }
-  })
-}
-
-test "of look-alikes that are sent at once, one gets the name" (seed: Int) {
-  set_time_limit(5m)
-  var rng = random.new(seed)
-  sent = List.filled_by(8, _ => ["Pacuare", "pacuare", " PACUARE"][rng.below(3)])
-  with_server(() => {
-    for beach in [tortuguero, gandoca] { expect admin().post("/beaches", beach).status() == 201 }
-    replies = tasks.map_index(8, i => match i {
-      0 | 1 => admin().put("/beaches/{i + 1}", beach_named(sent[i]))
-      2..=4 => admin().post("/beaches", beach_named(sent[i]))
-      else => send_account(admin(), sent[i], :volunteer)
-    })
-
-    expect replies[..5].count(reply => is_name_taken(reply)) == 4
-    expect replies[5..].count(reply => is_name_taken(reply)) == 2
-    for path in ["/beaches", "/accounts"] {
-      expect names(admin().get(path)).count(name => name.lower_ascii() == "pacuare") == 1
-    }
-  })
-}
 
 // ## Sightings
 

@@ -1,9 +1,18 @@
-// The beaches and sightings that scenes begin with.
+// The accounts, beaches and sightings that scenes begin with.
+import sql
 import server/scenarios { TestClient }
 import ../../main { with_server }
 import ./requests {
   add_account, admin, beach_named, gandoca, report_all, report_body, send_report, tortuguero,
 }
+
+// Rows for an old database. Each account has a token, even the admin's.
+pub const old_accounts: Sql = """
+  update account set token_hash = sha256('the old token of admin');
+  insert into account (name, role, token_hash) values
+    ('bea', 'biologist', sha256('the old token of bea')),
+    ('ana', 'volunteer', sha256('the old token of ana'))
+  """
 
 // Beach 1 is Tortuguero, and beach 2 is Gandoca, which is 144 km away. The scene gets a volunteer.
 pub fn with_beaches(scene: fn(TestClient)) {
