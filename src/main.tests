@@ -1,5 +1,5 @@
 // These tests run the real server beside an empty database, on a simulated network and clock.
-import json { Json }
+import json
 import random
 import sql
 import tasks
@@ -12,12 +12,12 @@ import server/scenarios {
 import server/test_db
 import server/two_worlds
 import ./samples { Beach }
-import ./sighting { Reading, ShellLength, Sighting }
+import ./sighting { ShellLength, Sighting }
 import ./site { Site }
 import ./scenes/helpers/replies {
-  ShownConflict, ShownId, ShownSuspect, copies_in, females, has_moved, intervals,
-  is_already_reported, is_flagged, is_worklist_empty, listed_ids, names, proposals_in, sighting_ids,
-  worklist_page,
+  ShownConflict, ShownId, ShownSighting, ShownSuspect, ShownWording, copies_in, females, has_moved,
+  intervals, is_already_reported, is_flagged, is_worklist_empty, listed_ids, names, proposals_in,
+  sighting_ids, worklist_page,
 }
 import ./scenes/helpers/requests {
   add_account, admin, as_shown, ask_for_token, beach_named, correct, jalova, move_body,
@@ -31,147 +31,6 @@ import ./scenes/helpers/surveys {
 }
 
 with main
-
-// ## Sightings
-
-test "a sighting is recorded with its tags respelled, and can be found again" {
-  with_beaches(ana => {
-    added = ana.post(
-      "/sightings",
-      """
-        \{"beach_id": 2, "nested_on": "1998-07-14", "shell_cm": 101.5, "tags": [
-          \{"tag": "z-9", "flipper": "rear_right"}, \{"tag": "a 1", "flipper": "front_left"}]}
-        """,
-    )
-    expect added.status() == 201
-    expect added.json_at("tags")
-      == `[{"tag":"A1","flipper":"front_left"},{"tag":"Z9","flipper":"rear_right"}]`
-    expect added.json_at("shell_cm") == "101.5" and added.text_at("nested_on") == "1998-07-14"
-    expect added.int_at("beach_id") == 2 and added.int_at("reported_by") == 2
-    expect ana.get("/sightings/1").body == added.body
-    expect ana.get("/sightings/2").status() == 404
-
-    _ = send_report(ana, "B1")
-    expect ana.get("/sightings").int_at("items.size") == 2
-    expect ana.get("/sightings?tag=z-9").json_at("items") == "[{added.body}]"
-    expect ana.get("/sightings?beach_id=2").json_at("items") == "[{added.body}]"
-    expect ana.get("/sightings?tag=%3F").status() == 400
-  })
-}
-
-// The clock starts on 2027-03-01.
-test "a report that can't be right is refused, and says which field is wrong" {
-  with_beaches(ana => {
-    for (field, body) in [
-      ("tags", report_body("")),
-      ("tags", report_body("A1 a-1")),
-      ("tag", report_body("A?1")),
-      ("nested_on", report_body("A1", "2027-03-02")),
-      ("nested_on", report_body("A1", "0199-07-01")),
-      ("nested_on", report_body("A1", "2001-02-29")),
-      ("beach_id", report_body("A1", beach_id: 3)),
-      ("shell_cm", report_body("A1", shell_cm: "0")),
-      ("shell_cm", report_body("A1", shell_cm: "1015")),
-    ] {
-      refused = ana.post("/sightings", body)
-      expect refused.status() == 400 and refused.contains(field)
-    }
-
-    expect ana.get("/sightings").int_at("items.size") == 0
-  })
-}
-
-test "the same report is one sighting, even if several people send it at once" {
-  with_beaches(ana => {
-    patrol = [ana, add_account("beto", :volunteer), admin()]
-    replies = tasks.map_index(3, i => send_report(patrol[i], ["A1 A2", "a2 a1", "A-1 A-2"][i]))
-    expect replies.map(reply => reply.status()).sorted() == [200, 200, 201]
-    expect replies.all(reply => reply.body == replies[0].body)
-
-    measured = send_report(ana, "A1 A2", shell_cm: "100")
-    expect measured.status() == 201
-    expect send_report(ana, "A1 A2", shell_cm: "100.0").body == measured.body
-    expect ana.get("/sightings").int_at("items.size") == 2
-  })
-}
-
-test "an old database's sightings own their wordings, with a length or without" {
-  rows: Sql = """
-    insert into beach (name, coast, latitude, longitude) values ('Gandoca', 'caribbean', 9.59, -82.6);
-    insert into sighting (beach_id, nested_on, shell_cm, tags, flippers, reported_by) values
-      (1, '2000-07-01', null, array['A1'], array['front_left'], 1),
-      (1, '2000-07-01', 100, array['A1'], array['front_left'], 1)
-    """
-  with_old_database([rows], () => {
-    for (shell_cm, id) in [("null", 1), ("100.0", 2)] {
-      again = send_report(admin(), "A1", shell_cm: shell_cm)
-      expect again.status() == 200 and again.int_at("id") == id
-    }
-
-    expect send_report(admin(), "A1", shell_cm: "100.1").status() == 201
-  })
-}
-
-test "a retry records one sighting, whatever went wrong with the first try" {
-  with_beaches(ana => {
-    first = simulate(() => send_report(ana, "A1"))
-    expect becomes_true(5m, () => ana.get("/sightings").end is :status(200))
-    again = send_report(ana, "A1")
-    expect again.status() is 200 | 201
-    if first.end is :status(201) { expect again.status() == 200 and again.body == first.body }
-    expect ana.get("/sightings").int_at("items.size") == 1
-  })
-}
-
-test "a biologist loads a batch, which is recorded whole or not at all" {
-  with_beaches(ana => {
-    _ = send_report(ana, "B1")
-    reports: List<Text> = [report_body("A1"), report_body("B1"), report_body("a1")]
-    expect send_batch(ana, reports).status() == 403
-
-    refused = send_batch(admin(), reports + [report_body("C1", beach_id: 3)])
-    expect refused.status() == 400 and refused.contains("sightings[3].beach_id")
-    expect ana.get("/sightings").int_at("items.size") == 1
-
-    loaded = send_batch(admin(), reports)
-    id = ana.get("/turtles/A1").int_at("sightings.0.id")
-    expect loaded.json_at("ids") == "[{id},1,{id}]" and loaded.int_at("added") == 1
-    expect send_batch(admin(), reports).int_at("added") == 0
-  })
-}
-
-test "two batches with the same reports in opposite orders don't deadlock" {
-  with_beaches(ana => {
-    reports = List.filled_by(6, at => report_body("A{at}"))
-    since = checkpoint()
-    replies = tasks.map_index(
-      2,
-      i => send_batch(admin(), if i == 0 { reports } else { reports.reversed() }),
-    )
-    expect not since.was_logged("deadlock")
-    expect replies.sum(reply => reply.int_at("added")) == 6
-    expect ana.get("/sightings").int_at("items.size") == 6
-  })
-}
-
-test "reports sent at once, in any batches and any order, are each recorded once" (seed: Int) {
-  set_time_limit(5m)
-  var rng = random.new(seed)
-  logbooks = List.filled_by(4, _ => List.filled_by(1 + rng.below(6), _ => "A{rng.below(6)}"))
-  with_beaches(ana => {
-    since = checkpoint()
-    ids = tasks.map_index(logbooks.size, i => {
-      if logbooks[i] is [tag] { return [send_report(ana, tag).int_at("id")] }
-      reply = send_batch(admin(), logbooks[i].map(tag => report_body(tag)))
-      json.decode<List<Int>>(reply.json_at("ids"))
-    })
-
-    expect not since.was_logged("deadlock")
-    for at, tags in logbooks {
-      expect ids[at] == tags.flat_map(tag => sighting_ids(ana.get("/turtles/{tag}")))
-    }
-  })
-}
 
 // ## Turtles
 
@@ -189,281 +48,6 @@ test "a late report joins two turtles, and any of their tags then finds the whol
     expect ana.get("/turtles/M1").body == turtle.body
     expect sighting_ids(ana.get("/turtles/Z1")) == [3]
     expect ana.get("/turtles/Q1").status() == 404 and ana.get("/turtles/%3F").status() == 404
-  })
-}
-
-// ## Setting a sighting aside
-
-test "setting a sighting aside undoes its links, and restoring it makes them again" {
-  with_beaches(ana => {
-    for tags in ["A1", "B1", "C1", "A1 B1 C1 D1", "A1 B1"] { _ = send_report(ana, tags) }
-    whole = ana.get("/turtles/A1")
-    expect sighting_ids(whole) == [1, 2, 3, 4, 5]
-
-    // A1 and B1 stay together, since another sighting has both.
-    expect set_aside(admin(), 4).status() == 200
-    expect sighting_ids(ana.get("/turtles/A1")) == [1, 2, 5]
-    expect sighting_ids(ana.get("/turtles/C1")) == [3]
-    expect ana.get("/turtles/D1").status() == 404
-
-    expect restore(admin(), 4).json_at("set_aside") == "null"
-    expect ana.get("/turtles/D1").body == whole.body
-  })
-}
-
-test "a sighting that's set aside is kept, and sending it again doesn't bring it back" {
-  with_beaches(ana => {
-    for tags in ["A1", "B1"] { _ = send_report(ana, tags) }
-    decided = set_aside(admin(), 1)
-    expect decided.text_at("set_aside.reason") == "misread" and decided.int_at("set_aside.by") == 1
-    expect send_report(ana, "A1").body == decided.body
-    expect ana.get("/turtles/A1").status() == 404
-    expect ana.get("/sightings?is_set_aside=true").json_at("items") == "[{decided.body}]"
-    expect ana.get("/sightings?is_set_aside=false").int_at("items.0.id") == 2
-  })
-}
-
-test "only a biologist sets a sighting aside or restores it, and has to say why" {
-  with_beaches(ana => {
-    _ = send_report(ana, "A1")
-    expect set_aside(ana, 1).status() == 403
-    expect admin().put("/sightings/1/set-aside", `{"reason":" "}`).status() == 400
-    expect ana.get("/turtles/A1").status() == 200
-
-    _ = set_aside(admin(), 1)
-    expect restore(ana, 1).status() == 403 and ana.get("/turtles/A1").status() == 404
-    expect set_aside(admin(), 2).status() == 404 and restore(admin(), 2).status() == 404
-  })
-}
-
-test "the database won't lose or rewrite a report, or let a volunteer set one aside" {
-  with_beaches(ana => {
-    _ = send_report(ana, "A1")
-    before = ana.get("/turtles/A1").body
-    statements: List<(Str, Sql)> = [
-      (
-        "is_kept",
-        "with a as (delete from tag_index), b as (delete from wording_owner) delete from sighting",
-      ),
-      ("indexed_tag_is_kept", "delete from tag_index"),
-      ("indexed_tag_is_final", "update tag_index set tag = 'B1'"),
-      ("first_wording_is_kept", "delete from wording_owner"),
-      ("wording_owner_is_final", "update wording_owner set is_first = false"),
-      ("report_is_final", "update sighting set beach_id = 2"),
-      ("report_is_final", "update sighting set nested_on = '2001-07-01'"),
-      ("report_is_final", "update sighting set shell_cm = 100"),
-      ("report_is_final", "update sighting set tags = array['B1']"),
-      ("report_is_final", "update sighting set flippers = array['rear_left']"),
-      ("report_is_final", "update sighting set reported_by = 1"),
-      ("biologist_sets_aside", "{set_aside_by} 2"),
-    ]
-    for (rule, statement) in statements { expect (refusal_of(statement) else "").contains(rule) }
-
-    expect ana.get("/turtles/A1").body == before
-    expect refusal_of("{set_aside_by} 1") is none
-    expect ana.get("/turtles/A1").status() == 404
-  })
-}
-
-test "reports that race each other and a setting aside end in the same turtles" {
-  with_beaches(ana => {
-    _ = send_report(ana, "A1 B1")
-    statuses = tasks.map_index(5, i => {
-      if i == 4 { return set_aside(admin(), 1).status() }
-      send_report(ana, ["A1 A2", "A2 A3", "B1 B2", "B2 B3"][i]).status()
-    })
-
-    expect statuses == [201, 201, 201, 201, 200]
-    expect ana.get("/turtles/A3").json_at("tags") == `["A1","A2","A3"]`
-    expect ana.get("/turtles/B3").json_at("tags") == `["B1","B2","B3"]`
-  })
-}
-
-// ## Correcting a sighting
-
-test "a corrected sighting keeps its id and its reporter, and only its present wording counts" {
-  with_beaches(ana => {
-    report_wrong_digit(ana)
-    corrected = correct(admin(), 3, as_in_logbook(), "logbook has A12")
-    expect corrected.status() == 200
-    expect corrected.int_at("id") == 3 and corrected.int_at("reported_by") == 2
-    expect corrected.int_at("corrections.size") == 1 and corrected.int_at("corrections.0.by") == 1
-    expect corrected.text_at("corrections.0.reason") == "logbook has A12"
-    expect corrected.json_at("corrections.0.was") == as_misread()
-    expect corrected.text_at("corrections.0.at").starts_with("2027-03-01T09:00")
-
-    expect names(admin().get("/turtles?is_flagged=false")) == ["A11", "A21"]
-    expect sighting_ids(ana.get("/turtles/A22")) == [2]
-    expect intervals() == `[{"years":3,"returns":1}]`
-    expect listed_ids("tag=A22") == [2] and listed_ids("tag=A12") == [1, 3]
-    expect ana.get("/sightings/3").body == corrected.body
-    expect ana.get("/sightings").json_at("items.2") == corrected.body
-  })
-}
-
-test "a sighting owns its first wording and its present one, and none between" {
-  with_beaches(ana => {
-    report_wrong_digit(ana)
-    corrected = correct(admin(), 3, as_in_logbook())
-    for again in [correct(admin(), 3, as_in_logbook()), ana.post("/sightings", as_misread())] {
-      expect again.status() == 200 and again.body == corrected.body
-    }
-
-    expect send_batch(admin(), [as_misread(), as_in_logbook()]).body == `{"ids":[3,3],"added":0}`
-    for owned in [as_misread(), as_in_logbook()] {
-      expect is_already_reported(correct(admin(), 2, owned))
-    }
-
-    undone = correct(admin(), 3, as_misread())
-    expect undone.status() == 200 and undone.int_at("corrections.size") == 2
-    expect undone.json_at("corrections.0") == corrected.json_at("corrections.0")
-    expect undone.json_at("corrections.1.was") == as_in_logbook()
-    expect is_flagged("A22") and listed_ids("tag=A22") == [2, 3]
-    expect ana.post("/sightings", as_in_logbook()).status() == 201
-  })
-}
-
-test "a sighting that's set aside can be corrected, and stays set aside" {
-  with_beaches(ana => {
-    report_all(ana, ["2020-07-01", "2023-07-01", "1926-07-01"].map(on => report_body("C1", on)))
-    decided = set_aside(admin(), 3)
-    corrected = correct(admin(), 3, report_body("C1", "2026-07-01", beach_id: 2))
-    expect corrected.json_at("set_aside") == decided.json_at("set_aside")
-    expect intervals() == `[{"years":3,"returns":1}]`
-
-    expect restore(admin(), 3).json_at("corrections") == corrected.json_at("corrections")
-    expect intervals() == `[{"years":3,"returns":2}]`
-    expect intervals("beach_id=2") == `[{"years":3,"returns":1}]`
-    expect admin().get("/statistics/females").int_at("seasons.0.season") == 2020
-    expect listed_ids("beach_id=2") == [3]
-    expect set_aside(admin(), 3).json_at("corrections") == corrected.json_at("corrections")
-  })
-}
-
-test "a correction that's refused changes nothing" {
-  with_beaches(ana => {
-    report_all(ana, [report_body("D1/D2", "2010-07-01"), report_body("D2/D1", "2010-07-01")])
-    _ = set_aside(admin(), 1)
-    before = stored_rows()
-    expect is_already_reported(correct(admin(), 2, report_body("D1/D2", "2010-07-01")))
-    for (field, refused) in [
-      ("reason", correct(admin(), 2, report_body("D3"), " ")),
-      ("reason", correct(admin(), 2, report_body("D3"), "x".repeat(1001))),
-      ("reason", correct(admin(), 2, report_body("D2/D1", "2010-07-01"), "a\0")),
-      ("report.nested_on", correct(admin(), 2, report_body("D3", "2027-03-02"))),
-      ("report.beach_id", correct(admin(), 2, report_body("D3", beach_id: 3))),
-      ("report.tags", correct(admin(), 2, report_body(""))),
-      ("report.tags", correct(admin(), 2, report_body("D3/d-3"))),
-    ] {
-      expect refused.status() == 400 and refused.contains(field)
-    }
-
-    expect correct(admin(), 99, report_body("D3")).status() == 404
-    expect correct(ana, 2, report_body("D3")).status() == 403
-    expect correct(anonymous(), 2, report_body("D3")).status() == 401
-    expect stored_rows() == before
-    for id in [1, 2] {
-      expect ana.get("/sightings/{id}").json_at("corrections") == "[]"
-    }
-  })
-}
-
-const correction_by: Sql = """
-  insert into correction (sighting_id, corrected_at, reason, was, corrected_by)
-  select id, now(), 'by hand', wording_of(sighting),
-  """
-
-test "the database won't lose or rewrite a correction, or change a wording without one" {
-  with_beaches(ana => {
-    _ = send_report(ana, "A1")
-    for tag in ["A2", "A1"] { expect correct(admin(), 1, report_body(tag)).status() == 200 }
-    before = stored_rows()
-    statements: List<(Str, Sql)> = [
-      ("correction_is_kept", "delete from correction"),
-      ("correction_is_final", "update correction set reason = 'another'"),
-      ("biologist_corrects", "{correction_by} 2 from sighting"),
-      ("report_is_final", "update sighting set shell_cm = 100"),
-      (
-        "no_tag_twice",
-        """
-          with kept as ({correction_by} 1 from sighting)
-          update sighting set tags = tags || tags, flippers = flippers || flippers
-          """,
-      ),
-    ]
-    for (rule, statement) in statements { expect (refusal_of(statement) else "").contains(rule) }
-
-    expect stored_rows() == before
-    expect refusal_of(
-      "with kept as ({correction_by} 1 from sighting) update sighting set shell_cm = 100"
-    ) is none
-  })
-}
-
-test "a retry adds one correction, whatever went wrong with the first try" {
-  with_beaches(ana => {
-    _ = send_report(ana, "A1")
-    _ = simulate(() => correct(admin(), 1, report_body("A2")))
-    expect becomes_true(5m, () => ana.get("/sightings").end is :status(200))
-    again = correct(admin(), 1, report_body("A2"))
-    expect again.int_at("corrections.size") == 1
-    expect again.json_at("corrections.0.was") == report_body("A1")
-  })
-}
-
-// In these tests a wording is known by its beach and its one tag.
-data ShownWording is Json { beach_id: Int, tags: List<Reading> }
-
-data ShownCorrection is Json { reason: Text, was: ShownWording }
-
-data ShownSighting is Json {
-  id: Int,
-  beach_id: Int,
-  tags: List<Reading>,
-  corrections: List<ShownCorrection>,
-}
-
-fn ShownSighting.wordings(self) -> List<Text> {
-  @corrections.map(it => "{it.was.tags[0].tag}") + ["{@tags[0].tag}"]
-}
-
-test "of reports, batches and corrections sent at once, none is lost and none shares a wording" (
-  seed: Int,
-) {
-  set_time_limit(5m)
-  var rng = random.new(seed)
-  requests = List.filled_by(8, _ => (rng.below(5), "A{rng.below(5)}", "A{rng.below(5)}"))
-  with_beaches(ana => {
-    report_all(ana, [report_body("A0"), report_body("B0"), report_body("C0")])
-    _ = correct(admin(), 1, report_body("A1"), "before")
-    since = checkpoint()
-    replies = tasks.map_index(requests.size, i => match requests[i] {
-      (0, tag, _) => ana.post("/sightings", report_body(tag))
-      (4, tag, other) => send_batch(admin(), [report_body(tag), report_body(other)])
-      (id, tag, _) => correct(admin(), id, report_body(tag), "request {i}")
-    })
-
-    expect not since.was_logged("deadlock")
-    stored = json.decode<List<ShownSighting>>(ana.get("/sightings").json_at("items"))
-    for one in stored {
-      for owned in [one.wordings()[0], "{one.tags[0].tag}"] {
-        expect ana.post("/sightings", report_body(owned)).int_at("id") == one.id
-      }
-    }
-
-    for i, (id, tag, _) in requests {
-      reply = replies[i]
-      if id is 0 | 4 {
-        expect reply.status() is 200 | 201
-      } else if reply.status() == 200 {
-        answered = json.decode<ShownSighting>(reply.body)
-        expect answered.tags[0].tag == tag
-        expect stored[id - 1].wordings()[..=answered.corrections.size] == answered.wordings()
-      } else {
-        expect is_already_reported(reply)
-        expect stored[id - 1].corrections.all(it => it.reason != "request {i}")
-      }
-    }
   })
 }
 

@@ -1,6 +1,7 @@
 // Reads the server's replies. Those that take no reply ask for one, as the admin.
 import json { Json }
 import server/scenarios { Reply }
+import ../../sighting { Reading }
 import ./requests { admin }
 
 pub fn names(page: Reply) -> List<Text> {
@@ -13,6 +14,18 @@ pub data ShownId is Json { id: Int }
 
 pub fn listed_ids(query: Str) -> List<Int> {
   json.decode<List<ShownId>>(admin().get("/sightings?{query}").json_at("items")).map(it => it.id)
+}
+
+// In the tests of races, a wording is known by its beach and its one tag.
+pub data ShownWording is Json { beach_id: Int, tags: List<Reading> }
+
+pub data ShownCorrection is Json { reason: Text, was: ShownWording }
+
+pub data ShownSighting is Json {
+  id: Int,
+  beach_id: Int,
+  tags: List<Reading>,
+  corrections: List<ShownCorrection>,
 }
 
 pub fn is_already_reported(reply: Reply) -> Bool {
