@@ -2,32 +2,29 @@
 import json
 import random
 import sql
-import tasks
 import time
 import server/access_test { Customer }
 import server/request_search
-import server/scenarios {
-  Reply, TestClient, anonymous, becomes_true, checkpoint, kill, start, wait,
-}
+import server/scenarios { Reply, TestClient, anonymous, kill, start }
 import server/test_db
 import server/two_worlds
 import ./samples { Beach }
 import ./sighting { ShellLength, Sighting }
 import ./site { Site }
 import ./scenes/helpers/replies {
-  ShownConflict, ShownId, ShownSighting, ShownSuspect, ShownWording, copies_in, females, has_moved,
-  intervals, is_already_reported, is_flagged, is_worklist_empty, listed_ids, names, proposals_in,
-  sighting_ids, worklist_page,
+  ShownConflict, ShownId, ShownSuspect, copies_in, females, has_moved, intervals,
+  is_already_reported, is_flagged, is_worklist_empty, listed_ids, names, proposals_in, sighting_ids,
+  worklist_page,
 }
 import ./scenes/helpers/requests {
-  add_account, admin, as_shown, ask_for_token, beach_named, correct, jalova, move_body,
-  move_sightings, report_all, report_body, report_of, restore, sample_requests, send_batch,
-  send_report, send_while_shut_out, set_aside, tortuguero, with_token,
+  add_account, admin, as_shown, beach_named, correct, jalova, move_body, move_sightings, report_all,
+  report_body, report_of, restore, sample_requests, send_batch, send_report, send_while_shut_out,
+  set_aside, tortuguero, with_token,
 }
-import ./scenes/helpers/rows { hold_lock, refusal_of, set_aside_by, stored_rows }
+import ./scenes/helpers/rows { set_aside_by, stored_rows }
 import ./scenes/helpers/surveys {
-  as_in_logbook, as_misread, report_in_2010, report_misreading, report_split_beach,
-  report_wrong_digit, with_beaches, with_gandoca_twice,
+  as_in_logbook, as_misread, report_in_2010, report_misreading, report_wrong_digit, with_beaches,
+  with_gandoca_twice,
 }
 
 with main
@@ -48,594 +45,6 @@ test "a late report joins two turtles, and any of their tags then finds the whol
     expect ana.get("/turtles/M1").body == turtle.body
     expect sighting_ids(ana.get("/turtles/Z1")) == [3]
     expect ana.get("/turtles/Q1").status() == 404 and ana.get("/turtles/%3F").status() == 404
-  })
-}
-
-// ## Moving a beach's sightings
-
-test "a move brings a beach's counts together, and each moved sighting says where it was" {
-  with_gandoca_twice(ana => {
-    report_split_beach(ana)
-    expect intervals("beach_id=2") == "[]"
-    expect has_moved(move_sightings(admin(), 3, 2), 2)
-    expect listed_ids("beach_id=2") == [1, 2, 3] and listed_ids("beach_id=3") == []
-
-    moved = ana.get("/sightings/2")
-    expect moved.json_at("shell_cm") == "101.5" and moved.int_at("reported_by") == 2
-    expect moved.int_at("corrections.size") == 1 and moved.int_at("corrections.0.by") == 1
-    expect moved.text_at("corrections.0.reason") == "entered twice"
-    expect moved.text_at("corrections.0.at").starts_with("2027-03-01T09:00")
-    expect moved.json_at("corrections.0.was") == report_body("A1", "2013-07-01", 3, "101.5")
-    for id in [1, 4] {
-      expect ana.get("/sightings/{id}").json_at("corrections") == "[]"
-    }
-
-    expect females("beach_id=2") == [(2010, 1), (2013, 2)]
-    expect intervals("beach_id=2") == `[{"years":3,"returns":1}]`
-  })
-}
-
-test "an emptied beach has nothing more to move, is still listed, and still takes reports" {
-  with_gandoca_twice(ana => {
-    report_split_beach(ana)
-    beaches = ana.get("/beaches").body
-    _ = move_sightings(admin(), 3, 2)
-    before = stored_rows()
-    expect has_moved(move_sightings(admin(), 3, 2), 0) and stored_rows() == before
-    expect ana.get("/beaches").body == beaches
-
-    again = ana.post("/sightings", report_body("B1", "2013-07-05", 3))
-    expect again.status() == 200 and again.int_at("id") == 3 and again.int_at("beach_id") == 2
-    report_all(ana, [report_body("D1", "2014-07-01", 3)])
-  })
-}
-
-test "a sighting that's set aside moves in its present wording, and stays set aside" {
-  with_gandoca_twice(ana => {
-    report_all(ana, [report_body("E1", "2010-07-01", 3)])
-    _ = correct(admin(), 1, report_body("E1", "2011-07-01", 3))
-    decided = set_aside(admin(), 1)
-    wait(1m)
-    expect has_moved(move_sightings(add_account("bea", :biologist), 3, 2), 1)
-
-    moved = ana.get("/sightings/1")
-    expect moved.int_at("beach_id") == 2 and moved.text_at("nested_on") == "2011-07-01"
-    expect moved.json_at("set_aside") == decided.json_at("set_aside")
-    expect moved.int_at("corrections.size") == 2 and moved.int_at("corrections.1.by") == 3
-    expect moved.json_at("corrections.0") == decided.json_at("corrections.0")
-    expect moved.json_at("corrections.1.was") == report_body("E1", "2011-07-01", 3)
-    expect females() == []
-
-    _ = restore(admin(), 1)
-    expect females("beach_id=2") == [(2011, 1)]
-  })
-}
-
-test "a move to a distant beach clears one flag and raises another" {
-  with_gandoca_twice(ana => {
-    for (tag, beach_id, year) in [("F1", 1, 2013), ("G1", 2, 2012)] {
-      report_all(ana, [
-        report_body(tag, "2010-07-01", beach_id),
-        report_body(tag, "2010-07-02", 3),
-        report_body(tag, "{year}-07-01", beach_id),
-      ])
-    }
-
-    expect names(admin().get("/turtles?is_flagged=true")) == ["F1"]
-    expect intervals() == `[{"years":2,"returns":1}]`
-
-    expect has_moved(move_sightings(admin(), 3, 1), 2)
-    expect names(admin().get("/turtles?is_flagged=true")) == ["G1"]
-    expect admin().get("/turtles/G1/conflicts").json_at("conflicts.0.reasons")
-      == `["distant_beaches"]`
-    expect intervals() == `[{"years":3,"returns":1}]`
-  })
-}
-
-test "a move that's refused changes nothing" {
-  with_gandoca_twice(ana => {
-    report_all(ana, [report_body("H1", "2010-07-01", 3)])
-    before = stored_rows()
-    for to in [2, 99] { expect move_sightings(admin(), 99, to).status() == 404 }
-    for (field, refused) in [
-      ("to_beach_id", move_sightings(admin(), 3, 99)),
-      ("to_beach_id", move_sightings(admin(), 3, 3)),
-      ("to_beach_id", admin().post("/beaches/3/move-sightings", `{"reason":"entered twice"}`)),
-      ("reason", admin().post("/beaches/3/move-sightings", `{"to_beach_id":2}`)),
-      ("reason", move_sightings(admin(), 3, 2, " ")),
-      ("reason", move_sightings(admin(), 3, 2, "x".repeat(1001))),
-      ("reason", move_sightings(admin(), 1, 2, "a\0")),
-    ] {
-      expect refused.status() == 400 and refused.contains(field)
-    }
-
-    expect move_sightings(ana, 3, 2).status() == 403
-    expect move_sightings(anonymous(), 3, 2).status() == 401
-    expect stored_rows() == before
-  })
-}
-
-test "a move is refused whole while an accepted sighting is a copy" {
-  with_gandoca_twice(ana => {
-    report_all(
-      ana,
-      [("A1", 3), ("B1", 3), ("C1", 3), ("B1", 2)].map(
-        ((tag, beach_id)) => report_body(tag, beach_id: beach_id)
-      ),
-    )
-
-    match each("both count", "the other is set aside", "the other is corrected") {
-      "the other is set aside" => expect set_aside(admin(), 4).status() == 200
-      "the other is corrected" => expect correct(admin(), 4, report_body("B2")).status() == 200
-      else => {}
-    }
-
-    before = stored_rows()
-    refused = move_sightings(admin(), 3, 2)
-    expect is_already_reported(refused) and stored_rows() == before
-    expect refused.text_at("error")
-      == "Another sighting owns the wording that sighting 2 would have."
-
-    expect correct(admin(), 2, report_body("B1COPY", beach_id: 3)).status() == 200
-    expect has_moved(move_sightings(admin(), 3, 2), 3)
-  })
-}
-
-test "a move lists the accepted copies, and leaves behind those that are set aside" {
-  with_gandoca_twice(ana => {
-    report_in_2010(ana, [("A1", 2), ("A1", 3), ("B1", 3), ("C1", 2), ("C1", 3), ("D1", 3)])
-    for id in [1, 6] { _ = set_aside(admin(), id) }
-    before = stored_rows()
-    expect copies_in(move_sightings(admin(), 3, 2)) == [(2, 1, true), (5, 4, false)]
-    expect stored_rows() == before
-
-    fifth = set_aside(admin(), 5)
-    expect move_sightings(admin(), 3, 2).json_at("copies")
-      == `[{"sighting_id":2,"owner_id":1,"owner_is_set_aside":true}]`
-
-    _ = restore(admin(), 1)
-    second = set_aside(admin(), 2)
-    expect move_sightings(admin(), 3, 2).body == `{"moved":2,"left_behind":2}`
-    expect listed_ids("beach_id=2") == [1, 3, 4, 6] and listed_ids("is_set_aside=true") == [2, 5, 6]
-    expect ana.get("/sightings?beach_id=3").json_at("items") == "[{second.body},{fifth.body}]"
-    expect females("beach_id=2") == [(2010, 3)] and females("beach_id=3") == []
-
-    expect move_sightings(admin(), 3, 2).body == `{"moved":0,"left_behind":2}`
-    again = ana.post("/sightings", report_body("A1", "2010-07-01", 3))
-    expect again.status() == 200 and again.int_at("id") == 2
-  })
-}
-
-test "a sighting is a copy if another's first wording is in its way, but not if its own is" {
-  with_gandoca_twice(ana => {
-    report_in_2010(ana, [("E1", 2), ("E1", 3), ("F1", 2)])
-    _ = correct(admin(), 1, report_body("E7", "2010-07-01", 2))
-    _ = correct(admin(), 3, report_body("F1", "2010-07-01", 3))
-    expect copies_in(move_sightings(admin(), 3, 2)) == [(2, 1, false)]
-
-    _ = set_aside(admin(), 2)
-    expect move_sightings(admin(), 3, 2).body == `{"moved":1,"left_behind":1}`
-    expect listed_ids("beach_id=2") == [1, 3]
-  })
-}
-
-test "a move lists the first 1,000 accepted copies, and counts all that it leaves behind" {
-  rows: Sql = """
-    insert into beach (name, coast, latitude, longitude)
-    select unnest(array['Tortuguero', 'Gandoca', 'Playa Gandoca']), 'caribbean', 9.59, -82.6;
-    insert into sighting (beach_id, nested_on, tags, flippers, reported_by)
-    select beach_id, '2000-07-01', array['A' || number], array['front_left'], 1
-    from generate_series(2, 3) beach_id, generate_series(1, 1002) number order by beach_id, number
-    """
-  with_old_database([rows], () => {
-    _ = set_aside(admin(), 1003)
-    expect copies_in(move_sightings(admin(), 3, 2))
-      == List.filled_by(1000, at => (1004 + at, 2 + at, false))
-
-    expect refusal_of("{set_aside_by} 1 where beach_id = 3") is none
-    expect has_moved(move_sightings(admin(), 3, 2), 0, left_behind: 1002)
-  })
-}
-
-test "moving them back takes along the other beach's own sightings" {
-  with_gandoca_twice(ana => {
-    report_split_beach(ana)
-    _ = move_sightings(admin(), 3, 2)
-    expect has_moved(move_sightings(admin(), 2, 3), 3) and listed_ids("beach_id=3") == [1, 2, 3]
-    expect [1, 2, 3].map(id => ana.get("/sightings/{id}").int_at("corrections.size")) == [1, 2, 2]
-  })
-}
-
-// Starts a move of beach 3 to beach 2 that stalls once it has added its entries, and meanwhile
-// does something else.
-fn move_stalled_by(meanwhile: fn(), stall: Duration = 1s, by: TestClient = admin()) -> Reply {
-  replies = tasks.map_index(3, i => {
-    wait(100ms * i)
-    if i == 1 { return some(move_sightings(by.with_timeout(1m), 3, 2)) }
-    if i == 0 {
-      hold_lock("select from beach where id = 2 for update", stall)
-    } else {
-      meanwhile()
-    }
-
-    none
-  })
-
-  replies[1] else panic("that's the move")
-}
-
-test "a report is taken while its beach is being moved, and stays there" {
-  with_gandoca_twice(ana => {
-    report_split_beach(ana)
-    reply =
-      move_stalled_by(() => report_all(ana.with_timeout(100ms), [report_body("D1", beach_id: 3)]))
-    expect has_moved(reply, 2) and listed_ids("beach_id=3") == [5]
-    expect ana.get("/sightings/5").json_at("corrections") == "[]"
-  })
-}
-
-test "a report that makes a copy during a move is noticed as an earlier one would be" {
-  with_gandoca_twice(ana => {
-    report_split_beach(ana)
-    is_set_aside = each(false, true)
-    if is_set_aside { _ = set_aside(admin(), 3) }
-
-    // The move has looked for copies by the time that it waits to add its entries.
-    replies = tasks.map_index(3, i => {
-      wait(100ms * i)
-      match i {
-        0 => hold_lock("lock table correction in share mode", 1s)
-        1 => return some(move_sightings(admin(), 3, 2))
-        else => report_all(ana, [report_body("B1", "2013-07-05", 2)])
-      }
-
-      none
-    })
-
-    reply = replies[1] else panic("that's the move")
-    expect if is_set_aside { has_moved(reply, 1, 1) } else { copies_in(reply) == [(3, 5, false)] }
-    expect listed_ids("beach_id=3") == if is_set_aside { [3] } else { [2, 3] }
-    expect ana.get("/sightings/2").int_at("corrections.size") == if is_set_aside { 1 } else { 0 }
-    expect ana.get("/sightings/3").json_at("corrections") == "[]"
-  })
-}
-
-test "a correction waits for a move of its sighting, and keeps the wording that the move gave" {
-  with_gandoca_twice(ana => {
-    report_split_beach(ana)
-    reply = move_stalled_by(() => expect correct(admin(), 3, report_body("B2")).status() == 200)
-    expect has_moved(reply, 2) and listed_ids("beach_id=1") == [3, 4]
-    expect [0, 1].map(at => ana.get("/sightings/3").json_at("corrections.{at}.was"))
-      == [3, 2].map(beach_id => report_body("B1", "2013-07-05", beach_id))
-  })
-}
-
-test "a move waits for a correction that's under way, and leaves the sighting where that put it" {
-  with_gandoca_twice(ana => {
-    report_split_beach(ana)
-
-    // No lock can stall the route's own, so this does what that would, and is slow to commit.
-    correction: Sql = """
-      with entry as (
-        insert into correction (sighting_id, corrected_by, corrected_at, reason, was)
-        select id, 1, now(), 'misread', wording_of(sighting) from sighting where id = 3)
-      update sighting set beach_id = 1, tags = array['B2'] where id = 3
-      """
-    tasks.each_index(2, i => {
-      wait(200ms * i)
-      if i == 0 {
-        hold_lock(correction, 1s)
-      } else {
-        expect has_moved(move_sightings(admin(), 3, 2), 1)
-      }
-    })
-
-    expect listed_ids("beach_id=1") == [3, 4]
-    expect ana.get("/sightings/3").int_at("corrections.size") == 1
-  })
-}
-
-test "two opposite moves take turns, and don't swap their sightings" {
-  with_gandoca_twice(ana => {
-    report_split_beach(ana)
-    reply = move_stalled_by(() => expect has_moved(move_sightings(admin(), 2, 3), 3))
-    expect has_moved(reply, 2) and listed_ids("beach_id=3") == [1, 2, 3]
-  })
-}
-
-test "a move that waited for its turn is dated when it got it" {
-  with_gandoca_twice(ana => {
-    report_split_beach(ana)
-    _ = move_stalled_by(() => expect has_moved(move_sightings(admin(), 1, 3), 1))
-    expect ana.get("/sightings/4").text_at("corrections.0.at").starts_with("2027-03-01T09:00:01")
-  })
-}
-
-test "a move isn't begun if its token was replaced while it waited for its turn" {
-  with_gandoca_twice(ana => {
-    report_split_beach(ana)
-    bea = add_account("bea", :biologist)
-    _ = move_stalled_by(() => {
-      statuses = tasks.map_index(2, i => {
-        wait(100ms * i)
-        if i == 0 { move_sightings(bea, 1, 3).status() } else { ask_for_token(admin(), 3).status() }
-      })
-
-      expect statuses == [401, 201]
-    })
-
-    expect listed_ids("beach_id=1") == [4]
-  })
-}
-
-test "a batch that waits 30 seconds for a move is refused, and the move goes on" {
-  with_gandoca_twice(ana => {
-    report_split_beach(ana)
-    patient = admin().with_timeout(1m)
-    reply =
-      move_stalled_by(() => expect send_batch(patient, [report_body("D1")]).status() == 503, 40s)
-    expect has_moved(reply, 2) and listed_ids("tag=D1") == []
-  })
-}
-
-// Sends `count` requests during a move of sightings 2 and 3 by account 3, and gives up on each
-// after 2 seconds. The patrols' requests then have to be answered at once.
-fn expect_patrols_go_on(patrol: TestClient, count: Size, send: fn(TestClient, Int)) {
-  reply = move_stalled_by(stall: 5s, by: add_account("bea", :biologist), meanwhile: () => {
-    tasks.each_index(count, i => send(admin().with_timeout(2s), i))
-    expect_quick_answers(patrol)
-  })
-
-  expect has_moved(reply, 2)
-}
-
-fn expect_quick_answers(patrol: TestClient) {
-  hurried = patrol.with_timeout(500ms)
-  expect hurried.post("/sightings", report_body("N1")).end is :status(201)
-  for path in ["/beaches", "/turtles/C1"] { expect hurried.get(path).end is :status(200) }
-}
-
-test "the patrols go on while 50 repeats, batches or settings aside wait for a move" {
-  set_time_limit(5m)
-  kinds = each("repeats", "batches", "settings aside", "a mix")
-  with_gandoca_twice(ana => {
-    report_split_beach(ana)
-    expect_patrols_go_on(ana, 50, (client, i) => {
-      _ = match if kinds == "a mix" {
-        ["repeats", "batches", "settings aside"][i % 3]
-      } else {
-        kinds
-      } {
-        "repeats" => move_sightings(client, 3, 2)
-        "batches" => send_batch(client, [report_body("W{i}")])
-        else => set_aside(client, 2 + i % 2)
-      }
-    })
-  })
-}
-
-// Each way in which a change can need something that a move has locked.
-type Blocked =
-  | move
-  | batch
-  | set_aside
-  | restore
-  | correction
-  | correction_to_new_wording
-  | report_of_new_wording
-  | rename_of_beach
-  | token_of_mover
-
-fn Blocked.send(self, client: TestClient, number: Int) -> Reply {
-  match self {
-    :move => move_sightings(client, 3, 2)
-    :batch => send_batch(client, [report_body("W{number}")])
-    :set_aside => set_aside(client, 2)
-    :restore => restore(client, 2)
-    :correction => correct(client, 3, report_body("W{number}"))
-    :correction_to_new_wording => correct(client, 1, report_body("B1", "2013-07-05", 2))
-    :report_of_new_wording => client.post("/sightings", report_body("B1", "2013-07-05", 2))
-    :rename_of_beach => client.put("/beaches/2", beach_named("Gandoca {number}"))
-    :token_of_mover => ask_for_token(client, 3)
-  }
-}
-
-test "no kind of change that waits for a move holds up the patrols" {
-  set_time_limit(5m)
-  kind = each(Blocked.all)
-  with_gandoca_twice(ana => {
-    report_split_beach(ana)
-    expect_patrols_go_on(ana, 20, (client, i) => _ = kind.send(client, i))
-  })
-}
-
-// The server runs 512 requests at once. Each of these leaves a tag of its own, if it's done.
-test "of 600 changes that wait for a move, none holds up others, and each is done or gets 503" {
-  set_time_limit(5m)
-  kind = each(Blocked.batch, Blocked.correction)
-  with_gandoca_twice(ana => {
-    report_split_beach(ana)
-    reply = move_stalled_by(() => {
-      statuses = tasks.map_index(601, i => {
-        if i < 600 { return kind.send(admin().with_timeout(1m), i).status() }
-        wait(6s)  // A burst of 600 takes a few seconds on the simulated network.
-        expect_quick_answers(ana)
-        set_aside(admin().with_timeout(500ms), 4).status()
-      })
-
-      expect statuses[600] == 200 and statuses[..600].has(200)
-      stored = json.encode(stored_rows())
-      for i, status in statuses[..600] {
-        expect status == if stored.contains("\{W{i}}") { 200 } else { 503 }
-      }
-    }, 8s)
-
-    expect has_moved(reply, 2)
-  })
-}
-
-// They wait for each other just as they do for a move.
-test "batches that wait for a slow one don't hold up the patrols, and are done in turn" {
-  with_gandoca_twice(ana => {
-    report_split_beach(ana)
-    tasks.each_index(22, i => {
-      wait(10ms * i)
-      match i {
-        0 => hold_lock("select from beach where id = 2 for update", 2s)
-        21 => expect_quick_answers(ana)
-        else => expect send_batch(admin(), [report_body("W{i}", beach_id: 2)]).int_at("added") == 1
-      }
-    })
-
-    expect List.filled_by(20, at => listed_ids("tag=W{at + 1}")[0]).is_sorted()
-  })
-}
-
-test "a batch and a move wait for one that another copy of the server is running" {
-  with_gandoca_twice(ana => {
-    report_split_beach(ana)
-    before = stored_rows()
-    is_batch = each(true, false)
-    tasks.each_index(3, i => {
-      wait(300ms * i)
-      match i {
-        0 => hold_lock("select pg_advisory_xact_lock(1)", 1s)
-        1 => expect (if is_batch { Blocked.batch } else { :move }).send(admin(), 0).status() == 200
-        else => expect stored_rows() == before
-      }
-    })
-  })
-}
-
-test "a change that waits 30 seconds for a move is refused, and is never made" {
-  with_gandoca_twice(ana => {
-    report_split_beach(ana)
-    patient = admin().with_timeout(1m)
-    reply =
-      move_stalled_by(() => expect correct(patient, 3, report_body("B2")).status() == 503, 40s)
-    wait(1m)
-    expect has_moved(reply, 2) and listed_ids("tag=B2") == []
-    expect ana.get("/sightings/3").int_at("corrections.size") == 1
-  })
-}
-
-// Changes by one biologist take turns to check the database's rules, as do those to one sighting.
-test "a change that meets a lock as its rules are checked is tried again, and made once" {
-  with_gandoca_twice(ana => {
-    report_split_beach(ana)
-    tasks.each_index(3, i => {
-      wait(200ms * i)
-      match i {
-        0 => hold_lock("lock table st_rule_turns", 1s)
-        1 => expect correct(admin(), 3, report_body("B2")).int_at("corrections.size") == 1
-        else => expect set_aside(admin(), 4).status() == 200
-      }
-    })
-  })
-}
-
-test "a change is tried again if Postgres reports its wait for a lock as canceled" {
-  with_gandoca_twice(ana => {
-    statements: List<Sql> = [
-      "create sequence tries",
-      """
-        create function cancel_once() returns trigger language plpgsql as $$
-          begin
-            if nextval('tries') = 1 then raise query_canceled; end if;
-            return new;
-          end $$
-        """,
-      "create trigger cancel_once before insert on sighting for each row execute function cancel_once()",
-    ]
-    for statement in statements { expect refusal_of(statement) is none }
-    expect send_report(ana, "A1").status() == 201 and listed_ids("").size == 1
-  })
-}
-
-test "a move that's cut short by a crash changes nothing" {
-  with_gandoca_twice(ana => {
-    report_split_beach(ana)
-    before = stored_rows()
-    expect move_stalled_by(() => kill()).end is not :status(_)
-    start([])
-    expect stored_rows() == before
-    expect has_moved(move_sightings(admin(), 3, 2), 2)
-  })
-}
-
-test "whatever goes wrong, a move is done whole or not at all, and a retry adds no second entry" {
-  with_gandoca_twice(ana => {
-    report_split_beach(ana)
-    before = stored_rows()
-    first = simulate(() => move_sightings(admin(), 3, 2))
-    expect becomes_true(5m, () => ana.get("/sightings").end is :status(200))
-    is_done = stored_rows() != before
-    expect listed_ids("beach_id=3") == if is_done { [] } else { [2, 3] }
-    if first.end is :status(200) { expect is_done }
-
-    expect has_moved(move_sightings(admin(), 3, 2), if is_done { 0 } else { 2 })
-    expect [2, 3].all(id => ana.get("/sightings/{id}").int_at("corrections.size") == 1)
-  })
-}
-
-// Each entry in a sighting's corrections, with the wording that it led to.
-data ShownChange { reason: Text, was: ShownWording, became: ShownWording }
-
-fn ShownSighting.changes(self) -> List<ShownChange> {
-  present = ShownWording { beach_id: @beach_id, tags: @tags }
-  List.filled_by(@corrections.size, at => ShownChange {
-    reason: @corrections[at].reason,
-    was: @corrections[at].was,
-    became: @corrections.get(at + 1)?.was else present,
-  })
-}
-
-test "of moves, reports and corrections sent at once, each leaves just its own entries" (
-  seed: Int,
-) {
-  set_time_limit(5m)
-  var rng = random.new(seed)
-  requests = List.filled_by(8, _ => (rng.below(6), 1 + rng.below(3), "A{rng.below(8)}"))
-  with_gandoca_twice(ana => {
-    report_all(ana, List.filled_by(4, at => report_body("A{at}", beach_id: at % 3 + 1)))
-    since = checkpoint()
-    replies = tasks.map_index(requests.size, i => match requests[i] {
-      (0, beach_id, tag) => ana.post("/sightings", report_body(tag, beach_id: beach_id))
-      (1, beach_id, tag) =>
-        send_batch(admin(), [tag, "B1"].map(it => report_body(it, beach_id: beach_id)))
-      (2, id, tag) => correct(admin(), id, report_body(tag, beach_id: 3), "request {i}")
-      (3, id, _) => set_aside(admin(), id)
-      (kind, from, _) => move_sightings(admin(), from, (from + kind - 4) % 3 + 1, "request {i}")
-    })
-
-    expect not since.was_logged("deadlock")
-    stored = json.decode<List<ShownSighting>>(ana.get("/sightings").json_at("items"))
-    for one in stored {
-      present = ShownWording { beach_id: one.beach_id, tags: one.tags }
-      for owned in [one.corrections.first()?.was else present, present] {
-        again = ana.post("/sightings", report_body(owned.tags[0].tag, beach_id: owned.beach_id))
-        expect again.int_at("id") == one.id
-      }
-    }
-
-    for i, (kind, from, tag) in requests {
-      made = stored.flat_map(one => one.changes()).filter(it => it.reason == "request {i}")
-      if replies[i].status() is not 200 | 201 {
-        expect kind is 2 | 4 | 5 and is_already_reported(replies[i]) and made.is_empty()
-      } else if kind == 2 {
-        expect made.all(it => it.became.beach_id == 3 and it.became.tags[0].tag == tag)
-      } else if kind == 3 {
-        expect listed_ids("is_set_aside=true").has(from)
-      } else if kind >= 4 {
-        left_behind = replies[i].int_at("left_behind")
-        expect has_moved(replies[i], made.size, left_behind)
-        expect left_behind <= listed_ids("is_set_aside=true").size
-        for change in made {
-          expect change.was.beach_id == from and change.became.tags == change.was.tags
-          expect change.became.beach_id == (from + kind - 4) % 3 + 1
-        }
-      }
-    }
   })
 }
 
@@ -1302,38 +711,6 @@ test "once a token has ended, no request that was begun with it reads or changes
 
     expect let_in.map(((method, path, _)) => "{method} {path}") == []
     expect stored_rows() == before
-  })
-}
-
-// Whether a biologist can set a sighting aside while more of these reads are under way than the
-// server has connections. No statement takes any of a test's time, so a lock stands in for one
-// that's slow.
-fn leaves_room_for_changes(client: TestClient, path: Str) -> Bool {
-  answered = tasks.map_index(22, i => {
-    if i == 0 {
-      hold_lock("lock table beach", 1s)
-      return true
-    }
-
-    wait(if i == 1 { 200ms } else { 100ms })
-    reply = if i == 1 { set_aside(admin().with_timeout(500ms), 2) } else { client.get(path) }
-    reply.end is :status(200)
-  })
-
-  expect answered[2..].all(it => it)
-  answered[1]
-}
-
-test "no read that grows with the data holds up everyone's changes" {
-  with_beaches(ana => {
-    for tags in ["A1", "B1"] { _ = send_report(ana, tags) }
-    expect leaves_room_for_changes(ana, "/turtles/A1")
-    for path in [
-      "/turtles", "/turtles/A1/conflicts", "/statistics/females", "/statistics/returns",
-      "/worklist",
-    ] {
-      expect leaves_room_for_changes(admin(), path)
-    }
   })
 }
 

@@ -5,6 +5,7 @@ import server/scenarios { Reply, TestClient, as_user, wait }
 import ../../access { Role }
 import ../../main { admin_token }
 import ../../sighting { Flipper, Sighting }
+import ./rows { hold_lock }
 
 // ## Accounts
 
@@ -147,6 +148,24 @@ pub fn move_sightings(
   reason: Str = "entered twice",
 ) -> Reply {
   client.post("/beaches/{from}/move-sightings", move_body(to, reason))
+}
+
+// Starts a move of beach 3 to beach 2 that stalls once it has added its entries, and meanwhile
+// does something else.
+pub fn move_stalled_by(meanwhile: fn(), stall: Duration = 1s, by: TestClient = admin()) -> Reply {
+  replies = tasks.map_index(3, i => {
+    wait(100ms * i)
+    if i == 1 { return some(move_sightings(by.with_timeout(1m), 3, 2)) }
+    if i == 0 {
+      hold_lock("select from beach where id = 2 for update", stall)
+    } else {
+      meanwhile()
+    }
+
+    none
+  })
+
+  replies[1] else panic("that's the move")
 }
 
 // ## Every route
