@@ -15,7 +15,18 @@ with Keys, KeyChecks =
 
 pub fn with_server(scene: fn()) { test_db.run(main, database.Migrations.steps, scene) }
 
-// Starts on these rows, in the tables as the first release left them.
-pub fn with_old_database(rows: [Sql], scene: fn()) {
-  test_db.run(main, database.Migrations.steps[..11], inserts: rows, scene)
+// Starts on these rows, for a scene that couldn't make them by requests, or not quickly.
+pub fn with_rows(rows: [Sql], scene: fn()) {
+  test_db.run(main, database.Migrations.steps, inserts: rows, scene)
+}
+
+// How many of the migrations each earlier release had. Steps are only ever added at the end.
+pub table Release      | step_count: Size {
+  before_token_issuers | 11  // Its last was `indexed_tag_is_final`.
+  before_corrections   | 13  // Its last was `add_token_issuer`.
+}
+
+// Starts on these rows, in the tables as that release left them. The server runs the later steps.
+pub fn with_old_database(release: Release, rows: [Sql], scene: fn()) {
+  test_db.run(main, database.Migrations.steps[..release.step_count], inserts: rows, scene)
 }

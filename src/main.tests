@@ -128,7 +128,7 @@ test "a life is too long even if each gap is short, and an old database's sighti
       (1, '1985-07-01', array['P1', 'P2'], array['front_left', 'front_left'], 1),
       (1, '2021-07-01', array['P2'], array['front_left'], 1)
     """
-  with_old_database([rows], () => {
+  with_old_database(:before_token_issuers, [rows], () => {
     found = admin().get("/turtles/P1/conflicts")
     expect found.json_at("conflicts")
       == `[{"sightings":[1,3],"reasons":["life_span"],"resolved_by":[1,2,3]}]`
@@ -386,7 +386,7 @@ test "a database from before corrections opens as it was, and its sightings can 
     set set_aside_by = 1, set_aside_at = '2020-01-01 00:00Z', set_aside_reason = 'misread'
     where id = 4
     """
-  test_db.run(main, database.Migrations.steps[..13], inserts: [rows], () => {
+  with_old_database(:before_corrections, [rows], () => {
     for at, (tags, year) in [("S1/S2", 2010), ("S2/S1", 2013), ("S1/S2", 2016), ("T1", 2010)] {
       shown = admin().get("/sightings/{at + 1}")
       expect shown.contains(
@@ -474,7 +474,7 @@ test "an edit isn't proposed if its date would be refused" {
       (1, '2000-07-01', array['F1'], array['front_left'], 1),
       (1, '2030-07-01', array['F1'], array['front_right'], 1)
     """
-  with_old_database([rows], () => {
+  with_rows([rows], () => {
     expect proposals_in(worklist_page()) == [(1, "sides", report_body("/F1"))]
   })
 }

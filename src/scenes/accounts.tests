@@ -119,7 +119,7 @@ test "the database won't give account 1 a token, or record a biologist's as anot
 fn with_old_token(name: Str) -> TestClient { with_token(name, "the old token of {name}") }
 
 test "of the tokens in an old database, only account 1's stops working" {
-  with_old_database([old_accounts], () => {
+  with_old_database(:before_token_issuers, [old_accounts], () => {
     expect with_old_token("bea").get("/turtles").status() == 200
     expect with_old_token("ana").get("/beaches").status() == 200
     expect with_old_token("admin").get("/beaches").status() == 401

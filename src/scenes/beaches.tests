@@ -76,7 +76,7 @@ test "an old database's look-alikes keep their names and sightings, and can be c
     insert into sighting (beach_id, nested_on, tags, flippers, reported_by)
     select id, '2000-07-01', array['A' || id], array['front_left'], 3 from beach order by id
     """
-  with_old_database([old_accounts, beaches], () => {
+  with_old_database(:before_token_issuers, [old_accounts, beaches], () => {
     stored: List<Text> = ["Gandoca", "gandoca", "Gandoca ", " "]
     expect names(admin().get("/beaches")) == stored
     for at, name in stored {
@@ -119,7 +119,7 @@ test "however names are spelled, no change makes a new look-alike or refuses a g
     select unnest(array['az', ' AZ ', '  ']), 'caribbean', 9.59, -82.6;
     insert into account (name, role) values ('Ñ ', 'volunteer'), (' Ñ', 'volunteer')
     """
-  with_old_database([old_rows], () => {
+  with_old_database(:before_token_issuers, [old_rows], () => {
     var beaches: List<Text> = ["az", " AZ ", "  "], accounts: List<Text> = ["admin", "Ñ ", " Ñ"]
     for _ in 0..8 {
       name = random_name(edit rng)

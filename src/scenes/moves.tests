@@ -4,7 +4,7 @@ import random
 import sql
 import tasks
 import server/scenarios { anonymous, becomes_true, checkpoint, kill, start, wait }
-import ../main { with_old_database }
+import ../main { with_rows }
 import ./helpers/replies {
   ShownSighting, ShownWording, copies_in, females, has_moved, intervals, is_already_reported,
   listed_ids, names,
@@ -203,7 +203,7 @@ test "a move lists the first 1,000 accepted copies, and counts all that it leave
     select beach_id, '2000-07-01', array['A' || number], array['front_left'], 1
     from generate_series(2, 3) beach_id, generate_series(1, 1002) number order by beach_id, number
     """
-  with_old_database([rows], () => {
+  with_rows([rows], () => {
     _ = set_aside(admin(), 1003)
     expect copies_in(move_sightings(admin(), 3, 2))
       == List.filled_by(1000, at => (1004 + at, 2 + at, false))

@@ -79,7 +79,7 @@ test "an old database's sightings own their wordings, with a length or without" 
       (1, '2000-07-01', null, array['A1'], array['front_left'], 1),
       (1, '2000-07-01', 100, array['A1'], array['front_left'], 1)
     """
-  with_old_database([rows], () => {
+  with_old_database(:before_token_issuers, [rows], () => {
     for (shell_cm, id) in [("null", 1), ("100.0", 2)] {
       again = send_report(admin(), "A1", shell_cm: shell_cm)
       expect again.status() == 200 and again.int_at("id") == id
