@@ -1,6 +1,7 @@
 // Starts the real server for the tests in scenes/, beside a database of its own and on a simulated
 // network and clock. A file of those tests says `with main`.
 import keys { FakeKeys }
+import sql
 import server/db { Schema }
 import server/scenarios
 import server/test_db
