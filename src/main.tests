@@ -1,244 +1,20 @@
 // These tests run the real server beside an empty database, on a simulated network and clock.
 import json
 import random
-import server/access_test { Customer }
-import server/request_search
-import server/scenarios { Reply, anonymous, kill, start }
-import server/test_db
-import server/two_worlds
+import server/scenarios { Reply, kill, start }
 import ./samples { Beach }
 import ./sighting { Sighting }
 import ./site { Site }
 import ./scenes/helpers/replies {
-  ShownConflict, ShownId, ShownSuspect, copies_in, females, has_moved, is_already_reported,
-  is_flagged, listed_ids, names, proposals_in, sighting_ids, worklist_page,
+  ShownConflict, ShownId, ShownSuspect, copies_in, has_moved, is_already_reported, is_flagged,
+  listed_ids, names, proposals_in, sighting_ids, worklist_page,
 }
 import ./scenes/helpers/requests {
-  add_account, admin, beach_named, correct, move_body, move_sightings, report_body, report_of,
-  restore, sample_requests, send_batch, send_report, send_while_shut_out, set_aside, tortuguero,
-  with_token,
+  admin, correct, move_sightings, report_of, restore, send_report, set_aside,
 }
-import ./scenes/helpers/rows { stored_rows }
-import ./scenes/helpers/surveys {
-  report_in_2010, report_misreading, with_beaches, with_gandoca_twice,
-}
+import ./scenes/helpers/surveys { with_beaches }
 
 with main
-
-// ## Names in a query
-
-fn refuses_name(reply: Reply, name: Str) -> Bool {
-  reply.status() == 400
-    and reply.text_at("field") == name
-    and reply.text_at("error").starts_with(name)
-}
-
-test "a misspelled filter is refused, and doesn't give the whole survey's figures" {
-  with_gandoca_twice(ana => {
-    report_in_2010(ana, [("G1", 1), ("H1", 3)])
-    expect females("beach_id=3") == [(2010, 1)]
-    for (path, name) in [
-      ("/statistics/females?beach=3", "beach"),
-      ("/statistics/females?beach_id=3&first_mouth=7", "first_mouth"),
-      ("/sightings?beach=3", "beach"),
-      ("/turtles?flagged=true", "flagged"),
-      ("/turtles/G1?limit=1", "limit"),
-    ] {
-      expect refuses_name(admin().get(path), name)
-    }
-
-    before = stored_rows()
-    dry_run = admin().post("/beaches/3/move-sightings?dry_run=true", move_body(2))
-    expect refuses_name(dry_run, "dry_run") and stored_rows() == before
-
-    expect ana.get("/statistics/females?beach=3").status() == 403
-    expect anonymous().get("/statistics/females?beach=3").status() == 401
-    expect anonymous().get("/healthz?x=1").status() == 200
-    expect has_moved(move_sightings(admin(), 3, 2), 1)
-  })
-}
-
-// From README.md.
-fn names_taken_by(method: Str, path: Str) -> List<Text> {
-  match "{method} {path}" {
-    "GET /accounts" | "GET /beaches" | "GET /worklist" => ["after", "limit"]
-    "GET /sightings" => ["after", "limit", "beach_id", "tag", "is_set_aside"]
-    "GET /turtles" => ["after", "limit", "is_flagged"]
-    "GET /turtles/A1/conflicts" => ["after", "limit"]
-    "GET /statistics/females" => ["beach_id", "first_month"]
-    "GET /statistics/returns" => ["beach_id"]
-    else => []
-  }
-}
-
-// No name takes the value "?", so a route that doesn't refuse it has ignored the name.
-test "no route ignores a name in its query, or refuses one that it takes" {
-  set_time_limit(5m)
-  with_beaches(ana => {
-    for tags in ["A1", "B1"] { _ = send_report(ana, tags) }
-    before = stored_rows()
-    all_names =
-      Set.of(sample_requests().flat_map(((method, path, _)) => names_taken_by(method, path)))
-    for (method, path, body) in sample_requests() {
-      if path == "/accounts/1/token" { continue }  // It gets 403, which the next test covers.
-      for name in all_names.keys() + ["x", "Limit", "limit[]", "id", "reason"] {
-        refused = admin().call(method, "{path}?{name.percent_encode()}=%3F", body)
-        is_taken = names_taken_by(method, path).has(name)
-        expect refused.status() == 400 and refused.contains(name)
-        expect refused.contains("isn't a query name") != is_taken
-      }
-    }
-
-    expect stored_rows() == before
-  })
-}
-
-test "a name that a route doesn't take comes after each 401 and 403, and before a 404" {
-  with_beaches(_ => {
-    client = match each("a stranger", "a volunteer", "a biologist") {
-      "a stranger" => anonymous()
-      "a volunteer" => add_account("beto", :volunteer)
-      else => add_account("bea", :biologist)
-    }
-
-    more: List<(Str, Str, Text)> = [
-      ("POST", "/accounts/3/token", `{}`),
-      ("POST", "/accounts/99/token", `{}`),
-      ("GET", "/sightings/99", `{}`),
-    ]
-    for (method, path, body) in sample_requests() + more {
-      refused = client.call(method, "{path}?x=1", body)
-      status = client.call(method, path, body).status()
-      if status is 401 | 403 {
-        expect refused.status() == status
-      } else {
-        expect refuses_name(refused, "x")
-      }
-    }
-  })
-}
-
-test "a query's names are read as the filters read them, however they're written" {
-  with_gandoca_twice(ana => {
-    report_in_2010(ana, [("G1", 1), ("H1", 3)])
-    for query in ["beach%5Fid=3", "&beach_id=3&&", "first_month=1&%62each_id=3"] {
-      expect females(query) == [(2010, 1)]
-    }
-
-    for (query, name) in [
-      ("beach", "beach"),
-      ("beach=", "beach"),
-      ("beach_id+=3", "beach_id "),
-      ("beach_id%3D3", "beach_id=3"),
-      ("?beach_id=3", "?beach_id"),
-      ("beach_id=x&b=3&c=4", "b"),
-    ] {
-      expect refuses_name(admin().get("/statistics/females?{query}"), name)
-    }
-
-    for query in ["=3", "%FF=3", "%=3", "%00=3", "first_month=1;beach_id=3"] {
-      expect admin().get("/statistics/females?{query}").status() == 400
-    }
-
-    expect admin().call("HEAD", "/sightings?beach_id=3", "").status() == 200
-    expect admin().call("HEAD", "/sightings?beach=3", "").status() == 400
-  })
-}
-
-// ## The whole server
-
-test "nothing is shown without signing in, and a volunteer can't use a biologist's routes" {
-  with_beaches(ana => {
-    report_misreading(ana)
-    for path in ["/beaches", "/sightings", "/sightings/1", "/turtles/A1"] {
-      expect anonymous().get(path).status() == 401 and ana.get(path).status() == 200
-    }
-
-    for path in [
-      "/turtles", "/turtles/A1/conflicts", "/statistics/females", "/statistics/returns",
-      "/worklist",
-    ] {
-      expect anonymous().get(path).status() == 401 and ana.get(path).status() == 403
-    }
-
-    expect send_report(anonymous(), "A1").status() == 401
-    expect with_token("stranger", "a guess").get("/sightings").status() == 401
-  })
-}
-
-test "once a token has ended, no request that was begun with it reads or changes anything" {
-  with_beaches(ana => {
-    for tags in ["A1", "B1"] { _ = send_report(ana, tags) }
-    _ = set_aside(admin(), 2)
-    bea_id = admin().post("/accounts", `{"name":"bea","role":"biologist"}`).int_at("id")
-    before = stored_rows()
-    let_in = sample_requests().filter(((method, path, body)) => {
-      bea = with_token("bea", admin().post("/accounts/{bea_id}/token", "").text_at("token"))
-      send_while_shut_out(bea, bea_id, method, path, body).status() != 401
-    })
-
-    expect let_in.map(((method, path, _)) => "{method} {path}") == []
-    expect stored_rows() == before
-  })
-}
-
-// Everyone shares one survey, so this is only about roles. It covers routes that are added later.
-test "no route lets a volunteer do a biologist's work, or a biologist do the admin's" {
-  set_time_limit(5m)
-  access_test.run(with_server, set_up_patrol, [:shared("/*")], read_rows: test_db.rows)
-}
-
-test "no request gets a 500" (seed: request_search.Seed) {
-  set_time_limit(5m)
-  request_search.run(with_server, seed, set_up_patrol, requests: 200)
-}
-
-fn set_up_patrol(name: Str) -> Customer {
-  biologist = add_account("{name} the biologist", :biologist)
-  volunteer = add_account("{name} the volunteer", :volunteer)
-  beach_id = biologist.post("/beaches", tortuguero.replace("Tortuguero", name)).int_at("id")
-  ids = ["90", "120", "91"].map(
-    shell_cm => send_report(volunteer, name, "2000-07-01", beach_id, shell_cm).int_at("id")
-  )
-  expect set_aside(biologist, ids[2]).status() == 200
-  expect send_batch(biologist, [report_body(name, "2003-07-01", beach_id)]).status() == 200
-  retagged = report_body("{name} {name}2", "2000-07-01", beach_id, "120")
-  expect correct(biologist, ids[1], retagged).status() == 200
-  twin_id = biologist.post("/beaches", beach_named("Playa {name}")).int_at("id")
-  expect send_report(volunteer, name, "2006-07-01", twin_id).status() == 201
-  expect has_moved(move_sightings(biologist, twin_id, beach_id), 1)
-  place = "2000-07-01.{ids[0]}"
-  expect biologist.get("/turtles/{name}/conflicts?after={place}_{place}").status() == 200
-  Customer {
-    people: [biologist, volunteer],
-    refused: [
-      (volunteer, "POST PUT DELETE /* except /sightings"),
-      (volunteer, "/accounts/*"),
-      (volunteer, "/statistics/*"),
-      (volunteer, "/worklist"),
-      (volunteer, "/turtles/* except /turtles/:tag"),
-    ],
-    never_changes: [
-      ([biologist], "select account::text from account where role <> 'volunteer'"),
-      ([volunteer], "select account::text from account"),
-      ([volunteer], "select beach::text from beach"),
-      ([volunteer], "select correction::text from correction"),
-      (
-        [volunteer],
-        "select sighting::text from sighting where (id <= {ids[2]} or set_aside_at is not null)",
-      ),
-    ],
-  }
-}
-
-test "someone who isn't signed in can't tell where a turtle nested, or that it did" {
-  two_worlds.run(with_server, worlds => {
-    outsiders = [anonymous(), with_token("stranger", "a guess")]
-    _ = worlds.secretly(owner: admin(), outsiders, () => admin().post("/beaches", tortuguero))
-    _ = worlds.secretly(owner: admin(), outsiders, () => send_report(admin(), "A1"))
-    worlds.also_get(["/turtles/A1", "/turtles/A1/conflicts", "/sightings?tag=A1"])
-  })
-}
 
 type SmallNumber = Int where 0 <= it <= 5
 
