@@ -1,7 +1,7 @@
 // These tests run the real server beside an empty database, on a simulated network and clock.
 import json
 import random
-import server/scenarios { Reply, kill, start }
+import server/scenarios { Reply, TestClient, kill, start }
 import ./samples { Beach }
 import ./sighting { Sighting }
 import ./site { Site }
@@ -10,105 +10,36 @@ import ./scenes/helpers/replies {
   listed_ids, names, proposals_in, sighting_ids, worklist_page,
 }
 import ./scenes/helpers/requests {
-  admin, correct, move_sightings, report_of, restore, send_report, set_aside,
+  add_account, admin, correct, move_sightings, report_of, restore, set_aside,
 }
-import ./scenes/helpers/surveys { with_beaches }
 
 with main
-
-type SmallNumber = Int where 0 <= it <= 5
-
-type Action =
-  | report(SmallNumber, SmallNumber, Bool)
-  | set_aside(SmallNumber)
-  | restore(SmallNumber)
-  | crash
-
-type Actions = List<Action> where it.size <= 14
-
-// Every report is for one night, so a turtle is flagged exactly if it's on both beaches.
-test "the server agrees with a plain list of sightings" (actions: Actions) {
-  set_time_limit(5m)
-  with_beaches(ana => {
-    var reported = List<Sighting>(), aside = Set<Int>()
-    for action in [Action.report(0, 1, false), :report(2, 3, true)] + actions {
-      match action {
-        :report(a, b, is_far) => {
-          tags = if a == b { "T{a}" } else { "T{min(a, b)} T{max(a, b)}" }
-          reply = send_report(ana, tags, beach_id: if is_far { 2 } else { 1 })
-          new = samples.seen(
-            reply.int_at("id"),
-            tags,
-            beach: if is_far { :gandoca } else { :tortuguero },
-          )
-          expect reply.status() == if reported.has(new) { 200 } else { 201 }
-          reported.push_unique(new)
-        }
-        :set_aside(pick) => {
-          id = reported[pick % reported.size].id
-          expect set_aside(admin(), id).status() == 200
-          aside.add(id)
-        }
-        :restore(pick) => {
-          id = reported[pick % reported.size].id
-          expect restore(admin(), id).status() == 200
-          _ = aside.swap_remove(id)
-        }
-        :crash => {
-          kill()
-          start([])
-        }
-      }
-    }
-
-    expect_turtles(reported.filter(one => not aside.has(one.id)))
-  })
-}
-
-// One turtle is found by SQL, and the list by the code, so this checks both.
-fn expect_turtles(accepted: [Sighting]) {
-  var counts = Map<Text, Int>()
-  for number in 0..=5 {
-    tag = "T{number}"
-    turtle = admin().get("/turtles/{tag}")
-    wearer = accepted.first_where(one => one.has_tag(tag)) else {
-      expect turtle.status() == 404
-      continue
-    }
-
-    ids = samples.model_turtle(accepted, wearer)
-    expect sighting_ids(turtle).sorted() == ids
-    expect is_flagged(tag) == samples.model_conflicts(accepted).any(pair => ids.has(pair.0))
-    counts[turtle.text_at("name")] = ids.size
-  }
-
-  listed = admin().get("/turtles")
-  expect names(listed) == counts.keys().sorted()
-  for at, name in names(listed) {
-    expect listed.int_at("items.{at}.sighting_count") == counts[name]
-  }
-}
 
 // ## A whole survey against the plain models
 
 // Positions in `reports` are picked by a number, which wraps round.
 type Pick = Int where 0 <= it <= 11
 
+type TagNumber = Int where 0 <= it <= 5
+
 type Step =
   | report_more
+  | report_pair(TagNumber, TagNumber, Beach)
   | resend(Pick)
   | set_aside(Pick)
   | restore(Pick)
+  | restore_any(Pick)
   | correct(Pick)
   | copy_wording(to: Pick, from: Pick)
-  | move(Beach, Beach)
+  | reposition_beach(Beach, Beach)
   | move_sightings(from: Pick, to: Beach)
   | crash
 
-type Steps = List<Step> where it.size <= 6
+type Steps = List<Step> where it.size <= 14
 
 // What the server has been told. A beach's id is its position in `sites`, plus 1.
 data Logbook {
+  patrol: TestClient,  // The volunteer who sends the reports.
   sites: List<Site>,
   reports: List<Sighting> = [],  // In their present wordings.
   earlier: List<Sighting> = [],  // What each correction replaced, oldest first.
@@ -140,6 +71,8 @@ test "after each change, turtles, conflicts and statistics are those of the plai
       book.expect_sightings()
       book.expect_worklist()
     }
+
+    book.expect_each_tag()
   })
 }
 
@@ -213,7 +146,10 @@ fn Logbook.begin() -> Logbook {
     expect admin().post("/beaches", beach_body(beach, beach)).status() == 201
   }
 
-  Logbook { sites: Beach.all.map(beach => samples.site_of(beach)) }
+  Logbook {
+    patrol: add_account("ana", :volunteer),
+    sites: Beach.all.map(beach => samples.site_of(beach)),
+  }
 }
 
 fn Logbook.set_aside(edit self, id: Int) {
@@ -229,16 +165,19 @@ fn Logbook.restore(edit self, id: Int) {
 fn Logbook.take_step(edit self, step: Step, seed: Int) {
   match step {
     :report_more => for one in samples.random_survey(seed).first_items(3) { @report(one) }
+    :report_pair(a, b, beach) =>
+      @report(samples.seen(0, if a == b { "T{a}" } else { "T{a} T{b}" }, beach: beach))
     :resend(pick) => for one in @wordings_of(@pick(pick).id) { @send(one) }
     :set_aside(pick) => @set_aside(@pick(pick).id)
     :restore(pick) => @restore(@aside.keys().get(pick % max(@aside.size, 1)) else @pick(pick).id)
+    :restore_any(pick) => @restore(@pick(pick).id)
     :correct(pick) => for one in samples.random_survey(seed).first_items(1) {
       @correct(@pick(pick).id, as_sent(one))
     }
     :copy_wording(to, from) => for one in @wordings_of(@pick(from).id).reversed() {
       @correct(@pick(to).id, one)
     }
-    :move(beach, to) => {
+    :reposition_beach(beach, to) => {
       expect admin().put("/beaches/{Int(beach) + 1}", beach_body(beach, to)).status() == 200
       @sites[Int(beach)] = samples.site_of(to)
     }
@@ -261,7 +200,7 @@ fn in_order(one: Sighting) -> Sighting {
 fn Logbook.report(edit self, sample: Sighting) { @send(as_sent(sample)) }
 
 fn Logbook.send(edit self, sent: Sighting) {
-  reply = admin().post("/sightings", report_of(sent))
+  reply = @patrol.post("/sightings", report_of(sent))
   owner = @owner_of(sent)
   expect reply.status() == if owner is none { 201 } else { 200 }
   if owner is some(id) {
@@ -340,6 +279,23 @@ fn Logbook.expect_sightings(self) {
 
   for tag in ["T0", "T1"] {
     expect listed_ids("tag={tag}") == @reports.filter(one => one.has_tag(tag)).map(one => one.id)
+  }
+}
+
+// Each tag finds its turtle, unless no accepted sighting has it now. One turtle is found by SQL,
+// and the list by the code, so this checks that they agree.
+fn Logbook.expect_each_tag(self) {
+  (females, listed) = (samples.model_females(@accepted()), names(admin().get("/turtles")))
+  for tag in tags_in(@earlier + @reports) + ["UNWORN"] {
+    turtle = admin().get("/turtles/{tag}")
+    her = females.first_where(it => tags_in(it.sightings).has(tag)) else {
+      expect turtle.status() == 404
+      continue
+    }
+
+    expect sighting_ids(turtle).sorted() == her.sightings.map(one => one.id).sorted()
+    expect turtle.json_at("is_flagged") == "{her.is_flagged}"
+    expect listed.filter(name => tags_in(her.sightings).has(name)) == [turtle.text_at("name")]
   }
 }
 
