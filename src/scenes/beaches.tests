@@ -4,9 +4,12 @@ import sql
 import tasks
 import server/scenarios { Reply, anonymous }
 import ../main { with_old_database, with_server }
-import ./helpers/replies { names, sighting_ids }
-import ./helpers/requests { add_account, admin, beach_named, gandoca, send_account, tortuguero }
-import ./helpers/surveys { old_accounts }
+import ./helpers/replies { is_bad_field, names, sighting_ids }
+import ./helpers/requests {
+  add_account, admin, beach_named, correct, gandoca, move_sightings, report_body, send_account,
+  send_report, tortuguero,
+}
+import ./helpers/surveys { old_accounts, report_in_2010, with_gandoca_twice }
 
 with main
 
@@ -27,6 +30,18 @@ test "biologists keep the list of beaches, and volunteers read it" {
 
     expect ana.get("/beaches").json_at("items.0.latitude") == "10.600000"
     expect anonymous().get("/beaches").status() == 401
+  })
+}
+
+test "an unknown beach has no sightings, and is refused elsewhere unless something else is first" {
+  with_gandoca_twice(_ => {
+    report_in_2010(admin(), [("A1", 1)])
+    expect admin().get("/sightings?beach_id=99").body == `{"items":[]}`
+    expect is_bad_field(admin().get("/statistics/returns?beach_id=99"), "beach_id")
+    expect is_bad_field(send_report(admin(), "A1", "2010-07-01", 99), "beach_id")
+    expect is_bad_field(send_report(admin(), "A1", "1899-07-01", 99), "nested_on")
+    expect correct(admin(), 9, report_body("A1", "2010-07-01", 99)).status() == 404
+    expect is_bad_field(move_sightings(admin(), 99, 2, " "), "reason")
   })
 }
 

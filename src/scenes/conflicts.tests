@@ -6,7 +6,7 @@ import server/scenarios { Reply, TestClient }
 import ../main { with_old_database }
 import ../samples
 import ../sighting { ShellLength, Sighting }
-import ./helpers/replies { ShownConflict, ShownSuspect, is_flagged }
+import ./helpers/replies { ShownConflict, ShownSuspect, is_bad_field, is_flagged }
 import ./helpers/requests {
   admin, correct, report_all, report_body, report_of, restore, send_batch, send_report, set_aside,
   tortuguero,
@@ -124,7 +124,7 @@ fn page_after(page: Reply, limit: Int) -> Reply {
 }
 
 fn says_start_again(reply: Reply) -> Bool {
-  reply.status() == 400 and reply.text_at("field") == "after" and reply.contains("start again")
+  is_bad_field(reply, "after") and reply.contains("start again")
 }
 
 // Two females with 25 nestings each make 625 conflicts. Two misreadings join them, so no single

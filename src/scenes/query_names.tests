@@ -1,7 +1,7 @@
 // A name in a query that the route doesn't take.
 import server/scenarios { Reply, anonymous }
-import ../main
-import ./helpers/replies { females, has_moved }
+import ../main { with_server }
+import ./helpers/replies { females, has_moved, is_bad_field, names }
 import ./helpers/requests {
   add_account, admin, move_body, move_sightings, sample_requests, send_report,
 }
@@ -11,9 +11,7 @@ import ./helpers/surveys { report_in_2010, with_beaches, with_gandoca_twice }
 with main
 
 fn refuses_name(reply: Reply, name: Str) -> Bool {
-  reply.status() == 400
-    and reply.text_at("field") == name
-    and reply.text_at("error").starts_with(name)
+  is_bad_field(reply, name) and reply.text_at("error").starts_with(name)
 }
 
 test "a misspelled filter is refused, and doesn't give the whole survey's figures" {
@@ -98,6 +96,22 @@ test "a name that a route doesn't take comes after each 401 and 403, and before 
         expect refuses_name(refused, "x")
       }
     }
+  })
+}
+
+test "on a new account, a bad role or a 403 comes before a query name, and a bad name after it" {
+  with_server(() => {
+    bea = add_account("bea", :biologist)
+    expect bea.post("/accounts?x=1", `{"name":"ana","role":"biologist"}`).status() == 403
+    for (body, field) in [
+      (`{"name":"ana","role":"chief"}`, "role"),
+      (`{"name":"Admin","role":"volunteer"}`, "x"),
+      (`{"name":" ","role":"volunteer"}`, "x"),
+    ] {
+      expect is_bad_field(bea.post("/accounts?x=1", body), field)
+    }
+
+    expect names(admin().get("/accounts")) == ["admin", "bea"]
   })
 }
 

@@ -5,8 +5,10 @@ import sql
 import tasks
 import server/scenarios { becomes_true, checkpoint }
 import ../main { with_old_database }
-import ./helpers/replies { sighting_ids }
-import ./helpers/requests { add_account, admin, report_body, send_batch, send_report }
+import ./helpers/replies { females, intervals, is_bad_field, listed_ids, sighting_ids }
+import ./helpers/requests {
+  add_account, admin, report_all, report_body, send_batch, send_report, set_aside,
+}
 import ./helpers/surveys { with_beaches }
 
 with main
@@ -33,6 +35,25 @@ test "a sighting is recorded with its tags respelled, and can be found again" {
     expect ana.get("/sightings?tag=z-9").json_at("items") == "[{added.body}]"
     expect ana.get("/sightings?beach_id=2").json_at("items") == "[{added.body}]"
     expect ana.get("/sightings?tag=%3F").status() == 400
+  })
+}
+
+test "the filters on sightings work together and across pages, and an empty one is left out" {
+  with_beaches(_ => {
+    for at, (tag, beach_id) in [("A1", 2), ("A1", 1), ("A1", 2), ("B1", 2), ("A1", 2)] {
+      report_all(admin(), [report_body(tag, "{2010 + at}-07-01", beach_id)])
+    }
+
+    _ = set_aside(admin(), 3)
+    query = "beach_id=2&tag=a-1&is_set_aside=false&limit=1"
+    expect listed_ids(query) == [1] and listed_ids("{query}&after=") == [1]
+
+    rest = "{query}&after={admin().get("/sightings?{query}").text_at("next")}"
+    expect listed_ids(rest) == [5] and not admin().get("/sightings?{rest}").body.contains("next")
+    expect is_bad_field(admin().get("/sightings?beach_id=1&beach_id=2"), "beach_id")
+
+    expect listed_ids("beach_id=") == [1, 2, 3, 4, 5]
+    expect females("beach_id=") == females() and intervals("beach_id=") == intervals()
   })
 }
 
@@ -114,6 +135,20 @@ test "a biologist loads a batch, which is recorded whole or not at all" {
     id = ana.get("/turtles/A1").int_at("sightings.0.id")
     expect loaded.json_at("ids") == "[{id},1,{id}]" and loaded.int_at("added") == 1
     expect send_batch(admin(), reports).int_at("added") == 0
+  })
+}
+
+test "a batch has from 0 to 1,000 reports" {
+  with_beaches(_ => {
+    empty = send_batch(admin(), [])
+    expect empty.status() == 200 and empty.body == `{"ids":[],"added":0}`
+
+    reports = List.filled_by(1001, at => report_body("A{at}"))
+    expect send_batch(admin(), reports).status() == 400 and listed_ids("") == []
+
+    loaded = send_batch(admin(), reports[..1000])
+    expect loaded.json_at("ids") == json.encode(List.filled_by(1000, at => at + 1))
+    expect loaded.int_at("added") == 1000
   })
 }
 

@@ -1,9 +1,9 @@
 // Setting a sighting aside, and restoring it.
 import sql
 import tasks
-import ../main
+import ../main { with_server }
 import ./helpers/replies { sighting_ids }
-import ./helpers/requests { admin, restore, send_report, set_aside }
+import ./helpers/requests { add_account, admin, restore, send_report, set_aside, tortuguero }
 import ./helpers/rows { refusal_of, set_aside_by }
 import ./helpers/surveys { with_beaches }
 
@@ -48,6 +48,22 @@ test "only a biologist sets a sighting aside or restores it, and has to say why"
     _ = set_aside(admin(), 1)
     expect restore(ana, 1).status() == 403 and ana.get("/turtles/A1").status() == 404
     expect set_aside(admin(), 2).status() == 404 and restore(admin(), 2).status() == 404
+  })
+}
+
+test "the latest setting aside is the one that's shown, and restoring leaves no trace of any" {
+  with_server(() => {
+    expect admin().post("/beaches", tortuguero).status() == 201
+    bea = add_account("bea", :biologist)
+    reported = send_report(admin(), "A1", "2010-07-01")
+    unchanged = restore(admin(), 1)
+    expect unchanged.status() == 200 and unchanged.body == reported.body
+
+    expect set_aside(admin(), 1).status() == 200
+    again = bea.put("/sightings/1/set-aside", `{"reason":"a copy"}`)
+    expect again.status() == 200 and again.json_at("corrections") == "[]"
+    expect again.int_at("set_aside.by") == 2 and again.text_at("set_aside.reason") == "a copy"
+    expect restore(admin(), 1).body == reported.body
   })
 }
 

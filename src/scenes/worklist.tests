@@ -3,14 +3,20 @@ import sql
 import time
 import server/scenarios { kill, start }
 import ../main { with_old_database, with_rows }
+import ../samples
+import ../sighting { Flipper, Reading, Sighting }
 import ./helpers/replies {
-  intervals, is_flagged, is_worklist_empty, listed_ids, names, proposals_in, worklist_page,
+  has_moved, intervals, is_flagged, is_worklist_empty, listed_ids, names, proposals_in,
+  worklist_page,
 }
 import ./helpers/requests {
-  admin, as_shown, correct, report_all, report_body, send_batch, set_aside,
+  admin, as_shown, correct, move_sightings, report_all, report_body, report_of, send_batch,
+  set_aside,
 }
 import ./helpers/rows { set_aside_by, stored_rows }
-import ./helpers/surveys { as_in_logbook, as_misread, report_wrong_digit, with_beaches }
+import ./helpers/surveys {
+  as_in_logbook, as_misread, report_wrong_digit, with_beaches, with_gandoca_twice,
+}
 
 with main
 
@@ -44,6 +50,36 @@ test "swapped sides are proposed, and the correction brings back her returns" {
     }
 
     clear_swapped_sides()
+  })
+}
+
+fn rear_and_front(
+  year: Int,
+  beach_id: Int,
+  r1: Flipper = :rear_left,
+  r2: Flipper = :front_right,
+) -> Text {
+  tags = [Reading { tag: "R1", flipper: r1 }, Reading { tag: "R2", flipper: r2 }]
+  report_of(Sighting { ..samples.seen(0, "R1", "{year}-07-01"), beach_id, tags })
+}
+
+test "after a move, a proposal is for the beach that the sighting went to" {
+  with_gandoca_twice(_ => {
+    report_all(admin(), [
+      rear_and_front(2010, 3),
+      rear_and_front(2013, 3, :rear_right, :front_left),
+      rear_and_front(2016, 3),
+    ])
+    expect has_moved(move_sightings(admin(), 3, 2), 3)
+
+    listed = worklist_page()
+    expect names(listed) == ["R1"]
+    expect proposals_in(listed) == [(2, "sides", rear_and_front(2013, 2))]
+
+    corrected = correct(admin(), 2, listed.json_at("items.0.proposals.0.report"))
+    expect corrected.int_at("corrections.size") == 2
+    expect [0, 1].map(at => corrected.int_at("corrections.{at}.was.beach_id")) == [3, 2]
+    expect intervals("beach_id=2") == `[{"years":3,"returns":2}]`
   })
 }
 

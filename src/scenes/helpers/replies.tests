@@ -8,6 +8,10 @@ pub fn names(page: Reply) -> List<Text> {
   List.filled_by(page.int_at("items.size"), at => page.text_at("items.{at}.name"))
 }
 
+pub fn is_bad_field(reply: Reply, field: Str) -> Bool {
+  reply.status() == 400 and reply.text_at("field") == field
+}
+
 // ## Sightings and moves
 
 pub data ShownId is Json { id: Int }
