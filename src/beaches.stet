@@ -1,4 +1,4 @@
-// The routes for the beaches that are patrolled.
+// The routes for the beaches that are patrolled, and the check on a beach's id that others share.
 import error
 import json { Json }
 import sql { Row }
@@ -62,4 +62,15 @@ fn correct_beach(biologist: Biologist, edit tx: Tx, id: Int, new: NewBeach) -> B
 
 fn name_taken() -> error.Error {
   error.conflict("Another beach has that name.", code: "name_taken")
+}
+
+pub fn is_known(edit tx: Tx, caller: Member, id: Int) -> Bool {
+  tx.one<Int>("select id from {access.beaches(caller)} where id = {id}") is not none
+}
+
+// `field` is where the request gave this id.
+pub fn check_known(edit tx: Tx, caller: Member, id: Int, field: Str) {
+  if not is_known(edit tx, caller, id) {
+    fail error.with_field(error.bad_request("isn't a known beach"), field)
+  }
 }

@@ -9,6 +9,7 @@ import server/owned
 import server/row
 import server/verbs { Verbs }
 import ./access { Biologist, Login, Member }
+import ./beaches
 import ./changes
 import ./report { Refusal, Report }
 import ./sighting { parse_tag }
@@ -86,15 +87,8 @@ fn record(edit tx: Tx, caller: Member, new: Report, path: Str = "") -> Recorded 
 
 fn check_report(edit tx: Tx, caller: Member, new: Report, path: Str) -> Wording {
   if new.refusal(time.date(Clock.now())) is some(refusal) { fail explain(refusal, path) }
-  if not is_beach(edit tx, caller, new.beach_id) {
-    fail error.with_field(error.bad_request("isn't a known beach"), "{path}beach_id")
-  }
-
+  beaches.check_known(edit tx, caller, new.beach_id, "{path}beach_id")
   Wording.of(new)
-}
-
-fn is_beach(edit tx: Tx, caller: Member, id: Int) -> Bool {
-  tx.one<Int>("select id from {access.beaches(caller)} where id = {id}") is not none
 }
 
 fn explain(refusal: Refusal, path: Str) -> error.Error {
@@ -192,8 +186,8 @@ fn move_sightings(biologist: Biologist, id: Int, move: Move) -> http.Response {
   // No beach is ever deleted, so this needn't wait for a turn.
   caller = biologist.member()
   db.snapshot(tx => {
-    if not is_beach(edit tx, caller, id) { fail error.not_found() }
-    if move.to_beach_id == id or not is_beach(edit tx, caller, move.to_beach_id) {
+    if not beaches.is_known(edit tx, caller, id) { fail error.not_found() }
+    if move.to_beach_id == id or not beaches.is_known(edit tx, caller, move.to_beach_id) {
       fail error.with_field(error.bad_request("isn't another known beach"), "to_beach_id")
     }
   })

@@ -1,11 +1,11 @@
 // The routes for counts of nesting females and their return intervals.
-import error
 import json { Json }
 import time
 import server/db
 import server/http
 import server/verbs { Verbs }
 import ./access { Biologist, Login }
+import ./beaches
 import ./history
 import ./population { ReturnSummary, SeasonCount }
 import ./survey
@@ -33,7 +33,7 @@ fn count_females(biologist: Biologist, request: http.Request, query: FemalesQuer
       and first_month == query.first_month
   }
 
-  check_beach(biologist, query.beach_id)
+  check_filter(biologist, query.beach_id)
   sightings = survey.all_accepted(biologist)
   request.compute(() => Seasons {
     seasons: population.count_females(
@@ -63,14 +63,13 @@ fn summarize_returns(
       and beach_id == query.beach_id
   }
 
-  check_beach(biologist, query.beach_id)
+  check_filter(biologist, query.beach_id)
   sightings = survey.all_accepted(biologist)
   request.compute(() => population.summarize_returns(history.assemble(sightings), query.beach_id))
 }
 
 // Otherwise a wrong id would look like a beach where nothing nests.
-fn check_beach(biologist: Biologist, beach_id: Int?) {
+fn check_filter(biologist: Biologist, beach_id: Int?) {
   id = beach_id else return
-  found = db.one<Int>("select id from {access.beaches(biologist.member())} where id = {id}")
-  _ = error.check_field("beach_id", found, "isn't a known beach")
+  db.snapshot(tx => beaches.check_known(edit tx, biologist.member(), id, "beach_id"))
 }
