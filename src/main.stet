@@ -13,6 +13,7 @@ import ./accounts
 import ./database
 import ./beaches
 import ./sightings
+import ./moves
 import ./turtles
 import ./statistics
 import ./worklist
@@ -31,6 +32,7 @@ fn add_routes(edit router: http.Router<Login>) {
   accounts.add_routes(edit router)
   beaches.add_routes(edit router)
   sightings.add_routes(edit router)
+  moves.add_routes(edit router)
   turtles.add_routes(edit router)
   statistics.add_routes(edit router)
   worklist.add_routes(edit router)
