@@ -12,7 +12,9 @@ import ./access { Login, Role }
 import ./accounts
 import ./database
 import ./beaches
+import ./recording
 import ./sightings
+import ./decisions
 import ./moves
 import ./turtles
 import ./statistics
@@ -31,7 +33,9 @@ fn add_routes(edit router: http.Router<Login>) {
 
   accounts.add_routes(edit router)
   beaches.add_routes(edit router)
+  recording.add_routes(edit router)
   sightings.add_routes(edit router)
+  decisions.add_routes(edit router)
   moves.add_routes(edit router)
   turtles.add_routes(edit router)
   statistics.add_routes(edit router)

@@ -9,7 +9,7 @@ import server/verbs { Verbs }
 import ./access { Biologist, Login, Member }
 import ./beaches
 import ./changes
-import ./sightings { Reason }
+import ./decisions { Reason }
 
 pub fn add_routes(edit router: http.Router<Login>) {
   router.with(http.Options { time_limit: 10m }, group => {
