@@ -45,23 +45,17 @@ fn correct(biologist: Biologist, edit tx: Tx, id: Int, new: NewCorrection) -> Si
   wording = recording.check_report(edit tx, biologist.member(), new.report, path: "report.")
   if wording == stored.wording { return stored.view() }
 
-  was = stored.wording
   tx.execute("""
     insert into {access.own_corrections(biologist)}
       (sighting_id, corrected_by, corrected_at, reason, was)
     values ({id}, {biologist.member().account_id}, now(), {new.reason},
-      row({was.beach_id}, {was.nested_on}, {was.shell_cm}, {was.tags}::text[],
-        {was.flippers}::text[])::wording)
+      row({stored.wording.as_values()})::wording)
     """)
 
   // The database skips this if another sighting owns the wording.
-  changed = tx.execute_and_count("""
-    update {access.sightings_to_review(biologist)}
-    set beach_id = {wording.beach_id}, nested_on = {wording.nested_on},
-      shell_cm = {wording.shell_cm}, tags = {wording.tags}::text[],
-      flippers = {wording.flippers}::text[]
-    where id = {id}
-    """)
+  changed = tx.execute_and_count(
+    "update {access.sightings_to_review(biologist)} set {wording.as_columns()} where id = {id}"
+  )
   if changed == 0 {
     fail error.conflict("Another sighting owns that wording.", code: "already_reported")
   }

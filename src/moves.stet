@@ -10,6 +10,7 @@ import ./access { Biologist, Login, Member }
 import ./beaches
 import ./changes
 import ./decisions { Reason }
+import ./sighting_rows { columns_after_beach }
 
 pub fn add_routes(edit router: http.Router<Login>) {
   router.with(http.Options { time_limit: 10m }, group => {
@@ -82,7 +83,7 @@ fn apply_move(edit tx: Tx, biologist: Biologist, ids: [Int], move: Move) {
     insert into {access.own_corrections(biologist)}
       (sighting_id, corrected_by, corrected_at, reason, was)
     select id, {caller.account_id}, statement_timestamp(), {move.reason},
-      row(beach_id, nested_on, shell_cm, tags, flippers)::wording
+      row(beach_id, {columns_after_beach})::wording
     from {access.sightings(caller)} where id = any({ids})
     """)
 
@@ -108,18 +109,17 @@ data CopyRow is Row {
 // sighting if Postgres thought that there were few.
 fn copies_among(caller: Member, ids: [Int], to_beach_id: Int) -> sql.Rows<CopyRow> {
   """
-    select seen.id as sighting_id, seen.set_aside_at is not null as is_set_aside,
+    select sighting.id as sighting_id, sighting.set_aside_at is not null as is_set_aside,
       owned.sighting_id as owner_id, other.set_aside_at is not null as owner_is_set_aside
-    from (select * from {access.sightings(caller)} where id = any({ids})) seen,
+    from (select * from {access.sightings(caller)} where id = any({ids})) sighting,
       lateral (
         select sighting_id from {access.wording_owners(caller)}
-        where wording
-          = row({to_beach_id}, seen.nested_on, seen.shell_cm, seen.tags, seen.flippers)::wording
+        where wording = row({to_beach_id}, {columns_after_beach})::wording
         offset 0) owned,
       lateral (
         select set_aside_at from {access.sightings(caller)} where id = owned.sighting_id
         offset 0) other
-    where owned.sighting_id <> seen.id
+    where owned.sighting_id <> sighting.id
     """
 }
 

@@ -50,15 +50,12 @@ data Recorded { row: SightingRow, is_new: Bool }
 // would hide it, since removing either copy would leave the animals joined. `path` says where the
 // report is in the request, for errors.
 fn record(edit tx: Tx, caller: Member, new: Report, path: Str = "") -> Recorded {
-  Wording { beach_id, nested_on, shell_cm, tags, flippers } =
-    check_report(edit tx, caller, new, path)
+  wording = check_report(edit tx, caller, new, path)
 
   // The database skips this if a sighting owns the wording.
   added = tx.execute_one<SightingRow>("""
     insert into {access.own_reports(caller)}
-      (beach_id, nested_on, shell_cm, tags, flippers, reported_by)
-    values ({beach_id}, {nested_on}, {shell_cm}, {tags}::text[], {flippers}::text[],
-      {caller.account_id})
+    set reported_by = {caller.account_id}, {wording.as_columns()}
     returning *, '[]'::json as corrections
     """)
   if added is some(found) { return Recorded { row: found, is_new: true } }
@@ -67,8 +64,7 @@ fn record(edit tx: Tx, caller: Member, new: Report, path: Str = "") -> Recorded 
     select * from {with_corrections(caller)}
     where id = (
       select sighting_id from {access.wording_owners(caller)}
-      where wording
-        = row({beach_id}, {nested_on}, {shell_cm}, {tags}::text[], {flippers}::text[])::wording)
+      where wording = row({wording.as_values()})::wording)
     """)
   Recorded { row: row.required(earlier), is_new: false }
 }

@@ -26,7 +26,24 @@ pub fn Wording.of(report: Report) -> Wording {
   }
 }
 
-// The same in a report's form.
+// For a statement to put in `row(…)::wording`. The library doesn't let a fragment name that type.
+pub fn Wording.as_values(self) -> sql.Fragment<Wording> {
+  "{@beach_id}, {@nested_on}, {@shell_cm}, {@tags}::text[], {@flippers}::text[]"
+}
+
+// A sighting's row has a column for each part of its present wording. This sets them all.
+pub fn Wording.as_columns(self) -> sql.Assign<access.Sightings, sql.Everyone> {
+  """
+    beach_id = {@beach_id}, nested_on = {@nested_on}, shell_cm = {@shell_cm},
+      tags = {@tags}::text[], flippers = {@flippers}::text[]
+    """
+}
+
+// The rest of a stored sighting's wording, for a statement to put after a beach in `row(…)`.
+pub const columns_after_beach: Sql =
+  "sighting.nested_on, sighting.shell_cm, sighting.tags, sighting.flippers"
+
+// A wording in a report's form.
 pub data WordingView { beach_id: Int, nested_on: Date, shell_cm: ShellLength?, tags: List<Reading> }
 pub WordingView is Json { writes_null = true }
 
