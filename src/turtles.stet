@@ -12,6 +12,7 @@ import ./diagnosis
 import ./history { History }
 import ./impossible { Reason }
 import ./links { stay_joined }
+import ./paging { PageSize }
 import ./sighting { Reading, ShellLength, Sighting, Tag, parse_tag }
 import ./survey
 
@@ -229,15 +230,9 @@ spec fn shows_suspect(shown: SuspectView, turtle: History, at: Int) -> Bool {
     and shown.clears_history == clears(turtle, at)
 }
 
-pub type PageSize = Int where 1 <= it <= 10_000
+data Listing is http.Query { is_flagged: Bool? = none, after: Tag? = none, limit: PageSize = 100 }
 
-pub data Listing is http.Query {
-  is_flagged: Bool? = none,
-  after: Tag? = none,
-  limit: PageSize = 100,
-}
-
-pub data Summary is Json {
+data Summary is Json {
   name: Tag,
   is_flagged: Bool,
   sighting_count: Int,
@@ -262,14 +257,8 @@ fn list_turtles(biologist: Biologist, request: http.Request, wanted: Listing) ->
   request.compute(() => page_of(history.assemble(sightings), wanted))
 }
 
-pub fn page_of(turtles: [History], wanted: Listing) -> Page<Summary> {
+fn page_of(turtles: [History], wanted: Listing) -> Page<Summary> {
   var items = turtles.map(turtle => Summary.of(turtle))
   if wanted.is_flagged is some(is_flagged) { items.retain(item => item.is_flagged == is_flagged) }
-  if wanted.after is some(after) { items.retain(item => item.name > after) }
-  items.sort_by(item => item.name[..])
-  if items.size <= wanted.limit { return Page { items, next: none } }
-
-  items.truncate(wanted.limit)
-  next = copy items[wanted.limit - 1].name
-  Page { items, next }
+  paging.by_name(items, wanted.after, wanted.limit, item => item.name)
 }

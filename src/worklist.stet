@@ -8,12 +8,12 @@ import server/verbs { Verbs }
 import ./access { Biologist, Login }
 import ./conflicts
 import ./history { History }
+import ./paging { PageSize }
 import ./proposals { Proposal, proposals_for }
 import ./report { Report }
 import ./sighting { Tag }
 import ./sighting_rows { Wording, WordingView }
 import ./survey
-import ./turtles { Listing, PageSize }
 
 pub fn add_routes(edit router: http.Router<Login>) {
   router.with(survey.whole_survey_limits, group => group.read("GET /worklist", show_worklist))
@@ -46,11 +46,17 @@ fn show_worklist(
 data Draft { sighting_id: Int, kind: Text, wording: Wording }
 data Entry { name: Tag, sighting_count: Int, drafts: List<Draft>? }
 
-fn page_of(all: [History], wanted: WorklistQuery, today: Date) -> Page<Entry> {
-  flagged = all.filter(turtle => conflicts.is_flagged(turtle))
-  named = Map.of(flagged, turtle => (turtle.name(), copy turtle))
-  listed = turtles.page_of(flagged, Listing { after: wanted.after, limit: wanted.limit })
-  Page { items: listed.items.map(it => Entry.of(named[it.name], today)), next: listed.next }
+// A name takes some work to find, so it's kept for sorting.
+data Flagged { name: Tag, turtle: read History }
+
+fn page_of(turtles: [History], wanted: WorklistQuery, today: Date) -> Page<Entry> {
+  var flagged = List<Flagged>()
+  for turtle in turtles {
+    if conflicts.is_flagged(turtle) { flagged.push(Flagged { name: turtle.name(), turtle }) }
+  }
+
+  page = paging.by_name(flagged, wanted.after, wanted.limit, her => her.name)
+  Page { items: page.items.map(her => Entry.of(her.turtle, today)), next: page.next }
 }
 
 fn Entry.of(turtle: History, today: Date) -> Entry {
