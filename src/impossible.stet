@@ -70,20 +70,14 @@ pub spec fn could_be_one(a: Sighting, b: Sighting) -> Bool {
   (a.night() > b.night() or could_follow(a, b)) and (b.night() > a.night() or could_follow(b, a))
 }
 
-// Whether two sightings, in either order, are in conflict for any reason but a moved tag.
-pub fn are_at_odds(a: Sighting, b: Sighting) -> Bool {
-  claim if tags_stayed(a, b) { result == not could_be_one(a, b) }
+// The same, for two sightings that may come in either order.
+pub fn are_in_conflict_unordered(a: Sighting, b: Sighting, compares_tags: Bool) -> Bool {
+  proved require compares_tags or tags_stayed(a, b)
+  claim result == not could_be_one(a, b)
 
   proof one_night_has_no_order(a, b)
-  if a.night() > b.night() { return breaks_other_rule(b, a) }
-  breaks_other_rule(a, b)
-}
-
-fn breaks_other_rule(earlier: Sighting, later: Sighting) -> Bool {
-  require earlier.night() <= later.night()
-  claim if tags_stayed(earlier, later) { result == not could_follow(earlier, later) }
-
-  Reason.all.any(reason => reason != :moved_tag and reason.applies(earlier, later))
+  if a.night() > b.night() { return are_in_conflict(b, a, compares_tags) }
+  are_in_conflict(a, b, compares_tags)
 }
 
 fn Reason.applies(self, earlier: Sighting, later: Sighting) -> Bool {

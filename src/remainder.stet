@@ -5,7 +5,7 @@ part proofs/remainder
 import ./clearing { clears }
 import ./conflicts { is_clear }
 import ./history { History, are_joined, are_turtles_of, is_cut_off }
-import ./impossible { are_at_odds, could_be_one, could_follow, tags_stayed }
+import ./impossible { are_in_conflict_unordered, could_be_one, could_follow, tags_stayed }
 import ./linking { share_a_tag }
 import ./links
 import ./sighting { Flipper, Reading, Sighting, Tag }
@@ -93,7 +93,7 @@ fn rules_out(turtle: History, other: Sighting) -> Bool {
   proved require every seen in turtle.sightings { tags_stayed(seen, other) }
   claim result == not could_have(turtle, other)
 
-  turtle.sightings.any(seen => are_at_odds(seen, other))
+  turtle.sightings.any(seen => are_in_conflict_unordered(seen, other, compares_tags: false))
 }
 
 // Whether no turtle would be flagged once this sighting had joined those that it shares a tag with.
