@@ -5,6 +5,7 @@ import server/http
 import server/owned
 import server/verbs { Verbs }
 import ./access { Login, Member }
+import ./query { SightingsQuery }
 import ./sighting { parse_tag }
 import ./sighting_rows { SightingRow, SightingView, with_corrections }
 
@@ -13,9 +14,11 @@ pub fn add_routes(edit router: http.Router<Login>) {
   router.read("GET /sightings/:id", show_sighting)
 }
 
-data Filter is http.Query { beach_id: Int? = none, tag: Text? = none, is_set_aside: Bool? = none }
-
-fn list_sightings(caller: Member, filter: Filter, paging: owned.Wanted<100>) -> Page<SightingView> {
+fn list_sightings(
+  caller: Member,
+  filter: SightingsQuery,
+  paging: owned.Wanted<100>,
+) -> Page<SightingView> {
   var rows = with_corrections(caller)
   if filter.beach_id is some(beach_id) { rows = rows.where("beach_id = {beach_id}") }
   if filter.is_set_aside is some(wanted) {

@@ -1,6 +1,5 @@
 // The routes for counts of nesting females and their return intervals.
 import json { Json }
-import time
 import server/db
 import server/http
 import server/verbs { Verbs }
@@ -8,6 +7,7 @@ import ./access { Biologist, Login }
 import ./beaches
 import ./history
 import ./population { ReturnSummary, SeasonCount }
+import ./query { FemalesQuery, ReturnsQuery }
 import ./survey
 
 pub fn add_routes(edit router: http.Router<Login>) {
@@ -17,7 +17,6 @@ pub fn add_routes(edit router: http.Router<Login>) {
   })
 }
 
-data FemalesQuery is http.Query { beach_id: Int? = none, first_month: time.Month = 1 }
 data Seasons is Json { seasons: List<SeasonCount> }
 
 fn count_females(biologist: Biologist, request: http.Request, query: FemalesQuery) -> Seasons {
@@ -43,8 +42,6 @@ fn count_females(biologist: Biologist, request: http.Request, query: FemalesQuer
     ),
   })
 }
-
-data ReturnsQuery is http.Query { beach_id: Int? = none }
 
 // Even for one beach this needs every sighting, since links and conflicts can be on any other.
 fn summarize_returns(

@@ -12,7 +12,8 @@ import ./diagnosis
 import ./history { History }
 import ./impossible { Reason }
 import ./links { stay_joined }
-import ./paging { PageSize }
+import ./paging
+import ./query { ConflictCount, ConflictsQuery, TurtlesQuery }
 import ./sighting { Reading, ShellLength, Sighting, Tag, parse_tag }
 import ./survey
 
@@ -83,9 +84,6 @@ data DiagnosisView is Json {
   has_more_conflicts: Bool,
   next: Text?,
 }
-
-type ConflictCount = Int where 1 <= it <= 500
-data ConflictsQuery is http.Query { after: Text? = none, limit: ConflictCount = 500 }
 
 // A history is in order of date and then id, so a page's `next` has both for the sightings of its
 // last conflict. While those stand, every conflict between unchanged sightings stays on its side.
@@ -230,8 +228,6 @@ spec fn shows_suspect(shown: SuspectView, turtle: History, at: Int) -> Bool {
     and shown.clears_history == clears(turtle, at)
 }
 
-data Listing is http.Query { is_flagged: Bool? = none, after: Tag? = none, limit: PageSize = 100 }
-
 data Summary is Json {
   name: Tag,
   is_flagged: Bool,
@@ -252,12 +248,16 @@ fn Summary.of(turtle: History) -> Summary {
   }
 }
 
-fn list_turtles(biologist: Biologist, request: http.Request, wanted: Listing) -> Page<Summary> {
+fn list_turtles(
+  biologist: Biologist,
+  request: http.Request,
+  wanted: TurtlesQuery,
+) -> Page<Summary> {
   sightings = survey.all_accepted(biologist)
   request.compute(() => page_of(history.assemble(sightings), wanted))
 }
 
-fn page_of(turtles: [History], wanted: Listing) -> Page<Summary> {
+fn page_of(turtles: [History], wanted: TurtlesQuery) -> Page<Summary> {
   var items = turtles.map(turtle => Summary.of(turtle))
   if wanted.is_flagged is some(is_flagged) { items.retain(item => item.is_flagged == is_flagged) }
   paging.by_name(items, wanted.after, wanted.limit, item => item.name)

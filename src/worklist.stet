@@ -8,8 +8,9 @@ import server/verbs { Verbs }
 import ./access { Biologist, Login }
 import ./conflicts
 import ./history { History }
-import ./paging { PageSize }
+import ./paging
 import ./proposals { Proposal, proposals_for }
+import ./query { WorklistQuery }
 import ./report { Report }
 import ./sighting { Tag }
 import ./sighting_rows { Wording, WordingView }
@@ -22,7 +23,6 @@ pub fn add_routes(edit router: http.Router<Login>) {
 // A longer history is given no list of proposals.
 const most_sightings = 200
 
-data WorklistQuery is http.Query { after: Tag? = none, limit: PageSize = 100 }
 data ProposalView is Json { sighting_id: Int, kind: Text, report: WordingView }
 data EntryView { name: Tag, sighting_count: Int, proposals: List<ProposalView>? }
 EntryView is Json { writes_null = true }
