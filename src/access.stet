@@ -13,8 +13,9 @@ import server/verbs
 import ./query
 
 // ## Callers
-// A handler takes a Member if any volunteer may call it, and a Biologist otherwise. Each
-// refuses a query name that the route doesn't take, once no 401 or 403 is due.
+// A handler takes a Member if any volunteer may call it, an Applicant if it changes an account, and
+// a Biologist otherwise. Each refuses a query name that the route doesn't take, once no 401 or 403
+// is due.
 
 // In order of rank, since the library knows a role by its number.
 pub type Role = volunteer | biologist
@@ -73,7 +74,7 @@ pub Member is verbs.Caller<Login> {
 
   fn admit(take by: SignedIn<Login>, asked: Asked, edit tx: Tx) -> Member {
     check_token(edit tx, by)
-    query.check_names(asked.request)
+    if query.refusal(asked.request) is some(refusal) { fail refusal }
     Member { account_id: by.id.account_id }
   }
 }
@@ -85,20 +86,8 @@ pub Biologist is verbs.Caller<Login> {
 
   fn admit(take by: Staff<Login>, asked: Asked, edit tx: Tx) -> Biologist {
     check_token(edit tx, http.caller_of_staff(by))
-    query.check_names(asked.request)
+    if query.refusal(asked.request) is some(refusal) { fail refusal }
     Biologist { staff: by }
-  }
-}
-
-// A biologist who asks to change an account. That may get 403 yet, so the handler checks the query.
-pub check Manager { pub readonly biologist: Biologist }
-
-pub Manager is verbs.Caller<Login> {
-  checks = ["token"]
-
-  fn admit(take by: Staff<Login>, _: (), edit tx: Tx) -> Manager {
-    check_token(edit tx, http.caller_of_staff(by))
-    Manager { biologist: Biologist { staff: by } }
   }
 }
 
@@ -110,6 +99,35 @@ pub fn Biologist.check_token(self, edit tx: Tx) {
 }
 
 fn Biologist.is_admin(self) -> Bool { @staff.id.token_hash is none }
+
+// A biologist who asks to change an account. Whether that gets 403 depends on the account's role,
+// which a caller's `admit` can't read from a body. So the handler passes the role to `admit_to`,
+// and can't change anything until it has.
+pub check Applicant { biologist: Biologist, query_refusal: error.Error? }
+
+pub Applicant is verbs.Caller<Login> {
+  checks = ["token"]
+
+  fn admit(take by: Staff<Login>, asked: Asked, edit tx: Tx) -> Applicant {
+    check_token(edit tx, http.caller_of_staff(by))
+    Applicant { biologist: Biologist { staff: by }, query_refusal: query.refusal(asked.request) }
+  }
+}
+
+pub fn Applicant.role_of(self, edit tx: Tx, account_id: Int) -> Role? {
+  tx.one<Role>("select role from {accounts(@biologist)} where id = {account_id}")
+}
+
+// An applicant who has been admitted, and the accounts that they may change.
+pub data Manager { biologist: Biologist, accounts: sql.Writable<Accounts, sql.Everyone> }
+
+// The role is none if there's no such account. As on every route, 403 comes before a query's 400,
+// and that comes before 404.
+pub fn Applicant.admit_to(self, role: Role?) -> Manager {
+  managed = role.map(known => accounts_to_manage(@biologist, known))
+  if @query_refusal is some(refusal) { fail refusal }
+  Manager { biologist: @biologist, accounts: error.found(managed) }
+}
 
 // ## Tables
 
@@ -126,10 +144,7 @@ pub fn accounts(biologist: Biologist) -> sql.Rows<Accounts> {
 }
 
 // The accounts that have this role, to add to or give tokens. There's no other way to change one.
-pub fn accounts_to_manage(
-  biologist: Biologist,
-  role: Role,
-) -> sql.Writable<Accounts, sql.Everyone> {
+fn accounts_to_manage(biologist: Biologist, role: Role) -> sql.Writable<Accounts, sql.Everyone> {
   // No stored token leads to a biologist's, or replacing it wouldn't shut its holder out.
   claim fails == (role != :volunteer and biologist.staff.id.token_hash is not none)
 

@@ -8,10 +8,9 @@ import server/http { Created }
 import server/owned
 import server/row
 import server/verbs { Verbs }
-import ./access { Biologist, Login, Manager, Role }
+import ./access { Applicant, Biologist, Login, Manager, Role }
 import ./changes
 import ./naming { WrittenName }
-import ./query
 
 pub fn add_routes(edit router: http.Router<Login>) {
   router.read("GET /accounts", list_accounts)
@@ -40,16 +39,8 @@ fn list_accounts(biologist: Biologist, paging: owned.Wanted<100>) -> Page<Listed
   db.page<ListedAccount>(listed, "id", paging.page())
 }
 
-fn add_account(
-  manager: Manager,
-  edit tx: Tx,
-  request: http.Request,
-  new: NewAccount,
-) -> Created<Account> {
-  biologist = manager.biologist
-  accounts = access.accounts_to_manage(biologist, new.role)
-  query.check_names(request)
-
+fn add_account(applicant: Applicant, edit tx: Tx, new: NewAccount) -> Created<Account> {
+  Manager { biologist, accounts } = applicant.admit_to(new.role)
   name = naming.check_new(edit tx, new.name, access.accounts(biologist))
     else fail error.conflict("Another account has that name.", code: "name_taken")
   added = tx.execute_one<Account>(
@@ -59,20 +50,12 @@ fn add_account(
 }
 
 // The account's last token stops working, so this is also how to shut someone out.
-fn replace_token(manager: Manager, edit tx: Tx, request: http.Request, id: Int) -> http.Response {
+fn replace_token(applicant: Applicant, edit tx: Tx, id: Int) -> http.Response {
   if id == access.admin_id {
     fail error.forbidden("That account signs in by ADMIN_TOKEN alone.")
   }
 
-  biologist = manager.biologist
-  account = tx.find<Account>(access.accounts(biologist), id) else {
-    query.check_names(request)
-    fail error.not_found()
-  }
-
-  accounts = access.accounts_to_manage(biologist, account.role)
-  query.check_names(request)
-
+  Manager { biologist, accounts } = applicant.admit_to(applicant.role_of(edit tx, id))
   token = auth.new_token()
   tx.must_change("""
     update {accounts}

@@ -53,15 +53,17 @@ table names_read_by(route: Str) -> [Text] {
   else                      => []
 }
 
-// Refuses the first name that the request's route doesn't take. A route that writes takes none.
-pub fn check_names(request: http.Request) {
+// The 400 for the first name that the request's route doesn't take. A route that writes takes none.
+pub fn refusal(request: http.Request) -> error.Error? {
   (_, query) = request.target().cut('?')
-  for given in url.parse_query(query else return) {
+  for given in url.parse_query(try query) {
     if request.may_write() or not names_read_by(request.route()).has(given.name) {
-      fail error.with_field(
+      return error.with_field(
         error.bad_request("isn't a query name that this route takes"),
         given.name,
       )
     }
   }
+
+  none
 }
