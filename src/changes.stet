@@ -2,19 +2,25 @@
 // waited for one in the database would keep a connection that the patrols need. So they wait here.
 import backoff
 import error
-import type_parts
 import server/db { Tx }
 import server/http { Input, Reply }
 import server/marks
 import server/slots
 import server/verbs
 import ./access { Biologist, Login }
+import ./change_route { Route }
 
 // With a time limit of its own, a request that waits doesn't take one of the slots that reads use.
 pub const limits = http.Options { time_limit: 30s }
 
-// More than this get 503, so that they can't fill the server either.
-const room_to_wait = slots.Limit { name: "waiting", max_per_key: 200 }
+// Past either of these a request gets 503, so that those that wait can't fill the server either.
+const room_for_short_changes = slots.Limit { name: "waiting for a lock", max_per_key: 200 }
+const room_for_batches_and_moves = slots.Limit { name: "waiting for a turn", max_per_key: 200 }
+
+// Everyone shares a room, so there's only one key.
+fn in_room<R, E>(room: slots.Limit, work: fn() -> R fails E) -> R {
+  slots.try_run(room, "everyone", work) else fail too_busy()
+}
 
 fn too_busy() -> error.Error {
   error.with_client_message(
@@ -43,6 +49,8 @@ pub fn add<W: verbs.Caller<Login>, A: record of Input, R: Reply>(
   router.with(limits, group => group.writes(route.planned, call => until_unlocked(() => {
     db.transaction(tx => {
       plan_with_indexes(edit tx)
+
+      // Postgres takes 0 to mean no timeout, so this is the nearest that it has to not waiting.
       tx.execute("select set_config('lock_timeout', '1ms', true)")
       caller =
         W.Tx.within(edit tx, lent => W.admit(call.verified(), call.inputs<W.Given>(), edit lent))
@@ -56,56 +64,39 @@ pub fn add<W: verbs.Caller<Login>, A: record of Input, R: Reply>(
 }
 
 fn until_unlocked(attempt: fn() -> http.Response fails error.Error) -> http.Response {
-  var retries = backoff.Backoff.new(Int.max_value(), first_delay: 20ms, max_delay: 2s)
+  var pauses = backoff.Backoff.new(Int.max_value(), first_delay: 20ms, max_delay: 2s)
 
-  // Most locks are gone in a moment, so these tries don't depend on there being room.
-  for _ in 0..3 {
+  // Most locks are gone in a moment, so the first tries don't depend on there being room.
+  if try_up_to(3, edit pauses, attempt) is some(reply) { return reply }
+  in_room(room_for_short_changes, () => try_up_to(Int.max_value(), edit pauses, attempt))
+    else fail too_busy()
+}
+
+// This is none if every try met a lock. It gives up sooner if the request runs out of time.
+fn try_up_to(
+  tries: Int,
+  edit pauses: backoff.Backoff,
+  attempt: fn() -> http.Response fails error.Error,
+) -> http.Response? {
+  for _ in 0..tries {
     return attempt() catch e {
-      pause_after(e, edit retries)
+      if not met_a_lock(e) { fail e }
+      if not pauses.wait() { fail too_busy() }
       continue
     }
   }
 
-  slots.try_run(
-    room_to_wait,
-    "lock",
-    () => loop {
-      return attempt() catch e {
-        pause_after(e, edit retries)
-        continue
-      }
-    },
-  ) else fail too_busy()
+  none
 }
 
-// Once in some thousands of times, Postgres reports a lock's timeout as a canceled statement.
+// Postgres's code for a statement that reached `lock_timeout`.
+const lock_not_available = "55P03"
+
+// Once in some thousands of times, it reports that as a canceled statement instead.
+const query_canceled = "57014"
+
 fn met_a_lock(failure: error.Error) -> Bool {
-  failure.code is "55P03" | "57014" and failure.had_no_effect()
-}
-
-fn pause_after(failure: error.Error, edit retries: backoff.Backoff) {
-  if not met_a_lock(failure) { fail failure }
-  if not retries.wait() { fail too_busy() }
-}
-
-// A method and a path, which are checked against the handler as the library's are.
-pub type Route<W: verbs.Caller<Login>, A> { planned: read http.Planned<http.Writes, W.By> }
-
-pub Route<W: verbs.Caller<Login>, A: record of Input> is FromLiteral<()> {
-  fn plan(pieces: [Str], _known: [type_parts.Nothing?]) -> http.Planned<http.Writes, W.By>
-      fails type_parts.Refused {
-    http.plan<http.Writes, Login, W.By>(
-      pieces[0],
-      W.checks,
-      http.taken_by<A>,
-      http.taken_by<W.Given>,
-      W.role,
-    )
-  }
-
-  fn fill(plan: http.Planned<http.Writes, W.By>, .._holes: ()) -> Route<W, A> {
-    Route { planned: plan }
-  }
+  (failure.code == lock_not_available or failure.code == query_canceled) and failure.had_no_effect()
 }
 
 // ## Batches and moves
@@ -130,9 +121,9 @@ pub fn run_move<R, E>(biologist: Biologist, work: marks.Change<Tx, R, E>) -> R {
 
 // Each copy of the server lets one at a time have a connection, in the order that they came.
 fn in_turn<R, E>(work: fn() -> R fails E) -> R {
-  slots.try_run(room_to_wait, "turn", () => {
+  in_room(room_for_batches_and_moves, () => {
     slots.run_when_free("turn", () => 1, forever, work) else fail too_busy()
-  }) else fail too_busy()
+  })
 }
 
 const turn_lock = 1
