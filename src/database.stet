@@ -1,4 +1,14 @@
-// The tables.
+// The tables, as the steps that built them. Once all have run, these rules hold, whichever program
+// asks:
+// - A sighting can't be deleted, and keeps its id and its reporter. Its wording can only change if
+//   its latest correction keeps the one before. That's `report_is_final_unless_was_is_kept`, the
+//   last of three versions and the only one in force.
+// - An update can only name a biologist as setting a sighting aside, and can't repeat a tag.
+// - Only a biologist can be named as making a correction, and it can't be changed or deleted.
+// - No wording has two owners, and a first wording is never given up. An insert or an update that
+//   would take another's is skipped.
+// - A row in the index of tags can't be changed or deleted.
+// - Account 1 has no stored token, and no other account is recorded as issuing a biologist's.
 import server/db
 import server/db_rules
 
@@ -77,8 +87,10 @@ pub Migrations is db.Schema {
         """,
     ),
 
-    // Setting a sighting aside is all that can happen to it, whichever program asks.
+    // A sighting can be set aside, corrected or moved, but it's never deleted.
     db_rules.on_delete("sighting_is_kept", "sighting", "false"),
+
+    // This is dropped below, and `report_is_final_unless_was_is_kept` is in force instead.
     db_rules.on_update(
       "report_is_final",
       "sighting",
@@ -194,7 +206,7 @@ pub Migrations is db.Schema {
         """,
     ),
 
-    // A wording can now change, but only if the latest correction keeps the one that it replaces.
+    // This let a wording be corrected. It's dropped below too, since its lookup could be slow.
     db_rules.on_update(
       "report_is_final_unless_corrected",
       "sighting",
@@ -217,8 +229,9 @@ pub Migrations is db.Schema {
       "cardinality(new.tags) = (select count(distinct tag) from unnest(new.tags) tag)",
     ),
 
-    // The same rule, with a lookup that only `corrections_in_order` can serve. Asked for the latest
-    // by `order by id`, Postgres may walk back through every sighting's corrections instead.
+    // This is the version in force. A wording can only change if the latest correction keeps the
+    // one that it replaces. Only `corrections_in_order` can serve the lookup. Without `offset 0`,
+    // Postgres may walk back through every sighting's corrections to find the latest.
     db_rules.on_update(
       "report_is_final_unless_was_is_kept",
       "sighting",
