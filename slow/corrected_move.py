@@ -9,18 +9,13 @@ import sys
 import time
 
 sys.path.insert(0, str(pathlib.Path(__file__).parent.parent / "test"))
-from service import call, load, psql, report, running
-
-
-def seen(beach_id, tag, shell_cm=None):
-    return report(beach_id, "2010-07-01", shell_cm, {tag: "front_left"})
+from service import add_playa_gandoca, call, empty_database, load, move, seen, server_with_beaches
 
 
 def time_move(corrected_ids):
-    psql("drop schema public cascade; create schema public")
-    with running():
-        site = {"coast": "caribbean", "latitude": 9.59, "longitude": -82.6}
-        call("POST", "/beaches", {"name": "Playa Gandoca", **site})
+    empty_database()
+    with server_with_beaches():
+        add_playa_gandoca()
         load([seen(1, f"K{id}") for id in range(1, 56)])
         for at, id in enumerate(corrected_ids):
             correction = {"reason": "remeasured", "report": seen(1, f"K{id}", 50 + at)}
@@ -29,7 +24,7 @@ def time_move(corrected_ids):
         time.sleep(75)  # Autovacuum comes round.
 
         began = time.monotonic()
-        moved = call("POST", "/beaches/3/move-sightings", {"to_beach_id": 2, "reason": "twice"})
+        moved = move(3, 2)
         took = time.monotonic() - began
         print(f"{took:6.2f} s  moving after corrections of {len(set(corrected_ids))}", flush=True)
         assert moved == {"moved": 20000, "left_behind": 0}

@@ -12,50 +12,51 @@ import sys
 import time
 
 sys.path.insert(0, str(pathlib.Path(__file__).parent.parent / "test"))
-from service import call, psql, report, running
+from service import add_playa_gandoca, call, fill_playa_gandoca, move, seen, server_with_beaches
 
 SIZE = 100000
 CROWD = int(os.environ.get("CROWD", 50))
-NESTINGS = f"""
-    insert into sighting (beach_id, nested_on, tags, flippers, reported_by)
-    select 3, '2010-07-01', array['T' || number], array['front_left'], 1
-    from generate_series(1, {SIZE}) number
-"""
 
 
-def seen(tag):
-    return report(1, "2010-07-01", None, {tag: "front_left"})
+def repeat_move(number, beach_ids):
+    move(*beach_ids, timeout=2)
 
 
-def send_and_give_up(request):
+def send_batch(number, beach_ids):
+    call("POST", "/sightings/batch", {"sightings": [seen(1, f"W{number}")]}, timeout=2)
+
+
+def set_aside(number, beach_ids):
+    call("PUT", f"/sightings/{number + 1}/set-aside", {"reason": "misread"}, timeout=2)
+
+
+def send_and_give_up(kinds, number, beach_ids):
     with contextlib.suppress(OSError):
-        call(*request, timeout=2)
+        kinds[number % len(kinds)](number, beach_ids)
 
 
-with running(), concurrent.futures.ThreadPoolExecutor(CROWD + 1) as biologists:
-    site = {"coast": "caribbean", "latitude": 9.59, "longitude": -82.6}
-    call("POST", "/beaches", {"name": "Playa Gandoca", **site})
-    psql(NESTINGS)
-    call("POST", "/sightings", seen("A1"))
+# The kinds of request in each round's crowd, and the beaches that its move is from and to.
+ROUNDS = [
+    ([repeat_move], (3, 2)),
+    ([send_batch], (2, 3)),
+    ([set_aside], (3, 2)),
+    ([repeat_move, send_batch, set_aside], (2, 3)),
+]
+
+with server_with_beaches(), concurrent.futures.ThreadPoolExecutor(CROWD + 1) as biologists:
+    add_playa_gandoca()
+    fill_playa_gandoca(SIZE)
+    call("POST", "/sightings", seen(1, "A1"))
     call("POST", "/accounts", {"name": "ana", "role": "volunteer"})
     volunteer = {"token": call("POST", "/accounts/2/token")["token"], "timeout": 2}
 
-    for kinds, from_id, to_id in [([0], 3, 2), ([1], 2, 3), ([2], 3, 2), ([0, 1, 2], 2, 3)]:
-        move = ("POST", f"/beaches/{from_id}/move-sightings", {"to_beach_id": to_id, "reason": "x"})
-        moving = biologists.submit(call, *move)
+    for at, (kinds, beach_ids) in enumerate(ROUNDS):
+        moving = biologists.submit(move, *beach_ids)
         time.sleep(2)
-        crowd = [
-            [
-                move,
-                ("POST", "/sightings/batch", {"sightings": [seen(f"W{number}")]}),
-                ("PUT", f"/sightings/{number + 1}/set-aside", {"reason": "misread"}),
-            ][kinds[number % len(kinds)]]
-            for number in range(CROWD)
-        ]
-        list(biologists.map(send_and_give_up, crowd))
+        list(biologists.map(lambda n: send_and_give_up(kinds, n, beach_ids), range(CROWD)))
 
         began = time.monotonic()
-        call("POST", "/sightings", seen(f"N{sum(kinds)}"), **volunteer)
+        call("POST", "/sightings", seen(1, f"N{at}"), **volunteer)
         call("GET", "/beaches", **volunteer)
         call("GET", "/turtles/A1", **volunteer)
         print(f"{time.monotonic() - began:6.2f} s  the volunteer's three requests", flush=True)

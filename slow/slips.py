@@ -9,12 +9,11 @@ import datetime
 import os
 import pathlib
 import random
-import subprocess
 import sys
 import time
 
 sys.path.insert(0, str(pathlib.Path(__file__).parent.parent / "test"))
-from service import call, running
+from service import call, psql, server_with_beaches
 
 SIGHTINGS = 500000
 NESTINGS = int(os.environ.get("NESTINGS", 10))
@@ -59,10 +58,10 @@ def seconds_for(path):
     return time.monotonic() - began
 
 
-with running():
-    load = "copy sighting (beach_id, nested_on, shell_cm, tags, flippers, reported_by) from stdin"
-    psql = ["psql", "-Xq", os.environ["DATABASE_URL"], "-c", load, "-c", "analyze sighting"]
-    subprocess.run(psql, input="".join(rows()), text=True, check=True)
+with server_with_beaches():
+    columns = "beach_id, nested_on, shell_cm, tags, flippers, reported_by"
+    psql(f"copy sighting ({columns}) from stdin", stdin="".join(rows()))
+    psql("analyze sighting")
 
     tries = [(seconds_for("/turtles"), seconds_for("/worklist")) for _ in range(5)]
     turtles, worklist = (min(column) for column in zip(*tries))

@@ -9,7 +9,7 @@ import itertools
 import os
 import random
 
-from service import call, load, report, running, timed_get
+from service import call, load, report, server_with_beaches, timed_get
 
 FEMALES = int(os.environ.get("FEMALES", 5000))
 rng = random.Random(1)
@@ -48,7 +48,7 @@ for female in range(FEMALES):
 reports += misreadings
 rng.shuffle(reports)
 
-with running():
+with server_with_beaches():
     ids = load(reports)
     misread_ids = {id for id, sent in zip(ids, reports) if sent["shell_cm"] is None}
 

@@ -6,7 +6,7 @@ Set SIZE for the number of sightings in each.
 import datetime
 import os
 
-from service import call, load, report, running, timed_get
+from service import call, load, report, server_with_beaches, timed_get
 
 SIZE = int(os.environ.get("SIZE", 10000))
 
@@ -19,7 +19,7 @@ def on_left(*tags):
     return {tag: "front_left" for tag in tags}
 
 
-with running():
+with server_with_beaches():
     # A logbook has NONE for every missing tag, which joins all of its turtles.
     load([report(1, night(n), 90 + n % 30, on_left("NONE", f"P{n}")) for n in range(SIZE)])
     assert len(timed_get("/turtles/NONE")["sightings"]) == SIZE

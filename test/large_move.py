@@ -8,20 +8,23 @@ import itertools
 import os
 import time
 
-from service import call, psql, report, running, started
+from service import (
+    add_playa_gandoca,
+    call,
+    fill_playa_gandoca,
+    move,
+    psql,
+    report,
+    server_on_present_data,
+    server_with_beaches,
+)
 
 SIZE = int(os.environ.get("SIZE", 20000))
-NESTINGS = f"""
-    insert into sighting (beach_id, nested_on, tags, flippers, reported_by)
-    select 3, '2010-07-01', array['T' || number], array['front_left'], 1
-    from generate_series(1, {SIZE}) number
-"""
 
 
-def move(from_id, to_id):
+def timed_move(from_id, to_id):
     began = time.monotonic()
-    body = {"to_beach_id": to_id, "reason": "entered twice"}
-    moved = call("POST", f"/beaches/{from_id}/move-sightings", body)["moved"]
+    moved = move(from_id, to_id)["moved"]
     print(f"{time.monotonic() - began:6.2f} s  moving {moved} sightings", flush=True)
     return moved
 
@@ -44,31 +47,30 @@ def wait_for_update(moving):
 
 
 with concurrent.futures.ThreadPoolExecutor(1) as biologist:
-    with running() as server:
-        site = {"coast": "caribbean", "latitude": 9.59, "longitude": -82.6}
-        call("POST", "/beaches", {"name": "Playa Gandoca", **site})
-        psql(NESTINGS)
+    with server_with_beaches() as server:
+        add_playa_gandoca()
+        fill_playa_gandoca(SIZE)
 
-        moving = biologist.submit(move, 3, 2)
+        moving = biologist.submit(timed_move, 3, 2)
         wait_for_update(moving)
         server.kill()
         assert isinstance(moving.exception(), OSError)
 
-    with started():
+    with server_on_present_data():
         assert females(3) == {2010: SIZE} and females(2) == {} and correction_counts() == [0, 0]
-        assert move(3, 2) == SIZE
+        assert timed_move(3, 2) == SIZE
 
-    with started():
+    with server_on_present_data():
         assert females(2) == {2010: SIZE} and females(3) == {} and correction_counts() == [1, 1]
 
         # Patrols go on reporting to the beach that's being emptied, and send each report twice.
-        moving = biologist.submit(move, 2, 3)
+        moving = biologist.submit(timed_move, 2, 3)
         wait_for_update(moving)
         for sent in itertools.count():
             if moving.done():
                 break
-            seen = report(2, "2011-07-01", None, {f"P{sent}": "front_left"})
-            assert call("POST", "/sightings", seen) == call("POST", "/sightings", seen)
+            nesting = report(2, "2011-07-01", None, {f"P{sent}": "front_left"})
+            assert call("POST", "/sightings", nesting) == call("POST", "/sightings", nesting)
             time.sleep(0.05)
 
         assert moving.result() == SIZE and sent > 1

@@ -6,9 +6,8 @@ missing tag adds one flagged history, whose first sighting is in conflict with a
 """
 import concurrent.futures
 import os
-import subprocess
 
-from service import running, timed_get
+from service import psql, server_with_beaches, timed_get
 
 FEMALES = int(os.environ.get("FEMALES", 75000))
 PLACEHOLDERS = FEMALES * 2 // 3
@@ -50,8 +49,8 @@ def is_answered(read):
         return False
 
 
-with running():
-    subprocess.run(["psql", "-Xq", os.environ["DATABASE_URL"], "-c", NESTINGS], check=True)
+with server_with_beaches():
+    psql(NESTINGS)
 
     # An idle server lets a request overrun its limits, and a busy one doesn't, so this tries both.
     alone = [is_answered(read) for read in READS]

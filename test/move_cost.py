@@ -9,20 +9,21 @@ import os
 import random
 import time
 
-from service import call, load, psql, report, running
+from service import (
+    add_playa_gandoca,
+    call,
+    empty_database,
+    fill_playa_gandoca,
+    load,
+    move,
+    psql,
+    seen,
+    server_with_beaches,
+)
 
 SIZE = 2000
 MOST_ROWS_FOR_EACH = 50
 rng = random.Random(int(os.environ.get("SEED", 1)))
-
-
-def seen(beach_id, tag, shell_cm=None):
-    return report(beach_id, "2010-07-01", shell_cm, {tag: "front_left"})
-
-
-def move(from_id, to_id):
-    body = {"to_beach_id": to_id, "reason": "entered twice"}
-    return call("POST", f"/beaches/{from_id}/move-sightings", body)["moved"]
 
 
 def take_step(step, lengths):
@@ -30,11 +31,7 @@ def take_step(step, lengths):
     if step == "analyze":
         psql("vacuum analyze")
     elif step == "fill":
-        psql(f"""
-            insert into sighting (beach_id, nested_on, tags, flippers, reported_by)
-            select 3, '2010-07-01', array['T' || number], array['front_left'], 1
-            from generate_series(1, {SIZE}) number
-        """)
+        fill_playa_gandoca(SIZE)
     elif step == "small moves":
         for _ in range(4):
             move(1, 2)
@@ -46,18 +43,17 @@ def take_step(step, lengths):
 
 
 def rows_read(steps):
-    psql("drop schema public cascade; create schema public")
-    with running():
+    empty_database()
+    with server_with_beaches():
         for table in ["sighting", "correction", "wording_owner", "tag_index"]:
             psql(f"alter table {table} set (autovacuum_enabled = off)")
-        site = {"coast": "caribbean", "latitude": 9.59, "longitude": -82.6}
-        call("POST", "/beaches", {"name": "Playa Gandoca", **site})
+        add_playa_gandoca()
         load([seen(1, f"K{id}") for id in range(1, 7)])
         lengths = iter(range(1, 300))
         for step in steps:
             take_step(step, lengths)
 
-        assert move(3, 2) == SIZE
+        assert move(3, 2)["moved"] == SIZE
         assert len(call("GET", "/sightings?beach_id=2")["items"]) == 100
 
     # A connection reports its counts as it closes.
