@@ -1,9 +1,9 @@
 # Notes
 
 ## Rules that must always hold
-1. Every accepted sighting belongs to exactly one turtle, and two are of the same turtle exactly when
-   a chain of shared tags joins them. So the order in which the reports arrived makes no difference
-   to turtles, flags or statistics.
+1. Every accepted sighting belongs to exactly one turtle, and two are of the same turtle exactly
+   when a chain of shared tags joins them. So the order in which the reports arrived makes no
+   difference to turtles, flags or statistics.
 2. A history is flagged exactly when two of its sightings break a rule in README.md's table of
    conflicts. A flagged history adds nothing to the return statistics.
 3. Setting a sighting aside undoes every connection that depended on it, and no other. Restoring it
@@ -25,7 +25,8 @@
     throughout between two unchanged sightings.
 12. Only a biologist can correct a sighting, move it or set it aside, and nobody sees where turtles
     nest without signing in.
-13. Once a token has been replaced, no work is begun with it, even for a request that was on its way.
+13. Once a token has been replaced, no work is begun with it, even for a request that was on its
+    way.
 14. Nobody but the admin, who is whoever signs in with `ADMIN_TOKEN`, can get a new token that has a
     biologist's powers. Account 1 signs in by `ADMIN_TOKEN` alone.
 15. A database that an earlier release wrote opens, with every account, beach and sighting.
@@ -72,13 +73,13 @@
   before letters. One may take a sighting back to its own first wording.
 
 ### Statistics
-- A season is a calendar year unless `first_month` says otherwise, and is named for the year in which
-  it begins.
+- A season is a calendar year unless `first_month` says otherwise, and is named for the year in
+  which it begins.
 - A flagged history counts as one female, although it may be two.
 - A return's gap is rounded to whole years, so a gap of 183 days within one season is a return of
   1 year. A visit that no patrol saw makes a gap look longer.
-- A return belongs to each beach that she was on that night, and counts once overall. So the beaches'
-  returns can add up to more than the survey's.
+- A return belongs to each beach that she was on that night, and counts once overall. So the
+  beaches' returns can add up to more than the survey's.
 
 ### Beaches and accounts
 - A beach is one point, in degrees to six decimal places, and distances are rounded down to whole

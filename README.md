@@ -1,6 +1,6 @@
 # One Turtle, Many Tags
 
-An HTTP service on Postgres that recognizes sea turtles by their overlapping flipper tags.
+This is an HTTP service on Postgres that recognizes sea turtles by their overlapping flipper tags.
 Volunteers report the tags that they saw together on a nesting female. The service follows shared
 tags into life histories, flags those that no one animal could have lived, and shows biologists
 which single sighting to correct or set aside. It also counts nesting females and their return
@@ -11,16 +11,22 @@ request. A sighting is *accepted* if it's recorded and isn't set aside, and only
 SPEC.md is the brief, and NOTES.md has the rules that must always hold and the smaller ones.
 
 ## Running it
-Build it with `stet release`, which writes the program to out/. It needs Postgres 14 or later, and
-creates its own tables.
+You need Postgres 14 or later, and the examples use `jq` and curl 7.82 or later. The service creates
+its own tables. If an earlier release wrote your database, read [Upgrading](#upgrading) first.
 
+    stet release                                 # builds out/main
+    createdb turtles
     export ADMIN_TOKEN=$(openssl rand -hex 16)   # signs in as the admin, who is account 1
-    DATABASE_URL=postgres://localhost/turtles out/main
+    DATABASE_URL=postgres://localhost/turtles out/main &
 
 It listens on 127.0.0.1:8080, unless `HOST` or `PORT` is set. `HOSTS` lists the names that it
-answers to. Here two females nest 144 km apart on one night, and a later misreading joins them:
+answers to.
 
-    api() { path=$1; shift; curl -s "127.0.0.1:8080$path" -H "Authorization: Bearer $ADMIN_TOKEN" "$@"; echo; }
+## Finding a misreading
+Once it's listening, go on in the same shell. Here two females nest 144 km apart on one night, and a
+later misreading joins them:
+
+    api() { route=$1; shift; curl -s "127.0.0.1:8080$route" -H "Authorization: Bearer $ADMIN_TOKEN" "$@"; echo; }
 
     api /beaches --json '{"name": "Tortuguero", "coast": "caribbean", "latitude": 10.54, "longitude": -83.5}'
     api /beaches --json '{"name": "Gandoca", "coast": "caribbean", "latitude": 9.59, "longitude": -82.6}'
@@ -31,16 +37,43 @@ answers to. Here two females nest 144 km apart on one night, and a later misread
     api /sightings --json '{"beach_id": 1, "nested_on": "2003-07-10",
       "tags": [{"tag": "A1", "flipper": "front_left"}, {"tag": "B2", "flipper": "front_right"}]}'
 
+They now look like one turtle that was in two places at once, so her history is flagged. Setting the
+misreading aside parts them again:
+
     api /turtles/B1/conflicts    # sighting 3 is the first suspect
     api /sightings/3/set-aside -X PUT --json '{"reason": "A2 was misread as B2"}'
     api /statistics/females      # two females in 2000
 
-Stop every copy of a release from before corrections before you start this one. The first start
-takes a few seconds with 500,000 sightings, and that release won't start again afterward.
+## Conflicts and suspects
+A conflict is any two sightings in one history that can't be the same animal.
+
+| Reason | When |
+|-|-|
+| `distant_beaches` | The beaches are more than 30 km apart, plus 100 km for each day between the sightings |
+| `both_coasts` | One is on the Caribbean and one on the Pacific, however long apart |
+| `shell_length` | The shell shrank by more than 5 cm, or grew by more than 5 cm plus 2 cm a year |
+| `moved_tag` | One tag is on two different flippers |
+| `life_span` | They're more than 25,550 days apart, which is 70 years of 365 days |
+
+A wrong year that keeps a history within 70 years isn't caught, unless it breaks another rule. It
+counts in the wrong season, and can make a false return. Nor is one in a turtle's only sighting.
+
+A conflict's `resolved_by` has its own two sightings, and each other without which they'd be
+different turtles. `suspects` ranks all of those. First come any that `clears_history`, so that no
+flag is left without it, then those that `resolves` the most conflicts, and then any that `is_link`
+between two others. An honest retagging that was seen only once can rank as high as a misreading, so
+check the logbook before setting one aside.
+
+A page has up to 500 conflicts, or its `limit`. If it `has_more_conflicts`, pass its `next` as
+`after`. Its suspects are counted from its own conflicts, but `clears_history` covers every page.
+
+You can mend what a page shows before you turn it. If a sighting of its last conflict then has
+another date, or has left the history, its `next` gets 400, so start again. Otherwise the pages go
+on, and show each conflict that lasts between two unchanged sightings exactly once.
 
 ## From the worklist to a correction
 `GET /worklist` lists the flagged turtles, each with the small edits that would clear her flag.
-Going on from above, with sighting 3 restored:
+This goes on from above, and begins by restoring sighting 3:
 
     api /sightings/3/set-aside -X DELETE
     api /worklist | jq -c '.items[].proposals[]'   # two for sighting 3: it was B1/B2, or A1/A2
@@ -81,7 +114,7 @@ Those rules have three limits:
   a move. Read the worklist again just before you send one.
 
 ## Moving one beach's sightings to another
-If a beach was entered twice, move one entry's sightings to the other. Going on from above:
+If a beach was entered twice, move one entry's sightings to the other. This goes on from above:
 
     api /beaches --json '{"name": "Playa Gandoca", "coast": "caribbean", "latitude": 9.59, "longitude": -82.6}'
     api /sightings --json '{"beach_id": 3, "nested_on": "2002-07-01", "tags": [{"tag": "B1", "flipper": "front_left"}]}'
@@ -110,9 +143,9 @@ An owner that has been corrected may only own the wording as its first, so check
 logbook. If the copy is another nesting, restore it after the move, and it counts at its old beach.
 
 ## Routes
-Each but `GET /healthz` needs a bearer token. A list has `items`, and a `next` to pass as `after` if
-there are more. It also takes a `limit`. On each but `GET /healthz`, a query name that the route
-doesn't take gets 400, with that name as its `field`, and changes nothing. 401 and 403 come first.
+Every route but `GET /healthz` needs a bearer token, and "both" means a volunteer's or a
+biologist's. A list has `items`, and a `next` to pass as `after` if there are more. It also takes a
+`limit`.
 
 | Route | Who | What it does |
 |-|-|-|
@@ -134,14 +167,29 @@ doesn't take gets 400, with that name as its `field`, and changes nothing. 401 a
 | `GET /statistics/females` | biologist | Females in each season. It takes `beach_id`, and the season's `first_month` |
 | `GET /statistics/returns` | biologist | How many returns took each number of years, and the mean. It takes `beach_id` |
 
+On each of those, a query name that the route doesn't take gets 400, with that name as its `field`,
+and changes nothing. 401 and 403 come first. **An empty `beach_id=` counts as no filter,** so it
+gives the whole survey's sightings or figures.
+
 A new name of a beach or an account is compared with the others without the spaces at its ends or
 the case of A to Z. A tab or a no-break space can still make a look-alike.
 
-## Shutting someone out
+## Accounts
+The admin adds the biologists, and they add the volunteers. Each then needs a token:
+
+    api /accounts --json '{"name": "Bea", "role": "biologist"}'   # account 2
+    bea=$(api /accounts/2/token -X POST | jq -r .token)
+    (
+      ADMIN_TOKEN=$bea   # so that these two are sent as Bea
+      api /accounts --json '{"name": "Ana", "role": "volunteer"}' # account 3
+      api /accounts/3/token -X POST
+    )
+
+### Shutting someone out
 Replace their token, and keep the new one from them. A biologist can't take another of their own,
 but the tokens that they gave to volunteers go on working, so that the night's patrols aren't
 stopped. They may have kept copies, so replace those too. An account's `token_issued_by` is the id
-of whoever issued its present token. As the admin, for the biologist with id 2:
+of whoever issued its present token. Here the admin shuts Bea out:
 
     accounts() {   # prints the accounts on every page
       page=$(api "/accounts?after=$1")
@@ -150,47 +198,49 @@ of whoever issued its present token. As the admin, for the biologist with id 2:
       [ -z "$next" ] || accounts "$next"
     }
 
-    api /accounts/2/token -X POST                    # ends their own token
-    accounts | jq -c 'select(.token_issued_by == 2)' # the volunteers that they gave tokens to
-    api /accounts/4/token -X POST                    # for each of those, here id 4. Hand it over
+    api /accounts/2/token -X POST                    # ends her own token
+    accounts | jq -c 'select(.token_issued_by == 2)' # the volunteers that she gave tokens to
+    api /accounts/3/token -X POST                    # for each of those, here Ana. Hand it over
 
-An earlier release didn't record who issued a token, and let any biologist issue one for a
-biologist. Those tokens still work, except account 1's, and any of them may be in the wrong hands.
-So find and replace them in the same way, the biologists' first:
+## Waiting for a move
+Reads and unrelated reports go on during a move, however many requests are waiting for it. Other
+moves wait, within their own ten minutes. These wait too, and get 503 after 30 seconds:
+- batches
+- changes to the beach's sightings
+- reports of the wordings that the move gives or frees
+- a new name for the beach that they go to
+- a new token for whoever sent the move
 
-    accounts | jq -c 'select(.has_token and .token_issued_by == null)'
+Other corrections and settings aside may wait while it commits. Each copy of the server has room for
+200 batches and moves, and 200 other changes that are waiting, and any more get 503. One that's
+refused while it waits has changed nothing. The log has a line with Postgres's code 55P03 each time
+that a change meets a lock.
 
-Stop every copy of that release before you start this one. It won't start again afterward.
+## Size and speed
+With 500,000 sightings, one turtle takes a few milliseconds if `DATABASE_URL` ends in
+`?options=-c%20jit%3Doff`. Otherwise Postgres compiles the query each time, which takes 15 to 300
+ms. The statistics, and each page of `GET /turtles`, read the whole survey, which takes about a
+second and 300 MB. So does each page of the worklist. With a slip in 2.5% of the sightings, a page
+of 100 takes about 1.2 times as long as one of `GET /turtles`.
 
-## Conflicts and suspects
-A conflict is any two sightings in one history that can't be the same animal.
+Moving 20,000 sightings takes about 9 seconds, or 20 if each has 16 tags, and the time grows in
+proportion. **The limit on a move is ten minutes.** 500,000 with one tag took four, and 100,000 with
+16 tags took two. Past the limit it gets 503, and has moved all of them or none, so look at the
+beach. A move of 3,000,000 ran out of memory and got 500 instead, having moved none.
 
-| Reason | When |
-|-|-|
-| `distant_beaches` | The beaches are more than 30 km apart, plus 100 km for each day between the sightings |
-| `both_coasts` | One is on the Caribbean and one on the Pacific, however long apart |
-| `shell_length` | The shell shrank by more than 5 cm, or grew by more than 5 cm plus 2 cm a year |
-| `moved_tag` | One tag is on two different flippers |
-| `life_span` | They're more than 25,550 days apart, which is 70 years of 365 days |
+A made-up chain of 200 retaggings, whose codes are all alike, can have thousands of proposals and
+take up to a second. More than about thirty of those on one page of the worklist can get 504, and
+a page of 100 got 500 after about 25 seconds. Ask for a smaller `limit` there.
 
-A wrong year that keeps a history within 70 years isn't caught, unless it breaks another rule. It
-counts in the wrong season, and can make a false return. Nor is one in a turtle's only sighting.
-
-A conflict's `resolved_by` has its own two sightings, and each other without which they'd be
-different turtles. `suspects` ranks all of those. First come any that `clears_history`, so that no
-flag is left without it, then those that `resolves` the most conflicts, and then any that `is_link`
-between two others. An honest retagging that was seen only once can rank as high as a misreading, so
-check the logbook before setting one aside.
-
-A page has up to 500 conflicts, or its `limit`. If it `has_more_conflicts`, pass its `next` as
-`after`. Its suspects are counted from its own conflicts, but `clears_history` covers every page.
-
-You can mend what a page shows before you turn it. If a sighting of its last conflict then has
-another date, or has left the history, its `next` gets 400, so start again. Otherwise the pages go
-on, and show each conflict that lasts between two unchanged sightings exactly once.
+A history of 50,000 sightings, as a placeholder tag can make, is diagnosed in about a second, or up
+to twenty if each has 16 tags. One of 200,000 can still be read, but one of 400,000 is refused with
+507. So is a full page of conflicts between the two ends of a chain of 50,000 retaggings, which
+would list 25 million ids. Ask for a `limit` of 50 there.
 
 ## What's proved, and what's tested
-**Proved,** of the sightings that the database gives, and for requests that get an answer:
+
+### Proved
+These are proved of the sightings that the database gives, and for requests that get an answer:
 - Each sighting is in exactly one history. Two are in the same one exactly when a chain of shared
   tags joins them. The two routes for one turtle reply about all the sightings that they read.
 - A history is flagged exactly when two of its sightings break a rule in the table of conflicts.
@@ -231,73 +281,49 @@ above also rest on these jobs, which are only tested:
 - Copying `resolves`, `is_link`, `has_more_conflicts` and the order of the conflicts and suspects
   into the reply.
 
-**Checked on every read:** that the database gave no sighting that's set aside, and that those it
-gave for a tag are one turtle, which has worn that tag.
+### Checked as it runs
+Every read checks that the database gave no sighting that's set aside, and that those it gave for a
+tag are one turtle, which has worn that tag.
 
-**Enforced by the database:** no wording has two owners, and each sighting has a beach and a tag,
-with none twice. A sighting or its row in the index of tags can't be deleted. Its wording can only
-change if its latest correction keeps the one before, and a correction can't be changed or deleted.
-Only a biologist can be named as correcting a sighting, or by an update as setting it aside. None of
-that stops an insert by hand of a false correction, a false row in an index or a sighting that's set
-aside.
-Account 1 can't have a stored token, and no other can be recorded as having issued a biologist's.
+The database itself enforces these rules:
+- No wording has two owners, and each sighting has a beach and a tag, with none twice.
+- A sighting or its row in the index of tags can't be deleted. Its wording can only change if its
+  latest correction keeps the one before, and a correction can't be changed or deleted.
+- Only a biologist can be named as correcting a sighting, or by an update as setting it aside.
+- Account 1 can't have a stored token, and no other can be recorded as having issued a biologist's.
 
-**Only tested:**
-- That the database gives every accepted sighting in its present wording, and that correcting one,
-  setting it aside or restoring it changes that one alone. After each such step, the server's
-  turtles, conflicts, suspects, statistics, corrections and worklist are compared with plain models.
-  It's also tried with races, crashes and lost replies.
-- That a move changes the beach of all of one beach's sightings but the copies, and nothing else,
-  and that one that's refused or cut short changes nothing. It's compared with the same models, and
-  tried in the same ways. test/large_move.py, which needs `psql`, moves 20,000 with a crash, and
-  while reports arrive. test/move_cost.py counts the rows that a move reads after many histories of
-  corrections, and slow/corrected_move.py times one.
-- That each proposal is accepted and clears its history when it's sent, and that reading the
-  worklist changes nothing.
-- That a volunteer can't change what a biologist decides by any route, and that no reply to someone
-  who isn't signed in depends on a beach or a sighting.
-- That a request is refused if its token is replaced while it's arriving. `stet check` refuses a
-  route that takes one of the library's callers, which skip that second look.
-- That no route ignores a name in its query.
-- That no route lets a biologist other than the admin change a biologist's account, and that the list
-  of accounts says who issued each token.
-- That no new name is blank or looks like another, even if they're sent at once. The database itself
-  only refuses an exact repeat.
-- That a database from an earlier release opens with its accounts, tokens, beaches and sightings.
-- That slow reads leave room for changes, and that overlapping batches don't deadlock.
-- That reads and unrelated reports go on while changes of any kind wait for a move.
-  slow/crowded_move.py tries it with a move of 100,000, and isn't part of the gate.
-- Turtles' names and lists of tags, the filtering and paging of lists, and the checks on a report,
-  and that no request gets a 500.
-- test/decades.py checks the built program against a made-up population with planted misreadings.
-  test/large_survey.py, which needs `psql`, checks it with 500,000 sightings. slow/slips.py times
-  the worklist, and isn't part of the gate.
+None of that stops an insert by hand of a false correction, a false row in an index or a sighting
+that's set aside.
 
-## Size
-With 500,000 sightings, one turtle takes a few milliseconds if `DATABASE_URL` ends in
-`?options=-c%20jit%3Doff`. Otherwise Postgres compiles the query each time, which takes 15 to 300 ms.
-The statistics, and each page of `GET /turtles`, read the whole survey, which takes about a second
-and 300 MB. So does each page of the worklist. With a slip in 2.5% of the sightings, a page of 100
-takes about 1.2 times as long as one of `GET /turtles`.
+### Only tested
+Everything else is only tested, mostly by the scenes in src/scenes/, which run the real server.
+- **Changes to sightings.** Reports, corrections, settings aside, restorings and moves are drawn at
+  random. After each, the sightings, turtles, conflicts, statistics and worklist are compared with
+  plain models. Each proposal is sent, to see that it clears its history. Changes are also
+  tried with races, crashes and lost replies, and one that's refused has to change nothing.
+- **Access.** Every route is called as each kind of caller, and with a token that's replaced while
+  the request is arriving. A volunteer mustn't change what a biologist decides, only the admin may
+  change a biologist's account, and a stranger mustn't learn of a beach or a sighting.
+- **Requests and replies.** Tests cover the checks on reports, names and query names, the filtering
+  and paging of lists, turtles' names and tags, and who issued each token. Generated requests
+  mustn't get a 500. The database itself only refuses a name that's an exact repeat.
+- **Waiting.** Reads and unrelated reports have to go on while changes wait for a move. Slow reads
+  have to leave room for changes, and overlapping batches mustn't deadlock.
+- **Upgrades.** A database from an earlier release has to open with its accounts, tokens, beaches
+  and sightings.
+- **Size.** The scripts in test/ run the built program on decades of patrols with planted
+  misreadings, 500,000 sightings, huge histories and large moves. Some need `psql`.
 
-Moving 20,000 sightings takes about 9 seconds, or 20 if each has 16 tags, and the time grows in
-proportion. **The limit on a move is ten minutes.** 500,000 with one tag took four, and 100,000 with
-16 tags took two. Past the limit it gets 503, and has moved all of them or none, so look at the
-beach.
+`stet prove --thorough` checks the proofs, and `stet test --thorough --scripts` runs the tests. The
+scripts in slow/ time moves and the worklist, and are run by hand.
 
-Reads and unrelated reports go on during a move, however many requests are waiting for it. Other
-moves wait, within their own ten minutes. So do these, which get 503 after 30 seconds: batches,
-changes to the beach's sightings, reports of the wordings that it gives or frees, a new name for the
-beach that they go to, and a new token for whoever sent it. Other corrections and settings aside may
-wait while it commits. Each copy of the server has room for 200 batches and moves, and 200 other
-changes that are waiting, and any more get 503. One that's refused while it waits has changed
-nothing. The log has a line with 55P03 each time that a change meets a lock.
+## Upgrading
+Stop every copy of an earlier release before you start this one, if it's from before corrections or
+didn't record who issued a token. It won't start again afterward. The first start after a release
+from before corrections takes a few seconds with 500,000 sightings.
 
-A made-up chain of 200 retaggings, whose codes are all alike, can have thousands of proposals and
-take up to a second. More than about thirty of those on one page get 504, so ask for a smaller
-`limit` there.
+A release that didn't record who issued a token also let any biologist issue one for a biologist.
+Those tokens still work, except account 1's, and any of them may be in the wrong hands. So find and
+replace them as in [Shutting someone out](#shutting-someone-out), the biologists' first:
 
-A history of 50,000 sightings, as a placeholder tag can make, is diagnosed in about a second, or up
-to twenty if each has 16 tags. One of 200,000 can still be read, but one of 400,000 is refused with
-507. So is a full page of conflicts between the two ends of a chain of 50,000 retaggings, which
-would list 25 million ids. Ask for a `limit` of 50 there.
+    accounts | jq -c 'select(.has_token and .token_issued_by == null)'
