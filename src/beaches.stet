@@ -64,13 +64,17 @@ fn name_taken() -> error.Error {
   error.conflict("Another beach has that name.", code: "name_taken")
 }
 
-pub fn is_known(edit tx: Tx, caller: Member, id: Int) -> Bool {
-  tx.one<Int>("select id from {access.beaches(caller)} where id = {id}") is not none
+// This finds a row if there's such a beach. It's a statement so that a read can send it by itself,
+// since beginning a transaction would cost another trip to the database.
+pub fn lookup(caller: Member, id: Int) -> sql.Statement<Int> {
+  "select id from {access.beaches(caller)} where id = {id}"
 }
 
-// `field` is where the request gave this id.
-pub fn check_known(edit tx: Tx, caller: Member, id: Int, field: Str) {
-  if not is_known(edit tx, caller, id) {
-    fail error.with_field(error.bad_request("isn't a known beach"), field)
-  }
+pub fn is_known(edit tx: Tx, caller: Member, id: Int) -> Bool {
+  tx.one<Int>(lookup(caller, id)) is not none
+}
+
+// `field` is where the request gave the beach's id.
+pub fn unknown(field: Str) -> error.Error {
+  error.with_field(error.bad_request("isn't a known beach"), field)
 }

@@ -72,7 +72,7 @@ fn record(edit tx: Tx, caller: Member, new: Report, path: Str = "") -> Recorded 
 // The wording that this report gives, unless it has to be refused.
 pub fn check_report(edit tx: Tx, caller: Member, new: Report, path: Str) -> Wording {
   if new.refusal(time.date(Clock.now())) is some(refusal) { fail explain(refusal, path) }
-  beaches.check_known(edit tx, caller, new.beach_id, "{path}beach_id")
+  if not beaches.is_known(edit tx, caller, new.beach_id) { fail beaches.unknown("{path}beach_id") }
   Wording.of(new)
 }
 

@@ -68,5 +68,7 @@ fn summarize_returns(
 // Otherwise a wrong id would look like a beach where nothing nests.
 fn check_filter(biologist: Biologist, beach_id: Int?) {
   id = beach_id else return
-  db.snapshot(tx => beaches.check_known(edit tx, biologist.member(), id, "beach_id"))
+  if db.one<Int>(beaches.lookup(biologist.member(), id)) is none {
+    fail beaches.unknown("beach_id")
+  }
 }
