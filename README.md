@@ -221,7 +221,7 @@ With 500,000 sightings, one turtle takes a few milliseconds if `DATABASE_URL` en
 `?options=-c%20jit%3Doff`. Otherwise Postgres compiles the query each time, which takes 15 to 300
 ms. The statistics, and each page of `GET /turtles`, read the whole survey, which takes about a
 second and 300 MB. So does each page of the worklist. With a slip in 2.5% of the sightings, a page
-of 100 takes about 1.2 times as long as one of `GET /turtles`.
+of 100 takes about as long as one of `GET /turtles`.
 
 Moving 20,000 sightings takes about 9 seconds, or 20 if each has 16 tags, and the time grows in
 proportion. **The limit on a move is ten minutes.** 500,000 with one tag took four, and 100,000 with
